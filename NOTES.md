@@ -1,0 +1,13 @@
+# Notes
+
+## Open questions about the spec
+- **What does an element count overflow?** Here it's an Int, so 2^63 - 1 elements can be planned and 2^63 can't. A shape with an axis of length 0 has no elements, and is accepted however long its other axes are.
+- **What does "moves nothing" mean when the caller wants the result in a second buffer?** Here a list that's rearranged where it is isn't touched, and a second buffer is filled by one block copy.
+- **How are arrays stored?** Here both the source and the result are dense and row-major, so the last axis varies fastest.
+
+## Rules that must always hold
+1. Every element lands where plain index arithmetic would put it, even when sizes don't divide into tiles.
+2. A chain that cancels itself out is recognized, and moves nothing. No other chain is mistaken for one.
+3. A shape whose element count would overflow is refused, and every other shape can be planned.
+4. A step that doesn't fit the shape, or a buffer of the wrong size, is refused before anything is written.
+5. A plan can be used any number of times, on any data of its shape, and always does the same thing.
