@@ -1,0 +1,150 @@
+// A view says where each element of a rearranged array is in the source. It's a list of axes, and
+// an element's position is the sum of what its index on each axis contributes. A step changes only
+// the view, so a chain of any length is folded without moving an element.
+
+import ./shapes
+
+// Axes are numbered from 0, in the array that the steps before have made.
+pub type Step =
+  | swap(Int, Int)        // Exchanges two axes.
+  | permute(List<Int>)    // Lists the old axes in their new order.
+  | reverse(Int)          // Makes an axis run backward.
+  | slice(Int, Int, Int)  // (axis, start, end) keeps the indexes in start..end.
+  | every_nth(Int, Int)   // (axis, n) keeps the indexes 0, n, 2n and so on.
+
+pub type StepProblem = no_such_axis | not_a_permutation | bad_range | bad_interval
+
+pub data Axis { length: Int, first: Int = 0, stride: Int } where length >= 0
+
+// What index i of this axis contributes to an element's position.
+pub spec fn Axis.at(self, i: Int) -> Int { @first + i * @stride }
+
+// The view of a row-major array as it is.
+pub fn dense(shape: [Int]) -> List<Axis> {
+  // An empty array has no positions, and its strides could overflow, so they're all 0.
+  var stride = min(shapes.element_count(shape), 1), view = List<Axis>()
+  for length in reverse shape {
+    view.push(Axis { length, stride })
+    stride *= length
+  }
+
+  view.reverse()
+  view
+}
+
+pub fn apply(edit view: List<Axis>, step: Step) fails StepProblem {
+  claim succeeds == fits(step, old view)
+  claim if succeeds { follows(step, old view, view) }
+
+  match step {
+    :swap(a, b) => {
+      check_axis(view, a)
+      check_axis(view, b)
+      view.swap(a, b)
+    }
+    :permute(order) => {
+      if not is_permutation_of_axes(order, view.size) { fail :not_a_permutation }
+      view = order.map(axis => view[axis])
+    }
+    :reverse(axis) => {
+      check_axis(view, axis)
+      view[axis] = view[axis].reversed()
+    }
+    :slice(axis, start, end) => {
+      check_axis(view, axis)
+      if not (0 <= start <= end <= view[axis].length) { fail :bad_range }
+      view[axis] = view[axis].sliced(start, end)
+    }
+    :every_nth(axis, n) => {
+      check_axis(view, axis)
+      if n < 1 { fail :bad_interval }
+      view[axis] = view[axis].thinned(n)
+    }
+  }
+}
+
+fn check_axis(view: [Axis], axis: Int) fails StepProblem {
+  if not (0 <= axis < view.size) { fail :no_such_axis }
+}
+
+fn is_permutation_of_axes(order: [Int], rank: Size) -> Bool {
+  claim result == lists_each_axis_once(order, rank)
+
+  if order.size != rank { return false }
+  var is_listed = List.filled(rank, false)
+  for i, axis in order {
+    invariant is_listed.size == rank
+    invariant every other in 0..rank { is_listed[other] == order[..i].has(other) }
+    invariant every j in 0..i {
+      0 <= order[j] < rank and every k in 0..j { order[k] != order[j] }
+    }
+
+    if not (0 <= axis < rank) or is_listed[axis] { return false }
+    is_listed[axis] = true
+  }
+
+  true
+}
+
+// These three only work out the positions of indexes that exist. Any other could overflow, in an
+// array whose element count is near the limit.
+
+fn Axis.reversed(self) -> Axis {
+  if @length <= 1 { return self }
+  Axis { length: @length, first: @first + (@length - 1) * @stride, stride: -@stride }
+}
+
+fn Axis.sliced(self, start: Int, end: Int) -> Axis {
+  require 0 <= start <= end <= @length
+
+  if start == end { return Axis { ..self, length: 0 } }
+  Axis { length: end - start, first: @first + start * @stride, stride: @stride }
+}
+
+fn Axis.thinned(self, n: Int) -> Axis {
+  require n >= 1
+
+  if @length <= n { return Axis { ..self, length: min(@length, 1) } }
+  Axis { length: @length.ceil_div(n), first: @first, stride: @stride * n }
+}
+
+// Says which steps are allowed.
+spec fn fits(step: Step, view: [Axis]) -> Bool {
+  match step {
+    :swap(a, b) => 0 <= a < view.size and 0 <= b < view.size
+    :permute(order) => lists_each_axis_once(order, view.size)
+    :reverse(axis) => 0 <= axis < view.size
+    :slice(axis, start, end) => 0 <= axis < view.size and 0 <= start <= end <= view[axis].length
+    :every_nth(axis, n) => 0 <= axis < view.size and n >= 1
+  }
+}
+
+spec fn lists_each_axis_once(order: [Int], rank: Int) -> Bool {
+  order.size == rank and every j in 0..rank {
+    0 <= order[j] < rank and every k in 0..j { order[k] != order[j] }
+  }
+}
+
+// Says what a step means, in plain index arithmetic.
+spec fn follows(step: Step, before: [Axis], after: [Axis]) -> Bool {
+  fits(step, before) and after.size == before.size and every k in 0..before.size {
+    was = before[k]
+    now = after[k]
+    match step {
+      :swap(a, b) => now == before[if k == a { b } else if k == b { a } else { k }]
+      :permute(order) => now == before[order[k]]
+      :reverse(axis) if axis == k => {
+        now.length == was.length
+          and every i in 0..now.length { now.at(i) == was.at(was.length - 1 - i) }
+      }
+      :slice(axis, start, end) if axis == k => {
+        now.length == end - start and every i in 0..now.length { now.at(i) == was.at(start + i) }
+      }
+      :every_nth(axis, n) if axis == k => {
+        (now.length - 1) * n < was.length <= now.length * n
+          and every i in 0..now.length { now.at(i) == was.at(i * n) }
+      }
+      else => now == was
+    }
+  }
+}
