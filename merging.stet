@@ -1,0 +1,127 @@
+// Merges the axes of a view that stay adjacent, so that what's left is as few and as long as it can
+// be. Chains that differ but have the same effect then end in the same view.
+
+import ./views { Axis }
+
+// Where element n of the view is in the source, if the view's elements are counted row by row.
+pub spec fn position(view: [Axis], n: Int) -> Int {
+  inner = view.last() else return 0
+  if inner.length == 0 { return 0 }
+  position(view[..view.size - 1], n / inner.length) + inner.at(n % inner.length)
+}
+
+pub spec fn count(view: [Axis]) -> Int {
+  claim result >= 0
+  claim if every axis in view { axis.length >= 1 } { result >= 1 }
+
+  inner = view.last() else return 1
+  count(view[..view.size - 1]) * inner.length
+}
+
+// The result has at least one axis, and one of length 1 only if that's all there is.
+pub fn merge(view: [Axis]) -> List<Axis> {
+  require every axis in view { axis.length >= 1 }
+  claim is_merged(result)
+  claim count(result) == count(view)
+  claim every n in 0..count(view) { position(result, n) == position(view, n) }
+
+  var merged: List<Axis> = [Axis { length: 1, stride: 1 }]
+  for done, inner in view {
+    invariant is_merged(merged) and count(merged) == count(view[..done])
+    invariant every n in 0..count(merged) { position(merged, n) == position(view[..done], n) }
+
+    spec before = merged
+    proof appending_keeps_positions(before, view[..done], inner)
+    prove view[..done] + [inner] == view[..done + 1]
+    last = merged.size - 1
+    if join(merged[last], inner) is some(joined) {
+      proof joining_keeps_positions(before[..last], before[last], inner, joined)
+      merged[last] = joined
+      prove merged == before[..last] + [joined]
+    } else {
+      merged.push(inner)
+    }
+  }
+
+  merged
+}
+
+// Returns one axis that visits the same positions as these two, in the same order, if there is one.
+fn join(outer: Axis, inner: Axis) -> Axis? {
+  first = outer.first + inner.first
+  if inner.length == 1 { return Axis { ..outer, first } }
+  if outer.length == 1 or inner.stride.checked_mul(inner.length) == outer.stride {
+    return Axis { length: outer.length * inner.length, first, stride: inner.stride }
+  }
+
+  none
+}
+
+// Whether the view is the whole of a source with this many elements, in the source's own order.
+pub fn is_identity(view: [Axis], source_count: Int) -> Bool {
+  require source_count >= 1
+  proved require is_merged(view)
+  claim result
+    == (count(view) == source_count and every n in 0..source_count { position(view, n) == n })
+
+  proof if every n in 0..count(view) { position(view, n) == n } { identity_is_one_axis(view) }
+  view == [Axis { length: source_count, first: 0, stride: 1 }]
+}
+
+pub spec fn is_merged(view: [Axis]) -> Bool {
+  view.size >= 1
+    and (every axis in view {
+      axis.length >= 2 or (view.size == 1 and axis.length == 1 and axis.stride == 1)
+    })
+    and every k in 1..view.size { view[k - 1].stride != view[k].stride * view[k].length }
+}
+
+proof fn appending_keeps_positions(a: [Axis], b: [Axis], inner: Axis) {
+  require inner.length >= 1, count(a) == count(b)
+  require every n in 0..count(a) { position(a, n) == position(b, n) }
+  claim count(a + [inner]) == count(b + [inner])
+  claim every n in 0..count(a + [inner]) { position(a + [inner], n) == position(b + [inner], n) }
+}
+
+proof fn joining_keeps_positions(rest: [Axis], outer: Axis, inner: Axis, joined: Axis) {
+  require outer.length >= 1, inner.length >= 1
+  require joined.length == outer.length * inner.length, joined.first == outer.first + inner.first
+  require inner.length == 1 or joined.stride == inner.stride
+  require outer.length == 1 or joined.stride * inner.length == outer.stride
+
+  spec one = rest + [joined]
+  spec two = rest + [outer] + [inner]
+  claim count(one) == count(two)
+  claim every n in 0..count(two) { position(one, n) == position(two, n) }
+
+  prove every n in 0..count(two) { position(one, n) == position(two, n) } by {
+    spec i = n / inner.length % outer.length
+    spec j = n % inner.length
+    spec above = n / inner.length / outer.length
+    division_is_unique(n, joined.length, above, i * inner.length + j)
+    prove joined.at(i * inner.length + j) == outer.at(i) + inner.at(j)
+  }
+}
+
+// A merged view that leaves every element in its place has only one form.
+proof fn identity_is_one_axis(view: [Axis]) {
+  require is_merged(view), every n in 0..count(view) { position(view, n) == n }
+  claim view.size == 1 and view[0].first == 0 and view[0].stride == 1
+
+  rest = view[..view.size - 1]
+  inner = view[view.size - 1]
+  if inner.length >= 2 { stride_is_first_gap(view) }
+  if rest.size >= 1 {
+    // The axis before would have a stride of inner.length, and so would have been merged.
+    stride_is_first_gap(rest)
+    prove inner.length < count(view)
+    prove position(view, inner.length) == position(rest, 1) + inner.first
+    prove position(view, 0) == position(rest, 0) + inner.first
+  }
+}
+
+proof fn stride_is_first_gap(view: [Axis]) {
+  require view.size >= 1, every axis in view { axis.length >= 2 }
+  claim count(view) >= 2
+  claim position(view, 1) - position(view, 0) == view[view.size - 1].stride
+}
