@@ -1,0 +1,71 @@
+import random
+import ./test/chains
+import ./test/model
+
+const small_lengths = [0, 1, 1, 2, 2, 2, 3, 3, 3, 4, 4, 5, 6]
+
+test "a plan agrees with plain index arithmetic" (seed: u64) {
+  var rng = random.new(seed)
+  shape = chains.any_shape(edit rng, small_lengths, 300)
+  steps = chains.any_chain(edit rng, shape)
+  made = plan(shape, steps)
+  expected = model.source_indexes(shape, steps)
+
+  expect made.shape == model.shapes_along(shape, steps)[steps.size]
+  expect List.filled_by(made.count, i => made.source_index(i)) == expected
+  expect made.moves_nothing == (expected == List.filled_by(model.count(shape), i => i))
+}
+
+test "nothing overflows in planning an array whose count only just fits" (seed: u64) {
+  var rng = random.new(seed)
+  var shape = chains.any_shape(edit rng, [1, 2, 3, 7, 1 << 16, (1 << 31) - 1], Int.max_value())
+  shape.insert(rng.below(shape.size + 1), Int.max_value() / model.count(shape))
+  steps = chains.any_chain(edit rng, shape)
+  made = plan(shape, steps)
+  shapes = model.shapes_along(shape, steps)
+
+  expect made.shape == shapes[steps.size]
+  expect "{made}".starts_with("{shape} -> {made.shape}\n")
+  if made.count == 0 { return }
+  for i in [0, rng.below(made.count), made.count - 1] {
+    expect made.source_index(i) == model.source_index(shapes, steps, i)
+  }
+}
+
+test "a chain that cancels itself out is recognized" {
+  shape = [4, 5, 6]
+  expect plan(shape, []).moves_nothing
+  expect plan(shape, [:swap(0, 2), :reverse(0), :swap(2, 0), :reverse(2)]).moves_nothing
+  expect plan(shape, [:permute([1, 2, 0]), :permute([1, 2, 0]), :permute([1, 2, 0])]).moves_nothing
+  expect plan(shape, [:slice(1, 0, 5), :every_nth(2, 1)]).moves_nothing
+  expect plan([1, 9, 1], [:swap(0, 1), :reverse(2)]).moves_nothing
+}
+
+test "a chain that only comes back to the same shape, or keeps a prefix, isn't mistaken for one" {
+  expect not plan([4, 4], [:swap(0, 1)]).moves_nothing
+  expect not plan([4, 4], [:reverse(0), :swap(0, 1), :reverse(0), :swap(0, 1)]).moves_nothing
+  expect not plan([4, 4], [:slice(0, 0, 3)]).moves_nothing
+  expect not plan([4, 4], [:slice(0, 0, 0)]).moves_nothing
+}
+
+test "a shape that overflows is refused, even if the chain keeps little of it" {
+  expect plan([1 << 32, 1 << 32], [:slice(0, 0, 1)]) fails ShapeError.too_many_elements
+  expect plan([3, -1], []) fails ShapeError.negative_length(1)
+  expect plan([1 << 62, 0, 1 << 62], [:swap(0, 1), :reverse(2)]).count == 0
+}
+
+test "a refusal names the step and the shape that it met" {
+  message = "{plan([2, 9], [:swap(0, 1), :slice(1, 0, 9)])}" catch e { "{e}" }
+  expect message
+    == "step 1, slice(1, 0, 9), doesn't fit the shape [9, 2]: it needs 0 <= start <= end <= the axis's length"
+}
+
+test "a plan prints its merged axes" {
+  expect "{plan([4, 5, 3], [:permute([2, 0, 1]), :reverse(0)])}" == """
+    [4, 5, 3] -> [3, 4, 5]
+      start at element 2
+      axis of 3, stride -1
+      axis of 20, stride 3
+    """
+  expect "{plan([4, 5], [:reverse(0), :reverse(0)])}" == "[4, 5] -> [4, 5]\n  nothing to move"
+}

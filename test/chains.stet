@@ -1,0 +1,56 @@
+// Makes random shapes, and chains of steps that fit them.
+
+import axes { Step }
+import random { Rng }
+import ./model
+
+// A shape of up to 6 axes, with at most `limit` elements. Its lengths are drawn from `lengths`.
+pub fn any_shape(edit rng: Rng, lengths: [Int], limit: Int) -> List<Int> {
+  var shape = List<Int>(), room = limit
+  for _ in 0..rng.below(7) {
+    length = lengths[rng.below(lengths.size)]
+    if length > room { continue }
+    shape.insert(rng.below(shape.size + 1), length)
+    room /= max(length, 1)
+  }
+
+  shape
+}
+
+pub fn any_chain(edit rng: Rng, source_shape: [Int]) -> List<Step> {
+  var steps = List<Step>(), shape = source_shape.list()
+  if shape.is_empty() { return steps }
+  for _ in 0..rng.below(6) {
+    step = any_step(edit rng, shape)
+    shape = model.shape_after(shape, step)
+    steps.push(step)
+  }
+
+  steps
+}
+
+fn any_step(edit rng: Rng, shape: [Int]) -> Step {
+  axis = rng.below(shape.size)
+  length = shape[axis]
+  match rng.below(10) {
+    0..=2 => :swap(axis, rng.below(shape.size))
+    3 | 4 => :permute(any_order(edit rng, shape.size))
+    5 | 6 => :reverse(axis)
+    7 => :every_nth(axis, 1 + rng.below(5))
+    8 => {
+      // Most slices only trim the ends, which leaves enough for the steps after them.
+      start = min(rng.below(3), length)
+      :slice(axis, start, max(start, length - rng.below(3)))
+    }
+    else => {
+      start = rng.below(max(length, 1))
+      :slice(axis, start, length - rng.below(max(length - start, 1)))
+    }
+  }
+}
+
+pub fn any_order(edit rng: Rng, rank: Size) -> List<Int> {
+  var order = List.filled_by(rank, axis => axis)
+  rng.shuffle(edit order)
+  order
+}

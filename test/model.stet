@@ -1,0 +1,63 @@
+// Plain index arithmetic, for the tests to compare the package with. It takes one step at a time,
+// and knows nothing of strides.
+
+import axes { Step }
+
+// The shape before each step, and then the shape of the result.
+pub fn shapes_along(shape: [Int], steps: [Step]) -> List<List<Int>> {
+  var shapes: List<List<Int>> = [shape.list()]
+  for i, step in steps { shapes.push(shape_after(shapes[i], step)) }
+  shapes
+}
+
+pub fn shape_after(shape: [Int], step: Step) -> List<Int> {
+  var after = shape.list()
+  match step {
+    :swap(a, b) => after.swap(a, b)
+    :permute(order) => for new, axis in order { after[new] = shape[axis] }
+    :reverse(_) => {}
+    :slice(axis, start, end) => after[axis] = end - start
+    :every_nth(axis, n) => after[axis] = shape[axis] / n + Int(shape[axis] % n != 0)
+  }
+
+  after
+}
+
+pub fn count(shape: [Int]) -> Int {
+  if shape.has(0) { return 0 }
+  var product = 1
+  for length in shape { product *= length }
+  product
+}
+
+// Follows one element of the result back through the steps, to its position in the source.
+pub fn source_index(shapes: [List<Int>], steps: [Step], result_index: Int) -> Int {
+  var index = List.filled(shapes[0].size, 0), rest = result_index
+  for axis, length in reverse shapes[steps.size] {
+    index[axis] = rest % length
+    rest /= length
+  }
+
+  for i, step in reverse steps {
+    match step {
+      :swap(a, b) => index.swap(a, b)
+      :permute(order) => {
+        after = copy index
+        for new, axis in order { index[axis] = after[new] }
+      }
+      :reverse(axis) => index[axis] = shapes[i][axis] - 1 - index[axis]
+      :slice(axis, start, _) => index[axis] += start
+      :every_nth(axis, n) => index[axis] *= n
+    }
+  }
+
+  var position = 0
+  for axis, length in shapes[0] { position = position * length + index[axis] }
+  position
+}
+
+// The source position of every element of the result.
+pub fn source_indexes(shape: [Int], steps: [Step]) -> List<Int> {
+  shapes = shapes_along(shape, steps)
+  List.filled_by(count(shapes[steps.size]), i => source_index(shapes, steps, i))
+}
