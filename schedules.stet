@@ -1,0 +1,116 @@
+// The order in which a copy visits an array.
+//
+// A copying method moves one piece at a time, such as a tile or a run of elements. Pieces that are
+// near each other, in the source or the target, make up a batch. Every batch has the same layout,
+// so a schedule lists one batch's offsets, and loops repeat that over the array. That keeps the
+// work within the cache, and costs the same for twenty short axes as for two long ones.
+
+import ./views { Axis }
+
+// A position in the source, and the one in the target that it's copied to.
+pub data Offsets { source: Int, target: Int }
+
+// A loop over one axis, which covers `width` indexes in each pass.
+pub data Loop { length: Int, width: Int = 1, source_stride: Int, target_stride: Int }
+  where 1 <= width <= length
+
+pub fn Loop.passes(self) -> Int { @length.ceil_div(@width) }
+
+// The first index that a pass covers. If the width doesn't divide the length, the last pass steps
+// back and overlaps the one before. That writes the same values twice, and needs no edge case.
+fn Loop.start(self, pass: Int) -> Int {
+  require 0 <= pass < @passes()
+  claim 0 <= result and result + @width <= @length
+
+  min(pass * @width, @length - @width)
+}
+
+pub proof fn no_index_is_missed(axis: Loop, index: Int) {
+  require 0 <= index < axis.length
+
+  spec pass = index / axis.width
+  claim pass < axis.passes() and axis.start(pass) <= index < axis.start(pass) + axis.width
+}
+
+// Loops that visit each element once, starting from the origin.
+pub data Nest { origin: Offsets, loops: List<Loop> }
+
+// The loops that copy a view that isn't empty to a dense target, outermost first.
+pub fn Nest.new(view: [Axis]) -> Nest {
+  var loops = List<Loop>(), target_stride = 1
+  for axis in reverse view {
+    loops.push(Loop { length: axis.length, source_stride: axis.stride, target_stride })
+    target_stride *= axis.length
+  }
+
+  loops.reverse()
+  Nest { origin: Offsets { source: view.sum(axis => axis.first), target: 0 }, loops }
+}
+
+pub type Schedule { batches: Nest, pub readonly batch: List<Offsets> }
+
+// Each loop's width is how much of its axis one piece covers.
+pub fn Schedule.new(nest: Nest, max_pieces: Int) -> Schedule {
+  loops = nest.loops.filter(axis => axis.passes() > 1)
+  var outer = List<Loop>(), inner = List<Loop>()
+  for k, passes in passes_per_batch(loops, max_pieces) {
+    axis = loops[k]
+    width = if passes == axis.passes() { axis.length } else { passes * axis.width }
+    if width < axis.length { outer.push(Loop { ..axis, width }) }
+    if width > axis.width { inner.push(Loop { ..axis, length: width }) }
+  }
+
+  inner.sort_by(axis => -axis.distance(1))
+  var batch = List<Offsets>()
+  each_start(inner, Offsets { source: 0, target: 0 }, offsets => batch.push(offsets))
+  Schedule { batches: Nest { origin: nest.origin, loops: outer }, batch }
+}
+
+// Visits the origin of each batch.
+pub fn Schedule.each_batch(self, visit: fn(Offsets)) {
+  each_start(@batches.loops, @batches.origin, visit)
+}
+
+// This recurses once for each loop. Each at least doubles the element count, so there are under 63.
+fn each_start(loops: [Loop], origin: Offsets, visit: fn(Offsets)) {
+  claim terminates
+
+  axis = loops.first() else return visit(origin)
+  for pass in 0..axis.passes() {
+    index = axis.start(pass)
+    source = origin.source + index * axis.source_stride
+    target = origin.target + index * axis.target_stride
+    each_start(loops[1..], Offsets { source, target }, visit)
+  }
+}
+
+// A batch that covers only part of an axis starts with this many passes, and they're then evened
+// out. With fewer, the last batch's overlap could be a large share of the work.
+const first_growth = 16
+
+// Grows a batch along whichever axis reaches the nearest memory, for as long as there's room.
+fn passes_per_batch(loops: [Loop], max_pieces: Int) -> List<Int> {
+  var passes = List.filled(loops.size, 1), pieces = 1
+  loop {
+    unfinished = List.filled_by(loops.size, k => k).filter(k => passes[k] < loops[k].passes())
+    nearest = unfinished.min_by(k => loops[k].distance(passes[k])) else break
+    grown = min(max(2 * passes[nearest], first_growth), loops[nearest].passes())
+    pieces = pieces / passes[nearest] * grown
+    if pieces > max_pieces { break }
+    passes[nearest] = grown
+  }
+
+  List.filled_by(loops.size, k => even_share(loops[k].passes(), passes[k]))
+}
+
+// How far this many passes move, in the array where that's less.
+fn Loop.distance(self, passes: Int) -> Int {
+  min(@source_stride.abs(), @target_stride.abs()) * @width * passes
+}
+
+// The smallest size of part that covers the total in as few parts as `most` would.
+pub fn even_share(total: Int, most: Int) -> Int {
+  require total >= 1, most >= 1
+
+  total.ceil_div(total.ceil_div(most))
+}

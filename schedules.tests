@@ -1,0 +1,47 @@
+import random
+import ./shapes
+import ./test/chains
+
+test even_share {
+  33, 32 => 17
+  64, 32 => 32
+  5, 32  => 5
+}
+
+// How many times a schedule covers each element of a dense array, with pieces of these widths.
+fn times_covered(shape: [Int], widths: [Int], max_pieces: Int) -> List<Int> {
+  var nest = Nest(views.dense(shape))
+  for k, width in widths { nest.loops[k].width = width }
+  piece = nest.loops.map(axis => Loop { ..axis, length: axis.width, width: 1 })
+  schedule = Schedule(nest, max_pieces)
+
+  var times = List.filled(shapes.element_count(shape), 0)
+  schedule.each_batch(origin => {
+    for offsets in schedule.batch {
+      start = Offsets { source: 0, target: origin.target + offsets.target }
+      each_start(piece, start, element => { times[element.target] += 1 })
+    }
+  })
+
+  times
+}
+
+test "a schedule covers every element, whatever the sizes of its pieces and batches" (seed: u64) {
+  var rng = random.new(seed)
+  shape = chains.any_shape(edit rng, [1, 2, 3, 5, 16, 17, 33, 35, 70], 3000)
+  widths = shape.map(length => 1 + rng.below(min(length, 4)))
+  expect times_covered(shape, widths, 1 + rng.below(300)).all(times => times >= 1)
+}
+
+test "overlaps add little work" {
+  times = times_covered([each(17, 33, 49, 65), each(17, 33, 49, 65)], [1, 1], 256)
+  expect times.sum() * 100 <= times.size * 113
+}
+
+test "a batch of many short axes takes those that are innermost in either array" {
+  schedule = Schedule(Nest(views.dense(List.filled(12, 2)).reversed()), 16)
+  expect schedule.batch.map(offsets => offsets.source % 1024).sorted()
+    == [0, 1, 2, 3].flat_map(n => List.filled(4, n))
+  expect schedule.batch.map(offsets => offsets.target % 1024).sorted()
+    == [0, 1, 2, 3].flat_map(n => List.filled(4, n))
+}
