@@ -5,6 +5,7 @@
 pub module
 
 import ./merging
+import ./methods { Route }
 import ./shapes
 import ./views { Axis }
 
@@ -28,6 +29,17 @@ StepError is Shown {
   }
 }
 
+pub type Buffer = source | target
+
+// A buffer doesn't have the number of elements that its shape calls for.
+pub data SizeError { buffer: Buffer, size: Int, expected: Int }
+
+SizeError is Shown {
+  fn text(self) -> Text {
+    "the {@buffer} has {@size} elements, but the plan needs {@expected}"
+  }
+}
+
 // A chain of steps, folded into one pass over an array. It holds no elements, and suits any type.
 pub type Plan {
   pub readonly source_shape: List<Int>,
@@ -36,8 +48,9 @@ pub type Plan {
   pub readonly count: Int,
   // True if the result has all of the source's elements in the same order. Its shape may differ.
   pub readonly moves_nothing: Bool,
-  // This has no axes if the result is empty.
+  // If the result is empty, there are no axes and no route.
   merged: List<Axis>,
+  route: Route?,
 }
 
 // Plans the steps, in order, for an array of this shape.
@@ -61,7 +74,48 @@ pub fn plan(source_shape: [Int], steps: [Step]) -> Plan fails ShapeError | StepE
     merging.is_identity(merged, source_count)
   }
 
-  Plan { source_shape, source_count, shape, count, moves_nothing, merged }
+  route = if count == 0 { none } else { some(Route(merged)) }
+  Plan { source_shape, source_count, shape, count, moves_nothing, merged, route }
+}
+
+// Replaces the array with the result. If the plan moves nothing, the list isn't touched.
+pub fn Plan.apply<T: Plain>(self, edit array: List<T>) fails SizeError {
+  claim fails == (old array.size != @source_count)
+  claim if fails or @moves_nothing { identical(array, old array) }
+
+  @check_source(array.size)
+  if not @moves_nothing { array = @apply_to_copy(array) }
+}
+
+// Returns the result as a new list.
+pub fn Plan.apply_to_copy<T: Plain>(self, source: [T]) -> List<T> fails SizeError {
+  claim fails == (source.size != @source_count)
+
+  @check_source(source.size)
+  if @count == 0 { return [] }
+  var target = List.filled(@count, source[0])
+  @apply_into(source, edit target)
+  target
+}
+
+// Writes the result over the target, which is the fastest way to apply a plan many times.
+pub fn Plan.apply_into<T: Plain>(self, source: [T], edit target: [T]) fails SizeError {
+  claim fails == (source.size != @source_count or target.size != @count)
+  claim if fails { identical(target, old target) }
+  claim never allocates
+
+  @check_source(source.size)
+  if target.size != @count {
+    fail SizeError { buffer: :target, size: target.size, expected: @count }
+  }
+
+  if @route is some(route) { route.run(source, edit target) }
+}
+
+fn Plan.check_source(self, size: Int) fails SizeError {
+  if size != @source_count {
+    fail SizeError { buffer: :source, size, expected: @source_count }
+  }
 }
 
 // Returns the position in the source of the element that lands at this position in the result.
@@ -80,8 +134,10 @@ pub fn Plan.source_index(self, index: Int) -> Int {
 pub Plan is Shown {
   fn text(self) -> Text {
     var text = "{@source_shape} -> {@shape}"
-    if @moves_nothing or @count == 0 { return text + "\n  nothing to move" }
+    if @moves_nothing { return text + ": nothing to move" }
+    route = @route else return text + ": nothing is kept"
 
+    text.add(": {route.method}")
     text.add("\n  start at element {@source_index(0)}")
     for axis in @merged { text.add("\n  axis of {axis.length}, stride {axis.stride}") }
     text

@@ -25,7 +25,7 @@ test "nothing overflows in planning an array whose count only just fits" (seed: 
   shapes = model.shapes_along(shape, steps)
 
   expect made.shape == shapes[steps.size]
-  expect "{made}".starts_with("{shape} -> {made.shape}\n")
+  expect "{made}".starts_with("{shape} -> {made.shape}: ")
   if made.count == 0 { return }
   for i in [0, rng.below(made.count), made.count - 1] {
     expect made.source_index(i) == model.source_index(shapes, steps, i)
@@ -60,12 +60,53 @@ test "a refusal names the step and the shape that it met" {
     == "step 1, slice(1, 0, 9), doesn't fit the shape [9, 2]: it needs 0 <= start <= end <= the axis's length"
 }
 
-test "a plan prints its merged axes" {
+test "a plan prints its method and its merged axes" {
   expect "{plan([4, 5, 3], [:permute([2, 0, 1]), :reverse(0)])}" == """
-    [4, 5, 3] -> [3, 4, 5]
+    [4, 5, 3] -> [3, 4, 5]: gather single elements
       start at element 2
       axis of 3, stride -1
       axis of 20, stride 3
     """
-  expect "{plan([4, 5], [:reverse(0), :reverse(0)])}" == "[4, 5] -> [4, 5]\n  nothing to move"
+  expect "{plan([4, 5], [:reverse(0), :reverse(0)])}" == "[4, 5] -> [4, 5]: nothing to move"
+  expect "{plan([4, 5], [:slice(1, 2, 2)])}" == "[4, 5] -> [4, 0]: nothing is kept"
+}
+
+test "each way of applying a plan puts every element where the model does" (seed: u64) {
+  var rng = random.new(seed)
+  shape = chains.any_shape(edit rng, small_lengths, 300)
+  steps = chains.any_chain(edit rng, shape)
+  made = plan(shape, steps)
+  expected = model.source_indexes(shape, steps)
+
+  var array = List.filled_by(made.source_count, i => i), target = List.filled(made.count, -1)
+  expect made.apply_to_copy(array) == expected
+  made.apply_into(array, edit target)
+  expect target == expected
+  made.apply(edit array)
+  expect array == expected
+}
+
+data Complex { re: F64, im: F64 }
+
+test "one plan serves many arrays, of any plain type" {
+  made = plan([2, 3], [:swap(0, 1)])
+  expect made.apply_to_copy("abcdef".bytes) == "adbecf".bytes
+  expect made.apply_to_copy("uvwxyz".bytes) == "uxvywz".bytes
+  numbers = List.filled_by(6, i => Complex { re: F64(i), im: -1.0 })
+  expect made.apply_to_copy(numbers).map(n => n.re) == [0.0, 3.0, 1.0, 4.0, 2.0, 5.0]
+}
+
+test "a buffer of the wrong size is refused, and nothing is written" {
+  made = plan([2, 2], [:reverse(1), :slice(0, 0, 1)])
+  var three: List<Int> = [7, 8, 9]
+  expect made.apply(edit three) fails SizeError { buffer: :source, size: 3, expected: 4 }
+  expect made.apply_to_copy([1, 2, 3, 4, 5]) fails SizeError { buffer: :source, size: 5, .. }
+  expect made.apply_into([1, 2, 3, 4], edit three) fails SizeError {
+    buffer: :target,
+    expected: 2,
+    ..,
+  }
+
+  expect plan([2], []).apply(edit three) fails SizeError { buffer: :source, .. }
+  expect three == [7, 8, 9]
 }

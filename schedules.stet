@@ -71,7 +71,6 @@ pub fn Schedule.each_batch(self, visit: fn(Offsets)) {
   each_start(@batches.loops, @batches.origin, visit)
 }
 
-// This recurses once for each loop. Each at least doubles the element count, so there are under 63.
 fn each_start(loops: [Loop], origin: Offsets, visit: fn(Offsets)) {
   claim terminates
 
@@ -80,6 +79,8 @@ fn each_start(loops: [Loop], origin: Offsets, visit: fn(Offsets)) {
     index = axis.start(pass)
     source = origin.source + index * axis.source_stride
     target = origin.target + index * axis.target_stride
+
+    // allow(deep-input): each loop at least doubles the element count, so there are at most 62.
     each_start(loops[1..], Offsets { source, target }, visit)
   }
 }
