@@ -47,7 +47,55 @@ pub fn Nest.new(view: [Axis]) -> Nest {
   Nest { origin: Offsets { source: view.sum(axis => axis.first), target: 0 }, loops }
 }
 
-pub type Schedule { batches: Nest, pub readonly batch: List<Offsets> }
+// Where a batch's pieces are, from its origin. The bounds let a kernel check a whole batch against
+// its buffers at once, and then move each piece with no checks.
+type Layout { pieces: List<Offsets>, lowest: Offsets, highest: Offsets }
+  where every piece in pieces {
+    lowest.source <= piece.source <= highest.source
+      and lowest.target <= piece.target <= highest.target
+  }
+
+fn Layout.new(loops: [Loop]) -> Layout {
+  zero = Offsets { source: 0, target: 0 }
+  var pieces = List<Offsets>(), lowest = zero, highest = zero
+  each_start(loops, zero, piece => {
+    pieces.push(piece)
+    lowest = Offsets {
+      source: min(lowest.source, piece.source),
+      target: min(lowest.target, piece.target),
+    }
+
+    highest = Offsets {
+      source: max(highest.source, piece.source),
+      target: max(highest.target, piece.target),
+    }
+  })
+
+  // allow(slow-guard): the bounds are checked once, as a plan is made.
+  Layout { pieces, lowest, highest }
+}
+
+pub type Batch { origin: Offsets, layout: read Layout }
+
+// Whether the source has every position from `first` to `last`, counted from each piece's own.
+pub inline fn Batch.can_read(self, first: Int, last: Int, source_size: Size) -> Bool {
+  @origin.source + @layout.lowest.source + first >= 0
+    and @origin.source + @layout.highest.source + last < source_size
+}
+
+pub inline fn Batch.can_write(self, first: Int, last: Int, target_size: Size) -> Bool {
+  @origin.target + @layout.lowest.target + first >= 0
+    and @origin.target + @layout.highest.target + last < target_size
+}
+
+// Visits each piece's position in the source, and in the target.
+pub inline fn Batch.each_piece(self, visit: fn(Int, Int)) {
+  for piece in @layout.pieces {
+    visit(@origin.source + piece.source, @origin.target + piece.target)
+  }
+}
+
+pub type Schedule { batches: Nest, layout: Layout }
 
 // Each loop's width is how much of its axis one piece covers.
 pub fn Schedule.new(nest: Nest, max_pieces: Int) -> Schedule {
@@ -61,14 +109,11 @@ pub fn Schedule.new(nest: Nest, max_pieces: Int) -> Schedule {
   }
 
   inner.sort_by(axis => -axis.distance(1))
-  var batch = List<Offsets>()
-  each_start(inner, Offsets { source: 0, target: 0 }, offsets => batch.push(offsets))
-  Schedule { batches: Nest { origin: nest.origin, loops: outer }, batch }
+  Schedule { batches: Nest { origin: nest.origin, loops: outer }, layout: Layout(inner) }
 }
 
-// Visits the origin of each batch.
-pub fn Schedule.each_batch(self, visit: fn(Offsets)) {
-  each_start(@batches.loops, @batches.origin, visit)
+pub fn Schedule.each_batch(self, visit: fn(Batch)) {
+  each_start(@batches.loops, @batches.origin, origin => visit(Batch { origin, layout: @layout }))
 }
 
 fn each_start(loops: [Loop], origin: Offsets, visit: fn(Offsets)) {

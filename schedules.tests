@@ -16,12 +16,9 @@ fn times_covered(shape: [Int], widths: [Int], max_pieces: Int) -> List<Int> {
   schedule = Schedule(nest, max_pieces)
 
   var times = List.filled(shapes.element_count(shape), 0)
-  schedule.each_batch(origin => {
-    for offsets in schedule.batch {
-      start = Offsets { source: 0, target: origin.target + offsets.target }
-      each_start(piece, start, element => { times[element.target] += 1 })
-    }
-  })
+  schedule.each_batch(batch => batch.each_piece((source, target) => {
+    each_start(piece, Offsets { source, target }, element => { times[element.target] += 1 })
+  }))
 
   times
 }
@@ -40,8 +37,8 @@ test "overlaps add little work" {
 
 test "a batch of many short axes takes those that are innermost in either array" {
   schedule = Schedule(Nest(views.dense(List.filled(12, 2)).reversed()), 16)
-  expect schedule.batch.map(offsets => offsets.source % 1024).sorted()
+  expect schedule.layout.pieces.map(offsets => offsets.source % 1024).sorted()
     == [0, 1, 2, 3].flat_map(n => List.filled(4, n))
-  expect schedule.batch.map(offsets => offsets.target % 1024).sorted()
+  expect schedule.layout.pieces.map(offsets => offsets.target % 1024).sorted()
     == [0, 1, 2, 3].flat_map(n => List.filled(4, n))
 }
