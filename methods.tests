@@ -28,3 +28,25 @@ test "a single element is a block" {
   expect checked_method([3, 3], [:slice(0, 2, 3), :reverse(1), :every_nth(1, 3)])
     == "copy blocks of 1"
 }
+
+test "tiles cover sizes that they don't divide" {
+  rows = each(4, 5, 7, 8, 9, 15, 16, 17, 31, 33)
+  columns = each(5, 8, 15, 16, 17, 32, 35)
+  shorter = min(rows, columns)
+  side = if shorter >= 16 { 16 } else if shorter >= 8 { 8 } else { 4 }
+  expect checked_method([rows, columns], [:swap(0, 1)]) == "transpose tiles of {side}x{side}"
+}
+
+test "tiles follow reversals and slices of either axis, and an axis between them" {
+  var steps: List<Step> = [:slice(0, 1, 19), :slice(2, 2, 19), :swap(0, 2)]
+  for axis in 0..3 {
+    if each(false, true) { steps.push(:reverse(axis)) }
+  }
+
+  expect checked_method([19, 2, 20], steps) == "transpose tiles of 16x16"
+}
+
+test "a view that's too small for a tile, or has no contiguous axis, is gathered" {
+  expect checked_method([50, 3, 3], [:swap(1, 2), :reverse(1)]) == "gather single elements"
+  expect checked_method([6, 30], [:every_nth(1, 5), :swap(0, 1)]) == "gather single elements"
+}

@@ -47,6 +47,14 @@ pub fn Nest.new(view: [Axis]) -> Nest {
   Nest { origin: Offsets { source: view.sum(axis => axis.first), target: 0 }, loops }
 }
 
+// Makes a loop start at its other end. The same elements go to the same places.
+pub fn Nest.turn_around(edit self, k: Int) {
+  edit axis = @loops[k]
+  @origin.source += (axis.length - 1) * axis.source_stride
+  @origin.target += (axis.length - 1) * axis.target_stride
+  (axis.source_stride, axis.target_stride) = (-axis.source_stride, -axis.target_stride)
+}
+
 // Where a batch's pieces are, from its origin. The bounds let a kernel check a whole batch against
 // its buffers at once, and then move each piece with no checks.
 type Layout { pieces: List<Offsets>, lowest: Offsets, highest: Offsets }
