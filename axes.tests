@@ -62,7 +62,7 @@ test "a refusal names the step and the shape that it met" {
 
 test "a plan prints its method and its merged axes" {
   expect "{plan([4, 5, 3], [:permute([2, 0, 1]), :reverse(0)])}" == """
-    [4, 5, 3] -> [3, 4, 5]: gather single elements
+    [4, 5, 3] -> [3, 4, 5]: gather runs of 20
       start at element 2
       axis of 3, stride -1
       axis of 20, stride 3

@@ -1,6 +1,44 @@
-// The method for views that have nothing for vectors to work on.
+// Gathers, for views whose elements are spaced apart in the source.
 
 import ./schedules { Batch }
+
+// Elements that are `stride` apart in the source, and adjacent in the target.
+pub data Spaced { length: Int, stride: Int }
+
+// Whether vectors can load a stretch of the source and shuffle the wanted elements out of it.
+// That's how an image is split into its channels.
+pub fn is_close(stride: Int) -> Bool { 2 <= stride.abs() <= 4 }
+
+pub fn gather_runs<T: Plain>(batch: Batch, run: Spaced, source: [T], edit target: [T]) {
+  match run.stride {
+    2 | -2 => gather_close<T, 2>(batch, run, source, edit target)
+    3 | -3 => gather_close<T, 3>(batch, run, source, edit target)
+    4 | -4 => gather_close<T, 4>(batch, run, source, edit target)
+    else => gather_far(batch, run, source, edit target)
+  }
+}
+
+simd fn gather_close<T: Plain, gap>(batch: Batch, run: Spaced, source: [T], edit target: [T]) {
+  length: Size = run.length
+  reach = (length - 1) * gap
+  batch.each_piece((from, to) => {
+    edit wanted = target[to..][..length]
+    if run.stride > 0 {
+      stretch = source[from..][..reach + 1]
+      for k in 0..length { wanted[k] = stretch[k * gap] }
+    } else {
+      stretch = source[from - reach..][..reach + 1]
+      for k in 0..length { wanted[k] = stretch[reach - k * gap] }
+    }
+  })
+}
+
+fn gather_far<T: Plain>(batch: Batch, run: Spaced, source: [T], edit target: [T]) {
+  batch.each_piece((from, to) => {
+    edit wanted = target[to..][..run.length]
+    for k in 0..wanted.size { wanted[k] = source[from + k * run.stride] }
+  })
+}
 
 pub fn move_elements<T: Plain>(batch: Batch, source: [T], edit target: [T]) {
   require batch.can_read(0, 0, source.size), batch.can_write(0, 0, target.size)

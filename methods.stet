@@ -1,6 +1,6 @@
 // Chooses how to copy a view, and runs the kernel for that method.
 
-import ./gathers
+import ./gathers { Spaced }
 import ./runs
 import ./schedules { Loop, Nest, Schedule }
 import ./tiles { Tile }
@@ -11,7 +11,8 @@ pub type Method =
   | copy_block(Int)     // A run of this many elements.
   | reverse_block(Int)  // The same, backward.
   | transpose(Tile)
-  | gather  // One element.
+  | gather(Spaced)
+  | move_element
 
 pub Method is Shown {
   fn text(self) -> Text {
@@ -19,7 +20,8 @@ pub Method is Shown {
       :copy_block(length) => "copy blocks of {length}"
       :reverse_block(length) => "reverse blocks of {length}"
       :transpose(tile) => "transpose tiles of {tile.side}x{tile.side}"
-      :gather => "gather single elements"
+      :gather(run) => "gather runs of {run.length}"
+      :move_element => "move single elements"
     }
   }
 }
@@ -39,15 +41,18 @@ pub fn Route.new(view: [Axis]) -> Route {
 // Returns the best method, and widens the loops that its piece spans.
 fn choose(edit nest: Nest) -> Method {
   last = nest.loops.size - 1
-  contiguous = nest.loops.find_where(axis => axis.source_stride.abs() == 1) else return :gather
-  if contiguous == last { return as_blocks(edit nest.loops[last]) }
+  inner = nest.loops[last]
+  if inner.source_stride.abs() == 1 { return as_blocks(edit nest.loops[last]) }
+  if gathers.is_close(inner.source_stride) and inner.length >= 32 {
+    return as_gather(edit nest.loops[last], 2048)
+  }
 
-  if nest.loops[contiguous].source_stride == -1 { nest.turn_around(contiguous) }
-  nest.loops.edit_two(
-    contiguous,
-    last,
-    (across, inner) => as_tiles(edit across, edit inner) else :gather,
-  )
+  if nest.loops.find_where(axis => axis.source_stride.abs() == 1) is some(across) {
+    if nest.loops[across].source_stride == -1 { nest.turn_around(across) }
+    if nest.loops.edit_two(across, last, as_tiles) is some(method) { return method }
+  }
+
+  if inner.length >= 8 { as_gather(edit nest.loops[last], 128) } else { :move_element }
 }
 
 fn as_blocks(edit inner: Loop) -> Method {
@@ -62,11 +67,19 @@ fn as_tiles(edit across: Loop, edit inner: Loop) -> Method? {
   :transpose(Tile { side, source_stride: inner.source_stride, target_stride: across.target_stride })
 }
 
+// A run is kept short enough that the source it spans is still in the cache for the next one, which
+// may want the elements in between.
+fn as_gather(edit inner: Loop, max_length: Int) -> Method {
+  inner.width = schedules.even_share(inner.length, max_length)
+  :gather(Spaced { length: inner.width, stride: inner.source_stride })
+}
+
 pub fn Route.run<T: Plain>(self, source: [T], edit target: [T]) {
   @schedule.each_batch(batch => match @method {
     :copy_block(length) => runs.copy_runs(batch, length, source, edit target)
     :reverse_block(length) => runs.reverse_runs(batch, length, source, edit target)
     :transpose(tile) => tiles.transpose(batch, tile, source, edit target)
-    :gather => gathers.move_elements(batch, source, edit target)
+    :gather(run) => gathers.gather_runs(batch, run, source, edit target)
+    :move_element => gathers.move_elements(batch, source, edit target)
   })
 }

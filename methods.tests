@@ -46,7 +46,22 @@ test "tiles follow reversals and slices of either axis, and an axis between them
   expect checked_method([19, 2, 20], steps) == "transpose tiles of 16x16"
 }
 
-test "a view that's too small for a tile, or has no contiguous axis, is gathered" {
-  expect checked_method([50, 3, 3], [:swap(1, 2), :reverse(1)]) == "gather single elements"
-  expect checked_method([6, 30], [:every_nth(1, 5), :swap(0, 1)]) == "gather single elements"
+test "spaced elements are gathered, in either direction" {
+  gap = each(2..=6)
+  length = each(8, 32, 33, 100)
+  var steps: List<Step> = [:slice(1, gap - 1, gap)]
+  if each(false, true) { steps.push(:reverse(0)) }
+  expect checked_method([length, gap], steps) == "gather runs of {length}"
+}
+
+test "an image is split into channels by gathering, a part at a time" {
+  expect checked_method([3, 683, each(2, 3, 4)], [:permute([2, 0, 1])]) == "gather runs of 1025"
+  expect checked_method([40, 4], [:slice(1, 0, 3), :reverse(1), :swap(0, 1)]) == "gather runs of 40"
+}
+
+test "short axes that suit nothing else are moved an element at a time" {
+  expect checked_method([50, 3, 3], [:swap(1, 2), :reverse(1)]) == "move single elements"
+  expect checked_method([6, 30], [:every_nth(1, 5), :swap(0, 1)]) == "move single elements"
+  backward = List.filled_by(11, k => 10 - k)
+  expect checked_method(List.filled(11, 2), [:permute(backward)]) == "move single elements"
 }
