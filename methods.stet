@@ -1,6 +1,7 @@
 // Chooses how to copy a view, and runs the kernel for that method.
 
 import ./gathers { Spaced }
+import ./pixels { Line, Planes }
 import ./runs
 import ./schedules { Loop, Nest, Schedule }
 import ./tiles { Tile }
@@ -11,6 +12,8 @@ pub type Method =
   | copy_block(Int)     // A run of this many elements.
   | reverse_block(Int)  // The same, backward.
   | transpose(Tile)
+  | join_channels(Planes)
+  | reverse_pixels(Line)
   | gather(Spaced)
   | move_element
 
@@ -20,6 +23,9 @@ pub Method is Shown {
       :copy_block(length) => "copy blocks of {length}"
       :reverse_block(length) => "reverse blocks of {length}"
       :transpose(tile) => "transpose tiles of {tile.side}x{tile.side}"
+      :join_channels(planes) => "join {planes.channels} channels"
+      :reverse_pixels(line) if line.is_mirrored => "mirror pixels of {line.channels} channels"
+      :reverse_pixels(line) => "reverse the {line.channels} channels of each pixel"
       :gather(run) => "gather runs of {run.length}"
       :move_element => "move single elements"
     }
@@ -42,6 +48,7 @@ pub fn Route.new(view: [Axis]) -> Route {
 fn choose(edit nest: Nest) -> Method {
   last = nest.loops.size - 1
   inner = nest.loops[last]
+  if last > 0 and nest.loops.edit_two(last - 1, last, as_pixels) is some(method) { return method }
   if inner.source_stride.abs() == 1 { return as_blocks(edit nest.loops[last]) }
   if gathers.is_close(inner.source_stride) and inner.length >= 32 {
     return as_gather(edit nest.loops[last], 2048)
@@ -58,6 +65,25 @@ fn choose(edit nest: Nest) -> Method {
 fn as_blocks(edit inner: Loop) -> Method {
   inner.width = inner.length
   if inner.source_stride == 1 { :copy_block(inner.length) } else { :reverse_block(inner.length) }
+}
+
+// Takes the target's last two axes as pixels and their channels.
+fn as_pixels(edit line: Loop, edit channels: Loop) -> Method? {
+  if line.length < pixels.group or not pixels.is_channel_count(channels.length) { return none }
+
+  if line.source_stride == 1 {
+    (line.width, channels.width) = (pixels.group, channels.length)
+    return :join_channels(Planes { channels: channels.length, stride: channels.source_stride })
+  }
+
+  // If the two ran in the same direction, they'd have been merged.
+  if channels.source_stride.abs() == 1 and line.source_stride.abs() == channels.length {
+    (line.width, channels.width) = (line.length, channels.length)
+    is_mirrored = line.source_stride < 0
+    return :reverse_pixels(Line { pixels: line.length, channels: channels.length, is_mirrored })
+  }
+
+  none
 }
 
 // `across` is contiguous in the source, and `inner` in the target.
@@ -79,6 +105,8 @@ pub fn Route.run<T: Plain>(self, source: [T], edit target: [T]) {
     :copy_block(length) => runs.copy_runs(batch, length, source, edit target)
     :reverse_block(length) => runs.reverse_runs(batch, length, source, edit target)
     :transpose(tile) => tiles.transpose(batch, tile, source, edit target)
+    :join_channels(planes) => pixels.join(batch, planes, source, edit target)
+    :reverse_pixels(line) => pixels.reverse(batch, line, source, edit target)
     :gather(run) => gathers.gather_runs(batch, run, source, edit target)
     :move_element => gathers.move_elements(batch, source, edit target)
   })

@@ -34,7 +34,13 @@ test "tiles cover sizes that they don't divide" {
   columns = each(5, 8, 15, 16, 17, 32, 35)
   shorter = min(rows, columns)
   side = if shorter >= 16 { 16 } else if shorter >= 8 { 8 } else { 4 }
-  expect checked_method([rows, columns], [:swap(0, 1)]) == "transpose tiles of {side}x{side}"
+  method = if rows == 4 and columns >= 32 {
+    "join 4 channels"
+  } else {
+    "transpose tiles of {side}x{side}"
+  }
+
+  expect checked_method([rows, columns], [:swap(0, 1)]) == method
 }
 
 test "tiles follow reversals and slices of either axis, and an axis between them" {
@@ -64,4 +70,24 @@ test "short axes that suit nothing else are moved an element at a time" {
   expect checked_method([6, 30], [:every_nth(1, 5), :swap(0, 1)]) == "move single elements"
   backward = List.filled_by(11, k => 10 - k)
   expect checked_method(List.filled(11, 2), [:permute(backward)]) == "move single elements"
+}
+
+test "channels are joined into pixels" {
+  channels = each(2..=4)
+  var steps: List<Step> = [:permute([1, 2, 0])]
+  if each(false, true) { steps.push(:reverse(2)) }
+  if each(false, true) { steps.push(:reverse(0)) }
+  expect checked_method([channels, 2, each(32, 33, 70)], steps) == "join {channels} channels"
+}
+
+test "pixels are mirrored, or have their channels reversed" {
+  channels = each(2..=4)
+  shape = [2, each(32, 33, 70), channels]
+  expect checked_method(shape, [:reverse(1)]) == "mirror pixels of {channels} channels"
+  expect checked_method(shape, [:reverse(2)]) == "reverse the {channels} channels of each pixel"
+}
+
+test "pixels with a gap between them are moved as blocks" {
+  expect checked_method([40, 4], [:slice(1, 0, 3), :reverse(0)]) == "copy blocks of 3"
+  expect checked_method([40, 4], [:slice(1, 1, 4), :reverse(1)]) == "reverse blocks of 3"
 }
