@@ -24,12 +24,17 @@ pub fn reverse_runs<T: Plain>(batch: Batch, length: Size, source: [T], edit targ
   }
 }
 
+// When short runs are scattered, as in a rotated image, a batch writes to too many rows for the
+// processor to follow. This far along each row is where a later batch will write.
+const runs_ahead = 64
+
 // A short run is two rows of n elements, one from each end, which may overlap.
 simd fn copy_short<T: Plain, n>(batch: Batch, length: Size, source: [T], edit target: [T]) {
   require n <= length <= 2 * n
   require batch.can_read(0, length - 1, source.size), batch.can_write(0, length - 1, target.size)
 
   batch.each_piece((from, to) => {
+    target.prefetch(to +% runs_ahead * length)
     copy_row<T, n>(source, from, edit target, to)
     copy_row<T, n>(source, from + length - n, edit target, to + length - n)
   })
@@ -40,6 +45,7 @@ simd fn reverse_short<T: Plain, n>(batch: Batch, length: Size, source: [T], edit
   require batch.can_read(1 - length, 0, source.size), batch.can_write(0, length - 1, target.size)
 
   batch.each_piece((from, to) => {
+    target.prefetch(to +% runs_ahead * length)
     reverse_row<T, n>(source, from, edit target, to)
     reverse_row<T, n>(source, from - length + n, edit target, to + length - n)
   })

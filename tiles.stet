@@ -27,9 +27,18 @@ simd fn transpose_tiles<T: Plain, n>(batch: Batch, tile: Tile, source: [T], edit
   source_stride: Stride = tile.source_stride
   target_stride: Stride = tile.target_stride
   batch.each_piece((from, to) => {
-    for i in 0..n { target.prefetch(to +% i * target_stride +% 2 * n) }
+    prefetch_tile<T, n>(target, to +% 2 * n, target_stride)
     transpose_tile<T, n>(source, from, source_stride, edit target, to, target_stride)
   })
+}
+
+// The processor can't follow this many rows by itself, and waiting for them would take most of the
+// time. A cache line holds only 8 elements of 8 bytes, so a row may need two. Positions that wrap
+// or are out of range do no harm.
+inline fn prefetch_tile<T: Plain, n>(items: [T], first: Int, stride: Stride) {
+  for i in 0..n {
+    for k in 0..n by 8 { items.prefetch(first +% i * stride +% k) }
+  }
 }
 
 // The compiler turns the middle loop into vector shuffles, whatever the width of an element.
