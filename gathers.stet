@@ -6,14 +6,17 @@ import ./schedules { Batch }
 pub data Spaced { length: Int, stride: Int }
 
 // Whether vectors can load a stretch of the source and shuffle the wanted elements out of it.
-// That's how an image is split into its channels.
-pub fn is_close(stride: Int) -> Bool { 2 <= stride.abs() <= 4 }
+// That's how an image is split into its channels. From a stride of 8 on, tiles do that better.
+pub fn is_close(stride: Int) -> Bool { 2 <= stride.abs() <= 7 }
 
 pub fn gather_runs<T: Plain>(batch: Batch, run: Spaced, source: [T], edit target: [T]) {
   match run.stride {
     2 | -2 => gather_close<T, 2>(batch, run, source, edit target)
     3 | -3 => gather_close<T, 3>(batch, run, source, edit target)
     4 | -4 => gather_close<T, 4>(batch, run, source, edit target)
+    5 | -5 => gather_close<T, 5>(batch, run, source, edit target)
+    6 | -6 => gather_close<T, 6>(batch, run, source, edit target)
+    7 | -7 => gather_close<T, 7>(batch, run, source, edit target)
     else => gather_far(batch, run, source, edit target)
   }
 }

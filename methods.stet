@@ -35,6 +35,13 @@ pub Method is Shown {
 // A batch's offsets take 16 bytes a piece, and should leave most of the first-level cache free.
 const max_pieces = 1024
 
+// A gathered run has to be long enough to pay for its loop. It's also kept short enough that the
+// source it spans is still in the cache for the next run, which may want the elements in between.
+const min_run = 8
+const min_vector_run = 32
+const max_close_run = 2048
+const max_far_run = 128
+
 pub type Route { pub readonly method: Method, schedule: Schedule }
 
 // The view has to be merged, and not empty.
@@ -50,8 +57,8 @@ fn choose(edit nest: Nest) -> Method {
   inner = nest.loops[last]
   if last > 0 and nest.loops.edit_two(last - 1, last, as_pixels) is some(method) { return method }
   if inner.source_stride.abs() == 1 { return as_blocks(edit nest.loops[last]) }
-  if gathers.is_close(inner.source_stride) and inner.length >= 32 {
-    return as_gather(edit nest.loops[last], 2048)
+  if gathers.is_close(inner.source_stride) and inner.length >= min_vector_run {
+    return as_gather(edit nest.loops[last], max_close_run)
   }
 
   if nest.loops.find_where(axis => axis.source_stride.abs() == 1) is some(across) {
@@ -59,7 +66,8 @@ fn choose(edit nest: Nest) -> Method {
     if nest.loops.edit_two(across, last, as_tiles) is some(method) { return method }
   }
 
-  if inner.length >= 8 { as_gather(edit nest.loops[last], 128) } else { :move_element }
+  if inner.length < min_run { return :move_element }
+  as_gather(edit nest.loops[last], max_far_run)
 }
 
 fn as_blocks(edit inner: Loop) -> Method {
@@ -69,15 +77,16 @@ fn as_blocks(edit inner: Loop) -> Method {
 
 // Takes the target's last two axes as pixels and their channels.
 fn as_pixels(edit line: Loop, edit channels: Loop) -> Method? {
-  if line.length < pixels.group or not pixels.is_channel_count(channels.length) { return none }
+  if line.length < pixels.group { return none }
 
-  if line.source_stride == 1 {
+  if line.source_stride == 1 and channels.length <= pixels.max_joined {
     (line.width, channels.width) = (pixels.group, channels.length)
     return :join_channels(Planes { channels: channels.length, stride: channels.source_stride })
   }
 
   // If the two ran in the same direction, they'd have been merged.
-  if channels.source_stride.abs() == 1 and line.source_stride.abs() == channels.length {
+  is_packed = channels.source_stride.abs() == 1 and line.source_stride.abs() == channels.length
+  if is_packed and channels.length <= pixels.max_reversed {
     (line.width, channels.width) = (line.length, channels.length)
     is_mirrored = line.source_stride < 0
     return :reverse_pixels(Line { pixels: line.length, channels: channels.length, is_mirrored })
@@ -93,8 +102,6 @@ fn as_tiles(edit across: Loop, edit inner: Loop) -> Method? {
   :transpose(Tile { side, source_stride: inner.source_stride, target_stride: across.target_stride })
 }
 
-// A run is kept short enough that the source it spans is still in the cache for the next one, which
-// may want the elements in between.
 fn as_gather(edit inner: Loop, max_length: Int) -> Method {
   inner.width = schedules.even_share(inner.length, max_length)
   :gather(Spaced { length: inner.width, stride: inner.source_stride })

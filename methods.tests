@@ -34,8 +34,10 @@ test "tiles cover sizes that they don't divide" {
   columns = each(5, 8, 15, 16, 17, 32, 35)
   shorter = min(rows, columns)
   side = if shorter >= 16 { 16 } else if shorter >= 8 { 8 } else { 4 }
-  method = if rows == 4 and columns >= 32 {
-    "join 4 channels"
+  method = if rows < 8 and columns >= 32 {
+    "join {rows} channels"
+  } else if columns < 8 and rows >= 32 {
+    "gather runs of {rows}"
   } else {
     "transpose tiles of {side}x{side}"
   }
@@ -53,7 +55,7 @@ test "tiles follow reversals and slices of either axis, and an axis between them
 }
 
 test "spaced elements are gathered, in either direction" {
-  gap = each(2..=6)
+  gap = each(2..=9)
   length = each(8, 32, 33, 100)
   var steps: List<Step> = [:slice(1, gap - 1, gap)]
   if each(false, true) { steps.push(:reverse(0)) }
@@ -73,7 +75,7 @@ test "short axes that suit nothing else are moved an element at a time" {
 }
 
 test "channels are joined into pixels" {
-  channels = each(2..=4)
+  channels = each(2..=7)
   var steps: List<Step> = [:permute([1, 2, 0])]
   if each(false, true) { steps.push(:reverse(2)) }
   if each(false, true) { steps.push(:reverse(0)) }
@@ -87,7 +89,8 @@ test "pixels are mirrored, or have their channels reversed" {
   expect checked_method(shape, [:reverse(2)]) == "reverse the {channels} channels of each pixel"
 }
 
-test "pixels with a gap between them are moved as blocks" {
+test "pixels with many channels, or a gap between them, are moved as blocks" {
   expect checked_method([40, 4], [:slice(1, 0, 3), :reverse(0)]) == "copy blocks of 3"
   expect checked_method([40, 4], [:slice(1, 1, 4), :reverse(1)]) == "reverse blocks of 3"
+  expect checked_method([40, 5], [:reverse(0)]) == "copy blocks of 5"
 }

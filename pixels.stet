@@ -1,9 +1,11 @@
-// Methods for a target whose last axis has 2, 3 or 4 elements, like the channels of a pixel. That's
-// too short for a vector, so these work on many pixels at once.
+// Methods for a target whose last axis has only a few elements, like the channels of a pixel.
+// That's too short for a vector, so these work on many pixels at once.
 
 import ./schedules { Batch }
 
-pub fn is_channel_count(length: Int) -> Bool { 2 <= length <= 4 }
+// With more channels than these, tiles and blocks do the same jobs.
+pub const max_joined = 7
+pub const max_reversed = 4
 
 // How many pixels are joined at a time. Fewer than this are left to other methods.
 pub const group = 32
@@ -16,7 +18,10 @@ pub fn join<T: Plain>(batch: Batch, planes: Planes, source: [T], edit target: [T
     2 => join_groups<T, 2>(batch, planes.stride, source, edit target)
     3 => join_groups<T, 3>(batch, planes.stride, source, edit target)
     4 => join_groups<T, 4>(batch, planes.stride, source, edit target)
-    else => panic("a pixel has 2 to 4 channels")
+    5 => join_groups<T, 5>(batch, planes.stride, source, edit target)
+    6 => join_groups<T, 6>(batch, planes.stride, source, edit target)
+    7 => join_groups<T, 7>(batch, planes.stride, source, edit target)
+    else => panic("only 2 to {max_joined} channels are joined")
   }
 }
 
@@ -44,7 +49,7 @@ pub fn reverse<T: Plain>(batch: Batch, line: Line, source: [T], edit target: [T]
     2 => reverse_lines<T, 2>(batch, line, source, edit target)
     3 => reverse_lines<T, 3>(batch, line, source, edit target)
     4 => reverse_lines<T, 4>(batch, line, source, edit target)
-    else => panic("a pixel has 2 to 4 channels")
+    else => panic("only pixels of 2 to {max_reversed} channels are reversed")
   }
 }
 

@@ -7,7 +7,7 @@ import random
 import ../test/chains
 import ../test/model
 
-const lengths = [1, 2, 2, 3, 3, 4, 4, 5, 7, 8, 13, 16, 17, 31, 32, 33, 64, 100, 257, 531, 2500]
+const lengths = [1, 2, 2, 3, 3, 4, 4, 5, 6, 7, 8, 13, 16, 17, 31, 32, 33, 64, 100, 257, 531, 2500]
 
 // The start of each method's name. Random chains have to reach them all.
 const methods = [
@@ -21,6 +21,9 @@ const methods = [
   "join 2",
   "join 3",
   "join 4",
+  "join 5",
+  "join 6",
+  "join 7",
   "mirror pixels of 2",
   "mirror pixels of 3",
   "mirror pixels of 4",
@@ -40,6 +43,11 @@ fn main() {
   }
 
   if not unreached.is_empty() { panic("no chain reached {unreached}") }
+
+  for channels in 2..=8 {
+    _ = check([2501, channels], [:swap(0, 1)])
+    _ = check([2501, channels], [:reverse(0), :swap(0, 1)])
+  }
 
   _ = check([1080, 1920, 3], [:permute([2, 0, 1])])
   _ = check([1080, 1920, 3], [:swap(0, 1), :reverse(1)])
