@@ -1,0 +1,40 @@
+// Rearranges an array of more than 2^32 elements, where a 32-bit position would wrap, and compares
+// a sample of each result with the model. It needs 9 GB of memory, and an optimized build.
+
+import axes { Step }
+import random
+import ../test/model
+
+const shape = [37_951, 37_957, 3]
+
+fn element(i: Int) -> u8 { u8.wrap(i ^ (i >> 8) ^ (i >> 16) ^ (i >> 24) ^ (i >> 32)) }
+
+fn main() {
+  source = List.filled_by(model.count(shape), element)
+  var target = List.filled(source.size, u8(0))
+  check(shape, [:permute([2, 0, 1])], source, edit target)
+  check(shape, [:permute([1, 2, 0]), :reverse(0)], source, edit target)
+  check(shape, [:permute([1, 2, 0])], source, edit target)
+  check(shape, [:swap(0, 1)], source, edit target)
+  check(shape, [:reverse(0)], source, edit target)
+  check(shape, [:reverse(1)], source, edit target)
+  check(shape, [:reverse(0), :reverse(1), :reverse(2)], source, edit target)
+  check(shape.reversed(), [:permute([1, 2, 0])], source, edit target)
+}
+
+fn check(source_shape: [Int], steps: [Step], source: [u8], edit target: [u8]) {
+  plan = axes.plan(source_shape, steps)
+  start = Clock.monotonic()
+  plan.apply_into(source, edit target)
+  Console.print("{plan}\n  took {Clock.monotonic() - start}")
+
+  shapes = model.shapes_along(source_shape, steps)
+  var rng = random.new(1)
+  for n in 0..200_000 {
+    for i in [n, rng.below(plan.count), plan.count - 1 - n] {
+      if target[i] != element(model.source_index(shapes, steps, i)) {
+        panic("element {i} is wrong")
+      }
+    }
+  }
+}
