@@ -20,7 +20,7 @@ pub spec fn count(view: [Axis]) -> Int {
 
 // The result has at least one axis, and one of length 1 only if that's all there is.
 pub fn merge(view: [Axis]) -> List<Axis> {
-  require every axis in view { axis.length >= 1 }
+  proved require every axis in view { axis.length >= 1 }
   claim is_merged(result)
   claim count(result) == count(view)
   claim every n in 0..count(view) { position(result, n) == position(view, n) }

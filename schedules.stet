@@ -3,7 +3,8 @@
 // A copying method moves one piece at a time, such as a tile or a run of elements. Pieces that are
 // near each other, in the source or the target, make up a batch. Every batch has the same layout,
 // so a schedule lists one batch's offsets, and loops repeat that over the array. That keeps the
-// work within the cache, and costs the same for twenty short axes as for two long ones.
+// work within the cache, and spreads the cost of the loops over many pieces, however short the
+// axes.
 
 import ./views { Axis }
 
@@ -145,6 +146,8 @@ const first_growth = 16
 // Grows a batch along whichever axis reaches the nearest memory, for as long as there's room.
 fn passes_per_batch(loops: [Loop], max_pieces: Int) -> List<Int> {
   var passes = List.filled(loops.size, 1), pieces = 1
+
+  // allow(may-not-terminate): each pass adds pieces, and there's a limit on those.
   loop {
     unfinished = List.filled_by(loops.size, k => k).filter(k => passes[k] < loops[k].passes())
     nearest = unfinished.min_by(k => loops[k].distance(passes[k])) else break
