@@ -110,3 +110,40 @@ test "a buffer of the wrong size is refused, and nothing is written" {
   expect plan([2], []).apply(edit three) fails SizeError { buffer: :source, .. }
   expect three == [7, 8, 9]
 }
+
+fn refusal(shape: [Int], steps: [Step], source: [Int]) -> Text {
+  "{plan(shape, steps).apply_to_copy(source)}" catch e { "{e}" }
+}
+
+test "each refusal says what's wrong" {
+  expect refusal([2, -1], [], []) == "axis 1 has a negative length"
+  expect refusal([2], [:reverse(1)], []).ends_with(": there's no such axis")
+  expect refusal([2], [:permute([0, 0])], []).ends_with(": it has to list each axis once")
+  expect refusal([2], [:every_nth(0, -1)], []).ends_with(": its interval has to be at least 1")
+  expect refusal([2], [], [7]) == "the source has 1 elements, but the plan needs 2"
+}
+
+test "any chain followed by its opposite moves nothing" (seed: u64) {
+  var rng = random.new(seed)
+  shape = chains.any_shape(edit rng, [1, 2, 3, 17, 1000], Int.max_value())
+  var there = List<Step>(), back = List<Step>()
+  for step in chains.any_chain(edit rng, shape) {
+    match step {
+      :swap(_, _) | :reverse(_) => back.push(step)
+      :permute(order) => back.push(:permute(order.sorted_indexes((a, b) => a < b)))
+      :slice(_, _, _) | :every_nth(_, _) => continue
+    }
+
+    there.push(step)
+  }
+
+  expect plan(shape, there + back.reversed()).moves_nothing
+}
+
+test "steps made of any numbers are planned or refused, and never panic" (
+  shape: List<Int>,
+  steps: List<Step>,
+) {
+  made = plan(shape, steps) catch _ { return }
+  expect made.shape == model.shapes_along(shape, steps)[steps.size]
+}
