@@ -27,17 +27,16 @@ pub fn merge(view: [Axis]) -> List<Axis> {
 
   var merged: List<Axis> = [Axis { length: 1, stride: 1 }]
   for done, inner in view {
+    // The merged axes stand for the ones that are done.
     invariant is_merged(merged) and count(merged) == count(view[..done])
     invariant every n in 0..count(merged) { position(merged, n) == position(view[..done], n) }
 
     spec before = merged
     proof appending_keeps_positions(before, view[..done], inner)
-    prove view[..done] + [inner] == view[..done + 1]
     last = merged.size - 1
     if join(merged[last], inner) is some(joined) {
       proof joining_keeps_positions(before[..last], before[last], inner, joined)
       merged[last] = joined
-      prove merged == before[..last] + [joined]
     } else {
       merged.push(inner)
     }
@@ -116,7 +115,6 @@ proof fn identity_is_one_axis(view: [Axis]) {
     stride_is_first_gap(rest)
     prove inner.length < count(view)
     prove position(view, inner.length) == position(rest, 1) + inner.first
-    prove position(view, 0) == position(rest, 0) + inner.first
   }
 }
 

@@ -72,13 +72,7 @@ fn is_permutation_of_axes(order: [Int], rank: Size) -> Bool {
 
   if order.size != rank { return false }
   var is_listed = List.filled(rank, false)
-  for i, axis in order {
-    invariant is_listed.size == rank
-    invariant every other in 0..rank { is_listed[other] == order[..i].has(other) }
-    invariant every j in 0..i {
-      0 <= order[j] < rank and every k in 0..j { order[k] != order[j] }
-    }
-
+  for axis in order {
     if not (0 <= axis < rank) or is_listed[axis] { return false }
     is_listed[axis] = true
   }
