@@ -11,3 +11,12 @@
 3. A shape whose element count would overflow is refused, and every other shape can be planned.
 4. A step that doesn't fit the shape, or a buffer of the wrong size, is refused before anything is written.
 5. A plan can be used any number of times, on any data of its shape, and always does the same thing.
+
+## Other rules
+- Nothing is clamped or counted from the end. A slice needs `0 <= start <= end <= length`, and a negative axis is refused.
+- A slice may be empty, which makes an empty result. That plan prints "nothing is kept", and only counts as moving nothing if the source was empty too.
+- A shape with no axes has one element. There's no limit on the number of axes or steps.
+- A slice of one index keeps its axis, with length 1.
+- The source's shape is refused if it overflows, however little of it the chain keeps.
+- A `StepError` numbers steps from 0, and names the first that doesn't fit.
+- A plan runs on the caller's thread alone.
