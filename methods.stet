@@ -3,7 +3,7 @@
 import ./gathers { Spaced }
 import ./pixels { Line, Planes }
 import ./runs
-import ./schedules { Loop, Nest, Schedule }
+import ./schedules { Loop, Nest, Pace, Schedule }
 import ./tiles { Tile }
 import ./views { Axis }
 
@@ -32,8 +32,26 @@ pub Method is Shown {
   }
 }
 
+// Two batches of both arrays have to fit in the second-level cache. Within that, a transpose wants
+// its batch's rows to be as long as they can.
+const transposed_batch = 52_000
+
 // A batch's offsets take 16 bytes a piece, and should leave most of the first-level cache free.
 const max_pieces = 1024
+
+// Fewer elements than this are likely to be in the cache already.
+const min_prefetched = 200_000
+
+fn Method.pace(self, nest: Nest) -> Pace {
+  var piece = 1, count = 1
+  for axis in nest.loops { (piece, count) = (piece * axis.width, count * axis.length) }
+  if self is not :transpose(_) { return Pace { max_pieces } }
+
+  Pace {
+    max_pieces: min(transposed_batch.ceil_div(piece), max_pieces),
+    prefetch_step: if count < min_prefetched { none } else { some(8) },
+  }
+}
 
 // A gathered run has to be long enough to pay for its loop. It's also kept short enough that the
 // source it spans is still in the cache for the next run, which may want the elements in between.
@@ -48,7 +66,7 @@ pub type Route { pub readonly method: Method, schedule: Schedule }
 pub fn Route.new(view: [Axis]) -> Route {
   var nest = Nest(view)
   method = choose(edit nest)
-  Route { method, schedule: Schedule(nest, max_pieces) }
+  Route { method, schedule: Schedule(nest, method.pace(nest)) }
 }
 
 // Returns the best method, and widens the loops that its piece spans.

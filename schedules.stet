@@ -6,6 +6,7 @@
 // work within the cache, and spreads the cost of the loops over many pieces, however short the
 // axes.
 
+import ./prefetching { Cursor, Footprint }
 import ./views { Axis }
 
 // A position in the source, and the one in the target that it's copied to.
@@ -84,7 +85,9 @@ fn Layout.new(loops: [Loop]) -> Layout {
   Layout { pieces, lowest, highest }
 }
 
-pub type Batch { origin: Offsets, layout: read Layout }
+pub type Batch { origin: Offsets, layout: read Layout, next: Offsets?, footprints: read Footprints }
+
+type Footprints { source: Footprint, target: Footprint }
 
 // Whether the source has every position from `first` to `last`, counted from each piece's own.
 pub inline fn Batch.can_read(self, first: Int, last: Int, source_size: Size) -> Bool {
@@ -104,25 +107,64 @@ pub inline fn Batch.each_piece(self, visit: fn(Int, Int)) {
   }
 }
 
-pub type Schedule { batches: Nest, layout: Layout }
+// Prefetches the next batch, if `advance` is called beside each of this one's pieces.
+pub type Lookahead { source: Cursor, target: Cursor }
+
+pub inline fn Batch.lookahead(self) -> Lookahead {
+  Lookahead {
+    source: @footprints.source.cursor(@next?.source, @layout.pieces.size),
+    target: @footprints.target.cursor(@next?.target, @layout.pieces.size),
+  }
+}
+
+pub inline fn Lookahead.advance<T: Plain>(edit self, source: [T], target: [T]) {
+  @source.advance(position => source.prefetch(position))
+  @target.advance(position => target.prefetch(position))
+}
+
+// The size of a batch, and the distance between prefetches if it should have any.
+pub data Pace { max_pieces: Int, prefetch_step: prefetching.Step? = none }
+
+pub type Schedule { batches: Nest, layout: Layout, footprints: Footprints }
 
 // Each loop's width is how much of its axis one piece covers.
-pub fn Schedule.new(nest: Nest, max_pieces: Int) -> Schedule {
-  loops = nest.loops.filter(axis => axis.passes() > 1)
-  var outer = List<Loop>(), inner = List<Loop>()
-  for k, passes in passes_per_batch(loops, max_pieces) {
-    axis = loops[k]
+pub fn Schedule.new(nest: Nest, pace: Pace) -> Schedule {
+  var outer = List<Loop>(), batch = List<Loop>()
+  for k, passes in passes_per_batch(nest.loops, pace.max_pieces) {
+    axis = nest.loops[k]
     width = if passes == axis.passes() { axis.length } else { passes * axis.width }
     if width < axis.length { outer.push(Loop { ..axis, width }) }
-    if width > axis.width { inner.push(Loop { ..axis, length: width }) }
+    batch.push(Loop { ..axis, length: width })
   }
 
-  inner.sort_by(axis => -axis.distance(1))
-  Schedule { batches: Nest { origin: nest.origin, loops: outer }, layout: Layout(inner) }
+  var footprints = Footprints { source: Footprint.empty(), target: Footprint.empty() }
+  if pace.prefetch_step is some(step) and not outer.is_empty() {
+    footprints.source = Footprint(batch, step, axis => axis.source_stride)
+    footprints.target = Footprint(batch, step, axis => axis.target_stride)
+  }
+
+  batch.retain(axis => axis.width < axis.length)
+  batch.sort_by(axis => -axis.distance(1))
+  Schedule {
+    batches: Nest { origin: nest.origin, loops: outer },
+    layout: Layout(batch),
+    footprints,
+  }
 }
 
 pub fn Schedule.each_batch(self, visit: fn(Batch)) {
-  each_start(@batches.loops, @batches.origin, origin => visit(Batch { origin, layout: @layout }))
+  // A batch waits until the one after it is known.
+  var waiting: Offsets? = none
+  each_start(@batches.loops, @batches.origin, next => {
+    if waiting is some(origin) { visit(@batch(origin, next)) }
+    waiting = next
+  })
+
+  if waiting is some(origin) { visit(@batch(origin, none)) }
+}
+
+fn Schedule.batch(self, origin: Offsets, next: Offsets?) -> Batch {
+  Batch { origin, layout: @layout, next, footprints: @footprints }
 }
 
 fn each_start(loops: [Loop], origin: Offsets, visit: fn(Offsets)) {
@@ -139,25 +181,38 @@ fn each_start(loops: [Loop], origin: Offsets, visit: fn(Offsets)) {
   }
 }
 
-// A batch that covers only part of an axis starts with this many passes, and they're then evened
-// out. With fewer, the last batch's overlap could be a large share of the work.
-const first_growth = 16
-
 // Grows a batch along whichever axis reaches the nearest memory, for as long as there's room.
 fn passes_per_batch(loops: [Loop], max_pieces: Int) -> List<Int> {
   var passes = List.filled(loops.size, 1), pieces = 1
+  var unfinished = List.filled_by(loops.size, k => k)
+  unfinished.retain(k => loops[k].width < loops[k].length)
 
   // allow(may-not-terminate): each pass adds pieces, and there's a limit on those.
   loop {
-    unfinished = List.filled_by(loops.size, k => k).filter(k => passes[k] < loops[k].passes())
     nearest = unfinished.min_by(k => loops[k].distance(passes[k])) else break
-    grown = min(max(2 * passes[nearest], first_growth), loops[nearest].passes())
-    pieces = pieces / passes[nearest] * grown
-    if pieces > max_pieces { break }
+    all = loops[nearest].passes()
+
+    // It doubles, or takes the whole axis if that's only a little more.
+    wanted = if all <= passes[nearest] * 5 / 2 { all } else { 2 * passes[nearest] }
+    others = pieces / passes[nearest]
+    grown = min(wanted, max_pieces / others)
+    if grown <= passes[nearest] { break }
+    pieces = others * grown
     passes[nearest] = grown
+    unfinished.retain(k => k != nearest or grown < all)
   }
 
-  List.filled_by(loops.size, k => even_share(loops[k].passes(), passes[k]))
+  List.filled_by(loops.size, k => share_with_little_overlap(loops[k].passes(), passes[k]))
+}
+
+// The largest even share whose last part repeats at most a sixteenth of the total.
+fn share_with_little_overlap(total: Int, most: Int) -> Int {
+  for limit in reverse 2..=most {
+    share = even_share(total, limit)
+    if (share - total % share) % share <= total / 16 { return share }
+  }
+
+  1
 }
 
 // How far this many passes move, in the array where that's less.

@@ -13,7 +13,7 @@ fn times_covered(shape: [Int], widths: [Int], max_pieces: Int) -> List<Int> {
   var nest = Nest(views.dense(shape))
   for k, width in widths { nest.loops[k].width = width }
   piece = nest.loops.map(axis => Loop { ..axis, length: axis.width, width: 1 })
-  schedule = Schedule(nest, max_pieces)
+  schedule = Schedule(nest, Pace { max_pieces })
 
   var times = List.filled(shapes.element_count(shape), 0)
   schedule.each_batch(batch => batch.each_piece((source, target) => {
@@ -36,9 +36,31 @@ test "overlaps add little work" {
 }
 
 test "a batch of many short axes takes those that are innermost in either array" {
-  schedule = Schedule(Nest(views.dense(List.filled(12, 2)).reversed()), 16)
+  schedule = Schedule(Nest(views.dense(List.filled(12, 2)).reversed()), Pace { max_pieces: 16 })
   expect schedule.layout.pieces.map(offsets => offsets.source % 1024).sorted()
     == [0, 1, 2, 3].flat_map(n => List.filled(4, n))
   expect schedule.layout.pieces.map(offsets => offsets.target % 1024).sorted()
     == [0, 1, 2, 3].flat_map(n => List.filled(4, n))
+}
+
+test "each batch prefetches just what the next one moves" {
+  var nest = Nest(views.dense([24, 5, 35]).reversed())
+  if each(false, true) { nest.turn_around(0) }
+
+  var sources = Set<Int>(), targets = Set<Int>(), batches = 0
+  Schedule(nest, Pace { max_pieces: each(64, 900), prefetch_step: 1 }).each_batch(batch => {
+    var loaded = Set<Int>(), stored = Set<Int>(), ahead = batch.lookahead()
+    prefetched = (replace(edit sources, Set()), replace(edit targets, Set()))
+    batch.each_piece((from, to) => {
+      loaded.add(from)
+      stored.add(to)
+      ahead.source.advance(position => { sources.add(position) })
+      ahead.target.advance(position => { targets.add(position) })
+    })
+
+    expect batches == 0 or prefetched == (loaded, stored)
+    batches += 1
+  })
+
+  expect batches > 1 and sources.is_empty() and targets.is_empty()
 }

@@ -15,18 +15,18 @@ fn main() {
 
   var total = 0s
   for job in frames() + batches() + transposes() + recordings() {
-    total += time(job, "u8", filter, i => u8.wrap(i ^ (i >> 8)))
+    total += time(job, "u8", filter, i => u8.wrap(~i ^ (i >> 8)))
   }
 
   for job in [heads()] + volumes() + recordings() {
-    total += time(job, "u16", filter, i => u16.wrap(i))
+    total += time(job, "u16", filter, i => u16.wrap(i + 1))
   }
 
   for job in frames() + batches() + [heads()] + transposes() + volumes() + matrices() {
-    total += time(job, "F32", filter, i => F32(i))
+    total += time(job, "F32", filter, i => F32(i + 1))
   }
 
-  for job in transposes() { total += time(job, "F64", filter, i => F64(i)) }
+  for job in transposes() { total += time(job, "F64", filter, i => F64(i + 1)) }
   if "u8 10000 crops".contains(filter) { total += time_crops() }
   Console.print("{"all".pad_end(62)}{ms(total)}")
 }
