@@ -2,15 +2,15 @@
 
 import ./gathers { Spaced }
 import ./pixels { Line, Planes }
-import ./runs
+import ./runs { Block }
 import ./schedules { Loop, Nest, Pace, Schedule }
 import ./tiles { Tile }
 import ./views { Axis }
 
 // What one piece of a copy is.
 pub type Method =
-  | copy_block(Int)     // A run of this many elements.
-  | reverse_block(Int)  // The same, backward.
+  | copy_block(Block)
+  | reverse_block(Block)
   | transpose(Tile)
   | join_channels(Planes)
   | reverse_pixels(Line)
@@ -20,8 +20,8 @@ pub type Method =
 pub Method is Shown {
   fn text(self) -> Text {
     match self {
-      :copy_block(length) => "copy blocks of {length}"
-      :reverse_block(length) => "reverse blocks of {length}"
+      :copy_block(block) => "copy blocks of {block.length}"
+      :reverse_block(block) => "reverse blocks of {block.length}"
       :transpose(tile) => "transpose tiles of {tile.side}x{tile.side}"
       :join_channels(planes) => "join {planes.channels} channels"
       :reverse_pixels(line) if line.is_mirrored => "mirror pixels of {line.channels} channels"
@@ -35,6 +35,7 @@ pub Method is Shown {
 // Two batches of both arrays have to fit in the second-level cache. Within that, a transpose wants
 // its batch's rows to be as long as they can.
 const transposed_batch = 52_000
+const streamed_batch = 16_000
 
 // A batch's offsets take 16 bytes a piece, and should leave most of the first-level cache free.
 const max_pieces = 1024
@@ -42,14 +43,28 @@ const max_pieces = 1024
 // Fewer elements than this are likely to be in the cache already.
 const min_prefetched = 200_000
 
-fn Method.pace(self, nest: Nest) -> Pace {
-  var piece = 1, count = 1
-  for axis in nest.loops { (piece, count) = (piece * axis.width, count * axis.length) }
-  if self is not :transpose(_) { return Pace { max_pieces } }
+fn is_large(nest: Nest) -> Bool {
+  var count = 1
+  for axis in nest.loops { count *= axis.length }
+  count >= min_prefetched
+}
 
+// Below this, a run is a few cache lines, and its neighbors may be far away in the other array.
+const min_streamed_run = 32
+
+fn Method.pace(self, nest: Nest) -> Pace {
+  (batch, step) = match self {
+    :copy_block(block) | :reverse_block(block) if block.length > min_streamed_run =>
+      (streamed_batch, 16)
+    :copy_block(_) | :reverse_block(_) | :transpose(_) => (transposed_batch, 8)
+    else => return Pace { max_pieces }
+  }
+
+  var piece = 1
+  for axis in nest.loops { piece *= axis.width }
   Pace {
-    max_pieces: min(transposed_batch.ceil_div(piece), max_pieces),
-    prefetch_step: if count < min_prefetched { none } else { some(8) },
+    max_pieces: min(batch.ceil_div(piece), max_pieces),
+    prefetch_step: if is_large(nest) { some(step) } else { none },
   }
 }
 
@@ -74,7 +89,7 @@ fn choose(edit nest: Nest) -> Method {
   last = nest.loops.size - 1
   inner = nest.loops[last]
   if last > 0 and nest.loops.edit_two(last - 1, last, as_pixels) is some(method) { return method }
-  if inner.source_stride.abs() == 1 { return as_blocks(edit nest.loops[last]) }
+  if inner.source_stride.abs() == 1 { return as_blocks(edit nest) }
   if gathers.is_close(inner.source_stride) and inner.length >= min_vector_run {
     return as_gather(edit nest.loops[last], max_close_run)
   }
@@ -88,9 +103,12 @@ fn choose(edit nest: Nest) -> Method {
   as_gather(edit nest.loops[last], max_far_run)
 }
 
-fn as_blocks(edit inner: Loop) -> Method {
-  inner.width = inner.length
-  if inner.source_stride == 1 { :copy_block(inner.length) } else { :reverse_block(inner.length) }
+fn as_blocks(edit nest: Nest) -> Method {
+  is_prefetched = is_large(nest)
+  edit inner = nest.loops[nest.loops.size - 1]
+  inner.width = if is_prefetched { runs.piece_length(inner.length) } else { inner.length }
+  block = Block { length: inner.length, piece: inner.width }
+  if inner.source_stride == 1 { :copy_block(block) } else { :reverse_block(block) }
 }
 
 // Takes the target's last two axes as pixels and their channels.
@@ -127,8 +145,8 @@ fn as_gather(edit inner: Loop, max_length: Int) -> Method {
 
 pub fn Route.run<T: Plain>(self, source: [T], edit target: [T]) {
   @schedule.each_batch(batch => match @method {
-    :copy_block(length) => runs.copy_runs(batch, length, source, edit target)
-    :reverse_block(length) => runs.reverse_runs(batch, length, source, edit target)
+    :copy_block(block) => runs.copy_runs(batch, block.piece, source, edit target)
+    :reverse_block(block) => runs.reverse_runs(batch, block.piece, source, edit target)
     :transpose(tile) => tiles.transpose(batch, tile, source, edit target)
     :join_channels(planes) => pixels.join(batch, planes, source, edit target)
     :reverse_pixels(line) => pixels.reverse(batch, line, source, edit target)

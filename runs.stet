@@ -2,12 +2,24 @@
 
 import ./schedules { Batch }
 
+// A run of `length` elements, which is moved `piece` at a time.
+pub data Block { length: Int, piece: Int }
+
+const row_length = 32
+const max_rows = 8
+
+// How much of a run to move between prefetches.
+pub fn piece_length(length: Int) -> Int {
+  min(length, row_length * schedules.even_share(length.ceil_div(row_length), max_rows))
+}
+
 pub fn copy_runs<T: Plain>(batch: Batch, length: Size, source: [T], edit target: [T]) {
   match length {
     2..=4 => copy_short<T, 2>(batch, length, source, edit target)
     5..=8 => copy_short<T, 4>(batch, length, source, edit target)
     9..=16 => copy_short<T, 8>(batch, length, source, edit target)
     17..=32 => copy_short<T, 16>(batch, length, source, edit target)
+    33..=256 => copy_long(batch, length, source, edit target)
     else =>
       batch.each_piece((from, to) => target[to..][..length].copy_from(source[from..][..length]))
   }
@@ -24,17 +36,14 @@ pub fn reverse_runs<T: Plain>(batch: Batch, length: Size, source: [T], edit targ
   }
 }
 
-// When short runs are scattered, as in a rotated image, a batch writes to too many rows for the
-// processor to follow. This far along each row is where a later batch will write.
-const runs_ahead = 64
-
 // A short run is two rows of n elements, one from each end, which may overlap.
 simd fn copy_short<T: Plain, n>(batch: Batch, length: Size, source: [T], edit target: [T]) {
   require n <= length <= 2 * n
   require batch.can_read(0, length - 1, source.size), batch.can_write(0, length - 1, target.size)
 
+  var ahead = batch.lookahead()
   batch.each_piece((from, to) => {
-    target.prefetch(to +% runs_ahead * length)
+    ahead.advance(source, target)
     copy_row<T, n>(source, from, edit target, to)
     copy_row<T, n>(source, from + length - n, edit target, to + length - n)
   })
@@ -44,23 +53,43 @@ simd fn reverse_short<T: Plain, n>(batch: Batch, length: Size, source: [T], edit
   require n <= length <= 2 * n
   require batch.can_read(1 - length, 0, source.size), batch.can_write(0, length - 1, target.size)
 
+  var ahead = batch.lookahead()
   batch.each_piece((from, to) => {
-    target.prefetch(to +% runs_ahead * length)
+    ahead.advance(source, target)
     reverse_row<T, n>(source, from, edit target, to)
     reverse_row<T, n>(source, from - length + n, edit target, to + length - n)
   })
 }
 
-simd fn reverse_long<T: Plain>(batch: Batch, length: Size, source: [T], edit target: [T]) {
-  require length >= 32
-  require batch.can_read(1 - length, 0, source.size), batch.can_write(0, length - 1, target.size)
+simd fn copy_long<T: Plain>(batch: Batch, length: Size, source: [T], edit target: [T]) {
+  require length >= row_length
+  require batch.can_read(0, length - 1, source.size), batch.can_write(0, length - 1, target.size)
 
+  last = length - row_length
+  var ahead = batch.lookahead()
   batch.each_piece((from, to) => {
-    for done in 0..length - 32 by 32 {
-      reverse_row<T, 32>(source, from - done, edit target, to + done)
+    ahead.advance(source, target)
+    for done in 0..last by row_length {
+      copy_row<T, row_length>(source, from + done, edit target, to + done)
     }
 
-    reverse_row<T, 32>(source, from - length + 32, edit target, to + length - 32)
+    copy_row<T, row_length>(source, from + last, edit target, to + last)
+  })
+}
+
+simd fn reverse_long<T: Plain>(batch: Batch, length: Size, source: [T], edit target: [T]) {
+  require length >= row_length
+  require batch.can_read(1 - length, 0, source.size), batch.can_write(0, length - 1, target.size)
+
+  last = length - row_length
+  var ahead = batch.lookahead()
+  batch.each_piece((from, to) => {
+    ahead.advance(source, target)
+    for done in 0..last by row_length {
+      reverse_row<T, row_length>(source, from - done, edit target, to + done)
+    }
+
+    reverse_row<T, row_length>(source, from - last, edit target, to + last)
   })
 }
 

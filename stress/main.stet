@@ -49,6 +49,11 @@ fn main() {
     _ = check([2501, channels], [:reverse(0), :swap(0, 1)])
   }
 
+  for length in [5, 33, 256, 257, 1000, 70_001] {
+    _ = check([210_003 / length, length], [:reverse(0)])
+    _ = check([210_003 / length, length], [:reverse(1)])
+  }
+
   _ = check([1080, 1920, 3], [:permute([2, 0, 1])])
   _ = check([1080, 1920, 3], [:swap(0, 1), :reverse(1)])
   _ = check([2049, 3001], [:reverse(1), :swap(0, 1)])
