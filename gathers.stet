@@ -6,7 +6,7 @@ import ./schedules { Batch }
 pub data Spaced { length: Int, stride: Int }
 
 // Whether vectors can load a stretch of the source and shuffle the wanted elements out of it.
-// That's how an image is split into its channels. From a stride of 8 on, tiles do that better.
+// From a stride of 8 on, tiles do that better.
 pub fn is_close(stride: Int) -> Bool { 2 <= stride.abs() <= 7 }
 
 pub fn gather_runs<T: Plain>(batch: Batch, run: Spaced, source: [T], edit target: [T]) {

@@ -1,7 +1,8 @@
 // Chooses how to copy a view, and runs the kernel for that method.
 
 import ./gathers { Spaced }
-import ./pixels { Line, Planes }
+import ./pixels { Line }
+import ./planes { Planes }
 import ./runs { Block }
 import ./schedules { Loop, Nest, Pace, Schedule }
 import ./tiles { Tile }
@@ -13,6 +14,8 @@ pub type Method =
   | reverse_block(Block)
   | transpose(Tile)
   | join_channels(Planes)
+  | split_channels(Planes)
+  | split_mirrored(Planes)
   | reverse_pixels(Line)
   | gather(Spaced)
   | move_element
@@ -23,7 +26,9 @@ pub Method is Shown {
       :copy_block(block) => "copy blocks of {block.length}"
       :reverse_block(block) => "reverse blocks of {block.length}"
       :transpose(tile) => "transpose tiles of {tile.side}x{tile.side}"
-      :join_channels(planes) => "join {planes.channels} channels"
+      :join_channels(from) => "join {from.channels} channels"
+      :split_channels(to) => "split {to.channels} channels"
+      :split_mirrored(to) => "mirror and split {to.channels} channels"
       :reverse_pixels(line) if line.is_mirrored => "mirror pixels of {line.channels} channels"
       :reverse_pixels(line) => "reverse the {line.channels} channels of each pixel"
       :gather(run) => "gather runs of {run.length}"
@@ -57,6 +62,7 @@ fn Method.pace(self, nest: Nest) -> Pace {
     :copy_block(block) | :reverse_block(block) if block.length > min_streamed_run =>
       (streamed_batch, 16)
     :copy_block(_) | :reverse_block(_) | :transpose(_) => (transposed_batch, 8)
+    :join_channels(_) | :split_channels(_) | :split_mirrored(_) => (streamed_batch, 16)
     else => return Pace { max_pieces }
   }
 
@@ -90,17 +96,23 @@ fn choose(edit nest: Nest) -> Method {
   inner = nest.loops[last]
   if last > 0 and nest.loops.edit_two(last - 1, last, as_pixels) is some(method) { return method }
   if inner.source_stride.abs() == 1 { return as_blocks(edit nest) }
+
+  across = contiguous_loop(edit nest)
+  if across is some(k) and nest.loops.edit_two(k, last, as_planes) is some(method) { return method }
   if gathers.is_close(inner.source_stride) and inner.length >= min_vector_run {
     return as_gather(edit nest.loops[last], max_close_run)
   }
 
-  if nest.loops.find_where(axis => axis.source_stride.abs() == 1) is some(across) {
-    if nest.loops[across].source_stride == -1 { nest.turn_around(across) }
-    if nest.loops.edit_two(across, last, as_tiles) is some(method) { return method }
-  }
-
+  if across is some(k) and nest.loops.edit_two(k, last, as_tiles) is some(method) { return method }
   if inner.length < min_run { return :move_element }
   as_gather(edit nest.loops[last], max_far_run)
+}
+
+// Finds the loop that's contiguous in the source, and makes it run forward there.
+fn contiguous_loop(edit nest: Nest) -> Int? {
+  k = try nest.loops.find_where(axis => axis.source_stride.abs() == 1)
+  if nest.loops[k].source_stride < 0 { nest.turn_around(k) }
+  k
 }
 
 fn as_blocks(edit nest: Nest) -> Method {
@@ -115,20 +127,32 @@ fn as_blocks(edit nest: Nest) -> Method {
 fn as_pixels(edit line: Loop, edit channels: Loop) -> Method? {
   if line.length < pixels.group { return none }
 
-  if line.source_stride == 1 and channels.length <= pixels.max_joined {
-    (line.width, channels.width) = (pixels.group, channels.length)
+  if line.source_stride == 1 and channels.length <= planes.max_channels {
+    (line.width, channels.width) = (planes.group, channels.length)
     return :join_channels(Planes { channels: channels.length, stride: channels.source_stride })
   }
 
   // If the two ran in the same direction, they'd have been merged.
   is_packed = channels.source_stride.abs() == 1 and line.source_stride.abs() == channels.length
-  if is_packed and channels.length <= pixels.max_reversed {
+  if is_packed and channels.length <= pixels.max_channels {
     (line.width, channels.width) = (line.length, channels.length)
     is_mirrored = line.source_stride < 0
     return :reverse_pixels(Line { pixels: line.length, channels: channels.length, is_mirrored })
   }
 
   none
+}
+
+// `channels` is contiguous in the source, and `line` in the target.
+fn as_planes(edit channels: Loop, edit line: Loop) -> Method? {
+  is_mirrored = line.source_stride < 0
+  most = if is_mirrored { planes.max_mirrored } else { planes.max_channels }
+  is_packed = line.source_stride.abs() == channels.length
+  if not is_packed or channels.length > most or line.length < planes.group { return none }
+
+  (line.width, channels.width) = (planes.group, channels.length)
+  to = Planes { channels: channels.length, stride: channels.target_stride }
+  if is_mirrored { :split_mirrored(to) } else { :split_channels(to) }
 }
 
 // `across` is contiguous in the source, and `inner` in the target.
@@ -148,7 +172,9 @@ pub fn Route.run<T: Plain>(self, source: [T], edit target: [T]) {
     :copy_block(block) => runs.copy_runs(batch, block.piece, source, edit target)
     :reverse_block(block) => runs.reverse_runs(batch, block.piece, source, edit target)
     :transpose(tile) => tiles.transpose(batch, tile, source, edit target)
-    :join_channels(planes) => pixels.join(batch, planes, source, edit target)
+    :join_channels(from) => planes.join(batch, from, source, edit target)
+    :split_channels(to) => planes.split(batch, to, source, edit target)
+    :split_mirrored(to) => planes.split_mirrored(batch, to, source, edit target)
     :reverse_pixels(line) => pixels.reverse(batch, line, source, edit target)
     :gather(run) => gathers.gather_runs(batch, run, source, edit target)
     :move_element => gathers.move_elements(batch, source, edit target)

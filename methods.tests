@@ -34,10 +34,10 @@ test "tiles cover sizes that they don't divide" {
   columns = each(5, 8, 15, 16, 17, 32, 35)
   shorter = min(rows, columns)
   side = if shorter >= 16 { 16 } else if shorter >= 8 { 8 } else { 4 }
-  method = if rows < 8 and columns >= 32 {
+  method = if rows < 16 and columns >= 32 {
     "join {rows} channels"
-  } else if columns < 8 and rows >= 32 {
-    "gather runs of {rows}"
+  } else if columns < 16 and rows >= 32 {
+    "split {columns} channels"
   } else {
     "transpose tiles of {side}x{side}"
   }
@@ -62,8 +62,25 @@ test "spaced elements are gathered, in either direction" {
   expect checked_method([length, gap], steps) == "gather runs of {length}"
 }
 
-test "an image is split into channels by gathering, a part at a time" {
-  expect checked_method([3, 683, each(2, 3, 4)], [:permute([2, 0, 1])]) == "gather runs of 1025"
+test "pixels are split into channels" {
+  channels = each(2..=15)
+  var steps: List<Step> = [:permute([2, 0, 1])]
+  if each(false, true) { steps.push(:reverse(0)) }
+  if each(false, true) { steps.push(:reverse(1)) }
+  expect checked_method([2, each(32, 33, 70), channels], steps) == "split {channels} channels"
+}
+
+test "an image is split into channels, mirrored or not" {
+  channels = each(2..=4)
+  shape = [3, each(32, 33, 683), channels]
+  expect checked_method(shape, [:permute([2, 0, 1])]) == "split {channels} channels"
+  expect checked_method(shape, [:reverse(1), :permute([2, 0, 1])])
+    == "mirror and split {channels} channels"
+}
+
+test "some of an image's channels are split off by gathering, a part at a time" {
+  expect checked_method([3, 683, each(3, 4)], [:slice(2, 0, 2), :permute([2, 0, 1])])
+    == "gather runs of 1025"
   expect checked_method([40, 4], [:slice(1, 0, 3), :reverse(1), :swap(0, 1)]) == "gather runs of 40"
 }
 
@@ -75,7 +92,7 @@ test "short axes that suit nothing else are moved an element at a time" {
 }
 
 test "channels are joined into pixels" {
-  channels = each(2..=7)
+  channels = each(2..=15)
   var steps: List<Step> = [:permute([1, 2, 0])]
   if each(false, true) { steps.push(:reverse(2)) }
   if each(false, true) { steps.push(:reverse(0)) }

@@ -6,63 +6,89 @@ import ./schedules { Batch }
 // No list is longer than this, which lets rows be found with no overflow checks.
 pub type Stride = Int where -(1 << 56) <= it <= 1 << 56
 
+// The strides are from one of a piece's rows to the next. In the source, the first row is `start`
+// from the piece's position.
+pub data Rows { start: Stride = 0, source_stride: Stride, target_stride: Stride }
+
 // Each piece is `loaded` rows of the source and `stored` rows of the target, of n elements each.
-// The strides are from one row to the next. Counting row by row, stored element i is loaded element
-// pick(i). That has to depend only on sizes, so that the compiler can turn it into vector shuffles,
-// which it does for any width of element.
+// Counting row by row, stored element i is loaded element pick(i). That has to depend only on
+// sizes, so that the compiler can turn it into vector shuffles, for any width of element.
 pub inline fn shuffle<T: Plain, n, loaded, stored>(
   batch: Batch,
+  rows: Rows,
   source: [T],
-  source_stride: Stride,
   edit target: [T],
-  target_stride: Stride,
   pick: fn(Int) -> Int,
 ) {
   var ahead = batch.lookahead()
   batch.each_piece((from, to) => {
     ahead.advance(source, target)
-    shuffle_piece<T, n, loaded, stored>(
-      source,
-      from,
-      source_stride,
-      edit target,
-      to,
-      target_stride,
-      pick,
-    )
+    before = load<T, n, loaded>(source, from + rows.start, rows.source_stride)
+    store(picked<T, n, loaded, stored>(before, pick), edit target, to, rows.target_stride)
   })
 }
 
-inline fn shuffle_piece<T: Plain, n, loaded, stored>(
+// The same, but it rearranges the rows several times over before it stores them.
+pub inline fn repeat<T: Plain, n, count, times>(
+  batch: Batch,
+  rows: Rows,
   source: [T],
-  from: Size,
-  source_stride: Stride,
   edit target: [T],
-  to: Size,
-  target_stride: Stride,
   pick: fn(Int) -> Int,
 ) {
-  require has_rows(source.size, from, source_stride, loaded, n)
-  require has_rows(target.size, to, target_stride, stored, n)
+  var ahead = batch.lookahead()
+  batch.each_piece((from, to) => {
+    ahead.advance(source, target)
+    var piece = load<T, n, count>(source, from + rows.start, rows.source_stride)
+    for _ in 0..times { piece = picked<T, n, count, count>(piece, pick) }
+    store(piece, edit target, to, rows.target_stride)
+  })
+}
 
-  var before = [[source[from]; n]; loaded], after = [[source[from]; n]; stored]
-  for i in 0..loaded {
-    for k in 0..n { before[i][k] = source[from + i * source_stride + k] }
+pub inline fn load<T: Plain, n, count>(
+  source: [T],
+  first: Size,
+  stride: Stride,
+) -> [[T; n]; count] {
+  require has_rows(source.size, first, stride, count, n)
+
+  var rows = [[source[first]; n]; count]
+  for i in 0..count {
+    for k in 0..n { rows[i][k] = source[first + i * stride + k] }
   }
 
+  rows
+}
+
+pub inline fn picked<T: Plain, n, loaded, stored>(
+  before: [[T; n]; loaded],
+  pick: fn(Int) -> Int,
+) -> [[T; n]; stored] {
+  var after = [before[0]; stored]
   for i in 0..stored {
     for k in 0..n {
       after[i][k] = before[pick(i * n + k) / n][pick(i * n + k) % n]
     }
   }
 
-  for i in 0..stored {
-    for k in 0..n { target[to + i * target_stride + k] = after[i][k] }
+  after
+}
+
+pub inline fn store<T: Plain, n, count>(
+  rows: [[T; n]; count],
+  edit target: [T],
+  first: Size,
+  stride: Stride,
+) {
+  require has_rows(target.size, first, stride, count, n)
+
+  for i in 0..count {
+    for k in 0..n { target[first + i * stride + k] = rows[i][k] }
   }
 }
 
 // If the first and the last row are in the buffer, so are the others.
-pub inline fn has_rows(size: Size, first: Size, stride: Stride, rows: Int, length: Int) -> Bool {
-  last = first + (rows - 1) * stride
+inline fn has_rows(size: Size, first: Size, stride: Stride, count: Int, length: Int) -> Bool {
+  last = first + (count - 1) * stride
   first + length <= size and last >= 0 and last + length <= size
 }

@@ -1,7 +1,7 @@
 // Transposes, for views in which one axis is contiguous in the source and another in the target.
 
 import ./schedules { Batch }
-import ./shuffles { shuffle }
+import ./shuffles { Rows, shuffle }
 
 // A square whose rows are contiguous, in the source and in the target. The strides are from one row
 // to the next.
@@ -22,12 +22,6 @@ pub fn transpose<T: Plain>(batch: Batch, tile: Tile, source: [T], edit target: [
 }
 
 simd fn transpose_tiles<T: Plain, n>(batch: Batch, tile: Tile, source: [T], edit target: [T]) {
-  shuffle<T, n, n, n>(
-    batch,
-    source,
-    tile.source_stride,
-    edit target,
-    tile.target_stride,
-    i => i % n * n + i / n,
-  )
+  rows = Rows { source_stride: tile.source_stride, target_stride: tile.target_stride }
+  shuffle<T, n, n, n>(batch, rows, source, edit target, i => i % n * n + i / n)
 }

@@ -24,6 +24,9 @@ const methods = [
   "join 5",
   "join 6",
   "join 7",
+  "split 3",
+  "split 13",
+  "mirror and split",
   "mirror pixels of 2",
   "mirror pixels of 3",
   "mirror pixels of 4",
@@ -44,7 +47,8 @@ fn main() {
 
   if not unreached.is_empty() { panic("no chain reached {unreached}") }
 
-  for channels in 2..=8 {
+  for channels in 2..=16 {
+    _ = check([channels, 2501], [:swap(0, 1)])
     _ = check([2501, channels], [:swap(0, 1)])
     _ = check([2501, channels], [:reverse(0), :swap(0, 1)])
   }
