@@ -17,6 +17,8 @@ pub type Method =
   | split_channels(Planes)
   | split_mirrored(Planes)
   | reverse_pixels(Line)
+  | halve_pixels(Int)            // Of this many channels.
+  | transpose_pixels(Tile, Int)  // The same.
   | gather(Spaced)
   | move_element
 
@@ -31,6 +33,8 @@ pub Method is Shown {
       :split_mirrored(to) => "mirror and split {to.channels} channels"
       :reverse_pixels(line) if line.is_mirrored => "mirror pixels of {line.channels} channels"
       :reverse_pixels(line) => "reverse the {line.channels} channels of each pixel"
+      :halve_pixels(channels) => "keep every second pixel of {channels} channels"
+      :transpose_pixels(_, channels) => "transpose pixels of {channels} channels"
       :gather(run) => "gather runs of {run.length}"
       :move_element => "move single elements"
     }
@@ -61,8 +65,10 @@ fn Method.pace(self, nest: Nest) -> Pace {
   (batch, step) = match self {
     :copy_block(block) | :reverse_block(block) if block.length > min_streamed_run =>
       (streamed_batch, 16)
-    :copy_block(_) | :reverse_block(_) | :transpose(_) => (transposed_batch, 8)
-    :join_channels(_) | :split_channels(_) | :split_mirrored(_) => (streamed_batch, 16)
+    :copy_block(_) | :reverse_block(_) | :transpose(_) | :transpose_pixels(_, _) =>
+      (transposed_batch, 8)
+    :join_channels(_) | :split_channels(_) | :split_mirrored(_) | :halve_pixels(_) =>
+      (streamed_batch, 16)
     else => return Pace { max_pieces }
   }
 
@@ -95,6 +101,7 @@ fn choose(edit nest: Nest) -> Method {
   last = nest.loops.size - 1
   inner = nest.loops[last]
   if last > 0 and nest.loops.edit_two(last - 1, last, as_pixels) is some(method) { return method }
+  if as_pixel_tiles(edit nest) is some(method) { return method }
   if inner.source_stride.abs() == 1 { return as_blocks(edit nest) }
 
   across = contiguous_loop(edit nest)
@@ -140,7 +147,35 @@ fn as_pixels(edit line: Loop, edit channels: Loop) -> Method? {
     return :reverse_pixels(Line { pixels: line.length, channels: channels.length, is_mirrored })
   }
 
+  if is_pixel(channels) and line.source_stride == 2 * channels.length {
+    (line.width, channels.width) = (pixels.group, channels.length)
+    return :halve_pixels(channels.length)
+  }
+
   none
+}
+
+fn is_pixel(inner: Loop) -> Bool {
+  inner.source_stride == 1 and inner.length <= pixels.max_channels
+}
+
+// Takes a pixel as one element, if they're adjacent along different axes in the two arrays.
+fn as_pixel_tiles(edit nest: Nest) -> Method? {
+  last = nest.loops.size - 1
+  if last < 2 or not is_pixel(nest.loops[last]) { return none }
+  (line, channels) = (nest.loops[last - 1], nest.loops[last].length)
+  k = try nest.loops[..last - 1].find_where(axis => axis.source_stride.abs() == channels)
+  if min(nest.loops[k].length, line.length) < pixels.side { return none }
+
+  if nest.loops[k].source_stride < 0 { nest.turn_around(k) }
+  nest.loops[k].width = pixels.side
+  nest.loops[last - 1].width = pixels.side
+  nest.loops[last].width = channels
+  target_stride = nest.loops[k].target_stride
+  :transpose_pixels(
+    Tile { side: pixels.side, source_stride: line.source_stride, target_stride },
+    channels,
+  )
 }
 
 // `channels` is contiguous in the source, and `line` in the target.
@@ -176,6 +211,9 @@ pub fn Route.run<T: Plain>(self, source: [T], edit target: [T]) {
     :split_channels(to) => planes.split(batch, to, source, edit target)
     :split_mirrored(to) => planes.split_mirrored(batch, to, source, edit target)
     :reverse_pixels(line) => pixels.reverse(batch, line, source, edit target)
+    :halve_pixels(channels) => pixels.halve(batch, channels, source, edit target)
+    :transpose_pixels(tile, channels) =>
+      pixels.transpose(batch, tile, channels, source, edit target)
     :gather(run) => gathers.gather_runs(batch, run, source, edit target)
     :move_element => gathers.move_elements(batch, source, edit target)
   })

@@ -111,3 +111,21 @@ test "pixels with many channels, or a gap between them, are moved as blocks" {
   expect checked_method([40, 4], [:slice(1, 1, 4), :reverse(1)]) == "reverse blocks of 3"
   expect checked_method([40, 5], [:reverse(0)]) == "copy blocks of 5"
 }
+
+test "an image is halved, whether or not its last pixel is kept" {
+  channels = each(2..=4)
+  shape = [3, each(63, 64, 65, 131), channels]
+  expect checked_method(shape, [:every_nth(0, 2), :every_nth(1, 2)])
+    == "keep every second pixel of {channels} channels"
+}
+
+test "an image is rotated either way, or flipped over either diagonal" {
+  channels = each(2..=4)
+  var steps: List<Step> = [:swap(0, 1)]
+  for axis in 0..2 {
+    if each(false, true) { steps.push(:reverse(axis)) }
+  }
+
+  expect checked_method([each(8, 19), each(8, 9, 33), channels], steps)
+    == "transpose pixels of {channels} channels"
+}

@@ -88,7 +88,7 @@ pub inline fn store<T: Plain, n, count>(
 }
 
 // If the first and the last row are in the buffer, so are the others.
-inline fn has_rows(size: Size, first: Size, stride: Stride, count: Int, length: Int) -> Bool {
+pub inline fn has_rows(size: Size, first: Size, stride: Stride, count: Int, length: Int) -> Bool {
   last = first + (count - 1) * stride
   first + length <= size and last >= 0 and last + length <= size
 }

@@ -33,6 +33,8 @@ const methods = [
   "reverse the 2",
   "reverse the 3",
   "reverse the 4",
+  "keep every second pixel",
+  "transpose pixels",
   "gather runs",
   "move single elements",
 ]
@@ -51,6 +53,12 @@ fn main() {
     _ = check([channels, 2501], [:swap(0, 1)])
     _ = check([2501, channels], [:swap(0, 1)])
     _ = check([2501, channels], [:reverse(0), :swap(0, 1)])
+  }
+
+  for channels in 2..=4 {
+    _ = check([131, 259, channels], [:every_nth(0, 2), :every_nth(1, 2)])
+    _ = check([131, 259, channels], [:swap(0, 1), :reverse(0)])
+    _ = check([131, 259, channels], [:swap(0, 1), :reverse(1)])
   }
 
   for length in [5, 33, 256, 257, 1000, 70_001] {
