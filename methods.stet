@@ -13,6 +13,7 @@ pub type Method =
   | copy_block(Block)
   | reverse_block(Block)
   | transpose(Tile)
+  | transpose_matrices(Int)  // With this side.
   | join_channels(Planes)
   | split_channels(Planes)
   | split_mirrored(Planes)
@@ -28,6 +29,7 @@ pub Method is Shown {
       :copy_block(block) => "copy blocks of {block.length}"
       :reverse_block(block) => "reverse blocks of {block.length}"
       :transpose(tile) => "transpose tiles of {tile.side}x{tile.side}"
+      :transpose_matrices(side) => "transpose matrices of {side}x{side}"
       :join_channels(from) => "join {from.channels} channels"
       :split_channels(to) => "split {to.channels} channels"
       :split_mirrored(to) => "mirror and split {to.channels} channels"
@@ -67,8 +69,11 @@ fn Method.pace(self, nest: Nest) -> Pace {
       (streamed_batch, 16)
     :copy_block(_) | :reverse_block(_) | :transpose(_) | :transpose_pixels(_, _) =>
       (transposed_batch, 8)
-    :join_channels(_) | :split_channels(_) | :split_mirrored(_) | :halve_pixels(_) =>
-      (streamed_batch, 16)
+    :join_channels(_)
+      | :split_channels(_)
+      | :split_mirrored(_)
+      | :halve_pixels(_)
+      | :transpose_matrices(_) => (streamed_batch, 16)
     else => return Pace { max_pieces }
   }
 
@@ -101,6 +106,10 @@ fn choose(edit nest: Nest) -> Method {
   last = nest.loops.size - 1
   inner = nest.loops[last]
   if last > 0 and nest.loops.edit_two(last - 1, last, as_pixels) is some(method) { return method }
+  if last > 1 and nest.loops.edit_three(last - 2, last - 1, last, as_matrices) is some(method) {
+    return method
+  }
+
   if as_pixel_tiles(edit nest) is some(method) { return method }
   if inner.source_stride.abs() == 1 { return as_blocks(edit nest) }
 
@@ -190,6 +199,21 @@ fn as_planes(edit channels: Loop, edit line: Loop) -> Method? {
   if is_mirrored { :split_mirrored(to) } else { :split_channels(to) }
 }
 
+// Takes the target's last three axes as a list of square matrices.
+fn as_matrices(edit list: Loop, edit rows: Loop, edit columns: Loop) -> Method? {
+  side = columns.length
+  if side > tiles.max_matrix_side or rows.length != side or list.length < tiles.matrix_group {
+    return none
+  }
+
+  if (list.source_stride, rows.source_stride, columns.source_stride) != (side * side, 1, side) {
+    return none
+  }
+
+  (list.width, rows.width, columns.width) = (tiles.matrix_group, side, side)
+  :transpose_matrices(side)
+}
+
 // `across` is contiguous in the source, and `inner` in the target.
 fn as_tiles(edit across: Loop, edit inner: Loop) -> Method? {
   side = try tiles.side_for(min(across.length, inner.length))
@@ -207,6 +231,7 @@ pub fn Route.run<T: Plain>(self, source: [T], edit target: [T]) {
     :copy_block(block) => runs.copy_runs(batch, block.piece, source, edit target)
     :reverse_block(block) => runs.reverse_runs(batch, block.piece, source, edit target)
     :transpose(tile) => tiles.transpose(batch, tile, source, edit target)
+    :transpose_matrices(side) => tiles.transpose_matrices(batch, side, source, edit target)
     :join_channels(from) => planes.join(batch, from, source, edit target)
     :split_channels(to) => planes.split(batch, to, source, edit target)
     :split_mirrored(to) => planes.split_mirrored(batch, to, source, edit target)

@@ -129,3 +129,9 @@ test "an image is rotated either way, or flipped over either diagonal" {
   expect checked_method([each(8, 19), each(8, 9, 33), channels], steps)
     == "transpose pixels of {channels} channels"
 }
+
+test "a list of small matrices has each one transposed" {
+  side = each(2..=4)
+  expect checked_method([each(16, 17, 50), side, side], [:swap(1, 2)])
+    == "transpose matrices of {side}x{side}"
+}

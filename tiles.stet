@@ -25,3 +25,24 @@ simd fn transpose_tiles<T: Plain, n>(batch: Batch, tile: Tile, source: [T], edit
   rows = Rows { source_stride: tile.source_stride, target_stride: tile.target_stride }
   shuffle<T, n, n, n>(batch, rows, source, edit target, i => i % n * n + i / n)
 }
+
+// Square matrices this small that follow each other in both arrays are transposed a group at a
+// time.
+pub const max_matrix_side = 4
+pub const matrix_group = 16
+
+pub fn transpose_matrices<T: Plain>(batch: Batch, side: Int, source: [T], edit target: [T]) {
+  match side {
+    2 => transpose_groups<T, 2>(batch, source, edit target)
+    3 => transpose_groups<T, 3>(batch, source, edit target)
+    4 => transpose_groups<T, 4>(batch, source, edit target)
+    else => panic("a small matrix has a side of 2 to {max_matrix_side}")
+  }
+}
+
+simd fn transpose_groups<T: Plain, n>(batch: Batch, source: [T], edit target: [T]) {
+  rows = Rows { source_stride: matrix_group, target_stride: matrix_group }
+  shuffle<T, matrix_group, n * n, n * n>(batch, rows, source, edit target, i => {
+    i / (n * n) * (n * n) + i % n * n + i / n % n
+  })
+}
