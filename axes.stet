@@ -92,10 +92,8 @@ pub fn Plan.apply_to_copy<T: Plain>(self, source: [T]) -> List<T> fails SizeErro
   claim fails == (source.size != @source_count)
 
   @check_source(source.size)
-  if @count == 0 { return [] }
-  var target = List.filled(@count, source[0])
-  @apply_into(source, edit target)
-  target
+  route = @route else return []
+  route.collect(source, @count)
 }
 
 // Writes the result over the target, which is the fastest way to apply a plan many times.

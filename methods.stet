@@ -4,7 +4,7 @@ import ./gathers { Spaced }
 import ./pixels { Line }
 import ./planes { Planes }
 import ./runs { Block }
-import ./schedules { Loop, Nest, Pace, Schedule }
+import ./schedules { Batch, Loop, Nest, Pace, Schedule }
 import ./tiles { Tile }
 import ./views { Axis }
 
@@ -227,7 +227,24 @@ fn as_gather(edit inner: Loop, max_length: Int) -> Method {
 }
 
 pub fn Route.run<T: Plain>(self, source: [T], edit target: [T]) {
-  @schedule.each_batch(batch => match @method {
+  @schedule.each_batch(batch => @method.run(batch, source, edit target))
+}
+
+// A list has to be filled before it can be written out of order. Doing that just ahead of each
+// batch fills memory that's about to be needed in the cache anyway.
+pub fn Route.collect<T: Plain>(self, source: [T], count: Int) -> List<T> {
+  var target = List<T>()
+  target.reserve_exact(count)
+  @schedule.each_batch(batch => {
+    target.grow_to(@schedule.target_end(batch), source[0])
+    @method.run(batch, source, edit target)
+  })
+
+  target
+}
+
+fn Method.run<T: Plain>(self, batch: Batch, source: [T], edit target: [T]) {
+  match self {
     :copy_block(block) => runs.copy_runs(batch, block.piece, source, edit target)
     :reverse_block(block) => runs.reverse_runs(batch, block.piece, source, edit target)
     :transpose(tile) => tiles.transpose(batch, tile, source, edit target)
@@ -241,5 +258,5 @@ pub fn Route.run<T: Plain>(self, source: [T], edit target: [T]) {
       pixels.transpose(batch, tile, channels, source, edit target)
     :gather(run) => gathers.gather_runs(batch, run, source, edit target)
     :move_element => gathers.move_elements(batch, source, edit target)
-  })
+  }
 }

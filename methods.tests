@@ -6,8 +6,10 @@ import ./views { Step }
 fn checked_method(shape: [Int], steps: [Step]) -> Text {
   plan = axes.plan(shape, steps)
   var target = List.filled(plan.count, -1)
-  plan.apply_into(List.filled_by(plan.source_count, i => i), edit target)
+  source = List.filled_by(plan.source_count, i => i)
+  plan.apply_into(source, edit target)
   expect target == model.source_indexes(shape, steps)
+  expect plan.apply_to_copy(source) == target
 
   heading = "{plan}".cut('\n').0
   heading.cut_text(": ").1 else panic("a plan's first line names its method")

@@ -125,7 +125,13 @@ pub inline fn Lookahead.advance<T: Plain>(edit self, source: [T], target: [T]) {
 // The size of a batch, and the distance between prefetches if it should have any.
 pub data Pace { max_pieces: Int, prefetch_step: prefetching.Step? = none }
 
-pub type Schedule { batches: Nest, layout: Layout, footprints: Footprints }
+pub type Schedule {
+  batches: Nest,
+  layout: Layout,
+  footprints: Footprints,
+  // How far past its origin a batch's last element is in the target.
+  target_reach: Int,
+}
 
 // Each loop's width is how much of its axis one piece covers.
 pub fn Schedule.new(nest: Nest, pace: Pace) -> Schedule {
@@ -143,12 +149,14 @@ pub fn Schedule.new(nest: Nest, pace: Pace) -> Schedule {
     footprints.target = Footprint(batch, step, axis => axis.target_stride)
   }
 
+  target_reach = batch.sum(axis => (axis.length - 1) * max(axis.target_stride, 0))
   batch.retain(axis => axis.width < axis.length)
   batch.sort_by(axis => -axis.distance(1))
   Schedule {
     batches: Nest { origin: nest.origin, loops: outer },
     layout: Layout(batch),
     footprints,
+    target_reach,
   }
 }
 
@@ -162,6 +170,9 @@ pub fn Schedule.each_batch(self, visit: fn(Batch)) {
 
   if waiting is some(origin) { visit(@batch(origin, none)) }
 }
+
+// How long the target has to be for this batch.
+pub fn Schedule.target_end(self, batch: Batch) -> Int { batch.origin.target + @target_reach + 1 }
 
 fn Schedule.batch(self, origin: Offsets, next: Offsets?) -> Batch {
   Batch { origin, layout: @layout, next, footprints: @footprints }

@@ -89,8 +89,9 @@ fn check(shape: [Int], steps: [Step]) -> Plan {
 // The target starts out wrong in nearly every place, so that an element that's skipped shows.
 fn agrees<T: Plain + Equal>(plan: Plan, expected: [Int], element: fn(Int) -> T) -> Bool {
   var target = expected.map(i => element(i + 1))
-  plan.apply_into(List.filled_by(plan.source_count, element), edit target)
-  target == expected.map(element)
+  source = List.filled_by(plan.source_count, element)
+  plan.apply_into(source, edit target)
+  target == expected.map(element) and plan.apply_to_copy(source) == target
 }
 
 // Narrow elements can't all differ, but they shouldn't repeat with a period that a stride might
