@@ -7,6 +7,7 @@ pub module
 import ./merging
 import ./methods { Route }
 import ./shapes
+import ./slabs
 import ./views { Axis }
 
 pub type Step = views.Step
@@ -84,7 +85,9 @@ pub fn Plan.apply<T: Plain>(self, edit array: List<T>) fails SizeError {
   claim if fails or @moves_nothing { identical(array, old array) }
 
   @check_source(array.size)
-  if not @moves_nothing { array = @apply_to_copy(array) }
+  if @moves_nothing { return }
+  if @count == @source_count and slabs.rearrange(@merged, edit array) { return }
+  array = @apply_to_copy(array)
 }
 
 // Returns the result as a new list.

@@ -94,7 +94,7 @@ const max_far_run = 128
 
 pub type Route { pub readonly method: Method, schedule: Schedule }
 
-// The view has to be merged, and not empty.
+// The view has to be merged, though its first axis may have been shortened since, and not empty.
 pub fn Route.new(view: [Axis]) -> Route {
   var nest = Nest(view)
   method = choose(edit nest)

@@ -89,9 +89,11 @@ fn check(shape: [Int], steps: [Step]) -> Plan {
 // The target starts out wrong in nearly every place, so that an element that's skipped shows.
 fn agrees<T: Plain + Equal>(plan: Plan, expected: [Int], element: fn(Int) -> T) -> Bool {
   var target = expected.map(i => element(i + 1))
-  source = List.filled_by(plan.source_count, element)
-  plan.apply_into(source, edit target)
-  target == expected.map(element) and plan.apply_to_copy(source) == target
+  var array = List.filled_by(plan.source_count, element)
+  plan.apply_into(array, edit target)
+  copied = plan.apply_to_copy(array)
+  plan.apply(edit array)
+  target == expected.map(element) and copied == target and array == target
 }
 
 // Narrow elements can't all differ, but they shouldn't repeat with a period that a stride might
