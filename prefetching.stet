@@ -38,12 +38,15 @@ pub fn Footprint.new(loops: [Loop], step: Step, stride_of: fn(Loop) -> Int) -> F
 
   // Strips over scattered elements would mostly fetch what lies between them.
   if row_length < step * strip_size / 2 { return Footprint.empty() }
-  Footprint { strips: in_streams(strips_over(rows, row_length, step * strip_size)), step }
+  Footprint { strips: in_streams(strips_over(rows, row_length, step)), step }
 }
 
-fn strips_over(rows: [Int], row_length: Int, strip_length: Int) -> List<Int> {
+fn strips_over(rows: [Int], row_length: Int, step: Step) -> List<Int> {
+  strip_length = step * strip_size
   per_row = row_length.ceil_div(strip_length)
-  last = max(row_length - strip_length, 0)
+
+  // The last prefetch is of the row's last element, which may have a cache line to itself.
+  last = max(row_length - 1 - (strip_length - step), 0)
   var strips = List<Int>()
   strips.reserve_exact(rows.size * per_row)
   for row in rows {

@@ -151,7 +151,7 @@ pub fn Schedule.new(nest: Nest, pace: Pace) -> Schedule {
 
   target_reach = batch.sum(axis => (axis.length - 1) * max(axis.target_stride, 0))
   batch.retain(axis => axis.width < axis.length)
-  batch.sort_by(axis => -axis.distance(1))
+  batch.sort_by(axis => (-axis.distance(1), -axis.source_stride.abs()))
   Schedule {
     batches: Nest { origin: nest.origin, loops: outer },
     layout: Layout(batch),
