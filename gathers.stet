@@ -24,7 +24,9 @@ pub fn gather_runs<T: Plain>(batch: Batch, run: Spaced, source: [T], edit target
 simd fn gather_close<T: Plain, gap>(batch: Batch, run: Spaced, source: [T], edit target: [T]) {
   length: Size = run.length
   reach = (length - 1) * gap
+  var ahead = batch.lookahead()
   batch.each_piece((from, to) => {
+    ahead.advance(source, target)
     edit wanted = target[to..][..length]
     if run.stride > 0 {
       stretch = source[from..][..reach + 1]
@@ -37,7 +39,9 @@ simd fn gather_close<T: Plain, gap>(batch: Batch, run: Spaced, source: [T], edit
 }
 
 fn gather_far<T: Plain>(batch: Batch, run: Spaced, source: [T], edit target: [T]) {
+  var ahead = batch.lookahead()
   batch.each_piece((from, to) => {
+    ahead.advance(source, target)
     edit wanted = target[to..][..run.length]
     for k in 0..wanted.size { wanted[k] = source[from + k * run.stride] }
   })

@@ -51,37 +51,45 @@ const streamed_batch = 32_000
 // A batch's offsets take 16 bytes a piece, and should leave most of the first-level cache free.
 const max_pieces = 1024
 
-// Fewer elements than this are likely to be in the cache already.
-const min_prefetched = 200_000
+// Fewer elements than this may well be in the second-level cache, where prefetching only adds work.
+// Streams that short get small batches, since planning takes time for each of a batch's pieces.
+const min_prefetched = 500_000
+const small_batch = 8000
 
-fn is_large(nest: Nest) -> Bool {
-  var count = 1
-  for axis in nest.loops { count *= axis.length }
-  count >= min_prefetched
-}
-
-// Below this, a run is a few cache lines, and its neighbors may be far away in the other array.
-const min_streamed_run = 32
+// Elements to a cache line, if they're of 8 bytes or of 4. The first suits any width in main
+// memory, but slows a stream of bytes that's short enough to be in some cache.
+const dense_step = 8
+const sparse_step = 16
+const max_sparse_stream = 4_000_000
 
 fn Method.pace(self, nest: Nest) -> Pace {
-  (batch, step) = match self {
-    :copy_block(block) | :reverse_block(block) if block.length > min_streamed_run =>
-      (streamed_batch, 16)
-    :copy_block(_) | :reverse_block(_) | :transpose(_) | :transpose_pixels(_, _) =>
-      (transposed_batch, 8)
-    :join_channels(_)
-      | :split_channels(_)
-      | :split_mirrored(_)
-      | :halve_pixels(_)
-      | :transpose_matrices(_) => (streamed_batch, 16)
-    else => return Pace { max_pieces }
+  if self is :move_element { return Pace { max_pieces } }
+
+  count = nest.product(axis => axis.length)
+  is_prefetched = count >= min_prefetched
+  batch = if not @is_streamed() {
+    transposed_batch
+  } else if is_prefetched {
+    streamed_batch
+  } else {
+    small_batch
   }
 
-  var piece = 1
-  for axis in nest.loops { piece *= axis.width }
+  step = if @is_streamed() and count <= max_sparse_stream { sparse_step } else { dense_step }
   Pace {
-    max_pieces: min(batch.ceil_div(piece), max_pieces),
-    prefetch_step: if is_large(nest) { some(step) } else { none },
+    max_pieces: min(batch.ceil_div(nest.product(axis => axis.width)), max_pieces),
+    prefetch_step: if is_prefetched { some(step) } else { none },
+  }
+}
+
+// Whether it follows long stretches of both arrays, and doesn't cut across the rows of either.
+fn Method.is_streamed(self) -> Bool {
+  match self {
+    :copy_block(block) | :reverse_block(block) => block.length > runs.row_length
+    :gather(run) => gathers.is_close(run.stride)
+    :transpose(_) | :transpose_pixels(_, _) | :move_element => false
+    :join_channels(_) | :split_channels(_) | :split_mirrored(_) => true
+    :reverse_pixels(_) | :halve_pixels(_) | :transpose_matrices(_) => true
   }
 }
 
@@ -132,7 +140,7 @@ fn contiguous_loop(edit nest: Nest) -> Int? {
 }
 
 fn as_blocks(edit nest: Nest) -> Method {
-  is_prefetched = is_large(nest)
+  is_prefetched = nest.product(axis => axis.length) >= min_prefetched
   edit inner = nest.loops[nest.loops.size - 1]
   inner.width = if is_prefetched { runs.piece_length(inner.length) } else { inner.length }
   block = Block { length: inner.length, piece: inner.width }
@@ -151,9 +159,9 @@ fn as_pixels(edit line: Loop, edit channels: Loop) -> Method? {
   // If the two ran in the same direction, they'd have been merged.
   is_packed = channels.source_stride.abs() == 1 and line.source_stride.abs() == channels.length
   if is_packed and channels.length <= pixels.max_channels {
-    (line.width, channels.width) = (line.length, channels.length)
+    (line.width, channels.width) = (runs.piece_length(line.length), channels.length)
     is_mirrored = line.source_stride < 0
-    return :reverse_pixels(Line { pixels: line.length, channels: channels.length, is_mirrored })
+    return :reverse_pixels(Line { pixels: line.width, channels: channels.length, is_mirrored })
   }
 
   if is_pixel(channels) and line.source_stride == 2 * channels.length {

@@ -27,7 +27,9 @@ pub fn reverse<T: Plain>(batch: Batch, line: Line, source: [T], edit target: [T]
 simd fn reverse_lines<T: Plain, channels>(batch: Batch, line: Line, source: [T], edit target: [T]) {
   pixels: Size = line.pixels
   size = pixels * channels
+  var ahead = batch.lookahead()
   batch.each_piece((from, to) => {
+    ahead.advance(source, target)
     edit after = target[to..][..size]
     if line.is_mirrored {
       before = source[from + channels - size..][..size]

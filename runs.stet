@@ -5,7 +5,7 @@ import ./schedules { Batch }
 // A run of `length` elements, which is moved `piece` at a time.
 pub data Block { length: Int, piece: Int }
 
-const row_length = 32
+pub const row_length = 32
 const max_rows = 8
 
 // How much of a run to move between prefetches.

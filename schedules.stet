@@ -49,6 +49,12 @@ pub fn Nest.new(view: [Axis]) -> Nest {
   Nest { origin: Offsets { source: view.sum(axis => axis.first), target: 0 }, loops }
 }
 
+pub fn Nest.product(self, factor: fn(Loop) -> Int) -> Int {
+  var product = 1
+  for axis in @loops { product *= factor(axis) }
+  product
+}
+
 // Makes a loop start at its other end. The same elements go to the same places.
 pub fn Nest.turn_around(edit self, k: Int) {
   edit axis = @loops[k]
@@ -147,11 +153,14 @@ pub fn Schedule.new(nest: Nest, pace: Pace) -> Schedule {
   if pace.prefetch_step is some(step) and not outer.is_empty() {
     footprints.source = Footprint(batch, step, axis => axis.source_stride)
     footprints.target = Footprint(batch, step, axis => axis.target_stride)
+
+    // Where the order below has a tie, prefetched tiles are faster along the source.
+    batch.sort_by(axis => -axis.source_stride.abs())
   }
 
   target_reach = batch.sum(axis => (axis.length - 1) * max(axis.target_stride, 0))
   batch.retain(axis => axis.width < axis.length)
-  batch.sort_by(axis => (-axis.distance(1), -axis.source_stride.abs()))
+  batch.sort_by(axis => -axis.distance(1))
   Schedule {
     batches: Nest { origin: nest.origin, loops: outer },
     layout: Layout(batch),

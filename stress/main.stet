@@ -61,11 +61,11 @@ fn main() {
     _ = check([131, 259, channels], [:swap(0, 1), :reverse(1)])
   }
 
-  for side in 2..=4 { _ = check([50_001, side, side], [:swap(1, 2)]) }
+  for side in 2..=4 { _ = check([60_001, side, side], [:swap(1, 2)]) }
 
   for length in [5, 33, 256, 257, 1000, 70_001] {
-    _ = check([210_003 / length, length], [:reverse(0)])
-    _ = check([210_003 / length, length], [:reverse(1)])
+    _ = check([560_008 / length, length], [:reverse(0)])
+    _ = check([560_008 / length, length], [:reverse(1)])
   }
 
   _ = check([1080, 1920, 3], [:permute([2, 0, 1])])
