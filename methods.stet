@@ -45,7 +45,7 @@ pub Method is Shown {
 
 // Two batches of both arrays have to fit in the second-level cache. Within that, a transpose wants
 // its batch's rows to be as long as they can.
-const transposed_batch = 52_000
+const transposed_batch = 41_000
 const streamed_batch = 32_000
 
 // A batch's offsets take 16 bytes a piece, and should leave most of the first-level cache free.

@@ -38,7 +38,9 @@ pub fn Footprint.new(loops: [Loop], step: Step, stride_of: fn(Loop) -> Int) -> F
 
   // Strips over scattered elements would mostly fetch what lies between them.
   if row_length < step * strip_size / 2 { return Footprint.empty() }
-  Footprint { strips: in_streams(strips_over(rows, row_length, step)), step }
+  strips =
+    rows.chunks(streams).list().flat_map(band => in_streams(strips_over(band, row_length, step)))
+  Footprint { strips, step }
 }
 
 fn strips_over(rows: [Int], row_length: Int, step: Step) -> List<Int> {

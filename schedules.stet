@@ -139,6 +139,8 @@ pub type Schedule {
   target_reach: Int,
 }
 
+const round_stride = 256
+
 // Each loop's width is how much of its axis one piece covers.
 pub fn Schedule.new(nest: Nest, pace: Pace) -> Schedule {
   var outer = List<Loop>(), batch = List<Loop>()
@@ -154,8 +156,11 @@ pub fn Schedule.new(nest: Nest, pace: Pace) -> Schedule {
     footprints.source = Footprint(batch, step, axis => axis.source_stride)
     footprints.target = Footprint(batch, step, axis => axis.target_stride)
 
-    // Where the order below has a tie, prefetched tiles are faster along the source.
-    batch.sort_by(axis => -axis.source_stride.abs())
+    // The order below leaves tiles running along the target. But rows whose stride is a round
+    // number share a few sets of the cache, and then it's faster to move on to other rows.
+    if batch.any(axis => axis.width > 1 and axis.target_stride % round_stride == 0) {
+      batch.sort_by(axis => -axis.source_stride.abs())
+    }
   }
 
   target_reach = batch.sum(axis => (axis.length - 1) * max(axis.target_stride, 0))
