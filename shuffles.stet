@@ -20,28 +20,23 @@ pub inline fn shuffle<T: Plain, n, loaded, stored>(
   edit target: [T],
   pick: fn(Int) -> Int,
 ) {
+  // The whole batch is checked against the buffers here, so that its pieces don't have to be.
+  require batch.can_read(
+    rows.start + min((loaded - 1) * rows.source_stride, 0),
+    rows.start + max((loaded - 1) * rows.source_stride, 0) + n - 1,
+    source.size,
+  )
+  require batch.can_write(
+    min((stored - 1) * rows.target_stride, 0),
+    max((stored - 1) * rows.target_stride, 0) + n - 1,
+    target.size,
+  )
+
   var ahead = batch.lookahead()
   batch.each_piece((from, to) => {
     ahead.advance(source, target)
     before = load<T, n, loaded>(source, from + rows.start, rows.source_stride)
     store(picked<T, n, loaded, stored>(before, pick), edit target, to, rows.target_stride)
-  })
-}
-
-// The same, but it rearranges the rows several times over before it stores them.
-pub inline fn repeat<T: Plain, n, count, times>(
-  batch: Batch,
-  rows: Rows,
-  source: [T],
-  edit target: [T],
-  pick: fn(Int) -> Int,
-) {
-  var ahead = batch.lookahead()
-  batch.each_piece((from, to) => {
-    ahead.advance(source, target)
-    var piece = load<T, n, count>(source, from + rows.start, rows.source_stride)
-    for _ in 0..times { piece = picked<T, n, count, count>(piece, pick) }
-    store(piece, edit target, to, rows.target_stride)
   })
 }
 
@@ -67,7 +62,8 @@ pub inline fn picked<T: Plain, n, loaded, stored>(
   var after = [before[0]; stored]
   for i in 0..stored {
     for k in 0..n {
-      after[i][k] = before[pick(i * n + k) / n][pick(i * n + k) % n]
+      at = pick(i * n + k)
+      after[i][k] = before[at / n][at % n]
     }
   }
 
