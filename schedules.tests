@@ -64,3 +64,14 @@ test "each batch prefetches just what the next one moves" {
 
   expect batches > 1 and sources.is_empty() and targets.is_empty()
 }
+
+test "a batch needs the target to reach just past its last element" {
+  var nest = Nest(views.dense([24, 5, 35]).reversed())
+  if each(false, true) { nest.turn_around(each(0..3)) }
+  schedule = Schedule(nest, Pace { max_pieces: each(7, 900) })
+  schedule.each_batch(batch => {
+    var last = 0
+    batch.each_piece((_, to) => { last = max(last, to) })
+    expect schedule.target_end(batch) == last + 1
+  })
+}
