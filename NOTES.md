@@ -4,6 +4,7 @@
 - **What does an element count overflow?** Here it's an Int, so 2^63 - 1 elements can be planned and 2^63 can't. A shape with an axis of length 0 has no elements, and is accepted however long its other axes are.
 - **What does "moves nothing" mean when the caller wants the result in a second buffer?** Here a list that's rearranged where it is isn't touched, and a second buffer is filled by one block copy.
 - **How are arrays stored?** Here both the source and the result are dense and row-major, so the last axis varies fastest.
+- **May a plan use several cores?** Here it doesn't, since tuning had to keep the rule below. Large arrays are limited by how fast one core can reach memory, so threads are the likeliest further gain.
 
 ## Rules that must always hold
 1. Every element lands where plain index arithmetic would put it, even when sizes don't divide into tiles.

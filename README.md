@@ -17,7 +17,7 @@ fn main() {
 }
 ```
 ```text
-[480, 640, 3] -> [3, 480, 640]: gather runs of 640
+[480, 640, 3] -> [3, 480, 640]: mirror and split 3 channels
   start at element 1917
   axis of 3, stride 1
   axis of 480, stride 1920
@@ -41,7 +41,7 @@ An array is a flat list in row-major order, so its last axis varies fastest. Its
 | Call | What it does |
 |-|-|
 | `axes.plan(shape, steps)` | Makes a plan, in some microseconds. It fails with `ShapeError` if a length is negative or the element count doesn't fit in an Int, and with `StepError` if a step doesn't fit. |
-| `plan.apply(edit list)` | Replaces the list with the result, by way of a second list. If the plan moves nothing, the list isn't touched. |
+| `plan.apply(edit list)` | Replaces the list with the result. That takes a second list, unless the list is large and the plan keeps every element and leaves the outermost axis alone, when it's rearranged a part at a time. If the plan moves nothing, the list isn't touched. |
 | `plan.apply_to_copy(source)` | Returns the result as a new list. |
 | `plan.apply_into(source, edit target)` | Writes the result over your buffer, and doesn't allocate. This is the fastest way to reuse a plan. |
 | `plan.shape`, `plan.count` | The result's shape and element count. The source's are `source_shape` and `source_count`. |
@@ -52,18 +52,24 @@ An array is a flat list in row-major order, so its last axis varies fastest. Its
 The three ways to apply a plan fail with `SizeError` if a buffer has the wrong number of elements.
 
 ## Speed
-These times are in milliseconds, on one core of a shared Xeon with AVX-512, and vary by a third or so from run to run. "Loops" are nested loops over strides, and "copy" is a straight copy of as many elements. The photo is 2160 × 3840 × 3. For more cases, run `stet build bench/main.stet -o tmp/bench && tmp/bench`.
+pipeline/main.stet times a numerical pipeline's mix of arrays: `stet build pipeline/main.stet -o tmp/pipeline && tmp/pipeline`. These are its totals in seconds, before and after the package was tuned on it. They're from one core of a busy, shared Xeon with AVX-512, where a time can double from one minute to the next, so the two builds took turns and each job's best of three was kept.
 
-| | u8: plan | loops | copy | F32: plan | loops | copy |
-|-|-:|-:|-:|-:|-:|-:|
-| Transpose 1000 × 1000 | 0.12 | 0.65 | 0.05 | 0.42 | 0.94 | 0.35 |
-| Transpose 4096 × 4096 | 6.5 | 95 | 1.5 | 18 | 129 | 10 |
-| Photo to color first | 2.6 | 10 | 2.1 | 17 | 36 | 14 |
-| Photo to color last | 2.5 | 30 | 2.2 | 17 | 37 | 15 |
-| Photo from RGB to BGR | 2.9 | 30 | 2.7 | 16 | 34 | 15 |
-| Photo rotated a quarter turn | 16 | 36 | 2.4 | 46 | 54 | 15 |
+| Jobs | Before | After |
+|-|-:|-:|
+| Volumes, in each order of their axes | 13.7 | 8.2 |
+| Frames: color first and last, rotated, halved and cropped | 9.8 | 5.3 |
+| Large transposes | 3.5 | 3.0 |
+| Recordings, split into channels and joined | 0.73 | 0.43 |
+| Batches, and swaps of their middle axes | 0.51 | 0.27 |
+| 10,000 crops, each with a new plan | 0.49 | 0.34 |
+| Small matrices, each transposed | 0.23 | 0.12 |
+| All | 29.0 | 17.6 |
 
-Some plans gain little over plain loops: transposes of bytes whose shorter side is 8 to 15, rotations of wide pixels, and strides of 8 or more with no contiguous axis.
+Large arrays are limited by memory, so a plan prefetches both of them. On that machine, splitting, joining or mirroring a photo takes no longer than a straight `copy_from`, and a large transpose or rotation takes up to about 3 times as long. Making a new list about doubles the time, since its memory has to be cleared first.
+
+bench/main.stet compares plans with hand-written loops and with a straight copy. Some gain little over the loops: strides of 8 or more with no contiguous axis, and transposes of bytes in tiles smaller than 16 × 16.
+
+The kernels are compiled for each type of element that a program uses. Each type adds some 300 KB to the program, and 15 seconds to its first build.
 
 ## What's proved
 These hold for every call that returns.
@@ -74,9 +80,9 @@ These hold for every call that returns.
 - Applying a plan fails exactly when a buffer has the wrong size, and then changes nothing. `apply` leaves the list unchanged if the plan says that it moves nothing. These are proved for Int elements, and `apply_into`'s for u8, F32 and F64 too.
 
 ## What's only tested
-**That the elements land in the right places is only tested.** That covers the source's first strides, the code that joins the proved parts, empty arrays, the choice of method, how those loops are nested, and the kernels. The tests compare them with test/model.stet, which follows each element through the steps one at a time.
+**That the elements land in the right places is only tested.** That covers the source's first strides, the code that joins the proved parts, empty arrays, the choice of method, how those loops are nested, the kernels, the growing of a new list, and rearranging a list a part at a time. The tests compare them with test/model.stet, which follows each element through the steps one at a time.
 - Generated shapes and chains, and the sizes on both sides of each tile and block size.
-- 10,000 random chains on the real vector instructions, with elements of 1, 2, 3, 4 and 8 bytes, with and without AVX-512 (test/vectors.sh).
+- 10,000 random chains on the real vector instructions, with and without AVX-512. test/vectors.sh has elements of 1 and 4 bytes, and slow/widths.stet, which is run by hand, has 2, 3 and 8.
 - Samples from an array of over 2^32 elements (slow/huge.stet, which is run by hand).
 - That planning doesn't overflow on shapes whose count only just fits.
 
