@@ -82,7 +82,7 @@ These hold for every call that returns.
 ## What's only tested
 **That the elements land in the right places is only tested.** That covers the source's first strides, the code that joins the proved parts, empty arrays, the choice of method, how those loops are nested, the kernels, the growing of a new list, and rearranging a list a part at a time. The tests compare them with test/model.stet, which follows each element through the steps one at a time.
 - Generated shapes and chains, and the sizes on both sides of each tile and block size.
-- 10,000 random chains on the real vector instructions, with and without AVX-512. test/vectors.sh has elements of 1 and 4 bytes, and slow/widths.stet, which is run by hand, has 2, 3 and 8.
+- 10,000 random chains on the real vector instructions, with and without AVX-512. The scripts in test/ run them for elements of 1, 2, 3, 4 and 8 bytes.
 - Samples from an array of over 2^32 elements (slow/huge.stet, which is run by hand).
 - That planning doesn't overflow on shapes whose count only just fits.
 

@@ -1,5 +1,4 @@
-// test/vectors.sh runs this. Each width of element adds to its build, so slow/widths.stet has the
-// rest.
+// Checks elements of 1 and 4 bytes. test/vectors_u8_f32.sh runs this.
 
 import ./checks { check_all, scramble }
 

@@ -1,0 +1,2 @@
+#!/bin/sh
+exec sh stress/run.sh stress/rgb_int.stet
