@@ -4,6 +4,7 @@
 
 pub module
 
+import ./arithmetic { all_fit, fits, result_shape }
 import ./merging
 import ./methods { Route }
 import ./shapes
@@ -56,14 +57,40 @@ pub type Plan {
 
 // Plans the steps, in order, for an array of this shape.
 pub fn plan(source_shape: [Int], steps: [Step]) -> Plan fails ShapeError | StepError {
-  claim if shapes.product(source_shape) > Int.max_value() { fails }
+  // It refuses just the shapes that can't be counted, and the chains with a step that doesn't fit.
+  claim succeeds == (shapes.is_countable(source_shape) and all_fit(source_shape, steps))
+  claim (fails ShapeError) == not shapes.is_countable(source_shape)
+
+  // A refusal names the first such step, and the shape that it met.
+  claim if fails StepError(error) {
+    steps.get(error.position) == error.step
+      and all_fit(source_shape, steps[..error.position])
+      and error.shape == result_shape(source_shape, steps[..error.position])
+      and not fits(error.step, error.shape)
+  }
+
+  claim if succeeds {
+    result.source_shape == source_shape
+      and result.source_count == shapes.product(source_shape)
+      and result.shape == result_shape(source_shape, steps)
+      and result.count == shapes.product(result.shape)
+      and result.count <= result.source_count
+  }
 
   source_count = shapes.element_count(source_shape)
   var view = views.dense(source_shape)
   for position, step in steps {
+    invariant all_fit(source_shape, steps[..position])
+    invariant views.shape_of(view) == result_shape(source_shape, steps[..position])
+    invariant shapes.product(views.shape_of(view)) <= source_count
+
+    spec before = view
     views.apply(edit view, step) catch problem {
       fail StepError { position, step, shape: view.map(axis => axis.length), problem }
     }
+
+    proof views.step_gives_its_shape(step, before, view)
+    proof views.step_adds_no_elements(step, views.shape_of(before))
   }
 
   shape = view.map(axis => axis.length)

@@ -22,8 +22,12 @@ pub spec fn product(lengths: [Int]) -> Int {
   product(lengths[..lengths.size - 1]) * last
 }
 
+pub spec fn is_countable(shape: [Int]) -> Bool {
+  shape.all(length => length >= 0) and product(shape) <= Int.max_value()
+}
+
 pub fn element_count(shape: [Int]) -> Int fails ShapeError {
-  claim fails == (shape.any(length => length < 0) or product(shape) > Int.max_value())
+  claim succeeds == is_countable(shape)
   claim if succeeds { result == product(shape) and result >= 0 }
 
   if shape.find_where(length => length < 0) is some(axis) { fail :negative_length(axis) }
@@ -47,4 +51,40 @@ proof fn product_only_grows(lengths: [Int], prefix: Int) {
   claim 1 <= product(lengths[..prefix]) <= product(lengths)
 
   if prefix < lengths.size { product_only_grows(lengths[..lengths.size - 1], prefix) }
+}
+
+pub proof fn order_keeps_product(a: [Int], b: [Int]) {
+  require is_permutation(a, b)
+  decreases a.size
+  claim product(a) == product(b)
+
+  permutation_size(a, b)
+  if a.last() is some(last) {
+    permutation_has_same_items(a, b)
+    if b.find(last) is some(k) {
+      factor_out(b, k)
+      order_keeps_product(a[..a.size - 1], b.without(k))
+    }
+  }
+}
+
+pub proof fn shortening_lowers_product(lengths: [Int], k: Int, shorter: Int) {
+  require 0 <= k < lengths.size, 0 <= shorter <= lengths[k], every length in lengths { length >= 0 }
+  claim product(lengths.with_item_at(k, shorter)) <= product(lengths)
+
+  factor_out(lengths, k)
+  factor_out(lengths.with_item_at(k, shorter), k)
+  prove lengths.with_item_at(k, shorter).without(k) == lengths.without(k)
+  mul_monotonic(shorter, lengths[k], product(lengths.without(k)))
+}
+
+proof fn factor_out(lengths: [Int], k: Int) {
+  require 0 <= k < lengths.size
+  claim product(lengths) == product(lengths.without(k)) * lengths[k]
+
+  rest = lengths[..lengths.size - 1]
+  if k < rest.size {
+    factor_out(rest, k)
+    prove lengths.without(k) == rest.without(k) + [lengths[rest.size]]
+  }
 }

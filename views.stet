@@ -2,6 +2,9 @@
 // an element's position is the sum of what its index on each axis contributes. A step changes only
 // the view, so a chain of any length is folded without moving an element.
 
+part proofs/views
+
+import ./arithmetic { fits, lists_each_axis_once, shape_after }
 import ./shapes
 
 // Axes are numbered from 0, in the array that the steps before have made.
@@ -19,8 +22,13 @@ pub data Axis { length: Int, first: Int = 0, stride: Int } where length >= 0
 // What index i of this axis contributes to an element's position.
 pub spec fn Axis.at(self, i: Int) -> Int { @first + i * @stride }
 
+pub spec fn shape_of(view: [Axis]) -> [Int] { view.map(axis => axis.length) }
+
 // The view of a row-major array as it is.
 pub fn dense(shape: [Int]) -> List<Axis> {
+  claim succeeds == shapes.is_countable(shape)
+  claim if succeeds { shape_of(result) == shape }
+
   // An empty array has no positions, and its strides could overflow, so they're all 0.
   var stride = min(shapes.element_count(shape), 1), view = List<Axis>()
   for length in reverse shape {
@@ -33,7 +41,7 @@ pub fn dense(shape: [Int]) -> List<Axis> {
 }
 
 pub fn apply(edit view: List<Axis>, step: Step) fails StepProblem {
-  claim succeeds == fits(step, old view)
+  claim succeeds == fits(step, shape_of(old view))
   claim if succeeds { follows(step, old view, view) }
 
   match step {
@@ -102,26 +110,9 @@ fn Axis.thinned(self, n: Int) -> Axis {
   Axis { length: @length.ceil_div(n), first: @first, stride: @stride * n }
 }
 
-// Says which steps are allowed.
-spec fn fits(step: Step, view: [Axis]) -> Bool {
-  match step {
-    :swap(a, b) => 0 <= a < view.size and 0 <= b < view.size
-    :permute(order) => lists_each_axis_once(order, view.size)
-    :reverse(axis) => 0 <= axis < view.size
-    :slice(axis, start, end) => 0 <= axis < view.size and 0 <= start <= end <= view[axis].length
-    :every_nth(axis, n) => 0 <= axis < view.size and n >= 1
-  }
-}
-
-spec fn lists_each_axis_once(order: [Int], rank: Int) -> Bool {
-  order.size == rank and every j in 0..rank {
-    0 <= order[j] < rank and every k in 0..j { order[k] != order[j] }
-  }
-}
-
 // Says what a step means, in plain index arithmetic.
-spec fn follows(step: Step, before: [Axis], after: [Axis]) -> Bool {
-  fits(step, before) and after.size == before.size and every k in 0..before.size {
+pub spec fn follows(step: Step, before: [Axis], after: [Axis]) -> Bool {
+  fits(step, shape_of(before)) and after.size == before.size and every k in 0..before.size {
     was = before[k]
     now = after[k]
     match step {
