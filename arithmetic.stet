@@ -47,3 +47,55 @@ pub spec fn result_shape(shape: [Int], steps: [Step]) -> [Int] {
 pub spec fn all_fit(shape: [Int], steps: [Step]) -> Bool {
   every k, step in steps { fits(step, result_shape(shape, steps[..k])) }
 }
+
+// Where element n of the result is in the source, if both are counted row by row.
+pub spec fn source_index(shape: [Int], steps: [Step], n: Int) -> Int {
+  followed_back(shape, steps, nth_index(result_shape(shape, steps), n))
+}
+
+// Follows an index of the result back through the steps, to its position in the source.
+pub spec fn followed_back(shape: [Int], steps: [Step], index: [Int]) -> Int {
+  last = steps.last() else return flat(shape, index)
+  earlier = steps[..steps.size - 1]
+  followed_back(shape, earlier, index_before(last, result_shape(shape, earlier), index))
+}
+
+// The index in an array of this shape whose element the step puts at `index`.
+pub spec fn index_before(step: Step, shape: [Int], index: [Int]) -> [Int] {
+  opaque
+
+  claim result.size == index.size
+
+  if not fits(step, shape) or index.size != shape.size { return index }
+  match step {
+    :swap(a, b) => index.with_item_at(a, index[b]).with_item_at(b, index[a])
+    :permute(order) =>
+      range_list(0, index.size).map(axis => index.get(place_in(order, axis)) else 0)
+    :reverse(axis) => index.with_item_at(axis, shape[axis] - 1 - index[axis])
+    :slice(axis, start, _) => index.with_item_at(axis, start + index[axis])
+    :every_nth(axis, n) => index.with_item_at(axis, index[axis] * n)
+  }
+}
+
+pub spec fn place_in(order: [Int], axis: Int) -> Int { order.find(axis) else 0 }
+
+// The position of an index in a row-major array.
+pub spec fn flat(shape: [Int], index: [Int]) -> Int {
+  if shape.is_empty() or index.is_empty() { return 0 }
+  flat(shape[..shape.size - 1], index[..index.size - 1]) * shape[shape.size - 1]
+    + index[index.size - 1]
+}
+
+// The index of a position in a row-major array.
+pub spec fn nth_index(shape: [Int], n: Int) -> [Int] {
+  claim result.size == shape.size
+  claim if n >= 0 and shape.all(length => length >= 1) { is_inside(shape, result) }
+
+  if shape.is_empty() { return [] }
+  length = max(shape[shape.size - 1], 1)
+  nth_index(shape[..shape.size - 1], n / length) + [n % length]
+}
+
+pub spec fn is_inside(shape: [Int], index: [Int]) -> Bool {
+  index.size == shape.size and every k in 0..shape.size { 0 <= index[k] < shape[k] }
+}

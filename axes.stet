@@ -55,6 +55,9 @@ pub type Plan {
   route: Route?,
 }
 
+// Where element i of the result comes from. This is `source_index`, for claims to use.
+pub spec fn Plan.source_of(self, i: Int) -> Int { merging.position(@merged, i) }
+
 // Plans the steps, in order, for an array of this shape.
 pub fn plan(source_shape: [Int], steps: [Step]) -> Plan fails ShapeError | StepError {
   // It refuses just the shapes that can't be counted, and the chains with a step that doesn't fit.
@@ -77,11 +80,25 @@ pub fn plan(source_shape: [Int], steps: [Step]) -> Plan fails ShapeError | StepE
       and result.count <= result.source_count
   }
 
+  // Every element is to come from where plain index arithmetic says.
+  claim if succeeds {
+    every i in 0..result.count {
+      result.source_of(i) == arithmetic.source_index(source_shape, steps, i)
+    }
+  }
+
+  // A chain is recognized exactly when it would leave every element in its place.
+  claim if succeeds {
+    result.moves_nothing
+      == (result.count == result.source_count
+        and every i in 0..result.count { arithmetic.source_index(source_shape, steps, i) == i })
+  }
+
   source_count = shapes.element_count(source_shape)
   var view = views.dense(source_shape)
   for position, step in steps {
     invariant all_fit(source_shape, steps[..position])
-    invariant views.shape_of(view) == result_shape(source_shape, steps[..position])
+    invariant views.stands_for(view, source_shape, steps[..position])
     invariant shapes.product(views.shape_of(view)) <= source_count
 
     spec before = view
@@ -89,12 +106,14 @@ pub fn plan(source_shape: [Int], steps: [Step]) -> Plan fails ShapeError | StepE
       fail StepError { position, step, shape: view.map(axis => axis.length), problem }
     }
 
-    proof views.step_gives_its_shape(step, before, view)
+    proof views.step_extends_chain(source_shape, steps[..position], step, before, view)
     proof views.step_adds_no_elements(step, views.shape_of(before))
   }
 
   shape = view.map(axis => axis.length)
   count = shapes.element_count(shape)
+  proof merging.count_is_product(view)
+  proof if count > 0 { merging.positions_follow_chain(view, source_shape, steps) }
   merged = if count == 0 { List<Axis>() } else { merging.merge(view) }
   moves_nothing = if count == 0 {
     source_count == 0
@@ -149,9 +168,12 @@ fn Plan.check_source(self, size: Int) fails SizeError {
 // Returns the position in the source of the element that lands at this position in the result.
 pub fn Plan.source_index(self, index: Int) -> Int {
   require 0 <= index < @count
+  claim result == @source_of(index)
 
   var position = 0, rest = index
-  for axis in reverse @merged {
+  for k, axis in reverse @merged {
+    invariant position + merging.position(@merged[..k], rest) == @source_of(index)
+
     position += axis.first + rest % axis.length * axis.stride
     rest /= axis.length
   }

@@ -1,6 +1,8 @@
 // Merges the axes of a view that stay adjacent, so that what's left is as few and as long as it can
 // be. Chains that differ but have the same effect then end in the same view.
 
+import ./arithmetic
+import ./shapes
 import ./views { Axis }
 
 // Where element n of the view is in the source, if the view's elements are counted row by row.
@@ -73,6 +75,42 @@ pub spec fn is_merged(view: [Axis]) -> Bool {
       axis.length >= 2 or (view.size == 1 and axis.length == 1 and axis.stride == 1)
     })
     and every k in 1..view.size { view[k - 1].stride != view[k].stride * view[k].length }
+}
+
+pub proof fn count_is_product(view: [Axis]) {
+  claim count(view) == shapes.product(views.shape_of(view))
+
+  last = view.size - 1
+  if last >= 0 {
+    prove views.shape_of(view)[..last] == views.shape_of(view[..last])
+    count_is_product(view[..last])
+  }
+}
+
+pub proof fn positions_follow_chain(view: [Axis], shape: [Int], steps: [views.Step]) {
+  require views.stands_for(view, shape, steps), every axis in view { axis.length >= 1 }
+  claim every n in 0..count(view) {
+    position(view, n) == arithmetic.source_index(shape, steps, n)
+  } by {
+    index = views.Index { along: arithmetic.nth_index(views.shape_of(view), n) }
+    position_locates_nth_index(view, n)
+    prove views.locate(view, index.along) == arithmetic.followed_back(shape, steps, index.along)
+  }
+}
+
+proof fn position_locates_nth_index(view: [Axis], n: Int) {
+  require every axis in view { axis.length >= 1 }
+  decreases view.size
+
+  spec index = arithmetic.nth_index(views.shape_of(view), n)
+  claim position(view, n) == views.locate(view, index)
+
+  last = view.size - 1
+  if last >= 0 {
+    prove views.shape_of(view)[..last] == views.shape_of(view[..last])
+    views.last_axis_adds_its_share(view, index)
+    position_locates_nth_index(view[..last], n / view[last].length)
+  }
 }
 
 proof fn appending_keeps_positions(a: [Axis], b: [Axis], inner: Axis) {

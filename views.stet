@@ -4,7 +4,7 @@
 
 part proofs/views
 
-import ./arithmetic { fits, lists_each_axis_once, shape_after }
+import ./arithmetic { fits, index_before, is_inside, lists_each_axis_once, shape_after }
 import ./shapes
 
 // Axes are numbered from 0, in the array that the steps before have made.
@@ -24,19 +24,52 @@ pub spec fn Axis.at(self, i: Int) -> Int { @first + i * @stride }
 
 pub spec fn shape_of(view: [Axis]) -> [Int] { view.map(axis => axis.length) }
 
+// Where the element with this index is in the source.
+pub spec fn locate(view: [Axis], index: [Int]) -> Int {
+  opaque
+
+  range_list(0, view.size).sum(k => share(view, index, k))
+}
+
+pub spec fn share(view: [Axis], index: [Int], k: Int) -> Int {
+  if 0 <= k < min(view.size, index.size) { view[k].at(index[k]) } else { 0 }
+}
+
+// Unlike a List, this has no limits for a proof to meet.
+pub spec data Index { along: List<Int> }
+
+// Whether the view has the chain's shape, and finds every element where index arithmetic does.
+pub spec fn stands_for(view: [Axis], shape: [Int], steps: [Step]) -> Bool {
+  shape_of(view) == arithmetic.result_shape(shape, steps) and every index: Index {
+    if is_inside(shape_of(view), index.along) {
+      locate(view, index.along) == arithmetic.followed_back(shape, steps, index.along)
+    }
+  }
+}
+
 // The view of a row-major array as it is.
 pub fn dense(shape: [Int]) -> List<Axis> {
   claim succeeds == shapes.is_countable(shape)
-  claim if succeeds { shape_of(result) == shape }
+  claim if succeeds { stands_for(result, shape, []) }
 
   // An empty array has no positions, and its strides could overflow, so they're all 0.
   var stride = min(shapes.element_count(shape), 1), view = List<Axis>()
-  for length in reverse shape {
+  spec unit = stride
+  for k, length in reverse shape {
+    invariant view.size == shape.size - k
+    invariant stride == if view.last() is some(inner) { inner.stride * inner.length } else { unit }
+    invariant every j, axis in view {
+      axis.length == shape[shape.size - 1 - j]
+        and axis.first == 0
+        and axis.stride == if j > 0 { view[j - 1].stride * view[j - 1].length } else { unit }
+    }
+
     view.push(Axis { length, stride })
     stride *= length
   }
 
   view.reverse()
+  proof dense_stands_for_no_steps(view, shape, unit)
   view
 }
 

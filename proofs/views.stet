@@ -1,6 +1,101 @@
 part of views
 
-pub proof fn step_gives_its_shape(step: Step, before: [Axis], after: [Axis]) {
+// Each axis steps over the whole of the next, and the last one's stride is `unit`.
+spec fn is_dense(view: [Axis], unit: Int) -> Bool {
+  every k, axis in view {
+    axis.first == 0
+      and axis.stride
+        == if k + 1 < view.size { view[k + 1].stride * view[k + 1].length } else { unit }
+  }
+}
+
+proof fn dense_stands_for_no_steps(view: [Axis], shape: [Int], unit: Int) {
+  require is_dense(view, unit), shape_of(view) == shape, unit == 1 or shape.has(0)
+  claim stands_for(view, shape, [])
+
+  prove every index: Index {
+    if is_inside(shape, index.along) {
+      locate(view, index.along) == arithmetic.flat(shape, index.along)
+    }
+  } by {
+    dense_is_row_major(view, unit, index.along)
+  }
+}
+
+proof fn dense_is_row_major(view: [Axis], unit: Int, index: [Int]) {
+  require is_dense(view, unit), index.size == view.size
+  decreases view.size
+  claim locate(view, index) == unit * arithmetic.flat(shape_of(view), index)
+
+  last = view.size - 1
+  if last >= 0 {
+    last_axis_adds_its_share(view, index)
+    prove shape_of(view)[..last] == shape_of(view[..last])
+    dense_is_row_major(view[..last], unit * view[last].length, index[..last])
+  }
+}
+
+pub proof fn last_axis_adds_its_share(view: [Axis], index: [Int]) {
+  require index.size == view.size, view.size >= 1
+
+  spec last = view.size - 1
+  claim locate(view, index) == locate(view[..last], index[..last]) + view[last].at(index[last])
+
+  sum_same(
+    range_list(0, last),
+    k => share(view, index, k),
+    k => share(view[..last], index[..last], k),
+  )
+}
+
+pub proof fn step_extends_chain(
+  shape: [Int],
+  steps: [Step],
+  step: Step,
+  before: [Axis],
+  after: [Axis],
+) {
+  require stands_for(before, shape, steps), follows(step, before, after)
+  claim stands_for(after, shape, steps + [step])
+
+  step_gives_its_shape(step, before, after)
+  prove every index: Index {
+    if is_inside(shape_of(after), index.along) {
+      locate(after, index.along) == arithmetic.followed_back(shape, steps + [step], index.along)
+    }
+  } by {
+    earlier = Index { along: index_before(step, shape_of(before), index.along) }
+    step_keeps_location(step, before, after, index.along)
+    prove locate(before, earlier.along) == arithmetic.followed_back(shape, steps, earlier.along)
+  }
+}
+
+proof fn step_keeps_location(step: Step, before: [Axis], after: [Axis], index: [Int]) {
+  require follows(step, before, after), is_inside(shape_of(after), index)
+
+  spec earlier = index_before(step, shape_of(before), index)
+  claim is_inside(shape_of(before), earlier)
+  claim locate(after, index) == locate(before, earlier)
+
+  unfold index_before(step, shape_of(before), index)
+  axes = range_list(0, index.size)
+  was = axes.map(k => share(before, earlier, k))
+  now = axes.map(k => share(after, index, k))
+  prove locate(before, earlier) == was.sum() and locate(after, index) == now.sum()
+  if step is :permute(order) {
+    pigeonhole_in_range(order, axis => axis, 0, order.size)
+    prove every k, axis in order { earlier[axis] == index[k] }
+    reordering_is_permutation(order, was, now)
+  } else {
+    if step is :swap(a, b) {
+      prove now == was.with_item_at(a, was[b]).with_item_at(b, was[a])
+    } else {
+      prove now == was
+    }
+  }
+}
+
+proof fn step_gives_its_shape(step: Step, before: [Axis], after: [Axis]) {
   require follows(step, before, after)
   claim shape_of(after) == shape_after(step, shape_of(before))
 
@@ -19,17 +114,25 @@ pub proof fn step_adds_no_elements(step: Step, shape: [Int]) {
   unfold shape_after(step, shape)
   if step is :swap(_, _) { shapes.order_keeps_product(after, shape) }
   if step is :permute(order) {
-    axes = range_list(0, shape.size)
-    order_is_permutation(order)
-    permutation_map(order, axes, axis => shape.get(axis) else 0)
-    prove axes.map(axis => shape.get(axis) else 0) == shape
-    prove order.map(axis => shape.get(axis) else 0) == after
+    reordering_is_permutation(order, shape, after)
     shapes.order_keeps_product(after, shape)
   }
 
   if step is :slice(axis, _, _) | :every_nth(axis, _) {
     shapes.shortening_lowers_product(shape, axis, after[axis])
   }
+}
+
+proof fn reordering_is_permutation(order: [Int], before: [Int], after: [Int]) {
+  require lists_each_axis_once(order, before.size), after.size == before.size
+  require every k, axis in order { after[k] == before[axis] }
+  claim is_permutation(after, before)
+
+  axes = range_list(0, before.size)
+  order_is_permutation(order)
+  permutation_map(order, axes, axis => before.get(axis) else 0)
+  prove axes.map(axis => before.get(axis) else 0) == before
+  prove order.map(axis => before.get(axis) else 0) == after
 }
 
 proof fn order_is_permutation(order: [Int]) {
