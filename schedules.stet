@@ -6,11 +6,14 @@
 // work within the cache, and spreads the cost of the loops over many pieces, however short the
 // axes.
 
+import ./moves { Move, carries_out, repeated }
 import ./prefetching { Cursor, Footprint }
 import ./views { Axis }
 
 // A position in the source, and the one in the target that it's copied to.
 pub data Offsets { source: Int, target: Int }
+
+pub spec fn Offsets.move(self) -> Move { Move { source: @source, target: @target } }
 
 // A loop over one axis, which covers `width` indexes in each pass.
 pub data Loop { length: Int, width: Int = 1, source_stride: Int, target_stride: Int }
@@ -94,6 +97,27 @@ fn Layout.new(loops: [Loop]) -> Layout {
 pub type Batch { origin: Offsets, layout: read Layout, next: Offsets?, footprints: read Footprints }
 
 type Footprints { source: Footprint, target: Footprint }
+
+// Where each piece is.
+pub spec fn Batch.starts(self) -> [Move] {
+  @layout.pieces.map(piece => @origin.move().plus(piece.move()))
+}
+
+// What a kernel has to do, if these are the moves of one piece.
+pub spec fn Batch.moves(self, piece: [Move]) -> [Move] { repeated(@starts(), piece) }
+
+// Whether a kernel has moved the first `done` pieces.
+pub spec fn Batch.has_moved<T: Exact>(
+  self,
+  done: Int,
+  piece: [Move],
+  source: [T],
+  before: [T],
+  after: [T],
+) -> Bool {
+  0 <= done <= @starts().size
+    and carries_out(repeated(@starts()[..done], piece), source, before, after)
+}
 
 // Whether the source has every position from `first` to `last`, counted from each piece's own.
 pub inline fn Batch.can_read(self, first: Int, last: Int, source_size: Size) -> Bool {
