@@ -29,6 +29,16 @@ pub spec fn repeated(starts: [Move], pattern: [Move]) -> [Move] {
     .map(n => starts[n / pattern.size].plus(pattern[n % pattern.size]))
 }
 
+// The same, for a kernel's proof, which needs to know each move.
+pub spec fn grid(starts: [Move], pattern: [Move]) -> [Move] {
+  claim every n in 0..result.size {
+    result[n] == starts[n / pattern.size].plus(pattern[n % pattern.size])
+  }
+
+  unfold repeated(starts, pattern)
+  repeated(starts, pattern)
+}
+
 // Whether they're the same moves, in any order and any number of times each.
 pub spec fn are_same(a: [Move], b: [Move]) -> Bool {
   opaque

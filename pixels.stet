@@ -1,6 +1,7 @@
 // Methods for a target whose last axis has only a few elements, like the channels of a pixel.
 // That's too short for a vector, so these work on many pixels at once.
 
+import ./moves { Move, carries_out, grid, spaced }
 import ./schedules { Batch }
 import ./shuffles { Rows, Stride, shuffle }
 import ./tiles { Tile }
@@ -10,6 +11,11 @@ pub const max_channels = 4
 
 // How many pixels of a line are moved at a time. Fewer than this are left to other methods.
 pub const group = 32
+
+// The moves that pack pixels which are `stride` apart in the source.
+pub spec fn line_moves(pixels: Int, channels: Int, stride: Int) -> [Move] {
+  grid(spaced(pixels, stride, channels), spaced(channels, 1, 1))
+}
 
 // Pixels that are next to each other in both arrays. Either their order is reversed, or the order
 // of the channels in each.
@@ -84,6 +90,10 @@ simd fn halve_groups<T: Plain, channels>(batch: Batch, source: [T], edit target:
 // The side of a square of pixels that's transposed at once.
 pub const side = 8
 
+pub spec fn tile_moves(channels: Int, source_stride: Int, target_stride: Int) -> [Move] {
+  grid(spaced(side, channels, target_stride), line_moves(side, channels, source_stride))
+}
+
 pub fn transpose<T: Plain>(batch: Batch, tile: Tile, channels: Int, source: [T], edit target: [T]) {
   rows = Rows { source_stride: tile.source_stride, target_stride: tile.target_stride }
   match channels {
@@ -100,10 +110,21 @@ simd fn transpose_tiles<T: Plain, channels>(
   source: [T],
   edit target: [T],
 ) {
-  shuffle<T, side * channels, side, side>(batch, rows, source, edit target, i => {
-    pixel = i / channels
-    (pixel % side * side + pixel / side) * channels + i % channels
-  })
+  proved require rows.start == 0
+  spec piece = tile_moves(channels, rows.source_stride, rows.target_stride)
+  claim carries_out(batch.moves(piece), source, old target, target)
+
+  shuffle<T, side * channels, side, side>(
+    batch,
+    rows,
+    source,
+    edit target,
+    proof_only(piece),
+    i => {
+      pixel = i / channels
+      (pixel % side * side + pixel / side) * channels + i % channels
+    },
+  )
 }
 
 // A row of 24 elements isn't a vector, so it's held as its first 16 and its last 16.

@@ -1,6 +1,7 @@
 // Splits pixels into a plane for each channel, and joins them again. These are transposes with a
 // side that's too short for a tile, so they take all the channels of many pixels at once.
 
+import ./moves { Move, carries_out, grid, spaced }
 import ./schedules { Batch }
 import ./shuffles { Rows, Stride, shuffle }
 
@@ -17,6 +18,10 @@ const side = max_channels + 1
 // Each channel is contiguous, and starts `stride` after the one before.
 pub data Planes { channels: Int, stride: Int }
 
+pub spec fn join_moves(pixels: Int, channels: Int, stride: Int) -> [Move] {
+  grid(spaced(pixels, 1, channels), spaced(channels, stride, 1))
+}
+
 pub fn join<T: Plain>(batch: Batch, planes: Planes, source: [T], edit target: [T]) {
   match planes.channels {
     2 => join_groups<T, 2>(batch, planes.stride, source, edit target)
@@ -31,8 +36,11 @@ pub fn join<T: Plain>(batch: Batch, planes: Planes, source: [T], edit target: [T
 }
 
 simd fn join_groups<T: Plain, channels>(batch: Batch, stride: Int, source: [T], edit target: [T]) {
+  spec piece = join_moves(group, channels, stride)
+  claim carries_out(batch.moves(piece), source, old target, target)
+
   rows = Rows { source_stride: stride, target_stride: group }
-  shuffle<T, group, channels, channels>(batch, rows, source, edit target, i => {
+  shuffle<T, group, channels, channels>(batch, rows, source, edit target, proof_only(piece), i => {
     i % channels * group + i / channels
   })
 }
@@ -77,6 +85,11 @@ inline fn transposed<T: Plain>(rows: [[T; side]; side]) -> [[T; side]; side] {
   shuffles.picked<T, side, side, side>(rows, i => i % side * side + i / side)
 }
 
+// The direction is -1 if the pixels are mirrored, and otherwise 1.
+pub spec fn split_moves(pixels: Int, channels: Int, stride: Int, direction: Int) -> [Move] {
+  grid(spaced(channels, 1, stride), spaced(pixels, direction * channels, 1))
+}
+
 pub fn split<T: Plain>(batch: Batch, planes: Planes, source: [T], edit target: [T]) {
   match planes.channels {
     2 => split_groups<T, 2>(batch, planes.stride, source, edit target)
@@ -89,8 +102,11 @@ pub fn split<T: Plain>(batch: Batch, planes: Planes, source: [T], edit target: [
 }
 
 simd fn split_groups<T: Plain, channels>(batch: Batch, stride: Int, source: [T], edit target: [T]) {
+  spec piece = split_moves(group, channels, stride, 1)
+  claim carries_out(batch.moves(piece), source, old target, target)
+
   rows = Rows { source_stride: group, target_stride: stride }
-  shuffle<T, group, channels, channels>(batch, rows, source, edit target, i => {
+  shuffle<T, group, channels, channels>(batch, rows, source, edit target, proof_only(piece), i => {
     i % group * channels + i / group
   })
 }
@@ -133,6 +149,13 @@ simd fn split_tiles<T: Plain>(batch: Batch, planes: Planes, source: [T], edit ta
 pub const max_mirrored = 4
 
 pub fn split_mirrored<T: Plain>(batch: Batch, planes: Planes, source: [T], edit target: [T]) {
+  claim carries_out(
+    batch.moves(split_moves(group, planes.channels, planes.stride, -1)),
+    source,
+    old target,
+    target,
+  )
+
   match planes.channels {
     2 => split_backward<T, 2>(batch, planes.stride, source, edit target)
     3 => split_backward<T, 3>(batch, planes.stride, source, edit target)
@@ -147,8 +170,11 @@ simd fn split_backward<T: Plain, channels>(
   source: [T],
   edit target: [T],
 ) {
+  spec piece = split_moves(group, channels, stride, -1)
+  claim carries_out(batch.moves(piece), source, old target, target)
+
   rows = Rows { start: (1 - group) * channels, source_stride: group, target_stride: stride }
-  shuffle<T, group, channels, channels>(batch, rows, source, edit target, i => {
+  shuffle<T, group, channels, channels>(batch, rows, source, edit target, proof_only(piece), i => {
     (group - 1 - i % group) * channels + i / group
   })
 }

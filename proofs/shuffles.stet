@@ -1,0 +1,72 @@
+part of shuffles
+
+proof fn one_more_row<T: Exact>(
+  rows: [List<T>],
+  done: Int,
+  n: Int,
+  first: Int,
+  stride: Int,
+  before: [T],
+  between: [T],
+  after: [T],
+) {
+  require 0 <= done < rows.size, n >= 1, is_stored(rows[..done], n, first, stride, before, between)
+
+  spec start = first + done * stride
+
+  require 0 <= start <= after.size - n, moves.only_changes(start, start + n, between, after)
+  require every at in start..start + n { is_copied(rows[done], at - start, after, at) }
+
+  claim is_stored(rows[..done + 1], n, first, stride, before, after)
+
+  unfold is_stored(rows[..done], n, first, stride, before, between)
+  unfold is_stored(rows[..done + 1], n, first, stride, before, after)
+}
+
+pub proof fn last_row_is_found(offset: Int, count: Int, n: Int, stride: Int, row: Int) {
+  require 0 <= row < count, 0 <= offset - row * stride < n
+  decreases count
+  claim last_row_at(offset, count, n, stride) is some(last) and last >= row
+
+  if row < count - 1 { last_row_is_found(offset, count - 1, n, stride, row) }
+}
+
+// The piece has a move for each element of the rows, which hold what those moves bring.
+pub proof fn storing_carries_out<T: Exact>(
+  rows: [List<T>],
+  n: Int,
+  from: Int,
+  to: Int,
+  stride: Int,
+  piece: [Move],
+  source: [T],
+  before: [T],
+  after: [T],
+) {
+  require n >= 1, piece.size == rows.size * n, is_stored(rows, n, to, stride, before, after)
+  require every i in 0..piece.size { piece[i].target == i / n * stride + i % n }
+  require every i in 0..piece.size {
+    is_copied(source, from + piece[i].source, rows[i / n], i % n)
+  }
+
+  spec all = moves.shifted(from, to, piece)
+  claim carries_out(all, source, before, after)
+
+  unfold is_stored(rows, n, to, stride, before, after)
+  prove every at in 0..after.size {
+    last_row_at(at - to, rows.size, n, stride) is none or moves.has_arrived(all, source, after, at)
+  } by {
+    if last_row_at(at - to, rows.size, n, stride) is some(row) {
+      k = at - to - row * stride
+      index_splits(row, k, n)
+      prove all[row * n + k].target == at and is_copied(source, all[row * n + k].source, after, at)
+    }
+  }
+
+  prove every i in 0..all.size { moves.has_arrived(all, source, after, all[i].target) } by {
+    last_row_is_found(piece[i].target, rows.size, n, stride, i / n)
+    prove 0 <= to + i / n * stride <= after.size - n
+  }
+
+  unfold carries_out(all, source, before, after)
+}
