@@ -1,7 +1,7 @@
 // Methods for a target whose last axis has only a few elements, like the channels of a pixel.
 // That's too short for a vector, so these work on many pixels at once.
 
-import ./moves { Move, carries_out, grid, spaced }
+import ./moves { Move, carries_out, grid, is_copied, only_changes, spaced }
 import ./schedules { Batch }
 import ./shuffles { Rows, Stride, shuffle }
 import ./tiles { Tile }
@@ -21,7 +21,14 @@ pub spec fn line_moves(pixels: Int, channels: Int, stride: Int) -> [Move] {
 // of the channels in each.
 pub data Line { pixels: Int, channels: Int, is_mirrored: Bool }
 
+pub spec fn Line.moves(self) -> [Move] {
+  direction = if @is_mirrored { -1 } else { 1 }
+  grid(spaced(@pixels, direction * @channels, @channels), spaced(@channels, -direction, 1))
+}
+
 pub fn reverse<T: Plain>(batch: Batch, line: Line, source: [T], edit target: [T]) {
+  claim carries_out(batch.moves(line.moves()), source, old target, target)
+
   match line.channels {
     2 => reverse_lines<T, 2>(batch, line, source, edit target)
     3 => reverse_lines<T, 3>(batch, line, source, edit target)
@@ -31,15 +38,27 @@ pub fn reverse<T: Plain>(batch: Batch, line: Line, source: [T], edit target: [T]
 }
 
 simd fn reverse_lines<T: Plain, channels>(batch: Batch, line: Line, source: [T], edit target: [T]) {
+  proved require line.channels == channels
+  spec piece = line.moves()
+  claim carries_out(batch.moves(piece), source, old target, target)
+
   pixels: Size = line.pixels
   size = pixels * channels
   var ahead = batch.lookahead()
+  spec var done = 0
   batch.each_piece((from, to) => {
+    invariant batch.has_moved(done, piece, source, old target, target)
+
+    spec so_far = target
     ahead.advance(source, target)
     edit after = target[to..][..size]
     if line.is_mirrored {
       before = source[from + channels - size..][..size]
       for k in 0..pixels {
+        invariant every i in 0..k * channels {
+          is_copied(before, (pixels - 1 - i / channels) * channels + i % channels, after, i)
+        }
+
         for c in 0..channels {
           after[k * channels + c] = before[(pixels - 1 - k) * channels + c]
         }
@@ -47,16 +66,40 @@ simd fn reverse_lines<T: Plain, channels>(batch: Batch, line: Line, source: [T],
     } else {
       before = source[from + 1 - channels..][..size]
       for k in 0..pixels {
+        invariant every i in 0..k * channels {
+          is_copied(before, i / channels * channels + channels - 1 - i % channels, after, i)
+        }
+
         for c in 0..channels {
           after[k * channels + c] = before[k * channels + channels - 1 - c]
         }
       }
     }
+
+    proof moves.one_more_run(
+      batch.starts(),
+      done,
+      from,
+      to,
+      piece,
+      source,
+      old target,
+      so_far,
+      target,
+    )
+    spec done += 1
   })
 }
 
 // Keeps every second pixel of a line.
 pub fn halve<T: Plain>(batch: Batch, channels: Int, source: [T], edit target: [T]) {
+  claim carries_out(
+    batch.moves(line_moves(group, channels, 2 * channels)),
+    source,
+    old target,
+    target,
+  )
+
   match channels {
     2 => halve_groups<T, 2>(batch, source, edit target)
     3 => halve_groups<T, 3>(batch, source, edit target)
@@ -66,8 +109,15 @@ pub fn halve<T: Plain>(batch: Batch, channels: Int, source: [T], edit target: [T
 }
 
 simd fn halve_groups<T: Plain, channels>(batch: Batch, source: [T], edit target: [T]) {
+  spec piece = line_moves(group, channels, 2 * channels)
+  claim carries_out(batch.moves(piece), source, old target, target)
+
   var ahead = batch.lookahead()
+  spec var done = 0
   batch.each_piece((from, to) => {
+    invariant batch.has_moved(done, piece, source, old target, target)
+
+    spec so_far = target
     ahead.advance(source, target)
 
     // The last pixel that's skipped may not exist, so the last row starts a pixel early.
@@ -78,12 +128,40 @@ simd fn halve_groups<T: Plain, channels>(batch: Batch, source: [T], edit target:
       for k in 0..group { rows[i][k] = stretch[start + k] }
     }
 
+    prove every i in 0..2 * channels {
+      every k in 0..group {
+        is_copied(
+          source,
+          from + i * group + k - if i == 2 * channels - 1 { channels } else { 0 },
+          rows[i],
+          k,
+        )
+      }
+    }
+
     kept = shuffles.picked<T, group, 2 * channels, channels>(rows, i => {
       at = i + i / channels * channels
       at + at / ((2 * channels - 1) * group) * channels
     })
 
+    prove every i in 0..channels * group {
+      is_copied(source, from + i + i / channels * channels, kept[i / group], i % group)
+    }
+
     shuffles.store(kept, edit target, to, group)
+    proof shuffles.storing_carries_out(kept, group, from, to, group, piece, source, so_far, target)
+    proof moves.one_more_piece(
+      batch.starts(),
+      done,
+      from,
+      to,
+      piece,
+      source,
+      old target,
+      so_far,
+      target,
+    )
+    spec done += 1
   })
 }
 
@@ -95,6 +173,13 @@ pub spec fn tile_moves(channels: Int, source_stride: Int, target_stride: Int) ->
 }
 
 pub fn transpose<T: Plain>(batch: Batch, tile: Tile, channels: Int, source: [T], edit target: [T]) {
+  claim carries_out(
+    batch.moves(tile_moves(channels, tile.source_stride, tile.target_stride)),
+    source,
+    old target,
+    target,
+  )
+
   rows = Rows { source_stride: tile.source_stride, target_stride: tile.target_stride }
   match channels {
     2 => transpose_tiles<T, 2>(batch, rows, source, edit target)
@@ -129,10 +214,29 @@ simd fn transpose_tiles<T: Plain, channels>(
 
 // A row of 24 elements isn't a vector, so it's held as its first 16 and its last 16.
 simd fn transpose_triples<T: Plain>(batch: Batch, rows: Rows, source: [T], edit target: [T]) {
+  spec piece = tile_moves(3, rows.source_stride, rows.target_stride)
+  claim carries_out(batch.moves(piece), source, old target, target)
+
   var ahead = batch.lookahead()
+  spec var done = 0
   batch.each_piece((from, to) => {
+    invariant batch.has_moved(done, piece, source, old target, target)
+
+    spec so_far = target
     ahead.advance(source, target)
     transpose_triple(source, from, rows.source_stride, edit target, to, rows.target_stride)
+    proof moves.one_more_piece(
+      batch.starts(),
+      done,
+      from,
+      to,
+      piece,
+      source,
+      old target,
+      so_far,
+      target,
+    )
+    spec done += 1
   })
 }
 
@@ -147,8 +251,17 @@ inline fn transpose_triple<T: Plain>(
   require shuffles.has_rows(source.size, from, source_stride, side, 24)
   require shuffles.has_rows(target.size, to, target_stride, side, 24)
 
+  spec piece = moves.shifted(from, to, tile_moves(3, source_stride, target_stride))
+  claim carries_out(piece, source, old target, target)
+
   var before = [[source[from]; 32]; side]
   for i in 0..side {
+    invariant every row in 0..i {
+      every k in 0..32 {
+        is_copied(source, from + row * source_stride + k - k / 16 * 8, before[row], k)
+      }
+    }
+
     for k in 0..16 { before[i][k] = source[from + i * source_stride + k] }
     for k in 0..16 { before[i][16 + k] = source[from + i * source_stride + 8 + k] }
   }
@@ -159,8 +272,38 @@ inline fn transpose_triple<T: Plain>(
     stored / 3 * 32 + loaded + loaded / 16 * 8
   })
 
+  spec line = line_moves(side, 3, source_stride)
+  spec starts = moves.shifted(from, to, spaced(side, 3, target_stride))
   for i in 0..side {
+    invariant carries_out(moves.repeated(starts[..i], line), source, old target, target)
+
+    spec so_far = target
+    spec first = to + i * target_stride
+    prove every k in 0..32 {
+      is_copied(source, from + i * 3 + line[k - k / 16 * 8].source, after[i], k)
+    } by {
+      index_splits(i, k, 32)
+    }
+
     for k in 0..16 { target[to + i * target_stride + k] = after[i][k] }
+    prove every at in first..first + 16 { is_copied(after[i], at - first, target, at) }
     for k in 0..16 { target[to + i * target_stride + 8 + k] = after[i][16 + k] }
+    prove every at in first..first + 24 {
+      is_copied(after[i], at - first + if at < first + 8 { 0 } else { 8 }, target, at)
+    }
+
+    proof moves.one_more_run(
+      starts,
+      i,
+      from + i * 3,
+      first,
+      line,
+      source,
+      old target,
+      so_far,
+      target,
+    )
   }
+
+  proof moves.shifting_the_starts(from, to, spaced(side, 3, target_stride), line)
 }

@@ -125,3 +125,10 @@ pub proof fn from_one_start(start: Move, pattern: [Move]) {
 
   unfold repeated([start], pattern)
 }
+
+pub proof fn shifting_the_starts(from: Int, to: Int, starts: [Move], pattern: [Move]) {
+  claim repeated(shifted(from, to, starts), pattern) == shifted(from, to, repeated(starts, pattern))
+
+  unfold repeated(shifted(from, to, starts), pattern)
+  unfold repeated(starts, pattern)
+}
