@@ -32,8 +32,7 @@ simd fn gather_close<T: Plain, gap>(batch: Batch, run: Spaced, source: [T], edit
   length: Size = run.length
   reach = (length - 1) * gap
   var ahead = batch.lookahead()
-  spec var done = 0
-  batch.each_piece((from, to) => {
+  batch.each_piece((done, from, to) => {
     invariant batch.has_moved(done, piece, source, old target, target)
 
     spec so_far = target
@@ -62,7 +61,6 @@ simd fn gather_close<T: Plain, gap>(batch: Batch, run: Spaced, source: [T], edit
       so_far,
       target,
     )
-    spec done += 1
   })
 }
 
@@ -71,8 +69,7 @@ fn gather_far<T: Plain>(batch: Batch, run: Spaced, source: [T], edit target: [T]
   claim carries_out(batch.moves(piece), source, old target, target)
 
   var ahead = batch.lookahead()
-  spec var done = 0
-  batch.each_piece((from, to) => {
+  batch.each_piece((done, from, to) => {
     invariant batch.has_moved(done, piece, source, old target, target)
 
     spec so_far = target
@@ -99,7 +96,6 @@ fn gather_far<T: Plain>(batch: Batch, run: Spaced, source: [T], edit target: [T]
       so_far,
       target,
     )
-    spec done += 1
   })
 }
 
@@ -108,8 +104,7 @@ pub fn move_elements<T: Plain>(batch: Batch, source: [T], edit target: [T]) {
   spec piece = spaced(1, 0, 0)
   claim carries_out(batch.moves(piece), source, old target, target)
 
-  spec var done = 0
-  batch.each_piece((from, to) => {
+  batch.each_piece((done, from, to) => {
     invariant batch.has_moved(done, piece, source, old target, target)
 
     spec so_far = target
@@ -125,6 +120,5 @@ pub fn move_elements<T: Plain>(batch: Batch, source: [T], edit target: [T]) {
       so_far,
       target,
     )
-    spec done += 1
   })
 }

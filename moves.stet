@@ -43,6 +43,8 @@ pub spec fn grid(starts: [Move], pattern: [Move]) -> [Move] {
 pub spec fn are_same(a: [Move], b: [Move]) -> Bool {
   opaque
 
+  claim if a == b { result }
+
   (every move in a { b.has(move) }) and every move in b { a.has(move) }
 }
 

@@ -45,8 +45,7 @@ simd fn reverse_lines<T: Plain, channels>(batch: Batch, line: Line, source: [T],
   pixels: Size = line.pixels
   size = pixels * channels
   var ahead = batch.lookahead()
-  spec var done = 0
-  batch.each_piece((from, to) => {
+  batch.each_piece((done, from, to) => {
     invariant batch.has_moved(done, piece, source, old target, target)
 
     spec so_far = target
@@ -87,7 +86,6 @@ simd fn reverse_lines<T: Plain, channels>(batch: Batch, line: Line, source: [T],
       so_far,
       target,
     )
-    spec done += 1
   })
 }
 
@@ -113,8 +111,7 @@ simd fn halve_groups<T: Plain, channels>(batch: Batch, source: [T], edit target:
   claim carries_out(batch.moves(piece), source, old target, target)
 
   var ahead = batch.lookahead()
-  spec var done = 0
-  batch.each_piece((from, to) => {
+  batch.each_piece((done, from, to) => {
     invariant batch.has_moved(done, piece, source, old target, target)
 
     spec so_far = target
@@ -161,7 +158,6 @@ simd fn halve_groups<T: Plain, channels>(batch: Batch, source: [T], edit target:
       so_far,
       target,
     )
-    spec done += 1
   })
 }
 
@@ -218,8 +214,7 @@ simd fn transpose_triples<T: Plain>(batch: Batch, rows: Rows, source: [T], edit 
   claim carries_out(batch.moves(piece), source, old target, target)
 
   var ahead = batch.lookahead()
-  spec var done = 0
-  batch.each_piece((from, to) => {
+  batch.each_piece((done, from, to) => {
     invariant batch.has_moved(done, piece, source, old target, target)
 
     spec so_far = target
@@ -236,7 +231,6 @@ simd fn transpose_triples<T: Plain>(batch: Batch, rows: Rows, source: [T], edit 
       so_far,
       target,
     )
-    spec done += 1
   })
 }
 

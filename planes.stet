@@ -1,7 +1,11 @@
 // Splits pixels into a plane for each channel, and joins them again. These are transposes with a
 // side that's too short for a tile, so they take all the channels of many pixels at once.
 
-import ./moves { Move, carries_out, grid, spaced }
+part proofs/planes
+
+import ./moves {
+  Move, are_same, carries_out, grid, is_copied, only_changes, repeated, shifted, spaced,
+}
 import ./schedules { Batch }
 import ./shuffles { Rows, Stride, shuffle }
 
@@ -23,6 +27,13 @@ pub spec fn join_moves(pixels: Int, channels: Int, stride: Int) -> [Move] {
 }
 
 pub fn join<T: Plain>(batch: Batch, planes: Planes, source: [T], edit target: [T]) {
+  claim carries_out(
+    batch.moves(join_moves(group, planes.channels, planes.stride)),
+    source,
+    old target,
+    target,
+  )
+
   match planes.channels {
     2 => join_groups<T, 2>(batch, planes.stride, source, edit target)
     3 => join_groups<T, 3>(batch, planes.stride, source, edit target)
@@ -47,42 +58,136 @@ simd fn join_groups<T: Plain, channels>(batch: Batch, stride: Int, source: [T], 
 
 simd fn join_tiles<T: Plain>(batch: Batch, planes: Planes, source: [T], edit target: [T]) {
   require 1 <= planes.channels <= side
+  spec piece = join_moves(group, planes.channels, planes.stride)
+  claim carries_out(batch.moves(piece), source, old target, target)
 
   channels = planes.channels
   stride: Stride = planes.stride
+  spec tile = join_moves(side, channels, stride)
+  spec tiles = spaced(group / side, side, side * channels)
+  proof tiles_join_a_group(channels, stride)
   var ahead = batch.lookahead()
-  batch.each_piece((first_from, first_to) => {
+  batch.each_piece((done, from, to) => {
+    invariant batch.has_moved(done, piece, source, old target, target)
+
+    spec so_far = target
     ahead.advance(source, target)
-    for done in 0..group by side {
-      from: Size = first_from + done
-      to: Size = first_to + done * channels
-      end = to + side * channels
-      if end + side > target.size {
-        for k in 0..side {
-          for c in 0..channels {
-            target[to + k * channels + c] = source[from + c * stride + k]
-          }
-        }
+    spec starts = shifted(from, to, tiles)
+    for k in 0..group / side {
+      invariant carries_out(repeated(starts[..k], tile), source, so_far, target)
 
-        continue
-      }
-
-      var rows = [[source[from]; side]; side]
-      for c in 0..side {
-        plane = source[from + min(c, channels - 1) * stride..][..side]
-        for k in 0..side { rows[c][k] = plane[k] }
-      }
-
-      // Each pixel's row spills into the next one's, so what follows the last has to be put back.
-      following = shuffles.load<T, side, 1>(target, end, 0)
-      shuffles.store(transposed(rows), edit target, to, channels)
-      shuffles.store(following, edit target, end, 0)
+      spec between = target
+      (tile_from, tile_to) = (from + k * side, to + k * side * channels)
+      join_tile(channels, stride, source, tile_from, edit target, tile_to)
+      proof moves.one_more_piece(
+        starts, k, tile_from, tile_to, tile, source, so_far, between, target,
+      )
     }
+
+    proof moves.parts_make_the_piece(from, to, tiles, tile, piece, source, so_far, target)
+    proof moves.one_more_piece(
+      batch.starts(),
+      done,
+      from,
+      to,
+      piece,
+      source,
+      old target,
+      so_far,
+      target,
+    )
   })
 }
 
+inline fn join_tile<T: Plain>(
+  channels: Int,
+  stride: Stride,
+  source: [T],
+  from: Size,
+  edit target: [T],
+  to: Size,
+) {
+  require 1 <= channels <= side
+
+  spec tile = join_moves(side, channels, stride)
+  claim carries_out(shifted(from, to, tile), source, old target, target)
+
+  end = to + side * channels
+  if end + side > target.size {
+    spec pixel = spaced(channels, stride, 1)
+    spec starts = shifted(from, to, spaced(side, 1, channels))
+    for k in 0..side {
+      invariant carries_out(repeated(starts[..k], pixel), source, old target, target)
+
+      spec so_far = target
+      first = to + k * channels
+      for c in 0..channels {
+        invariant every at in first..first + c {
+          is_copied(source, from + k + pixel[at - first].source, target, at)
+        }
+
+        invariant only_changes(first, first + c, so_far, target)
+
+        target[first + c] = source[from + c * stride + k]
+      }
+
+      proof moves.one_more_run(
+        starts,
+        k,
+        from + k,
+        first,
+        pixel,
+        source,
+        old target,
+        so_far,
+        target,
+      )
+    }
+
+    proof moves.shifting_the_starts(from, to, spaced(side, 1, channels), pixel)
+    return
+  }
+
+  var rows = [[source[from]; side]; side]
+  for c in 0..side {
+    invariant every i in 0..min(c, channels) {
+      every k in 0..side { is_copied(source, from + i * stride + k, rows[i], k) }
+    }
+
+    plane = source[from + min(c, channels - 1) * stride..][..side]
+    for k in 0..side { rows[c][k] = plane[k] }
+  }
+
+  // Each pixel's row spills into the next one's, so what follows the last has to be put back.
+  following = shuffles.load<T, side, 1>(target, end, 0)
+  pixels = transposed(rows)
+  shuffles.store(pixels, edit target, to, channels)
+  spec spilled = target
+  shuffles.store(following, edit target, end, 0)
+  proof shuffles.overlapping_rows(pixels, side, to, channels, old target, spilled)
+  proof shuffles.single_row(following, side, end, spilled, target)
+  prove every at in to..end { is_copied(source, from + tile[at - to].source, target, at) } by {
+    (k, c) = ((at - to) / channels, (at - to) % channels)
+    prove is_copied(source, from + c * stride + k, rows[c], k)
+    prove is_copied(pixels[k], c, spilled, at)
+  }
+
+  proof moves.run_is_carried_out(from, to, tile, source, old target, target)
+}
+
 inline fn transposed<T: Plain>(rows: [[T; side]; side]) -> [[T; side]; side] {
-  shuffles.picked<T, side, side, side>(rows, i => i % side * side + i / side)
+  claim every i in 0..side {
+    every k in 0..side { identical(result[i][k], rows[k][i]) }
+  }
+
+  columns = shuffles.picked<T, side, side, side>(rows, i => i % side * side + i / side)
+  prove every i in 0..side {
+    every k in 0..side { identical(columns[i][k], rows[k][i]) }
+  } by {
+    index_splits(i, k, side)
+  }
+
+  columns
 }
 
 // The direction is -1 if the pixels are mirrored, and otherwise 1.
@@ -91,6 +196,13 @@ pub spec fn split_moves(pixels: Int, channels: Int, stride: Int, direction: Int)
 }
 
 pub fn split<T: Plain>(batch: Batch, planes: Planes, source: [T], edit target: [T]) {
+  claim carries_out(
+    batch.moves(split_moves(group, planes.channels, planes.stride, 1)),
+    source,
+    old target,
+    target,
+  )
+
   match planes.channels {
     2 => split_groups<T, 2>(batch, planes.stride, source, edit target)
     3 => split_groups<T, 3>(batch, planes.stride, source, edit target)
@@ -113,36 +225,100 @@ simd fn split_groups<T: Plain, channels>(batch: Batch, stride: Int, source: [T],
 
 simd fn split_tiles<T: Plain>(batch: Batch, planes: Planes, source: [T], edit target: [T]) {
   require 1 <= planes.channels <= side
+  spec piece = split_moves(group, planes.channels, planes.stride, 1)
+  claim carries_out(batch.moves(piece), source, old target, target)
 
   channels = planes.channels
   stride: Stride = planes.stride
+  spec tile = split_moves(side, channels, stride, 1)
+  spec tiles = spaced(group / side, side * channels, side)
+  proof tiles_split_a_group(channels, stride)
   var ahead = batch.lookahead()
-  batch.each_piece((first_from, first_to) => {
+  batch.each_piece((done, from, to) => {
+    invariant batch.has_moved(done, piece, source, old target, target)
+
+    spec so_far = target
     ahead.advance(source, target)
-    for done in 0..group by side {
-      from: Size = first_from + done * channels
-      to: Size = first_to + done
+    spec starts = shifted(from, to, tiles)
+    for k in 0..group / side {
+      invariant carries_out(repeated(starts[..k], tile), source, so_far, target)
 
-      // Each pixel's row reads on into the next one's, and the array's last pixel has none.
-      if from + (side - 1) * channels + side > source.size {
-        for c in 0..channels {
-          for k in 0..side {
-            target[to + c * stride + k] = source[from + k * channels + c]
-          }
-        }
-
-        continue
-      }
-
-      rows = transposed(shuffles.load<T, side, side>(source, from, channels))
-      for c in 0..side {
-        if c < channels {
-          edit plane = target[to + c * stride..][..side]
-          for k in 0..side { plane[k] = rows[c][k] }
-        }
-      }
+      spec between = target
+      (tile_from, tile_to) = (from + k * side * channels, to + k * side)
+      split_tile(channels, stride, source, tile_from, edit target, tile_to)
+      proof moves.one_more_piece(
+        starts, k, tile_from, tile_to, tile, source, so_far, between, target,
+      )
     }
+
+    proof moves.parts_make_the_piece(from, to, tiles, tile, piece, source, so_far, target)
+    proof moves.one_more_piece(
+      batch.starts(),
+      done,
+      from,
+      to,
+      piece,
+      source,
+      old target,
+      so_far,
+      target,
+    )
   })
+}
+
+inline fn split_tile<T: Plain>(
+  channels: Int,
+  stride: Stride,
+  source: [T],
+  from: Size,
+  edit target: [T],
+  to: Size,
+) {
+  require 1 <= channels <= side
+
+  spec tile = split_moves(side, channels, stride, 1)
+  claim carries_out(shifted(from, to, tile), source, old target, target)
+
+  spec line = spaced(side, channels, 1)
+  spec starts = shifted(from, to, spaced(channels, 1, stride))
+  proof moves.shifting_the_starts(from, to, spaced(channels, 1, stride), line)
+
+  // Each pixel's row reads on into the next one's, and the array's last pixel has none.
+  if from + (side - 1) * channels + side > source.size {
+    for c in 0..channels {
+      invariant carries_out(repeated(starts[..c], line), source, old target, target)
+
+      spec so_far = target
+      first = to + c * stride
+      for k in 0..side {
+        invariant every at in first..first + k {
+          is_copied(source, from + c + line[at - first].source, target, at)
+        }
+
+        invariant only_changes(first, first + k, so_far, target)
+
+        target[first + k] = source[from + k * channels + c]
+      }
+
+      proof moves.one_more_run(starts, c, from + c, first, line, source, old target, so_far, target)
+    }
+
+    return
+  }
+
+  rows = transposed(shuffles.load<T, side, side>(source, from, channels))
+  for c in 0..side {
+    invariant carries_out(repeated(starts[..min(c, channels)], line), source, old target, target)
+
+    if c < channels {
+      spec so_far = target
+      first = to + c * stride
+      edit plane = target[first..][..side]
+      for k in 0..side { plane[k] = rows[c][k] }
+      prove every at in first..first + side { is_copied(rows[c], at - first, target, at) }
+      proof moves.one_more_run(starts, c, from + c, first, line, source, old target, so_far, target)
+    }
+  }
 }
 
 // Pixels with more channels are seldom mirrored, and a gather or a tile can do it.

@@ -44,8 +44,7 @@ fn copy_whole<T: Plain>(batch: Batch, length: Size, source: [T], edit target: [T
   spec piece = spaced(length, 1, 1)
   claim carries_out(batch.moves(piece), source, old target, target)
 
-  spec var done = 0
-  batch.each_piece((from, to) => {
+  batch.each_piece((done, from, to) => {
     invariant batch.has_moved(done, piece, source, old target, target)
 
     spec so_far = target
@@ -61,7 +60,6 @@ fn copy_whole<T: Plain>(batch: Batch, length: Size, source: [T], edit target: [T
       so_far,
       target,
     )
-    spec done += 1
   })
 }
 
@@ -73,8 +71,7 @@ simd fn copy_short<T: Plain, n>(batch: Batch, length: Size, source: [T], edit ta
   claim carries_out(batch.moves(piece), source, old target, target)
 
   var ahead = batch.lookahead()
-  spec var done = 0
-  batch.each_piece((from, to) => {
+  batch.each_piece((done, from, to) => {
     invariant batch.has_moved(done, piece, source, old target, target)
 
     spec so_far = target
@@ -92,7 +89,6 @@ simd fn copy_short<T: Plain, n>(batch: Batch, length: Size, source: [T], edit ta
       so_far,
       target,
     )
-    spec done += 1
   })
 }
 
@@ -103,8 +99,7 @@ simd fn reverse_short<T: Plain, n>(batch: Batch, length: Size, source: [T], edit
   claim carries_out(batch.moves(piece), source, old target, target)
 
   var ahead = batch.lookahead()
-  spec var done = 0
-  batch.each_piece((from, to) => {
+  batch.each_piece((done, from, to) => {
     invariant batch.has_moved(done, piece, source, old target, target)
 
     spec so_far = target
@@ -122,7 +117,6 @@ simd fn reverse_short<T: Plain, n>(batch: Batch, length: Size, source: [T], edit
       so_far,
       target,
     )
-    spec done += 1
   })
 }
 
@@ -134,8 +128,7 @@ simd fn copy_long<T: Plain>(batch: Batch, length: Size, source: [T], edit target
 
   last = length - row_length
   var ahead = batch.lookahead()
-  spec var done = 0
-  batch.each_piece((from, to) => {
+  batch.each_piece((done, from, to) => {
     invariant batch.has_moved(done, piece, source, old target, target)
 
     spec so_far = target
@@ -160,7 +153,6 @@ simd fn copy_long<T: Plain>(batch: Batch, length: Size, source: [T], edit target
       so_far,
       target,
     )
-    spec done += 1
   })
 }
 
@@ -172,8 +164,7 @@ simd fn reverse_long<T: Plain>(batch: Batch, length: Size, source: [T], edit tar
 
   last = length - row_length
   var ahead = batch.lookahead()
-  spec var done = 0
-  batch.each_piece((from, to) => {
+  batch.each_piece((done, from, to) => {
     invariant batch.has_moved(done, piece, source, old target, target)
 
     spec so_far = target
@@ -198,7 +189,6 @@ simd fn reverse_long<T: Plain>(batch: Batch, length: Size, source: [T], edit tar
       so_far,
       target,
     )
-    spec done += 1
   })
 }
 

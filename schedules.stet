@@ -130,10 +130,10 @@ pub inline fn Batch.can_write(self, first: Int, last: Int, target_size: Size) ->
     and @origin.target + @layout.highest.target + last < target_size
 }
 
-// Visits each piece's position in the source, and in the target.
-pub inline fn Batch.each_piece(self, visit: fn(Int, Int)) {
-  for piece in @layout.pieces {
-    visit(@origin.source + piece.source, @origin.target + piece.target)
+// Visits each piece, with how many came before it, and its position in the source and the target.
+pub inline fn Batch.each_piece(self, visit: fn(Int, Int, Int)) {
+  for done, piece in @layout.pieces {
+    visit(done, @origin.source + piece.source, @origin.target + piece.target)
   }
 }
 

@@ -16,7 +16,7 @@ fn times_covered(shape: [Int], widths: [Int], max_pieces: Int) -> List<Int> {
   schedule = Schedule(nest, Pace { max_pieces })
 
   var times = List.filled(shapes.element_count(shape), 0)
-  schedule.each_batch(batch => batch.each_piece((source, target) => {
+  schedule.each_batch(batch => batch.each_piece((_, source, target) => {
     each_start(piece, Offsets { source, target }, element => { times[element.target] += 1 })
   }))
 
@@ -51,7 +51,7 @@ test "each batch prefetches just what the next one moves" {
   Schedule(nest, Pace { max_pieces: each(64, 900), prefetch_step: 1 }).each_batch(batch => {
     var loaded = Set<Int>(), stored = Set<Int>(), ahead = batch.lookahead()
     prefetched = (replace(edit sources, Set()), replace(edit targets, Set()))
-    batch.each_piece((from, to) => {
+    batch.each_piece((_, from, to) => {
       loaded.add(from)
       stored.add(to)
       ahead.source.advance(position => { sources.add(position) })
@@ -71,7 +71,7 @@ test "a batch needs the target to reach just past its last element" {
   schedule = Schedule(nest, Pace { max_pieces: each(7, 900) })
   schedule.each_batch(batch => {
     var last = 0
-    batch.each_piece((_, to) => { last = max(last, to) })
+    batch.each_piece((_, _, to) => { last = max(last, to) })
     expect schedule.target_end(batch) == last + 1
   })
 }

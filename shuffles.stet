@@ -43,8 +43,7 @@ pub inline fn shuffle<T: Plain, n, loaded, stored>(
   claim carries_out(batch.moves(piece), source, old target, target)
 
   var ahead = batch.lookahead()
-  spec var done = 0
-  batch.each_piece((from, to) => {
+  batch.each_piece((done, from, to) => {
     invariant batch.has_moved(done, piece, source, old target, target)
 
     spec so_far = target
@@ -64,7 +63,6 @@ pub inline fn shuffle<T: Plain, n, loaded, stored>(
       so_far,
       target,
     )
-    spec done += 1
   })
 }
 

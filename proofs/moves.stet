@@ -111,13 +111,32 @@ pub proof fn one_more_run<T: Exact>(
   require only_changes(to, to + pattern.size, between, after)
   claim carries_out(repeated(starts[..done + 1], pattern), source, before, after)
 
+  run_is_carried_out(from, to, pattern, source, between, after)
+  one_more_piece(starts, done, from, to, pattern, source, before, between, after)
+}
+
+pub proof fn run_is_carried_out<T: Exact>(
+  from: Int,
+  to: Int,
+  pattern: [Move],
+  source: [T],
+  before: [T],
+  after: [T],
+) {
+  require every i in 0..pattern.size { pattern[i].target == i }
+  require every at in to..to + pattern.size {
+    is_copied(source, from + pattern[at - to].source, after, at)
+  }
+
+  require only_changes(to, to + pattern.size, before, after)
+  claim carries_out(shifted(from, to, pattern), source, before, after)
+
   run = shifted(from, to, pattern)
   prove every at in to..to + pattern.size { has_arrived(run, source, after, at) } by {
     prove run[at - to].target == at
   }
 
-  unfold carries_out(run, source, between, after)
-  one_more_piece(starts, done, from, to, pattern, source, before, between, after)
+  unfold carries_out(run, source, before, after)
 }
 
 pub proof fn from_one_start(start: Move, pattern: [Move]) {
@@ -131,4 +150,134 @@ pub proof fn shifting_the_starts(from: Int, to: Int, starts: [Move], pattern: [M
 
   unfold repeated(shifted(from, to, starts), pattern)
   unfold repeated(starts, pattern)
+}
+
+// The rest is the algebra of `repeated`. Up to `are_same`, it's like addition.
+
+pub proof fn same_moves_are_carried_out<T: Exact>(
+  a: [Move],
+  b: [Move],
+  source: [T],
+  before: [T],
+  after: [T],
+) {
+  require are_same(a, b), carries_out(a, source, before, after)
+  claim carries_out(b, source, before, after)
+
+  unfold are_same(a, b)
+  unfold carries_out(a, source, before, after)
+  unfold carries_out(b, source, before, after)
+  prove every to in 0..after.size {
+    if has_arrived(a, source, after, to) { has_arrived(b, source, after, to) }
+  }
+}
+
+pub proof fn same_is_transitive(a: [Move], b: [Move], c: [Move]) {
+  about are_same(a, b), are_same(b, c)
+  claim if are_same(a, b) and are_same(b, c) { are_same(a, c) }
+}
+
+pub proof fn same_is_symmetric(a: [Move], b: [Move]) {
+  about are_same(a, b)
+  claim are_same(a, b) == are_same(b, a)
+}
+
+pub proof fn repeating_the_same(
+  starts: [Move],
+  pattern: [Move],
+  other_starts: [Move],
+  other_pattern: [Move],
+) {
+  require are_same(starts, other_starts), are_same(pattern, other_pattern)
+  claim are_same(repeated(starts, pattern), repeated(other_starts, other_pattern))
+
+  repeating_commutes(starts, pattern)
+  exchanging_loses_nothing(pattern, starts, other_starts, other_pattern)
+  exchanging_loses_nothing(other_starts, other_pattern, pattern, starts)
+  unfold are_same(repeated(pattern, starts), repeated(other_starts, other_pattern))
+}
+
+pub proof fn repeating_commutes(a: [Move], b: [Move]) {
+  claim are_same(repeated(a, b), repeated(b, a))
+
+  exchanging_loses_nothing(a, b, b, a)
+  exchanging_loses_nothing(b, a, a, b)
+}
+
+proof fn exchanging_loses_nothing(a: [Move], b: [Move], like_b: [Move], like_a: [Move]) {
+  require are_same(a, like_a), are_same(b, like_b)
+  claim every move in repeated(a, b) { repeated(like_b, like_a).has(move) } by {
+    (x, y) = parts(a, b, move)
+    unfold are_same(a, like_a)
+    unfold are_same(b, like_b)
+    repeated_has(like_b, like_a, y, x)
+  }
+}
+
+pub proof fn repeating_associates(a: [Move], b: [Move], c: [Move]) {
+  spec left = repeated(repeated(a, b), c)
+  spec right = repeated(a, repeated(b, c))
+  claim are_same(left, right)
+
+  prove every move in left { right.has(move) } by {
+    (xy, z) = parts(repeated(a, b), c, move)
+    (x, y) = parts(a, b, xy)
+    repeated_has(b, c, y, z)
+    repeated_has(a, repeated(b, c), x, y.plus(z))
+  }
+
+  prove every move in right { left.has(move) } by {
+    (x, yz) = parts(a, repeated(b, c), move)
+    (y, z) = parts(b, c, yz)
+    repeated_has(a, b, x, y)
+    repeated_has(repeated(a, b), c, x.plus(y), z)
+  }
+}
+
+pub proof fn outer_two_commute(a: [Move], b: [Move], c: [Move]) {
+  claim are_same(repeated(a, repeated(b, c)), repeated(b, repeated(a, c)))
+
+  repeating_associates(a, b, c)
+  repeating_commutes(a, b)
+  repeating_the_same(repeated(a, b), c, repeated(b, a), c)
+  repeating_associates(b, a, c)
+}
+
+pub proof fn spaced_in_parts(count: Int, length: Int, source_stride: Int, target_stride: Int) {
+  require count >= 1, length >= 1
+
+  spec starts = spaced(count, length * source_stride, length * target_stride)
+  spec each = spaced(length, source_stride, target_stride)
+  claim repeated(starts, each) == spaced(count * length, source_stride, target_stride)
+
+  unfold repeated(starts, each)
+}
+
+// A piece has been moved if each of its parts has.
+pub proof fn parts_make_the_piece<T: Exact>(
+  from: Int,
+  to: Int,
+  starts: [Move],
+  each: [Move],
+  piece: [Move],
+  source: [T],
+  before: [T],
+  after: [T],
+) {
+  require are_same(repeated(starts, each), piece)
+  require carries_out(repeated(shifted(from, to, starts), each), source, before, after)
+  claim carries_out(shifted(from, to, piece), source, before, after)
+
+  origin = Move { source: from, target: to }
+  shifting_the_starts(from, to, starts, each)
+  from_one_start(origin, repeated(starts, each))
+  from_one_start(origin, piece)
+  repeating_the_same([origin], repeated(starts, each), [origin], piece)
+  same_moves_are_carried_out(
+    shifted(from, to, repeated(starts, each)),
+    shifted(from, to, piece),
+    source,
+    before,
+    after,
+  )
 }

@@ -70,3 +70,41 @@ pub proof fn storing_carries_out<T: Exact>(
 
   unfold carries_out(all, source, before, after)
 }
+
+// If each row overwrites the end of the one before, the first `stride` elements of each are left.
+pub proof fn overlapping_rows<T: Exact>(
+  rows: [List<T>],
+  n: Int,
+  first: Int,
+  stride: Int,
+  before: [T],
+  after: [T],
+) {
+  require 1 <= stride <= n, is_stored(rows, n, first, stride, before, after)
+
+  spec end = first + rows.size * stride
+  claim moves.only_changes(first, end + n, before, after)
+  claim every at in first..end {
+    is_copied(rows[(at - first) / stride], (at - first) % stride, after, at)
+  }
+
+  unfold is_stored(rows, n, first, stride, before, after)
+  prove every at in first..end {
+    is_copied(rows[(at - first) / stride], (at - first) % stride, after, at)
+  } by {
+    row = (at - first) / stride
+    last_row_is_found(at - first, rows.size, n, stride, row)
+    prove last_row_at(at - first, rows.size, n, stride) == row
+    prove 0 <= first + row * stride <= after.size - n
+  }
+}
+
+pub proof fn single_row<T: Exact>(rows: [List<T>], n: Int, first: Int, before: [T], after: [T]) {
+  require rows.size == 1, is_stored(rows, n, first, 0, before, after)
+  claim moves.only_changes(first, first + n, before, after)
+  claim every at in max(first, 0)..min(first + n, after.size) {
+    is_copied(rows[0], at - first, after, at)
+  }
+
+  unfold is_stored(rows, n, first, 0, before, after)
+}
