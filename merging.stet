@@ -2,6 +2,7 @@
 // be. Chains that differ but have the same effect then end in the same view.
 
 import ./arithmetic
+import ./moves { Move }
 import ./shapes
 import ./views { Axis }
 
@@ -18,6 +19,11 @@ pub spec fn count(view: [Axis]) -> Int {
 
   inner = view.last() else return 1
   count(view[..view.size - 1]) * inner.length
+}
+
+// The moves that copy the view to a row-major target.
+pub spec fn moves_for(view: [Axis]) -> [Move] {
+  range_list(0, count(view)).map(n => Move { source: position(view, n), target: n })
 }
 
 // The result has at least one axis, and one of length 1 only if that's all there is.

@@ -6,7 +6,10 @@
 // work within the cache, and spreads the cost of the loops over many pieces, however short the
 // axes.
 
-import ./moves { Move, carries_out, repeated }
+part proofs/schedules
+
+import ./merging
+import ./moves { Move, are_same, carries_out, repeated, shifted, spaced }
 import ./prefetching { Cursor, Footprint }
 import ./views { Axis }
 
@@ -37,19 +40,72 @@ pub proof fn no_index_is_missed(axis: Loop, index: Int) {
   claim pass < axis.passes() and axis.start(pass) <= index < axis.start(pass) + axis.width
 }
 
+// What a loop covers: where each of its passes starts, one pass, or the whole axis.
+pub spec type Extent = starts | piece | whole
+
+pub spec fn Loop.moves(self, extent: Extent) -> [Move] {
+  match extent {
+    :starts => range_list(0, @passes()).map(pass => @move(min(pass * @width, @length - @width)))
+    :piece => spaced(@width, @source_stride, @target_stride)
+    :whole => spaced(@length, @source_stride, @target_stride)
+  }
+}
+
+spec fn Loop.move(self, index: Int) -> Move {
+  Move { source: index * @source_stride, target: index * @target_stride }
+}
+
+// What the loops cover, if each is inside the one before.
+pub spec fn nested(loops: [Loop], extent: Extent) -> [Move] {
+  inner = loops.last() else return [Move { source: 0, target: 0 }]
+  repeated(nested(loops[..loops.size - 1], extent), inner.moves(extent))
+}
+
 // Loops that visit each element once, starting from the origin.
 pub data Nest { origin: Offsets, loops: List<Loop> }
 
+pub spec fn Nest.moves(self, extent: Extent) -> [Move] {
+  repeated([@origin.move()], nested(@loops, extent))
+}
+
 // The loops that copy a view that isn't empty to a dense target, outermost first.
 pub fn Nest.new(view: [Axis]) -> Nest {
+  claim result.moves(:whole) == merging.moves_for(view)
+  claim is_packing(result.loops, view, 1)
+
   var loops = List<Loop>(), target_stride = 1
-  for axis in reverse view {
+  for k, axis in reverse view {
+    invariant loops.size == view.size - k
+    invariant target_stride
+      == if loops.last() is some(inner) { inner.target_stride * inner.length } else { 1 }
+    invariant every j, made in loops {
+      made.is_along(view[view.size - 1 - j])
+        and made.target_stride
+          == if j > 0 { loops[j - 1].target_stride * loops[j - 1].length } else { 1 }
+    }
+
     loops.push(Loop { length: axis.length, source_stride: axis.stride, target_stride })
     target_stride *= axis.length
   }
 
   loops.reverse()
-  Nest { origin: Offsets { source: view.sum(axis => axis.first), target: 0 }, loops }
+  origin = Offsets { source: view.sum(axis => axis.first), target: 0 }
+  proof packing_follows_view(loops, view, 1)
+  proof moves.from_one_start(origin.move(), nested(loops, :whole))
+  Nest { origin, loops }
+}
+
+// Whether there's a loop for each axis, and they put the view's elements `unit` apart.
+pub spec fn is_packing(loops: [Loop], view: [Axis], unit: Int) -> Bool {
+  loops.size == view.size and every k, axis in loops {
+    axis.is_along(view[k])
+      and axis.target_stride
+        == if k + 1 < loops.size { loops[k + 1].target_stride * loops[k + 1].length } else { unit }
+  }
+}
+
+spec fn Loop.is_along(self, axis: Axis) -> Bool {
+  @length == axis.length and @source_stride == axis.stride and @width == 1
 }
 
 pub fn Nest.product(self, factor: fn(Loop) -> Int) -> Int {
@@ -60,10 +116,23 @@ pub fn Nest.product(self, factor: fn(Loop) -> Int) -> Int {
 
 // Makes a loop start at its other end. The same elements go to the same places.
 pub fn Nest.turn_around(edit self, k: Int) {
+  spec was = old self
+  claim 0 <= k < was.loops.size and @loops.size == was.loops.size
+  claim @loops == was.loops.with_item_at(k, @loops[k]) and @loops[k].is_opposite(was.loops[k])
+  claim are_same(@moves(:whole), was.moves(:whole))
+
   edit axis = @loops[k]
   @origin.source += (axis.length - 1) * axis.source_stride
   @origin.target += (axis.length - 1) * axis.target_stride
   (axis.source_stride, axis.target_stride) = (-axis.source_stride, -axis.target_stride)
+  proof turning_keeps_moves(was, self, k)
+}
+
+pub spec fn Loop.is_opposite(self, other: Loop) -> Bool {
+  @length == other.length
+    and @width == other.width
+    and @source_stride == -other.source_stride
+    and @target_stride == -other.target_stride
 }
 
 // Where a batch's pieces are, from its origin. The bounds let a kernel check a whole batch against

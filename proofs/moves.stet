@@ -243,6 +243,15 @@ pub proof fn outer_two_commute(a: [Move], b: [Move], c: [Move]) {
   repeating_associates(b, a, c)
 }
 
+pub proof fn inner_two_commute(a: [Move], b: [Move], c: [Move]) {
+  claim are_same(repeated(repeated(a, b), c), repeated(repeated(a, c), b))
+
+  repeating_associates(a, b, c)
+  repeating_commutes(b, c)
+  repeating_the_same(a, repeated(b, c), a, repeated(c, b))
+  repeating_associates(a, c, b)
+}
+
 pub proof fn spaced_in_parts(count: Int, length: Int, source_stride: Int, target_stride: Int) {
   require count >= 1, length >= 1
 
