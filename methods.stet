@@ -235,7 +235,7 @@ fn as_gather(edit inner: Loop, max_length: Int) -> Method {
 }
 
 pub fn Route.run<T: Plain>(self, source: [T], edit target: [T]) {
-  @schedule.each_batch(batch => @method.run(batch, source, edit target))
+  @schedule.each_batch((_, batch) => @method.run(batch, source, edit target))
 }
 
 // A list has to be filled before it can be written out of order. Doing that just ahead of each
@@ -243,7 +243,7 @@ pub fn Route.run<T: Plain>(self, source: [T], edit target: [T]) {
 pub fn Route.collect<T: Plain>(self, source: [T], count: Int) -> List<T> {
   var target = List<T>()
   target.reserve_exact(count)
-  @schedule.each_batch(batch => {
+  @schedule.each_batch((_, batch) => {
     target.grow_to(@schedule.target_end(batch), source[0])
     @method.run(batch, source, edit target)
   })

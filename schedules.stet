@@ -33,6 +33,17 @@ fn Loop.start(self, pass: Int) -> Int {
   min(pass * @width, @length - @width)
 }
 
+fn Loop.start_from(self, origin: Offsets, pass: Int) -> Offsets {
+  require 0 <= pass < @passes()
+  claim result.move() == origin.move().plus(@moves(:starts)[pass])
+
+  index = @start(pass)
+  Offsets {
+    source: origin.source + index * @source_stride,
+    target: origin.target + index * @target_stride,
+  }
+}
+
 pub proof fn no_index_is_missed(axis: Loop, index: Int) {
   require 0 <= index < axis.length
 
@@ -57,6 +68,8 @@ spec fn Loop.move(self, index: Int) -> Move {
 
 // What the loops cover, if each is inside the one before.
 pub spec fn nested(loops: [Loop], extent: Extent) -> [Move] {
+  claim result.size >= 1
+
   inner = loops.last() else return [Move { source: 0, target: 0 }]
   repeated(nested(loops[..loops.size - 1], extent), inner.moves(extent))
 }
@@ -143,11 +156,15 @@ type Layout { pieces: List<Offsets>, lowest: Offsets, highest: Offsets }
       and lowest.target <= piece.target <= highest.target
   }
 
+spec fn Layout.moves(self) -> [Move] { @pieces.map(piece => piece.move()) }
+
 fn Layout.new(loops: [Loop]) -> Layout {
+  claim result.moves() == nested(loops, :starts)
+
+  pieces = all_starts(loops)
   zero = Offsets { source: 0, target: 0 }
-  var pieces = List<Offsets>(), lowest = zero, highest = zero
-  each_start(loops, zero, piece => {
-    pieces.push(piece)
+  var lowest = zero, highest = zero
+  for piece in pieces {
     lowest = Offsets {
       source: min(lowest.source, piece.source),
       target: min(lowest.target, piece.target),
@@ -157,7 +174,7 @@ fn Layout.new(loops: [Loop]) -> Layout {
       source: max(highest.source, piece.source),
       target: max(highest.target, piece.target),
     }
-  })
+  }
 
   // allow(slow-guard): the bounds are checked once, as a plan is made.
   Layout { pieces, lowest, highest }
@@ -232,18 +249,35 @@ pub type Schedule {
   target_reach: Int,
 }
 
+// Where each batch is.
+pub spec fn Schedule.origins(self) -> [Move] { @batches.moves(:starts) }
+
+// Where each of a batch's pieces is, from its origin.
+pub spec fn Schedule.pieces(self) -> [Move] { @layout.moves() }
+
+// What all of the batches do, if these are the moves of one piece.
+pub spec fn Schedule.moves(self, piece: [Move]) -> [Move] {
+  repeated(@origins(), repeated(@pieces(), piece))
+}
+
+// Whether each batch's `target_end` is just past a position that one of these moves leads to.
+pub spec fn Schedule.ends_within(self, all: [Move]) -> Bool {
+  every origin in @origins() {
+    any move in all { move.target == origin.target + @target_reach }
+  }
+}
+
 const round_stride = 256
 
 // Each loop's width is how much of its axis one piece covers.
 pub fn Schedule.new(nest: Nest, pace: Pace) -> Schedule {
-  var outer = List<Loop>(), batch = List<Loop>()
-  for k, passes in passes_per_batch(nest.loops, pace.max_pieces) {
-    axis = nest.loops[k]
-    width = if passes == axis.passes() { axis.length } else { passes * axis.width }
-    if width < axis.length { outer.push(Loop { ..axis, width }) }
-    batch.push(Loop { ..axis, length: width })
-  }
+  // The batches' pieces make all of the nest's moves and no others, whatever their sizes.
+  claim are_same(result.moves(nested(nest.loops, :piece)), nest.moves(:whole))
+  claim result.ends_within(nest.moves(:whole))
 
+  (outer, inner) = split_loops(nest.loops, passes_per_batch(nest.loops, pace.max_pieces))
+  var batch = inner
+  spec unsorted = batch
   var footprints = Footprints { source: Footprint.empty(), target: Footprint.empty() }
   if pace.prefetch_step is some(step) and not outer.is_empty() {
     footprints.source = Footprint(batch, step, axis => axis.source_stride)
@@ -257,8 +291,21 @@ pub fn Schedule.new(nest: Nest, pace: Pace) -> Schedule {
   }
 
   target_reach = batch.sum(axis => (axis.length - 1) * max(axis.target_stride, 0))
+  spec all = batch
+  spec origins = repeated([nest.origin.move()], nested(outer, :starts))
+  proof order_keeps_moves(unsorted, all, :whole)
+  proof batches_cover_nest(nest, outer, unsorted)
+  proof reach_is_a_target(all, origins, nested(unsorted, :whole), nest.moves(:whole))
+
   batch.retain(axis => axis.width < axis.length)
   batch.sort_by(axis => -axis.distance(1))
+  proof pieces_cover_batch(unsorted, all, batch)
+  proof moves.repeating_the_same(
+    origins,
+    repeated(nested(batch, :starts), nested(nest.loops, :piece)),
+    origins,
+    nested(unsorted, :whole),
+  )
   Schedule {
     batches: Nest { origin: nest.origin, loops: outer },
     layout: Layout(batch),
@@ -267,36 +314,113 @@ pub fn Schedule.new(nest: Nest, pace: Pace) -> Schedule {
   }
 }
 
-pub fn Schedule.each_batch(self, visit: fn(Batch)) {
-  // A batch waits until the one after it is known.
-  var waiting: Offsets? = none
-  each_start(@batches.loops, @batches.origin, next => {
-    if waiting is some(origin) { visit(@batch(origin, next)) }
-    waiting = next
-  })
+// Returns the loops that go from batch to batch, and those within a batch of this many passes.
+fn split_loops(loops: [Loop], passes: [Int]) -> (List<Loop>, List<Loop>) {
+  claim is_split(loops, result.0, result.1)
 
-  if waiting is some(origin) { visit(@batch(origin, none)) }
+  var outer = List<Loop>(), inner = List<Loop>()
+  proof moves.from_one_start(Move { source: 0, target: 0 }, nested(inner, :whole))
+  for k, axis in loops {
+    invariant is_split(loops[..k], outer, inner)
+
+    width = if passes[k] == axis.passes() { axis.length } else { passes[k] * axis.width }
+    (across, inside) = (Loop { ..axis, width }, Loop { ..axis, length: width })
+    proof splitting_one_more(loops[..k], outer, inner, axis, across, inside)
+    if width < axis.length { outer.push(across) }
+    inner.push(inside)
+  }
+
+  (outer, inner)
+}
+
+// Visits each batch, with how many came before it.
+pub fn Schedule.each_batch(self, visit: fn(Int, Batch)) {
+  count = @batches.passes()
+  var origin = @batches.start(0)
+  for done in 0..count {
+    invariant done == count or origin.move() == @origins()[done]
+
+    next = if done + 1 < count { some(@batches.start(done + 1)) } else { none }
+    visit(done, Batch { origin, layout: @layout, next, footprints: @footprints })
+    origin = next else origin
+  }
 }
 
 // How long the target has to be for this batch.
 pub fn Schedule.target_end(self, batch: Batch) -> Int { batch.origin.target + @target_reach + 1 }
 
-fn Schedule.batch(self, origin: Offsets, next: Offsets?) -> Batch {
-  Batch { origin, layout: @layout, next, footprints: @footprints }
+// Where each pass of the innermost loop starts.
+fn all_starts(loops: [Loop]) -> List<Offsets> {
+  claim terminates
+  claim result.map(start => start.move()) == nested(loops, :starts)
+
+  var starts: List<Offsets> = [Offsets { source: 0, target: 0 }]
+  for k, axis in loops {
+    invariant starts.map(start => start.move()) == nested(loops[..k], :starts)
+
+    starts = axis.starts_from(starts)
+  }
+
+  starts
 }
 
-fn each_start(loops: [Loop], origin: Offsets, visit: fn(Offsets)) {
-  claim terminates
+fn Loop.starts_from(self, origins: [Offsets]) -> List<Offsets> {
+  spec all = moves.grid(origins.map(origin => origin.move()), @moves(:starts))
+  claim result.map(start => start.move()) == all
 
-  axis = loops.first() else return visit(origin)
-  for pass in 0..axis.passes() {
-    index = axis.start(pass)
-    source = origin.source + index * axis.source_stride
-    target = origin.target + index * axis.target_stride
+  passes = @passes()
+  var starts = List<Offsets>()
+  starts.reserve_exact(origins.size * passes)
+  for k, origin in origins {
+    invariant starts.size == k * passes
+    invariant every n, start in starts { all.get(n) == start.move() }
 
-    // allow(deep-input): each loop at least doubles the element count, so there are at most 62.
-    each_start(loops[1..], Offsets { source, target }, visit)
+    for pass in 0..passes {
+      invariant starts.size == k * passes + pass
+      invariant every n, start in starts { all.get(n) == start.move() }
+
+      proof index_splits(k, pass, passes)
+      starts.push(@start_from(origin, pass))
+    }
   }
+
+  starts
+}
+
+// How many passes the innermost loop makes in all.
+fn Nest.passes(self) -> Int {
+  claim result == nested(@loops, :starts).size
+
+  var passes = 1
+  for k, axis in @loops {
+    invariant passes == nested(@loops[..k], :starts).size
+
+    passes *= axis.passes()
+  }
+
+  passes
+}
+
+// Where one of them starts. There may be too many to list.
+fn Nest.start(self, n: Int) -> Offsets {
+  proved require 0 <= n < @moves(:starts).size
+  claim terminates
+  claim result.move() == @moves(:starts)[n]
+
+  proof moves.from_one_start(@origin.move(), nested(@loops, :starts))
+  var start = @origin, rest = n
+  for k, axis in reverse @loops {
+    invariant 0 <= rest < nested(@loops[..k], :starts).size
+    invariant start.move().plus(nested(@loops[..k], :starts)[rest]) == @moves(:starts)[n]
+
+    prove nested(@loops[..k + 1], :starts)
+      == moves.grid(nested(@loops[..k], :starts), axis.moves(:starts))
+    passes = axis.passes()
+    start = axis.start_from(start, rest % passes)
+    rest /= passes
+  }
+
+  start
 }
 
 // Grows a batch along whichever axis reaches the nearest memory, for as long as there's room.

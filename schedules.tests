@@ -12,12 +12,12 @@ test even_share {
 fn times_covered(shape: [Int], widths: [Int], max_pieces: Int) -> List<Int> {
   var nest = Nest(views.dense(shape))
   for k, width in widths { nest.loops[k].width = width }
-  piece = nest.loops.map(axis => Loop { ..axis, length: axis.width, width: 1 })
+  piece = all_starts(nest.loops.map(axis => Loop { ..axis, length: axis.width, width: 1 }))
   schedule = Schedule(nest, Pace { max_pieces })
 
   var times = List.filled(shapes.element_count(shape), 0)
-  schedule.each_batch(batch => batch.each_piece((_, source, target) => {
-    each_start(piece, Offsets { source, target }, element => { times[element.target] += 1 })
+  schedule.each_batch((_, batch) => batch.each_piece((_, _, to) => {
+    for element in piece { times[to + element.target] += 1 }
   }))
 
   times
@@ -48,7 +48,7 @@ test "each batch prefetches just what the next one moves" {
   if each(false, true) { nest.turn_around(0) }
 
   var sources = Set<Int>(), targets = Set<Int>(), batches = 0
-  Schedule(nest, Pace { max_pieces: each(64, 900), prefetch_step: 1 }).each_batch(batch => {
+  Schedule(nest, Pace { max_pieces: each(64, 900), prefetch_step: 1 }).each_batch((_, batch) => {
     var loaded = Set<Int>(), stored = Set<Int>(), ahead = batch.lookahead()
     prefetched = (replace(edit sources, Set()), replace(edit targets, Set()))
     batch.each_piece((_, from, to) => {
@@ -69,7 +69,7 @@ test "a batch needs the target to reach just past its last element" {
   var nest = Nest(views.dense([24, 5, 35]).reversed())
   if each(false, true) { nest.turn_around(each(0..3)) }
   schedule = Schedule(nest, Pace { max_pieces: each(7, 900) })
-  schedule.each_batch(batch => {
+  schedule.each_batch((_, batch) => {
     var last = 0
     batch.each_piece((_, _, to) => { last = max(last, to) })
     expect schedule.target_end(batch) == last + 1

@@ -1,6 +1,6 @@
 part of moves
 
-proof fn repeated_has(starts: [Move], pattern: [Move], start: Move, step: Move) {
+pub proof fn repeated_has(starts: [Move], pattern: [Move], start: Move, step: Move) {
   require starts.has(start), pattern.has(step)
   claim repeated(starts, pattern).has(start.plus(step))
 
@@ -12,7 +12,7 @@ proof fn repeated_has(starts: [Move], pattern: [Move], start: Move, step: Move) 
 }
 
 // The start and the step of the pattern that a move was made from.
-spec fn parts(starts: [Move], pattern: [Move], move: Move) -> (Move, Move) {
+pub spec fn parts(starts: [Move], pattern: [Move], move: Move) -> (Move, Move) {
   opaque
 
   require repeated(starts, pattern).has(move)
@@ -250,6 +250,42 @@ pub proof fn inner_two_commute(a: [Move], b: [Move], c: [Move]) {
   repeating_commutes(b, c)
   repeating_the_same(a, repeated(b, c), a, repeated(c, b))
   repeating_associates(a, c, b)
+}
+
+pub proof fn one_step_adds_nothing(starts: [Move], pattern: [Move]) {
+  require pattern == [Move { source: 0, target: 0 }]
+  claim repeated(starts, pattern) == starts
+
+  unfold repeated(starts, pattern)
+}
+
+// If pieces cover each of two axes, then pieces that span both cover the two together.
+pub proof fn covering_both(
+  outer_starts: [Move],
+  outer_piece: [Move],
+  outer: [Move],
+  inner_starts: [Move],
+  inner_piece: [Move],
+  inner: [Move],
+) {
+  spec outer_pieces = repeated(outer_starts, outer_piece)
+  spec inner_pieces = repeated(inner_starts, inner_piece)
+
+  require are_same(outer_pieces, outer), are_same(inner_pieces, inner)
+
+  spec piece = repeated(outer_piece, inner_piece)
+  claim are_same(repeated(repeated(outer_starts, inner_starts), piece), repeated(outer, inner))
+
+  repeating_associates(outer_starts, inner_starts, piece)
+  outer_two_commute(inner_starts, outer_piece, inner_piece)
+  repeating_the_same(
+    outer_starts,
+    repeated(inner_starts, piece),
+    outer_starts,
+    repeated(outer_piece, inner_pieces),
+  )
+  repeating_associates(outer_starts, outer_piece, inner_pieces)
+  repeating_the_same(outer_pieces, inner_pieces, outer, inner)
 }
 
 pub proof fn spaced_in_parts(count: Int, length: Int, source_stride: Int, target_stride: Int) {

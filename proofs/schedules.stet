@@ -96,3 +96,169 @@ proof fn opposite_starts_at_the_end(axis: Loop, opposite: Loop) {
     prove backward[last - i] == forward[i] and forward[last - i] == backward[i]
   }
 }
+
+proof fn order_keeps_moves(a: [Loop], b: [Loop], extent: Extent) {
+  require is_permutation(a, b)
+  decreases a.size
+  claim are_same(nested(a, extent), nested(b, extent))
+
+  permutation_size(a, b)
+  if a.last() is some(inner) {
+    permutation_has_same_items(a, b)
+    if b.find(inner) is some(k) {
+      (rest, last) = (a[..a.size - 1], inner.moves(extent))
+      factor_out(b, k, extent)
+      order_keeps_moves(rest, b.without(k), extent)
+      moves.repeating_the_same(nested(rest, extent), last, nested(b.without(k), extent), last)
+    }
+  }
+}
+
+// The passes cover the axis and nothing else, even if their width doesn't divide its length.
+proof fn passes_cover_axis(axis: Loop) {
+  spec starts = axis.moves(:starts)
+  spec piece = axis.moves(:piece)
+  spec whole = axis.moves(:whole)
+  claim are_same(repeated(starts, piece), whole)
+
+  prove every index in 0..axis.length { repeated(starts, piece).has(whole[index]) } by {
+    pass = index / axis.width
+    start = min(pass * axis.width, axis.length - axis.width)
+    prove pass < starts.size and 0 <= index - start < axis.width
+    moves.repeated_has(starts, piece, starts[pass], piece[index - start])
+  }
+
+  prove every move in repeated(starts, piece) { whole.has(move) } by {
+    (start, step) = moves.parts(starts, piece, move)
+    if starts.find(start) is some(pass) and piece.find(step) is some(i) {
+      prove whole[min(pass * axis.width, axis.length - axis.width) + i] == move
+    }
+  }
+}
+
+proof fn passes_cover_loops(loops: [Loop]) {
+  decreases loops.size
+  claim are_same(repeated(nested(loops, :starts), nested(loops, :piece)), nested(loops, :whole))
+
+  if loops.last() is some(inner) {
+    rest = loops[..loops.size - 1]
+    passes_cover_loops(rest)
+    passes_cover_axis(inner)
+    moves.covering_both(
+      nested(rest, :starts),
+      nested(rest, :piece),
+      nested(rest, :whole),
+      inner.moves(:starts),
+      inner.moves(:piece),
+      inner.moves(:whole),
+    )
+  } else {
+    moves.one_step_adds_nothing(nested(loops, :starts), nested(loops, :piece))
+  }
+}
+
+spec fn is_split(loops: [Loop], outer: [Loop], inner: [Loop]) -> Bool {
+  are_same(repeated(nested(outer, :starts), nested(inner, :whole)), nested(loops, :whole))
+    and nested(inner, :piece) == nested(loops, :piece)
+}
+
+proof fn splitting_one_more(
+  loops: [Loop],
+  outer: [Loop],
+  inner: [Loop],
+  axis: Loop,
+  across: Loop,
+  inside: Loop,
+) {
+  require is_split(loops, outer, inner)
+  require across.moves(:whole) == axis.moves(:whole), inside.moves(:piece) == axis.moves(:piece)
+  require across.moves(:piece) == inside.moves(:whole)
+
+  spec kept = if across.width < across.length { outer + [across] } else { outer }
+  claim is_split(loops + [axis], kept, inner + [inside])
+
+  passes_cover_axis(across)
+  moves.covering_both(
+    nested(outer, :starts),
+    nested(inner, :whole),
+    nested(loops, :whole),
+    across.moves(:starts),
+    inside.moves(:whole),
+    axis.moves(:whole),
+  )
+  if across.width == across.length {
+    moves.one_step_adds_nothing(nested(outer, :starts), across.moves(:starts))
+  }
+
+  prove nested(kept, :starts) == repeated(nested(outer, :starts), across.moves(:starts))
+}
+
+proof fn batches_cover_nest(nest: Nest, outer: [Loop], inner: [Loop]) {
+  require is_split(nest.loops, outer, inner)
+
+  spec origin = nest.origin.move()
+  spec starts = nested(outer, :starts)
+  spec batch = nested(inner, :whole)
+  claim are_same(repeated(repeated([origin], starts), batch), nest.moves(:whole))
+
+  moves.repeating_associates([origin], starts, batch)
+  moves.repeating_the_same([origin], repeated(starts, batch), [origin], nested(nest.loops, :whole))
+}
+
+// A batch's loops may be sorted, lose those that make a single pass, and be sorted again.
+proof fn pieces_cover_batch(loops: [Loop], sorted: [Loop], kept: [Loop]) {
+  spec filtered = sorted.filter(axis => axis.width < axis.length)
+
+  require is_permutation(sorted, loops), is_permutation(kept, filtered)
+
+  spec piece = nested(loops, :piece)
+  claim are_same(repeated(nested(kept, :starts), piece), nested(loops, :whole))
+
+  order_keeps_moves(kept, filtered, :starts)
+  single_passes_add_no_starts(sorted)
+  order_keeps_moves(sorted, loops, :starts)
+  moves.repeating_the_same(nested(kept, :starts), piece, nested(loops, :starts), piece)
+  passes_cover_loops(loops)
+}
+
+proof fn single_passes_add_no_starts(loops: [Loop]) {
+  decreases loops.size
+  claim nested(loops.filter(axis => axis.width < axis.length), :starts) == nested(loops, :starts)
+
+  if loops.last() is some(inner) {
+    rest = loops[..loops.size - 1]
+    single_passes_add_no_starts(rest)
+    if inner.width == inner.length {
+      moves.one_step_adds_nothing(nested(rest, :starts), inner.moves(:starts))
+    }
+  }
+}
+
+spec fn reach(loops: [Loop]) -> Int {
+  loops.sum(axis => (axis.length - 1) * max(axis.target_stride, 0))
+}
+
+// The move that goes furthest into the target.
+spec fn furthest(loops: [Loop]) -> Move {
+  opaque
+
+  claim nested(loops, :whole).has(result) and result.target == reach(loops)
+
+  inner = loops.last() else return Move { source: 0, target: 0 }
+  rest = loops[..loops.size - 1]
+  end = inner.moves(:whole)[if inner.target_stride > 0 { inner.length - 1 } else { 0 }]
+  moves.repeated_has(nested(rest, :whole), inner.moves(:whole), furthest(rest), end)
+  furthest(rest).plus(end)
+}
+
+proof fn reach_is_a_target(loops: [Loop], origins: [Move], batch: [Move], all: [Move]) {
+  require are_same(batch, nested(loops, :whole)), are_same(repeated(origins, batch), all)
+  claim every origin in origins {
+    any move in all { move.target == origin.target + reach(loops) }
+  } by {
+    unfold are_same(batch, nested(loops, :whole))
+    unfold are_same(repeated(origins, batch), all)
+    moves.repeated_has(origins, batch, origin, furthest(loops))
+    prove all.has(origin.plus(furthest(loops)))
+  }
+}
