@@ -54,6 +54,7 @@ pub type Plan {
   merged: List<Axis>,
   route: Route?,
 }
+  claim merging.are_apart(@merged)
 
 // Where element i of the result comes from. This is `source_index`, for claims to use.
 pub spec fn Plan.source_of(self, i: Int) -> Int { merging.position(@merged, i) }

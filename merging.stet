@@ -80,7 +80,12 @@ pub spec fn is_merged(view: [Axis]) -> Bool {
     and (every axis in view {
       axis.length >= 2 or (view.size == 1 and axis.length == 1 and axis.stride == 1)
     })
-    and every k in 1..view.size { view[k - 1].stride != view[k].stride * view[k].length }
+    and are_apart(view)
+}
+
+// Whether no axis carries on from where the next one ends.
+pub spec fn are_apart(view: [Axis]) -> Bool {
+  every k in 1..view.size { view[k - 1].stride != view[k].stride * view[k].length }
 }
 
 pub proof fn count_is_product(view: [Axis]) {

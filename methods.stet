@@ -1,10 +1,14 @@
 // Chooses how to copy a view, and runs the kernel for that method.
 
+part proofs/methods
+
 import ./gathers { Spaced }
+import ./merging
+import ./moves { Move, are_same, carries_out, is_copied, repeated, spaced }
 import ./pixels { Line }
 import ./planes { Planes }
 import ./runs { Block }
-import ./schedules { Batch, Loop, Nest, Pace, Schedule }
+import ./schedules { Batch, Loop, Nest, Pace, Schedule, nested }
 import ./tiles { Tile }
 import ./views { Axis }
 
@@ -22,6 +26,25 @@ pub type Method =
   | transpose_pixels(Tile, Int)  // The same.
   | gather(Spaced)
   | move_element
+
+// The moves of one piece, from its own position.
+spec fn Method.moves(self) -> [Move] {
+  match self {
+    :copy_block(block) => spaced(block.piece, 1, 1)
+    :reverse_block(block) => spaced(block.piece, -1, 1)
+    :transpose(tile) => tile.moves()
+    :transpose_matrices(side) => tiles.matrix_moves(side)
+    :join_channels(from) => planes.join_moves(planes.group, from.channels, from.stride)
+    :split_channels(to) => planes.split_moves(planes.group, to.channels, to.stride, 1)
+    :split_mirrored(to) => planes.split_moves(planes.group, to.channels, to.stride, -1)
+    :reverse_pixels(line) => line.moves()
+    :halve_pixels(channels) => pixels.line_moves(pixels.group, channels, 2 * channels)
+    :transpose_pixels(tile, channels) =>
+      pixels.tile_moves(channels, tile.source_stride, tile.target_stride)
+    :gather(run) => spaced(run.length, run.stride, 1)
+    :move_element => spaced(1, 0, 0)
+  }
+}
 
 pub Method is Shown {
   fn text(self) -> Text {
@@ -100,17 +123,31 @@ const min_vector_run = 32
 const max_close_run = 2048
 const max_far_run = 128
 
-pub type Route { pub readonly method: Method, schedule: Schedule }
+pub type Route {
+  pub readonly method: Method,
+  schedule: Schedule,
+  pub readonly view: ProofOnly<List<Axis>>,
+}
+  claim are_same(@schedule.moves(@method.moves()), merging.moves_for(@view))
+  claim @schedule.ends_within(merging.moves_for(@view))
 
 // The view has to be merged, though its first axis may have been shortened since, and not empty.
 pub fn Route.new(view: [Axis]) -> Route {
+  proved require merging.are_apart(view)
+  claim result.view == view
+
   var nest = Nest(view)
   method = choose(edit nest)
-  Route { method, schedule: Schedule(nest, method.pace(nest)) }
+  schedule = Schedule(nest, method.pace(nest))
+  proof schedule_makes_the_moves(schedule, nest, method.moves(), merging.moves_for(view))
+  Route { method, schedule, view: proof_only(view) }
 }
 
 // Returns the best method, and widens the loops that its piece spans.
 fn choose(edit nest: Nest) -> Method {
+  proved require is_unchosen(nest.loops)
+  claim is_chosen(result, old nest, nest)
+
   last = nest.loops.size - 1
   inner = nest.loops[last]
   if last > 0 and nest.loops.edit_two(last - 1, last, as_pixels) is some(method) { return method }
@@ -134,12 +171,22 @@ fn choose(edit nest: Nest) -> Method {
 
 // Finds the loop that's contiguous in the source, and makes it run forward there.
 fn contiguous_loop(edit nest: Nest) -> Int? {
+  claim if result is some(k) {
+    is_forward(old nest, nest, k) and nest.loops[k].source_stride == 1
+  } else {
+    nest == old nest
+  }
+
   k = try nest.loops.find_where(axis => axis.source_stride.abs() == 1)
   if nest.loops[k].source_stride < 0 { nest.turn_around(k) }
   k
 }
 
 fn as_blocks(edit nest: Nest) -> Method {
+  proved require is_unchosen(nest.loops)
+  proved require nest.loops.last() is some(inner) and inner.source_stride.abs() == 1
+  claim is_chosen(result, old nest, nest)
+
   is_prefetched = nest.product(axis => axis.length) >= min_prefetched
   edit inner = nest.loops[nest.loops.size - 1]
   inner.width = if is_prefetched { runs.piece_length(inner.length) } else { inner.length }
@@ -149,6 +196,15 @@ fn as_blocks(edit nest: Nest) -> Method {
 
 // Takes the target's last two axes as pixels and their channels.
 fn as_pixels(edit line: Loop, edit channels: Loop) -> Method? {
+  proved require line.target_stride == channels.length, channels.target_stride == 1
+  proved require line.source_stride != channels.source_stride * channels.length
+  claim line.is_widened(old line) and channels.is_widened(old channels)
+  claim if result is some(method) {
+    method.moves() == repeated(line.moves(:piece), channels.moves(:piece))
+  } else {
+    line == old line and channels == old channels
+  }
+
   if line.length < pixels.group { return none }
 
   if line.source_stride == 1 and channels.length <= planes.max_channels {
@@ -178,6 +234,9 @@ fn is_pixel(inner: Loop) -> Bool {
 
 // Takes a pixel as one element, if they're adjacent along different axes in the two arrays.
 fn as_pixel_tiles(edit nest: Nest) -> Method? {
+  proved require is_unchosen(nest.loops)
+  claim if result is some(method) { is_chosen(method, old nest, nest) } else { nest == old nest }
+
   last = nest.loops.size - 1
   if last < 2 or not is_pixel(nest.loops[last]) { return none }
   (line, channels) = (nest.loops[last - 1], nest.loops[last].length)
@@ -197,6 +256,14 @@ fn as_pixel_tiles(edit nest: Nest) -> Method? {
 
 // `channels` is contiguous in the source, and `line` in the target.
 fn as_planes(edit channels: Loop, edit line: Loop) -> Method? {
+  proved require channels.source_stride == 1, line.target_stride == 1
+  claim channels.is_widened(old channels) and line.is_widened(old line)
+  claim if result is some(method) {
+    method.moves() == repeated(channels.moves(:piece), line.moves(:piece))
+  } else {
+    channels == old channels and line == old line
+  }
+
   is_mirrored = line.source_stride < 0
   most = if is_mirrored { planes.max_mirrored } else { planes.max_channels }
   is_packed = line.source_stride.abs() == channels.length
@@ -209,6 +276,16 @@ fn as_planes(edit channels: Loop, edit line: Loop) -> Method? {
 
 // Takes the target's last three axes as a list of square matrices.
 fn as_matrices(edit list: Loop, edit rows: Loop, edit columns: Loop) -> Method? {
+  proved require columns.target_stride == 1, rows.target_stride == columns.length
+  proved require list.target_stride == rows.target_stride * rows.length
+  claim list.is_widened(old list) and rows.is_widened(old rows) and columns.is_widened(old columns)
+  claim if result is some(method) {
+    method.moves()
+      == repeated(list.moves(:piece), repeated(rows.moves(:piece), columns.moves(:piece)))
+  } else {
+    list == old list and rows == old rows and columns == old columns
+  }
+
   side = columns.length
   if side > tiles.max_matrix_side or rows.length != side or list.length < tiles.matrix_group {
     return none
@@ -224,12 +301,23 @@ fn as_matrices(edit list: Loop, edit rows: Loop, edit columns: Loop) -> Method? 
 
 // `across` is contiguous in the source, and `inner` in the target.
 fn as_tiles(edit across: Loop, edit inner: Loop) -> Method? {
+  proved require across.source_stride == 1, inner.target_stride == 1
+  claim across.is_widened(old across) and inner.is_widened(old inner)
+  claim if result is some(method) {
+    method.moves() == repeated(across.moves(:piece), inner.moves(:piece))
+  } else {
+    across == old across and inner == old inner
+  }
+
   side = try tiles.side_for(min(across.length, inner.length))
   (across.width, inner.width) = (side, side)
   :transpose(Tile { side, source_stride: inner.source_stride, target_stride: across.target_stride })
 }
 
 fn as_gather(edit inner: Loop, max_length: Int) -> Method {
+  proved require inner.target_stride == 1
+  claim inner.is_widened(old inner) and result.moves() == inner.moves(:piece)
+
   inner.width = schedules.even_share(inner.length, max_length)
   :gather(Spaced { length: inner.width, stride: inner.source_stride })
 }
@@ -252,6 +340,8 @@ pub fn Route.collect<T: Plain>(self, source: [T], count: Int) -> List<T> {
 }
 
 fn Method.run<T: Plain>(self, batch: Batch, source: [T], edit target: [T]) {
+  claim carries_out(batch.moves(@moves()), source, old target, target)
+
   match self {
     :copy_block(block) => runs.copy_runs(batch, block.piece, source, edit target)
     :reverse_block(block) => runs.reverse_runs(batch, block.piece, source, edit target)

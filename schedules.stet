@@ -141,6 +141,13 @@ pub fn Nest.turn_around(edit self, k: Int) {
   proof turning_keeps_moves(was, self, k)
 }
 
+// Whether it differs from the other in nothing but its width.
+pub spec fn Loop.is_widened(self, other: Loop) -> Bool {
+  @length == other.length
+    and @source_stride == other.source_stride
+    and @target_stride == other.target_stride
+}
+
 pub spec fn Loop.is_opposite(self, other: Loop) -> Bool {
   @length == other.length
     and @width == other.width

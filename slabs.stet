@@ -2,6 +2,7 @@
 // that axis is then a slab that keeps its elements, like one image of a batch, so only a few slabs
 // need a second copy at a time.
 
+import ./merging
 import ./methods { Route }
 import ./views { Axis }
 
@@ -11,6 +12,8 @@ const scratch_size = 16_000
 // The view has to be merged, and to keep every element. Returns false, having changed nothing, if
 // its slabs move or the array is too small to gain from this.
 pub fn rearrange<T: Plain>(view: [Axis], edit array: [T], most: Int = scratch_size) -> Bool {
+  proved require merging.are_apart(view)
+
   slabs = view[0].length
   slab = array.size / slabs
   if view[0].stride != slab or array.size <= 4 * most { return false }
@@ -23,6 +26,8 @@ pub fn rearrange<T: Plain>(view: [Axis], edit array: [T], most: Int = scratch_si
 }
 
 fn rearrange_groups<T: Plain>(view: [Axis], at_once: Int, edit array: [T]) {
+  proved require merging.are_apart(view)
+
   route = Route([Axis { ..view[0], length: at_once }] + view[1..])
   var scratch = List.filled(at_once * view[0].stride, array[0])
   for k in 0..array.size / scratch.size {

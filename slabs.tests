@@ -1,5 +1,4 @@
 import random
-import ./merging
 import ./test/chains
 import ./test/model
 import ./views { Step }

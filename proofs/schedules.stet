@@ -27,6 +27,18 @@ proof fn packing_follows_view(loops: [Loop], view: [Axis], unit: Int) {
   }
 }
 
+pub proof fn widening_keeps_moves(a: [Loop], b: [Loop]) {
+  about nested(a, :whole), nested(b, :whole)
+
+  decreases a.size
+
+  claim if a.size == b.size and every k in 0..a.size { a[k].is_widened(b[k]) } {
+    nested(a, :whole) == nested(b, :whole)
+  }
+
+  if a.size > 0 and b.size > 0 { widening_keeps_moves(a[..a.size - 1], b[..b.size - 1]) }
+}
+
 // Any loop could be the innermost.
 proof fn factor_out(loops: [Loop], k: Int, extent: Extent) {
   require 0 <= k < loops.size

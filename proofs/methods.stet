@@ -1,0 +1,113 @@
+part of methods
+
+// Whether the loops are as `Nest.new` makes them from a merged view.
+spec fn is_unchosen(loops: [Loop]) -> Bool {
+  every k, axis in loops {
+    axis.width == 1
+      and if loops.get(k + 1) is some(inner) {
+        axis.target_stride == inner.target_stride * inner.length
+          and axis.source_stride != inner.source_stride * inner.length
+      } else {
+        axis.target_stride == 1
+      }
+  }
+}
+
+// Whether the nest still makes the same moves, and one pass of it is one of the method's pieces.
+spec fn is_chosen(method: Method, before: Nest, after: Nest) -> Bool {
+  are_same(after.moves(:whole), before.moves(:whole)) and spans(after.loops, method.moves())
+}
+
+// A piece spans the last loop alone, or another loop and the last one or two.
+spec fn spans(loops: [Loop], piece: [Move]) -> Bool {
+  last = loops.size - 1
+  if last < 0 { return false }
+  inner = loops[last].moves(:piece)
+  (are_narrow(loops[..last], last) and piece == inner)
+    or (any k in 0..last {
+      are_narrow(loops[..last], k) and piece == repeated(loops[k].moves(:piece), inner)
+    })
+    or any k in 0..last - 1 {
+      are_narrow(loops[..last - 1], k)
+        and piece
+          == repeated(loops[k].moves(:piece), repeated(loops[last - 1].moves(:piece), inner))
+    }
+}
+
+spec fn are_narrow(loops: [Loop], exception: Int) -> Bool {
+  every k, axis in loops { k == exception or axis.width == 1 }
+}
+
+// Whether loop k has been left alone or turned around, and nothing else has changed.
+spec fn is_forward(before: Nest, after: Nest, k: Int) -> Bool {
+  0 <= k < before.loops.size
+    and after.loops.size == before.loops.size
+    and after.loops == before.loops.with_item_at(k, after.loops[k])
+    and (after.loops[k] == before.loops[k] or after.loops[k].is_opposite(before.loops[k]))
+    and are_same(after.moves(:whole), before.moves(:whole))
+}
+
+proof fn narrow_loops_add_nothing(loops: [Loop], start: Int, end: Int) {
+  require 0 <= start <= end <= loops.size, every k in start..end { loops[k].width == 1 }
+  decreases end
+  claim nested(loops[..end], :piece) == nested(loops[..start], :piece)
+
+  if start < end {
+    narrow_loops_add_nothing(loops, start, end - 1)
+    moves.one_step_adds_nothing(nested(loops[..end - 1], :piece), loops[end - 1].moves(:piece))
+  }
+}
+
+proof fn first_wide_loop(loops: [Loop], k: Int) {
+  require 0 <= k < loops.size, every j in 0..k { loops[j].width == 1 }
+  claim nested(loops[..k + 1], :piece) == loops[k].moves(:piece)
+
+  narrow_loops_add_nothing(loops, 0, k)
+  moves.from_one_start(Move { source: 0, target: 0 }, loops[k].moves(:piece))
+}
+
+proof fn piece_is_one_pass(loops: [Loop], piece: [Move]) {
+  require spans(loops, piece)
+  claim are_same(nested(loops, :piece), piece)
+
+  last = loops.size - 1
+  inner = loops[last].moves(:piece)
+  if are_narrow(loops[..last], last) { first_wide_loop(loops, last) }
+  prove every k in 0..last {
+    if are_narrow(loops[..last], k) {
+      nested(loops, :piece) == repeated(loops[k].moves(:piece), inner)
+    }
+  } by {
+    first_wide_loop(loops, k)
+    narrow_loops_add_nothing(loops, k + 1, last)
+  }
+
+  prove every k in 0..last - 1 {
+    if are_narrow(loops[..last - 1], k) {
+      are_same(
+        nested(loops, :piece),
+        repeated(loops[k].moves(:piece), repeated(loops[last - 1].moves(:piece), inner)),
+      )
+    }
+  } by {
+    first_wide_loop(loops, k)
+    narrow_loops_add_nothing(loops, k + 1, last - 1)
+    moves.repeating_associates(loops[k].moves(:piece), loops[last - 1].moves(:piece), inner)
+  }
+}
+
+proof fn schedule_makes_the_moves(schedule: Schedule, nest: Nest, piece: [Move], all: [Move]) {
+  spec pass = nested(nest.loops, :piece)
+
+  require spans(nest.loops, piece), are_same(nest.moves(:whole), all)
+  require are_same(schedule.moves(pass), nest.moves(:whole)),
+    schedule.ends_within(nest.moves(:whole))
+
+  claim are_same(schedule.moves(piece), all)
+  claim schedule.ends_within(all) by { unfold are_same(nest.moves(:whole), all) }
+
+  (origins, pieces) = (schedule.origins(), schedule.pieces())
+  piece_is_one_pass(nest.loops, piece)
+  moves.repeating_the_same(pieces, pass, pieces, piece)
+  moves.repeating_the_same(origins, repeated(pieces, pass), origins, repeated(pieces, piece))
+}
