@@ -55,9 +55,23 @@ pub type Plan {
   route: Route?,
 }
   claim merging.are_apart(@merged)
+  claim if @route is some(route) {
+    route.view == @merged and @count == merging.count(@merged)
+  } else {
+    @count == 0
+  }
+  claim @moves_nothing
+    == (@count == @source_count and every i in 0..@count { merging.position(@merged, i) == i })
 
 // Where element i of the result comes from. This is `source_index`, for claims to use.
 pub spec fn Plan.source_of(self, i: Int) -> Int { merging.position(@merged, i) }
+
+// Whether the target has `count` elements, and each is the one that `source_index` names.
+pub spec fn Plan.is_result<T: Exact>(self, source: [T], target: [T]) -> Bool {
+  target.size == @count and every i in 0..@count {
+    0 <= @source_of(i) < source.size and identical(target[i], source[@source_of(i)])
+  }
+}
 
 // Plans the steps, in order, for an array of this shape.
 pub fn plan(source_shape: [Int], steps: [Step]) -> Plan fails ShapeError | StepError {
@@ -130,6 +144,7 @@ pub fn plan(source_shape: [Int], steps: [Step]) -> Plan fails ShapeError | StepE
 pub fn Plan.apply<T: Plain>(self, edit array: List<T>) fails SizeError {
   claim fails == (old array.size != @source_count)
   claim if fails or @moves_nothing { identical(array, old array) }
+  claim if succeeds { @is_result(old array, array) }
 
   @check_source(array.size)
   if @moves_nothing { return }
@@ -140,6 +155,7 @@ pub fn Plan.apply<T: Plain>(self, edit array: List<T>) fails SizeError {
 // Returns the result as a new list.
 pub fn Plan.apply_to_copy<T: Plain>(self, source: [T]) -> List<T> fails SizeError {
   claim fails == (source.size != @source_count)
+  claim if succeeds { @is_result(source, result) }
 
   @check_source(source.size)
   route = @route else return []
@@ -150,6 +166,7 @@ pub fn Plan.apply_to_copy<T: Plain>(self, source: [T]) -> List<T> fails SizeErro
 pub fn Plan.apply_into<T: Plain>(self, source: [T], edit target: [T]) fails SizeError {
   claim fails == (source.size != @source_count or target.size != @count)
   claim if fails { identical(target, old target) }
+  claim if succeeds { @is_result(source, target) }
   claim never allocates
 
   @check_source(source.size)

@@ -26,6 +26,12 @@ pub spec fn moves_for(view: [Axis]) -> [Move] {
   range_list(0, count(view)).map(n => Move { source: position(view, n), target: n })
 }
 
+// Whether the target is the view's elements, row by row, and nothing more.
+pub spec fn is_result<T: Exact>(view: [Axis], source: [T], target: [T]) -> Bool {
+  target.size == count(view)
+    and every n in 0..target.size { moves.is_copied(source, position(view, n), target, n) }
+}
+
 // The result has at least one axis, and one of length 1 only if that's all there is.
 pub fn merge(view: [Axis]) -> List<Axis> {
   proved require every axis in view { axis.length >= 1 }
@@ -95,6 +101,33 @@ pub proof fn count_is_product(view: [Axis]) {
   if last >= 0 {
     prove views.shape_of(view)[..last] == views.shape_of(view[..last])
     count_is_product(view[..last])
+  }
+}
+
+// `position` starts from the innermost axis, and this says the same from the outermost.
+pub proof fn outer_axis_comes_first(view: [Axis], n: Int) {
+  require view.size >= 1
+  decreases view.size
+
+  spec slab = count(view[1..])
+  claim count(view) == view[0].length * slab
+  claim if 0 <= n < count(view) and slab >= 1 {
+    position(view, n) == view[0].at(n / slab) + position(view[1..], n % slab)
+  }
+
+  rest = view[..view.size - 1]
+  length = view[rest.size].length
+  if rest.size >= 1 {
+    outer_axis_comes_first(rest, n / max(length, 1))
+    prove view[1..][..rest.size - 1] == rest[1..]
+    rows = count(rest[1..])
+    prove slab == rows * length
+    if 0 <= n < count(view) and slab >= 1 {
+      quotient_bound(n, length, count(rest))
+      row = n / length % rows
+      index_splits(row, n % length, length)
+      division_is_unique(n, slab, n / length / rows, row * length + n % length)
+    }
   }
 }
 

@@ -323,19 +323,40 @@ fn as_gather(edit inner: Loop, max_length: Int) -> Method {
 }
 
 pub fn Route.run<T: Plain>(self, source: [T], edit target: [T]) {
-  @schedule.each_batch((_, batch) => @method.run(batch, source, edit target))
+  proved require target.size == merging.count(@view)
+  claim merging.is_result(@view, source, target)
+
+  @schedule.each_batch((done, batch) => {
+    invariant are_made(@first_moves(done), source, target)
+
+    spec so_far = target
+    @method.run(batch, source, edit target)
+    proof one_more_batch(self, done, batch.starts(), source, so_far, target)
+  })
+
+  proof all_batches_give_the_result(self, source, target)
 }
 
 // A list has to be filled before it can be written out of order. Doing that just ahead of each
 // batch fills memory that's about to be needed in the cache anyway.
 pub fn Route.collect<T: Plain>(self, source: [T], count: Int) -> List<T> {
+  claim merging.is_result(@view, source, result)
+
   var target = List<T>()
   target.reserve_exact(count)
-  @schedule.each_batch((_, batch) => {
+  @schedule.each_batch((done, batch) => {
+    invariant are_made(@first_moves(done), source, target) and target.size <= merging.count(@view)
+
+    spec shorter = target
     target.grow_to(@schedule.target_end(batch), source[0])
+    proof growing_keeps_moves(@first_moves(done), source, shorter, target)
+
+    spec so_far = target
     @method.run(batch, source, edit target)
+    proof one_more_batch(self, done, batch.starts(), source, so_far, target)
   })
 
+  proof all_batches_give_the_result(self, source, target)
   target
 }
 

@@ -2,8 +2,11 @@
 // that axis is then a slab that keeps its elements, like one image of a batch, so only a few slabs
 // need a second copy at a time.
 
+part proofs/slabs
+
 import ./merging
 import ./methods { Route }
+import ./moves { is_copied }
 import ./views { Axis }
 
 // This many elements are still in the cache when they're written back.
@@ -13,6 +16,8 @@ const scratch_size = 16_000
 // its slabs move or the array is too small to gain from this.
 pub fn rearrange<T: Plain>(view: [Axis], edit array: [T], most: Int = scratch_size) -> Bool {
   proved require merging.are_apart(view)
+  proved require merging.count(view) == array.size, most >= 0
+  claim if result { merging.is_result(view, old array, array) } else { identical(array, old array) }
 
   slabs = view[0].length
   slab = array.size / slabs
@@ -20,19 +25,45 @@ pub fn rearrange<T: Plain>(view: [Axis], edit array: [T], most: Int = scratch_si
 
   at_once = max(most / slab, 1)
   whole = slabs / at_once * at_once * slab
+  proof merging.outer_axis_comes_first(view, 0)
+  proof division_is_unique(array.size, slabs, merging.count(view[1..]), 0)
+  proof division_is_unique(whole, at_once * slab, slabs / at_once, 0)
   rearrange_groups(view, at_once, edit array[..whole])
-  if whole < array.size { rearrange_groups(view, slabs % at_once, edit array[whole..]) }
+  prove is_done_up_to(whole, view, old array, array)
+  if whole < array.size {
+    spec so_far = array
+    prove array.size - whole == slabs % at_once * slab
+    rearrange_groups(view, slabs % at_once, edit array[whole..])
+    proof more_slabs(view, slabs / at_once * at_once, whole, array.size, old array, so_far, array)
+  }
+
   true
 }
 
 fn rearrange_groups<T: Plain>(view: [Axis], at_once: Int, edit array: [T]) {
-  proved require merging.are_apart(view)
+  proved require merging.are_apart(view), has_slabs(view), 1 <= at_once <= view[0].length
+  proved require array.size % (at_once * view[0].stride) == 0, array.size <= merging.count(view)
+  claim is_done_up_to(array.size, view, old array, array)
 
-  route = Route([Axis { ..view[0], length: at_once }] + view[1..])
+  shortened = [Axis { ..view[0], length: at_once }] + view[1..]
+  route = Route(shortened)
+  proof shortening_keeps_positions(view, shortened)
   var scratch = List.filled(at_once * view[0].stride, array[0])
   for k in 0..array.size / scratch.size {
+    invariant is_done_up_to(k * scratch.size, view, old array, array)
+
+    spec so_far = array
     edit group = array.chunk(k, scratch.size)
     scratch.copy_from(group)
     route.run(scratch, edit group)
+    proof more_slabs(
+      view,
+      k * at_once,
+      k * scratch.size,
+      (k + 1) * scratch.size,
+      old array,
+      so_far,
+      array,
+    )
   }
 }

@@ -111,3 +111,108 @@ proof fn schedule_makes_the_moves(schedule: Schedule, nest: Nest, piece: [Move],
   moves.repeating_the_same(pieces, pass, pieces, piece)
   moves.repeating_the_same(origins, repeated(pieces, pass), origins, repeated(pieces, piece))
 }
+
+// The moves of the first few batches.
+spec fn Route.first_moves(self, batches: Int) -> [Move] {
+  origins = @schedule.origins()
+  repeated(origins[..batches.clamp(0, origins.size)], repeated(@schedule.pieces(), @method.moves()))
+}
+
+spec fn are_made<T: Exact>(made: [Move], source: [T], target: [T]) -> Bool {
+  opaque
+
+  claim if made.is_empty() { result }
+
+  every move in made { is_copied(source, move.source, target, move.target) }
+}
+
+proof fn growing_keeps_moves<T: Exact>(made: [Move], source: [T], before: [T], after: [T]) {
+  require are_made(made, source, before),
+    before.size <= after.size,
+    identical(after[..before.size], before)
+  claim are_made(made, source, after)
+
+  unfold are_made(made, source, before)
+  unfold are_made(made, source, after)
+}
+
+proof fn one_more_batch<T: Exact>(
+  route: Route,
+  done: Int,
+  starts: [Move],
+  source: [T],
+  before: [T],
+  after: [T],
+) {
+  spec origins = route.schedule.origins()
+  spec pieces = route.schedule.pieces()
+  spec piece = route.method.moves()
+
+  require 0 <= done < origins.size,
+    starts == moves.shifted(origins[done].source, origins[done].target, pieces)
+  require are_made(route.first_moves(done), source, before)
+  require carries_out(repeated(starts, piece), source, before, after)
+
+  claim are_made(route.first_moves(done + 1), source, after)
+
+  batch = repeated(pieces, piece)
+  moves.one_more_start(origins, done, batch)
+  moves.from_one_start(origins[done], batch)
+  moves.shifting_the_starts(origins[done].source, origins[done].target, pieces, piece)
+  prove route.first_moves(done + 1) == route.first_moves(done) + repeated(starts, piece)
+  first_moves_are_wanted(origins, done + 1, batch, route.view)
+  overlaps_do_no_harm(
+    route.view,
+    route.first_moves(done),
+    repeated(starts, piece),
+    source,
+    before,
+    after,
+  )
+}
+
+proof fn first_moves_are_wanted(origins: [Move], count: Int, batch: [Move], view: [Axis]) {
+  require 0 <= count <= origins.size, are_same(repeated(origins, batch), merging.moves_for(view))
+  claim every move in repeated(origins[..count], batch) {
+    move.source == merging.position(view, move.target)
+  } by {
+    (origin, step) = moves.parts(origins[..count], batch, move)
+    moves.repeated_has(origins, batch, origin, step)
+    unfold are_same(repeated(origins, batch), merging.moves_for(view))
+  }
+}
+
+// A position that's written twice gets the same element both times.
+proof fn overlaps_do_no_harm<T: Exact>(
+  view: [Axis],
+  first: [Move],
+  second: [Move],
+  source: [T],
+  before: [T],
+  after: [T],
+) {
+  require every move in first + second { move.source == merging.position(view, move.target) }
+  require are_made(first, source, before), carries_out(second, source, before, after)
+  claim are_made(first + second, source, after)
+
+  unfold are_made(first, source, before)
+  unfold carries_out(second, source, before, after)
+  unfold are_made(first + second, source, after)
+}
+
+proof fn all_batches_give_the_result<T: Exact>(route: Route, source: [T], target: [T]) {
+  require are_made(route.first_moves(route.schedule.origins().size), source, target)
+  require target.size <= merging.count(route.view)
+  claim merging.is_result(route.view, source, target)
+
+  (made, wanted) = (route.schedule.moves(route.method.moves()), merging.moves_for(route.view))
+  unfold are_made(made, source, target)
+  unfold are_same(made, wanted)
+  prove every n in 0..wanted.size {
+    is_copied(source, merging.position(route.view, n), target, n)
+  } by {
+    prove made.has(wanted[n])
+  }
+
+  if wanted.last() is some(last) { prove is_copied(source, last.source, target, last.target) }
+}

@@ -48,7 +48,7 @@ proof fn one_after_another<T: Exact>(
   }
 }
 
-proof fn one_more_start(starts: [Move], done: Int, pattern: [Move]) {
+pub proof fn one_more_start(starts: [Move], done: Int, pattern: [Move]) {
   require 0 <= done < starts.size
   claim repeated(starts[..done + 1], pattern)
     == repeated(starts[..done], pattern) + repeated([starts[done]], pattern)
