@@ -1,0 +1,80 @@
+// Rules about more than one call. The claims in axes.stet rest on arithmetic.stet, so the later
+// ones here say what some everyday requests do without it, and would fail if it were wrong.
+
+import ./arithmetic
+import ./axes { Plan, Step }
+import ./shapes
+
+// Planning a chain and applying it puts every element where plain index arithmetic does.
+pub fn rearranged(shape: [Int], steps: [Step], source: [Int]) -> List<Int> {
+  claim succeeds
+    == (shapes.is_countable(shape)
+      and arithmetic.all_fit(shape, steps)
+      and source.size == shapes.product(shape))
+  claim if succeeds {
+    result.size == shapes.product(arithmetic.result_shape(shape, steps))
+      and every i, element in result {
+        source.get(arithmetic.source_index(shape, steps, i)) == element
+      }
+  }
+
+  axes.plan(shape, steps).apply_to_copy(source)
+}
+
+// A plan gives the same result each time, however it's applied and whatever the target held.
+pub fn every_use_agrees(plan: Plan, take array: List<Int>, take target: List<Int>) -> Bool {
+  claim if array.size == plan.source_count and target.size == plan.count { succeeds and result }
+
+  copied = plan.apply_to_copy(array)
+  plan.apply_into(array, edit target)
+  plan.apply(edit array)
+  copied == target and copied == array
+}
+
+// An image of any size can have its color put first.
+pub fn color_first(height: Int, width: Int, colors: Int, y: Int, x: Int, color: Int) -> Int {
+  require 0 <= y < height, 0 <= x < width, 0 <= color < colors
+  claim if height * width * colors <= Int.max_value() {
+    succeeds and result == (y * width + x) * colors + color
+  }
+
+  shape: List<Int> = [height, width, colors]
+  step = Step.permute([2, 0, 1])
+  row = color * height + y
+  proof {
+    prove shapes.product(shape) == height * width * colors by { unfold shapes.product(shape) 4 }
+    prove arithmetic.result_shape(shape, [step]) == [colors, height, width]
+    index_splits(row, x, width)
+    index_splits(color, y, height)
+    prove arithmetic.nth_index([colors, height, width], row * width + x) == [color, y, x] by {
+      unfold arithmetic.nth_index([colors, height, width], row * width + x) 4
+    }
+
+    prove arithmetic.index_before(step, shape, [color, y, x]) == [y, x, color]
+    unfold arithmetic.flat(shape, [y, x, color]) 4
+  }
+
+  axes.plan(shape, [step]).source_index(row * width + x)
+}
+
+// Slicing a list, reversing that and keeping every nth element counts down from the slice's end.
+pub fn counting_down(length: Int, start: Int, end: Int, n: Int, i: Int) -> Int {
+  require 0 <= start <= end <= length, n >= 1, 0 <= i, i * n < end - start
+  claim succeeds and result == end - 1 - i * n
+
+  steps: List<Step> = [:slice(0, start, end), :reverse(0), :every_nth(0, n)]
+  proof {
+    count = (end - start + n - 1) / n
+    prove arithmetic.result_shape([length], steps[..1]) == [end - start]
+    prove arithmetic.result_shape([length], steps[..2]) == [end - start]
+    prove arithmetic.result_shape([length], steps) == [count]
+    prove i < count and arithmetic.nth_index([count], i) == [i]
+    prove arithmetic.index_before(steps[2], [end - start], [i]) == [i * n]
+    prove arithmetic.index_before(steps[1], [end - start], [i * n]) == [end - start - 1 - i * n]
+    prove arithmetic.index_before(steps[0], [length], [end - start - 1 - i * n])
+      == [end - 1 - i * n]
+    unfold arithmetic.followed_back([length], steps, [i]) 4
+  }
+
+  axes.plan([length], steps).source_index(i)
+}
