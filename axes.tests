@@ -1,3 +1,4 @@
+import cores
 import random
 import ./test/chains
 import ./test/model
@@ -146,4 +147,68 @@ test "steps made of any numbers are planned or refused, and never panic" (
 ) {
   made = plan(shape, steps) catch _ { return }
   expect made.shape == model.shapes_along(shape, steps)[steps.size]
+}
+
+// A claim says nothing of a call that panics, so the next few tests look for one.
+
+test "every method can be planned for the largest array that suits it" {
+  cases: List<(List<Int>, List<Step>, Text)> = [
+    ([300], [:reverse(0)], "copy blocks"),
+    ([300], [:reverse(1)], "reverse blocks"),
+    ([17], [:swap(0, 1), :reverse(0)], "transpose tiles"),
+    ([3, 3], [:swap(1, 2)], "transpose matrices"),
+    ([13, 33], [:swap(1, 2)], "join 13"),
+    ([7], [:swap(0, 1), :reverse(0)], "split 7"),
+    ([3], [:reverse(0), :swap(0, 1)], "mirror and split"),
+    ([3], [:reverse(0)], "mirror pixels"),
+    ([3], [:reverse(1)], "reverse the 3"),
+    ([3], [:every_nth(0, 2)], "keep every second pixel"),
+    ([9, 3], [:swap(0, 1), :reverse(0)], "transpose pixels"),
+    ([], [:every_nth(0, 7)], "gather runs"),
+    ([], [:every_nth(0, 1 << 40), :reverse(0)], "gather runs"),
+    ([2, 3], [:swap(1, 2)], "move single elements"),
+  ]
+
+  for (inner, steps, method) in cases {
+    shape = [Int.max_value() / model.count(inner)] + inner
+    made = plan(shape, steps)
+    expect "{made}".contains(": {method}")
+    for i in [0, made.count - 1] {
+      expect made.source_index(i) == model.source_index(model.shapes_along(shape, steps), steps, i)
+    }
+  }
+}
+
+test "an empty array can be rearranged, however long its other axes are" (seed: u64) {
+  var rng = random.new(seed)
+  var shape: List<Int> = [0, 3, Int.max_value(), Int.max_value()]
+  rng.shuffle(edit shape)
+  steps = chains.any_chain(edit rng, shape)
+  made = plan(shape, steps)
+  expect made.shape == model.shapes_along(shape, steps)[steps.size]
+  expect made.moves_nothing and made.apply_to_copy(List<Int>()).is_empty()
+}
+
+test "there's no limit on the number of axes or steps" {
+  shape = [2] + List.filled(5000, 1) + [3]
+  made = plan(shape, List.filled(20_001, Step.swap(0, 5001)))
+  expect made.apply_to_copy([0, 1, 2, 3, 4, 5]) == [0, 3, 1, 4, 2, 5]
+}
+
+test "a list that's large enough is rearranged a part at a time" {
+  made = plan([67, 25, 40], [:swap(1, 2)])
+  var array = List.filled_by(made.count, i => i)
+  made.apply(edit array)
+  expect array == List.filled_by(made.count, i => i / 1000 * 1000 + i % 25 * 40 + i % 1000 / 25)
+}
+
+test "several cores can use one plan at once" {
+  made = plan([17, 19], [:swap(0, 1)])
+  expected = model.source_indexes([17, 19], [:swap(0, 1)])
+  firsts: List<Int> = [0, 1000, 2000]
+  results = simulate(only: [], () => {
+    cores.map(firsts, first => made.apply_to_copy(List.filled_by(made.count, i => first + i)))
+  })
+
+  expect results == firsts.map(first => expected.map(i => first + i))
 }
