@@ -72,18 +72,19 @@ bench/main.stet compares plans with hand-written loops and with a straight copy.
 The kernels are compiled for each type of element that a program uses. Each type adds some 300 KB to the program, and 15 seconds to its first build.
 
 ## What's proved
-These hold for every call that returns.
-- A shape's elements are counted exactly. Counting fails just when a length is negative or the count would overflow, and a shape that overflows never gets a plan.
-- Each step is accepted exactly when it fits, and changes the description of the axes as index arithmetic says.
-- Merging axes doesn't change where any element comes from. Merged axes are recognized as moving nothing exactly when they keep every element in its place.
-- A single loop of tiles or other pieces covers every index of its axis and never passes the end, whether or not their width divides the length.
-- Applying a plan fails exactly when a buffer has the wrong size, and then changes nothing. `apply` leaves the list unchanged if the plan says that it moves nothing. These are proved for Int elements, and `apply_into`'s for u8, F32 and F64 too.
+These hold for every call that doesn't panic. The claims are in axes.stet and proved.stet, and "index arithmetic" is what arithmetic.stet defines.
+- **Which requests get a plan.** `plan` fails with `ShapeError` exactly when a length is negative or the count would overflow. Otherwise it fails exactly when a step doesn't fit, and names the first such step and the shape that it met.
+- **What a plan says.** Its `shape`, `count` and `source_index` are those that index arithmetic gives for the chain. `moves_nothing` is true exactly when the chain keeps every element in its place.
+- **Where the elements land.** `apply`, `apply_to_copy` and `apply_into` each give `count` elements, and each element is the one that `source_index` names, whether or not the sizes divide into tiles. That covers the choice of method, the loops, the batches, every kernel, the growing of a new list, and rearranging a list a part at a time. So a plan gives the same result each time, whatever the target held.
+- **Wrong buffers.** Applying a plan fails exactly when a buffer has the wrong size, and then changes nothing. `apply` also leaves the list unchanged if the plan moves nothing.
+
+The last two are proved for the element types that this folder's programs use: `u8`, `u16`, `[u8; 3]`, `F32`, `F64` and `Int`. Other types run the same code. The compiler also checks that `apply_into` doesn't allocate.
+
+moves.stet has the terms in which the kernels and schedules are proved, and most of the lemmas are in proofs/. A new kernel claims to carry out its piece's moves, and adds them to `Method.moves`. `stet prove proved.stet` proves it for Int in seconds, and `stet prove` for every type in a few minutes.
 
 ## What's only tested
-**That the elements land in the right places is only tested.** That covers the source's first strides, the code that joins the proved parts, empty arrays, the choice of method, how those loops are nested, the kernels, the growing of a new list, and rearranging a list a part at a time. The tests compare them with test/model.stet, which follows each element through the steps one at a time.
-- Generated shapes and chains, and the sizes on both sides of each tile and block size.
-- 10,000 random chains on the real vector instructions, with and without AVX-512. The scripts in test/ run them for elements of 1, 2, 3, 4 and 8 bytes.
-- Samples from an array of over 2^32 elements (slow/huge.stet, which is run by hand).
-- That planning doesn't overflow on shapes whose count only just fits.
-
-Positions and sums that the compiler can't prove safe are checked at run time, so a bug there would panic, and not reach outside a buffer.
+- **That a valid call returns, and doesn't panic.** Positions and sums that the compiler can't prove safe are checked at run time, so a bug there would panic, and not reach outside a buffer. The tests apply plans for generated shapes and chains, and for the sizes on both sides of each tile and block size. They also plan every method for an array whose count only just fits.
+- **The machine code.** The proofs are about the source, so the scripts in test/ run 10,000 random chains on the real vector instructions, with and without AVX-512, for elements of 1, 2, 3, 4 and 8 bytes. slow/huge.stet, which is run by hand, samples an array of over 2^32 elements.
+- **That arithmetic.stet says what's meant.** The tests compare results with test/model.stet, which shares none of its code. proved.stet also proves it against formulas for two requests: putting color first, and a slice that's reversed and thinned.
+- **What only affects speed:** which method is chosen, how much batches overlap, what's prefetched, and when a list is rearranged a part at a time.
+- **The text of a plan, and the details of an error,** such as a `StepError`'s `problem`.

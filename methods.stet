@@ -123,6 +123,7 @@ const min_vector_run = 32
 const max_close_run = 2048
 const max_far_run = 128
 
+// A way to copy a view. Its pieces make just the view's moves, and no batch needs a longer target.
 pub type Route {
   pub readonly method: Method,
   schedule: Schedule,
