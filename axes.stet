@@ -54,6 +54,7 @@ pub type Plan {
   merged: List<Axis>,
   route: Route?,
 }
+  // The route, the count and `moves_nothing` all describe the merged axes.
   claim merging.are_apart(@merged)
   claim if @route is some(route) {
     route.view == @merged and @count == merging.count(@merged)

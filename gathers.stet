@@ -33,6 +33,7 @@ simd fn gather_close<T: Plain, gap>(batch: Batch, run: Spaced, source: [T], edit
   reach = (length - 1) * gap
   var ahead = batch.lookahead()
   batch.each_piece((done, from, to) => {
+    // The pieces before this one have been moved, and nothing else has changed.
     invariant batch.has_moved(done, piece, source, old target, target)
 
     spec so_far = target
@@ -44,10 +45,6 @@ simd fn gather_close<T: Plain, gap>(batch: Batch, run: Spaced, source: [T], edit
     } else {
       stretch = source[from - reach..][..reach + 1]
       for k in 0..length { wanted[k] = stretch[reach - k * gap] }
-    }
-
-    prove every at in to..to + run.length {
-      is_copied(source, from + (at - to) * run.stride, target, at)
     }
 
     proof moves.one_more_run(
@@ -70,6 +67,7 @@ fn gather_far<T: Plain>(batch: Batch, run: Spaced, source: [T], edit target: [T]
 
   var ahead = batch.lookahead()
   batch.each_piece((done, from, to) => {
+    // The pieces before this one have been moved, and nothing else has changed.
     invariant batch.has_moved(done, piece, source, old target, target)
 
     spec so_far = target
@@ -79,10 +77,6 @@ fn gather_far<T: Plain>(batch: Batch, run: Spaced, source: [T], edit target: [T]
       invariant every j in 0..k { is_copied(source, from + j * run.stride, wanted, j) }
 
       wanted[k] = source[from + k * run.stride]
-    }
-
-    prove every at in to..to + run.length {
-      is_copied(source, from + (at - to) * run.stride, target, at)
     }
 
     proof moves.one_more_run(
@@ -105,6 +99,7 @@ pub fn move_elements<T: Plain>(batch: Batch, source: [T], edit target: [T]) {
   claim carries_out(batch.moves(piece), source, old target, target)
 
   batch.each_piece((done, from, to) => {
+    // The pieces before this one have been moved, and nothing else has changed.
     invariant batch.has_moved(done, piece, source, old target, target)
 
     spec so_far = target

@@ -98,10 +98,7 @@ pub proof fn count_is_product(view: [Axis]) {
   claim count(view) == shapes.product(views.shape_of(view))
 
   last = view.size - 1
-  if last >= 0 {
-    prove views.shape_of(view)[..last] == views.shape_of(view[..last])
-    count_is_product(view[..last])
-  }
+  if last >= 0 { count_is_product(view[..last]) }
 }
 
 // `position` starts from the innermost axis, and this says the same from the outermost.
@@ -119,13 +116,10 @@ pub proof fn outer_axis_comes_first(view: [Axis], n: Int) {
   length = view[rest.size].length
   if rest.size >= 1 {
     outer_axis_comes_first(rest, n / max(length, 1))
-    prove view[1..][..rest.size - 1] == rest[1..]
     rows = count(rest[1..])
-    prove slab == rows * length
     if 0 <= n < count(view) and slab >= 1 {
       quotient_bound(n, length, count(rest))
       row = n / length % rows
-      index_splits(row, n % length, length)
       division_is_unique(n, slab, n / length / rows, row * length + n % length)
     }
   }
@@ -136,9 +130,7 @@ pub proof fn positions_follow_chain(view: [Axis], shape: [Int], steps: [views.St
   claim every n in 0..count(view) {
     position(view, n) == arithmetic.source_index(shape, steps, n)
   } by {
-    index = views.Index { along: arithmetic.nth_index(views.shape_of(view), n) }
     position_locates_nth_index(view, n)
-    prove views.locate(view, index.along) == arithmetic.followed_back(shape, steps, index.along)
   }
 }
 
@@ -151,7 +143,6 @@ proof fn position_locates_nth_index(view: [Axis], n: Int) {
 
   last = view.size - 1
   if last >= 0 {
-    prove views.shape_of(view)[..last] == views.shape_of(view[..last])
     views.last_axis_adds_its_share(view, index)
     position_locates_nth_index(view[..last], n / view[last].length)
   }

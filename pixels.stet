@@ -46,6 +46,7 @@ simd fn reverse_lines<T: Plain, channels>(batch: Batch, line: Line, source: [T],
   size = pixels * channels
   var ahead = batch.lookahead()
   batch.each_piece((done, from, to) => {
+    // The pieces before this one have been moved, and nothing else has changed.
     invariant batch.has_moved(done, piece, source, old target, target)
 
     spec so_far = target
@@ -112,6 +113,7 @@ simd fn halve_groups<T: Plain, channels>(batch: Batch, source: [T], edit target:
 
   var ahead = batch.lookahead()
   batch.each_piece((done, from, to) => {
+    // The pieces before this one have been moved, and nothing else has changed.
     invariant batch.has_moved(done, piece, source, old target, target)
 
     spec so_far = target
@@ -215,6 +217,7 @@ simd fn transpose_triples<T: Plain>(batch: Batch, rows: Rows, source: [T], edit 
 
   var ahead = batch.lookahead()
   batch.each_piece((done, from, to) => {
+    // The pieces before this one have been moved, and nothing else has changed.
     invariant batch.has_moved(done, piece, source, old target, target)
 
     spec so_far = target

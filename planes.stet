@@ -68,6 +68,7 @@ simd fn join_tiles<T: Plain>(batch: Batch, planes: Planes, source: [T], edit tar
   proof tiles_join_a_group(channels, stride)
   var ahead = batch.lookahead()
   batch.each_piece((done, from, to) => {
+    // The pieces before this one have been moved, and nothing else has changed.
     invariant batch.has_moved(done, piece, source, old target, target)
 
     spec so_far = target
@@ -117,16 +118,12 @@ inline fn join_tile<T: Plain>(
     spec pixel = spaced(channels, stride, 1)
     spec starts = shifted(from, to, spaced(side, 1, channels))
     for k in 0..side {
-      invariant carries_out(repeated(starts[..k], pixel), source, old target, target)
-
       spec so_far = target
       first = to + k * channels
       for c in 0..channels {
         invariant every at in first..first + c {
           is_copied(source, from + k + pixel[at - first].source, target, at)
         }
-
-        invariant only_changes(first, first + c, so_far, target)
 
         target[first + c] = source[from + c * stride + k]
       }
@@ -165,14 +162,10 @@ inline fn join_tile<T: Plain>(
   spec spilled = target
   shuffles.store(following, edit target, end, 0)
   proof shuffles.overlapping_rows(pixels, side, to, channels, old target, spilled)
-  proof shuffles.single_row(following, side, end, spilled, target)
   prove every at in to..end { is_copied(source, from + tile[at - to].source, target, at) } by {
     (k, c) = ((at - to) / channels, (at - to) % channels)
     prove is_copied(source, from + c * stride + k, rows[c], k)
-    prove is_copied(pixels[k], c, spilled, at)
   }
-
-  proof moves.run_is_carried_out(from, to, tile, source, old target, target)
 }
 
 inline fn transposed<T: Plain>(rows: [[T; side]; side]) -> [[T; side]; side] {
@@ -235,6 +228,7 @@ simd fn split_tiles<T: Plain>(batch: Batch, planes: Planes, source: [T], edit ta
   proof tiles_split_a_group(channels, stride)
   var ahead = batch.lookahead()
   batch.each_piece((done, from, to) => {
+    // The pieces before this one have been moved, and nothing else has changed.
     invariant batch.has_moved(done, piece, source, old target, target)
 
     spec so_far = target
@@ -286,16 +280,12 @@ inline fn split_tile<T: Plain>(
   // Each pixel's row reads on into the next one's, and the array's last pixel has none.
   if from + (side - 1) * channels + side > source.size {
     for c in 0..channels {
-      invariant carries_out(repeated(starts[..c], line), source, old target, target)
-
       spec so_far = target
       first = to + c * stride
       for k in 0..side {
         invariant every at in first..first + k {
           is_copied(source, from + c + line[at - first].source, target, at)
         }
-
-        invariant only_changes(first, first + k, so_far, target)
 
         target[first + k] = source[from + k * channels + c]
       }

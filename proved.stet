@@ -42,13 +42,9 @@ pub fn color_first(height: Int, width: Int, colors: Int, y: Int, x: Int, color: 
   step = Step.permute([2, 0, 1])
   row = color * height + y
   proof {
-    prove shapes.product(shape) == height * width * colors by { unfold shapes.product(shape) 4 }
     prove arithmetic.result_shape(shape, [step]) == [colors, height, width]
-    index_splits(row, x, width)
     index_splits(color, y, height)
-    prove arithmetic.nth_index([colors, height, width], row * width + x) == [color, y, x] by {
-      unfold arithmetic.nth_index([colors, height, width], row * width + x) 4
-    }
+    prove arithmetic.nth_index([colors, height, width], row * width + x) == [color, y, x]
 
     prove arithmetic.index_before(step, shape, [color, y, x]) == [y, x, color]
     unfold arithmetic.flat(shape, [y, x, color]) 4

@@ -45,6 +45,7 @@ fn copy_whole<T: Plain>(batch: Batch, length: Size, source: [T], edit target: [T
   claim carries_out(batch.moves(piece), source, old target, target)
 
   batch.each_piece((done, from, to) => {
+    // The pieces before this one have been moved, and nothing else has changed.
     invariant batch.has_moved(done, piece, source, old target, target)
 
     spec so_far = target
@@ -72,6 +73,7 @@ simd fn copy_short<T: Plain, n>(batch: Batch, length: Size, source: [T], edit ta
 
   var ahead = batch.lookahead()
   batch.each_piece((done, from, to) => {
+    // The pieces before this one have been moved, and nothing else has changed.
     invariant batch.has_moved(done, piece, source, old target, target)
 
     spec so_far = target
@@ -100,6 +102,7 @@ simd fn reverse_short<T: Plain, n>(batch: Batch, length: Size, source: [T], edit
 
   var ahead = batch.lookahead()
   batch.each_piece((done, from, to) => {
+    // The pieces before this one have been moved, and nothing else has changed.
     invariant batch.has_moved(done, piece, source, old target, target)
 
     spec so_far = target
@@ -129,6 +132,7 @@ simd fn copy_long<T: Plain>(batch: Batch, length: Size, source: [T], edit target
   last = length - row_length
   var ahead = batch.lookahead()
   batch.each_piece((done, from, to) => {
+    // The pieces before this one have been moved, and nothing else has changed.
     invariant batch.has_moved(done, piece, source, old target, target)
 
     spec so_far = target
@@ -141,7 +145,6 @@ simd fn copy_long<T: Plain>(batch: Batch, length: Size, source: [T], edit target
     }
 
     copy_row<T, row_length>(source, from + last, edit target, to + last)
-    prove every t in to..to + length { is_copied(source, from + (t - to), target, t) }
     proof moves.one_more_run(
       batch.starts(),
       done,
@@ -165,6 +168,7 @@ simd fn reverse_long<T: Plain>(batch: Batch, length: Size, source: [T], edit tar
   last = length - row_length
   var ahead = batch.lookahead()
   batch.each_piece((done, from, to) => {
+    // The pieces before this one have been moved, and nothing else has changed.
     invariant batch.has_moved(done, piece, source, old target, target)
 
     spec so_far = target
@@ -177,7 +181,6 @@ simd fn reverse_long<T: Plain>(batch: Batch, length: Size, source: [T], edit tar
     }
 
     reverse_row<T, row_length>(source, from - last, edit target, to + last)
-    prove every t in to..to + length { is_copied(source, from - (t - to), target, t) }
     proof moves.one_more_run(
       batch.starts(),
       done,

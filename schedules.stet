@@ -91,11 +91,6 @@ pub fn Nest.new(view: [Axis]) -> Nest {
     invariant loops.size == view.size - k
     invariant target_stride
       == if loops.last() is some(inner) { inner.target_stride * inner.length } else { 1 }
-    invariant every j, made in loops {
-      made.is_along(view[view.size - 1 - j])
-        and made.target_stride
-          == if j > 0 { loops[j - 1].target_stride * loops[j - 1].length } else { 1 }
-    }
 
     loops.push(Loop { length: axis.length, source_stride: axis.stride, target_stride })
     target_stride *= axis.length
@@ -326,8 +321,8 @@ fn split_loops(loops: [Loop], passes: [Int]) -> (List<Loop>, List<Loop>) {
   claim is_split(loops, result.0, result.1)
 
   var outer = List<Loop>(), inner = List<Loop>()
-  proof moves.from_one_start(Move { source: 0, target: 0 }, nested(inner, :whole))
   for k, axis in loops {
+    // The two lists together make the moves of the loops that are done.
     invariant is_split(loops[..k], outer, inner)
 
     width = if passes[k] == axis.passes() { axis.length } else { passes[k] * axis.width }
@@ -362,11 +357,7 @@ fn all_starts(loops: [Loop]) -> List<Offsets> {
   claim result.map(start => start.move()) == nested(loops, :starts)
 
   var starts: List<Offsets> = [Offsets { source: 0, target: 0 }]
-  for k, axis in loops {
-    invariant starts.map(start => start.move()) == nested(loops[..k], :starts)
-
-    starts = axis.starts_from(starts)
-  }
+  for axis in loops { starts = axis.starts_from(starts) }
 
   starts
 }
@@ -379,14 +370,12 @@ fn Loop.starts_from(self, origins: [Offsets]) -> List<Offsets> {
   var starts = List<Offsets>()
   starts.reserve_exact(origins.size * passes)
   for k, origin in origins {
-    invariant starts.size == k * passes
     invariant every n, start in starts { all.get(n) == start.move() }
 
     for pass in 0..passes {
       invariant starts.size == k * passes + pass
       invariant every n, start in starts { all.get(n) == start.move() }
 
-      proof index_splits(k, pass, passes)
       starts.push(@start_from(origin, pass))
     }
   }
@@ -399,11 +388,7 @@ fn Nest.passes(self) -> Int {
   claim result == nested(@loops, :starts).size
 
   var passes = 1
-  for k, axis in @loops {
-    invariant passes == nested(@loops[..k], :starts).size
-
-    passes *= axis.passes()
-  }
+  for axis in @loops { passes *= axis.passes() }
 
   passes
 }
@@ -417,7 +402,6 @@ fn Nest.start(self, n: Int) -> Offsets {
   proof moves.from_one_start(@origin.move(), nested(@loops, :starts))
   var start = @origin, rest = n
   for k, axis in reverse @loops {
-    invariant 0 <= rest < nested(@loops[..k], :starts).size
     invariant start.move().plus(nested(@loops[..k], :starts)[rest]) == @moves(:starts)[n]
 
     prove nested(@loops[..k + 1], :starts)

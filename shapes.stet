@@ -58,9 +58,7 @@ pub proof fn order_keeps_product(a: [Int], b: [Int]) {
   decreases a.size
   claim product(a) == product(b)
 
-  permutation_size(a, b)
   if a.last() is some(last) {
-    permutation_has_same_items(a, b)
     if b.find(last) is some(k) {
       factor_out(b, k)
       order_keeps_product(a[..a.size - 1], b.without(k))
@@ -71,11 +69,6 @@ pub proof fn order_keeps_product(a: [Int], b: [Int]) {
 pub proof fn shortening_lowers_product(lengths: [Int], k: Int, shorter: Int) {
   require 0 <= k < lengths.size, 0 <= shorter <= lengths[k], every length in lengths { length >= 0 }
   claim product(lengths.with_item_at(k, shorter)) <= product(lengths)
-
-  factor_out(lengths, k)
-  factor_out(lengths.with_item_at(k, shorter), k)
-  prove lengths.with_item_at(k, shorter).without(k) == lengths.without(k)
-  mul_monotonic(shorter, lengths[k], product(lengths.without(k)))
 }
 
 proof fn factor_out(lengths: [Int], k: Int) {
@@ -83,8 +76,5 @@ proof fn factor_out(lengths: [Int], k: Int) {
   claim product(lengths) == product(lengths.without(k)) * lengths[k]
 
   rest = lengths[..lengths.size - 1]
-  if k < rest.size {
-    factor_out(rest, k)
-    prove lengths.without(k) == rest.without(k) + [lengths[rest.size]]
-  }
+  if k < rest.size { factor_out(rest, k) }
 }

@@ -45,6 +45,7 @@ pub inline fn shuffle<T: Plain, n, loaded, stored>(
 
   var ahead = batch.lookahead()
   batch.each_piece((done, from, to) => {
+    // The pieces before this one have been moved, and nothing else has changed.
     invariant batch.has_moved(done, piece, source, old target, target)
 
     spec so_far = target
@@ -116,9 +117,7 @@ pub inline fn store<T: Plain, n, count>(
   for i in 0..count {
     invariant is_stored(rows[..i], n, first, stride, old target, target)
 
-    spec so_far = target
     for k in 0..n { target[first + i * stride + k] = rows[i][k] }
-    proof one_more_row(rows, i, n, first, stride, old target, so_far, target)
   }
 }
 

@@ -58,11 +58,6 @@ pub fn dense(shape: [Int]) -> List<Axis> {
   for k, length in reverse shape {
     invariant view.size == shape.size - k
     invariant stride == if view.last() is some(inner) { inner.stride * inner.length } else { unit }
-    invariant every j, axis in view {
-      axis.length == shape[shape.size - 1 - j]
-        and axis.first == 0
-        and axis.stride == if j > 0 { view[j - 1].stride * view[j - 1].length } else { unit }
-    }
 
     view.push(Axis { length, stride })
     stride *= length

@@ -63,7 +63,6 @@ proof fn first_wide_loop(loops: [Loop], k: Int) {
   claim nested(loops[..k + 1], :piece) == loops[k].moves(:piece)
 
   narrow_loops_add_nothing(loops, 0, k)
-  moves.from_one_start(Move { source: 0, target: 0 }, loops[k].moves(:piece))
 }
 
 proof fn piece_is_one_pass(loops: [Loop], piece: [Move]) {
@@ -72,13 +71,11 @@ proof fn piece_is_one_pass(loops: [Loop], piece: [Move]) {
 
   last = loops.size - 1
   inner = loops[last].moves(:piece)
-  if are_narrow(loops[..last], last) { first_wide_loop(loops, last) }
   prove every k in 0..last {
     if are_narrow(loops[..last], k) {
       nested(loops, :piece) == repeated(loops[k].moves(:piece), inner)
     }
   } by {
-    first_wide_loop(loops, k)
     narrow_loops_add_nothing(loops, k + 1, last)
   }
 
@@ -108,7 +105,6 @@ proof fn schedule_makes_the_moves(schedule: Schedule, nest: Nest, piece: [Move],
 
   (origins, pieces) = (schedule.origins(), schedule.pieces())
   piece_is_one_pass(nest.loops, piece)
-  moves.repeating_the_same(pieces, pass, pieces, piece)
   moves.repeating_the_same(origins, repeated(pieces, pass), origins, repeated(pieces, piece))
 }
 
@@ -131,9 +127,6 @@ proof fn growing_keeps_moves<T: Exact>(made: [Move], source: [T], before: [T], a
     before.size <= after.size,
     identical(after[..before.size], before)
   claim are_made(made, source, after)
-
-  unfold are_made(made, source, before)
-  unfold are_made(made, source, after)
 }
 
 proof fn one_more_batch<T: Exact>(
@@ -159,7 +152,6 @@ proof fn one_more_batch<T: Exact>(
   moves.one_more_start(origins, done, batch)
   moves.from_one_start(origins[done], batch)
   moves.shifting_the_starts(origins[done].source, origins[done].target, pieces, piece)
-  prove route.first_moves(done + 1) == route.first_moves(done) + repeated(starts, piece)
   first_moves_are_wanted(origins, done + 1, batch, route.view)
   overlaps_do_no_harm(
     route.view,
@@ -194,10 +186,6 @@ proof fn overlaps_do_no_harm<T: Exact>(
   require every move in first + second { move.source == merging.position(view, move.target) }
   require are_made(first, source, before), carries_out(second, source, before, after)
   claim are_made(first + second, source, after)
-
-  unfold are_made(first, source, before)
-  unfold carries_out(second, source, before, after)
-  unfold are_made(first + second, source, after)
 }
 
 proof fn all_batches_give_the_result<T: Exact>(route: Route, source: [T], target: [T]) {
@@ -206,13 +194,7 @@ proof fn all_batches_give_the_result<T: Exact>(route: Route, source: [T], target
   claim merging.is_result(route.view, source, target)
 
   (made, wanted) = (route.schedule.moves(route.method.moves()), merging.moves_for(route.view))
-  unfold are_made(made, source, target)
-  unfold are_same(made, wanted)
   prove every n in 0..wanted.size {
     is_copied(source, merging.position(route.view, n), target, n)
-  } by {
-    prove made.has(wanted[n])
   }
-
-  if wanted.last() is some(last) { prove is_copied(source, last.source, target, last.target) }
 }

@@ -5,8 +5,6 @@ pub proof fn repeated_has(starts: [Move], pattern: [Move], start: Move, step: Mo
   claim repeated(starts, pattern).has(start.plus(step))
 
   if starts.find(start) is some(i) and pattern.find(step) is some(j) {
-    index_splits(i, j, pattern.size)
-    unfold repeated(starts, pattern)
     prove repeated(starts, pattern)[i * pattern.size + j] == start.plus(step)
   }
 }
@@ -23,39 +21,10 @@ pub spec fn parts(starts: [Move], pattern: [Move], move: Move) -> (Move, Move) {
   (starts[n / pattern.size], pattern[n % pattern.size])
 }
 
-proof fn one_after_another<T: Exact>(
-  first: [Move],
-  second: [Move],
-  both: [Move],
-  source: [T],
-  before: [T],
-  between: [T],
-  after: [T],
-) {
-  require carries_out(first, source, before, between), carries_out(second, source, between, after)
-  require both == first + second
-  claim carries_out(both, source, before, after)
-
-  unfold carries_out(first, source, before, between)
-  unfold carries_out(second, source, between, after)
-  unfold carries_out(both, source, before, after)
-  prove every to in 0..after.size {
-    if has_arrived(second, source, after, to) { has_arrived(both, source, after, to) }
-  }
-
-  prove every to in 0..after.size {
-    if has_arrived(first, source, between, to) { has_arrived(both, source, after, to) }
-  }
-}
-
 pub proof fn one_more_start(starts: [Move], done: Int, pattern: [Move]) {
   require 0 <= done < starts.size
   claim repeated(starts[..done + 1], pattern)
     == repeated(starts[..done], pattern) + repeated([starts[done]], pattern)
-
-  unfold repeated(starts[..done + 1], pattern)
-  unfold repeated(starts[..done], pattern)
-  unfold repeated([starts[done]], pattern)
 }
 
 // A pass of a loop that carries out the pattern from each start in turn.
@@ -77,16 +46,6 @@ pub proof fn one_more_piece<T: Exact>(
 
   one_more_start(starts, done, pattern)
   from_one_start(starts[done], pattern)
-  (first, second) = (repeated(starts[..done], pattern), repeated([starts[done]], pattern))
-  one_after_another(
-    first,
-    second,
-    repeated(starts[..done + 1], pattern),
-    source,
-    before,
-    between,
-    after,
-  )
 }
 
 // The same, for a pattern that fills one stretch of the target from left to right.
@@ -111,45 +70,15 @@ pub proof fn one_more_run<T: Exact>(
   require only_changes(to, to + pattern.size, between, after)
   claim carries_out(repeated(starts[..done + 1], pattern), source, before, after)
 
-  run_is_carried_out(from, to, pattern, source, between, after)
   one_more_piece(starts, done, from, to, pattern, source, before, between, after)
-}
-
-pub proof fn run_is_carried_out<T: Exact>(
-  from: Int,
-  to: Int,
-  pattern: [Move],
-  source: [T],
-  before: [T],
-  after: [T],
-) {
-  require every i in 0..pattern.size { pattern[i].target == i }
-  require every at in to..to + pattern.size {
-    is_copied(source, from + pattern[at - to].source, after, at)
-  }
-
-  require only_changes(to, to + pattern.size, before, after)
-  claim carries_out(shifted(from, to, pattern), source, before, after)
-
-  run = shifted(from, to, pattern)
-  prove every at in to..to + pattern.size { has_arrived(run, source, after, at) } by {
-    prove run[at - to].target == at
-  }
-
-  unfold carries_out(run, source, before, after)
 }
 
 pub proof fn from_one_start(start: Move, pattern: [Move]) {
   claim repeated([start], pattern) == shifted(start.source, start.target, pattern)
-
-  unfold repeated([start], pattern)
 }
 
 pub proof fn shifting_the_starts(from: Int, to: Int, starts: [Move], pattern: [Move]) {
   claim repeated(shifted(from, to, starts), pattern) == shifted(from, to, repeated(starts, pattern))
-
-  unfold repeated(shifted(from, to, starts), pattern)
-  unfold repeated(starts, pattern)
 }
 
 // The rest is the algebra of `repeated`. Up to `are_same`, it's like addition.
@@ -163,13 +92,6 @@ pub proof fn same_moves_are_carried_out<T: Exact>(
 ) {
   require are_same(a, b), carries_out(a, source, before, after)
   claim carries_out(b, source, before, after)
-
-  unfold are_same(a, b)
-  unfold carries_out(a, source, before, after)
-  unfold carries_out(b, source, before, after)
-  prove every to in 0..after.size {
-    if has_arrived(a, source, after, to) { has_arrived(b, source, after, to) }
-  }
 }
 
 pub proof fn same_is_transitive(a: [Move], b: [Move], c: [Move]) {
@@ -191,25 +113,19 @@ pub proof fn repeating_the_same(
   require are_same(starts, other_starts), are_same(pattern, other_pattern)
   claim are_same(repeated(starts, pattern), repeated(other_starts, other_pattern))
 
-  repeating_commutes(starts, pattern)
-  exchanging_loses_nothing(pattern, starts, other_starts, other_pattern)
   exchanging_loses_nothing(other_starts, other_pattern, pattern, starts)
-  unfold are_same(repeated(pattern, starts), repeated(other_starts, other_pattern))
 }
 
 pub proof fn repeating_commutes(a: [Move], b: [Move]) {
   claim are_same(repeated(a, b), repeated(b, a))
 
   exchanging_loses_nothing(a, b, b, a)
-  exchanging_loses_nothing(b, a, a, b)
 }
 
 proof fn exchanging_loses_nothing(a: [Move], b: [Move], like_b: [Move], like_a: [Move]) {
   require are_same(a, like_a), are_same(b, like_b)
   claim every move in repeated(a, b) { repeated(like_b, like_a).has(move) } by {
     (x, y) = parts(a, b, move)
-    unfold are_same(a, like_a)
-    unfold are_same(b, like_b)
     repeated_has(like_b, like_a, y, x)
   }
 }
@@ -223,13 +139,11 @@ pub proof fn repeating_associates(a: [Move], b: [Move], c: [Move]) {
     (xy, z) = parts(repeated(a, b), c, move)
     (x, y) = parts(a, b, xy)
     repeated_has(b, c, y, z)
-    repeated_has(a, repeated(b, c), x, y.plus(z))
   }
 
   prove every move in right { left.has(move) } by {
     (x, yz) = parts(a, repeated(b, c), move)
     (y, z) = parts(b, c, yz)
-    repeated_has(a, b, x, y)
     repeated_has(repeated(a, b), c, x.plus(y), z)
   }
 }
@@ -255,8 +169,6 @@ pub proof fn inner_two_commute(a: [Move], b: [Move], c: [Move]) {
 pub proof fn one_step_adds_nothing(starts: [Move], pattern: [Move]) {
   require pattern == [Move { source: 0, target: 0 }]
   claim repeated(starts, pattern) == starts
-
-  unfold repeated(starts, pattern)
 }
 
 // If pieces cover each of two axes, then pieces that span both cover the two together.
@@ -285,7 +197,6 @@ pub proof fn covering_both(
     repeated(outer_piece, inner_pieces),
   )
   repeating_associates(outer_starts, outer_piece, inner_pieces)
-  repeating_the_same(outer_pieces, inner_pieces, outer, inner)
 }
 
 pub proof fn spaced_in_parts(count: Int, length: Int, source_stride: Int, target_stride: Int) {
@@ -294,8 +205,6 @@ pub proof fn spaced_in_parts(count: Int, length: Int, source_stride: Int, target
   spec starts = spaced(count, length * source_stride, length * target_stride)
   spec each = spaced(length, source_stride, target_stride)
   claim repeated(starts, each) == spaced(count * length, source_stride, target_stride)
-
-  unfold repeated(starts, each)
 }
 
 // A piece has been moved if each of its parts has.
@@ -316,7 +225,6 @@ pub proof fn parts_make_the_piece<T: Exact>(
   origin = Move { source: from, target: to }
   shifting_the_starts(from, to, starts, each)
   from_one_start(origin, repeated(starts, each))
-  from_one_start(origin, piece)
   repeating_the_same([origin], repeated(starts, each), [origin], piece)
   same_moves_are_carried_out(
     shifted(from, to, repeated(starts, each)),

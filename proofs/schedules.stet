@@ -16,13 +16,11 @@ proof fn packing_follows_view(loops: [Loop], view: [Axis], unit: Int) {
     length = view[last].length
     outer = nested(loops[..last], :whole)
     packing_follows_view(loops[..last], view[..last], unit * length)
-    prove first == view[..last].sum(axis => axis.first) + view[last].first
     prove all == moves.grid(outer, spaced(length, view[last].stride, unit))
     prove every n in 0..all.size {
       all[n] == Move { source: merging.position(view, n) - first, target: n * unit }
     } by {
       quotient_bound(n, length, outer.size)
-      prove all[n] == outer[n / length].plus(loops[last].move(n % length))
     }
   }
 }
@@ -53,12 +51,8 @@ proof fn factor_out(loops: [Loop], k: Int, extent: Extent) {
     (others, one, inner) =
       (nested(rest.without(k), extent), loops[k].moves(extent), loops[rest.size].moves(extent))
     factor_out(rest, k, extent)
-    prove loops.without(k) == rest.without(k) + [loops[rest.size]]
-    prove nested(loops.without(k), extent) == repeated(others, inner)
     moves.repeating_the_same(nested(rest, extent), inner, repeated(others, one), inner)
     moves.inner_two_commute(others, one, inner)
-  } else {
-    prove loops.without(k) == rest
   }
 }
 
@@ -114,9 +108,7 @@ proof fn order_keeps_moves(a: [Loop], b: [Loop], extent: Extent) {
   decreases a.size
   claim are_same(nested(a, extent), nested(b, extent))
 
-  permutation_size(a, b)
   if a.last() is some(inner) {
-    permutation_has_same_items(a, b)
     if b.find(inner) is some(k) {
       (rest, last) = (a[..a.size - 1], inner.moves(extent))
       factor_out(b, k, extent)
@@ -136,7 +128,6 @@ proof fn passes_cover_axis(axis: Loop) {
   prove every index in 0..axis.length { repeated(starts, piece).has(whole[index]) } by {
     pass = index / axis.width
     start = min(pass * axis.width, axis.length - axis.width)
-    prove pass < starts.size and 0 <= index - start < axis.width
     moves.repeated_has(starts, piece, starts[pass], piece[index - start])
   }
 
@@ -164,8 +155,6 @@ proof fn passes_cover_loops(loops: [Loop]) {
       inner.moves(:piece),
       inner.moves(:whole),
     )
-  } else {
-    moves.one_step_adds_nothing(nested(loops, :starts), nested(loops, :piece))
   }
 }
 
@@ -228,7 +217,6 @@ proof fn pieces_cover_batch(loops: [Loop], sorted: [Loop], kept: [Loop]) {
 
   order_keeps_moves(kept, filtered, :starts)
   single_passes_add_no_starts(sorted)
-  order_keeps_moves(sorted, loops, :starts)
   moves.repeating_the_same(nested(kept, :starts), piece, nested(loops, :starts), piece)
   passes_cover_loops(loops)
 }
@@ -268,9 +256,6 @@ proof fn reach_is_a_target(loops: [Loop], origins: [Move], batch: [Move], all: [
   claim every origin in origins {
     any move in all { move.target == origin.target + reach(loops) }
   } by {
-    unfold are_same(batch, nested(loops, :whole))
-    unfold are_same(repeated(origins, batch), all)
     moves.repeated_has(origins, batch, origin, furthest(loops))
-    prove all.has(origin.plus(furthest(loops)))
   }
 }

@@ -1,28 +1,5 @@
 part of shuffles
 
-proof fn one_more_row<T: Exact>(
-  rows: [List<T>],
-  done: Int,
-  n: Int,
-  first: Int,
-  stride: Int,
-  before: [T],
-  between: [T],
-  after: [T],
-) {
-  require 0 <= done < rows.size, n >= 1, is_stored(rows[..done], n, first, stride, before, between)
-
-  spec start = first + done * stride
-
-  require 0 <= start <= after.size - n, moves.only_changes(start, start + n, between, after)
-  require every at in start..start + n { is_copied(rows[done], at - start, after, at) }
-
-  claim is_stored(rows[..done + 1], n, first, stride, before, after)
-
-  unfold is_stored(rows[..done], n, first, stride, before, between)
-  unfold is_stored(rows[..done + 1], n, first, stride, before, after)
-}
-
 pub proof fn last_row_is_found(offset: Int, count: Int, n: Int, stride: Int, row: Int) {
   require 0 <= row < count, 0 <= offset - row * stride < n
   decreases count
@@ -52,23 +29,18 @@ pub proof fn storing_carries_out<T: Exact>(
   spec all = moves.shifted(from, to, piece)
   claim carries_out(all, source, before, after)
 
-  unfold is_stored(rows, n, to, stride, before, after)
   prove every at in 0..after.size {
     last_row_at(at - to, rows.size, n, stride) is none or moves.has_arrived(all, source, after, at)
   } by {
     if last_row_at(at - to, rows.size, n, stride) is some(row) {
       k = at - to - row * stride
       index_splits(row, k, n)
-      prove all[row * n + k].target == at and is_copied(source, all[row * n + k].source, after, at)
     }
   }
 
   prove every i in 0..all.size { moves.has_arrived(all, source, after, all[i].target) } by {
     last_row_is_found(piece[i].target, rows.size, n, stride, i / n)
-    prove 0 <= to + i / n * stride <= after.size - n
   }
-
-  unfold carries_out(all, source, before, after)
 }
 
 // If each row overwrites the end of the one before, the first `stride` elements of each are left.
@@ -88,23 +60,10 @@ pub proof fn overlapping_rows<T: Exact>(
     is_copied(rows[(at - first) / stride], (at - first) % stride, after, at)
   }
 
-  unfold is_stored(rows, n, first, stride, before, after)
   prove every at in first..end {
     is_copied(rows[(at - first) / stride], (at - first) % stride, after, at)
   } by {
     row = (at - first) / stride
     last_row_is_found(at - first, rows.size, n, stride, row)
-    prove last_row_at(at - first, rows.size, n, stride) == row
-    prove 0 <= first + row * stride <= after.size - n
   }
-}
-
-pub proof fn single_row<T: Exact>(rows: [List<T>], n: Int, first: Int, before: [T], after: [T]) {
-  require rows.size == 1, is_stored(rows, n, first, 0, before, after)
-  claim moves.only_changes(first, first + n, before, after)
-  claim every at in max(first, 0)..min(first + n, after.size) {
-    is_copied(rows[0], at - first, after, at)
-  }
-
-  unfold is_stored(rows, n, first, 0, before, after)
 }

@@ -50,7 +50,5 @@ proof fn more_slabs<T: Exact>(
     (slab, offset) = (view[0].stride, n - start)
     merging.outer_axis_comes_first(view, n)
     merging.outer_axis_comes_first(view, offset)
-    division_is_unique(n, slab, slabs + offset / slab, offset % slab)
-    prove merging.position(view, n) == start + merging.position(view, offset)
   }
 }

@@ -58,15 +58,12 @@ pub proof fn step_extends_chain(
   require stands_for(before, shape, steps), follows(step, before, after)
   claim stands_for(after, shape, steps + [step])
 
-  step_gives_its_shape(step, before, after)
   prove every index: Index {
     if is_inside(shape_of(after), index.along) {
       locate(after, index.along) == arithmetic.followed_back(shape, steps + [step], index.along)
     }
   } by {
-    earlier = Index { along: index_before(step, shape_of(before), index.along) }
     step_keeps_location(step, before, after, index.along)
-    prove locate(before, earlier.along) == arithmetic.followed_back(shape, steps, earlier.along)
   }
 }
 
@@ -95,28 +92,13 @@ proof fn step_keeps_location(step: Step, before: [Axis], after: [Axis], index: [
   }
 }
 
-proof fn step_gives_its_shape(step: Step, before: [Axis], after: [Axis]) {
-  require follows(step, before, after)
-  claim shape_of(after) == shape_after(step, shape_of(before))
-
-  unfold shape_after(step, shape_of(before))
-  if step is :every_nth(axis, n) {
-    (was, now) = (before[axis].length, after[axis].length)
-    division_is_unique(was + n - 1, n, now, was + n - 1 - now * n)
-  }
-}
-
 pub proof fn step_adds_no_elements(step: Step, shape: [Int]) {
   require fits(step, shape), every length in shape { length >= 0 }
   claim shapes.product(shape_after(step, shape)) <= shapes.product(shape)
 
   after = shape_after(step, shape)
-  unfold shape_after(step, shape)
   if step is :swap(_, _) { shapes.order_keeps_product(after, shape) }
-  if step is :permute(order) {
-    reordering_is_permutation(order, shape, after)
-    shapes.order_keeps_product(after, shape)
-  }
+  if step is :permute(order) { reordering_is_permutation(order, shape, after) }
 
   if step is :slice(axis, _, _) | :every_nth(axis, _) {
     shapes.shortening_lowers_product(shape, axis, after[axis])
@@ -131,7 +113,6 @@ proof fn reordering_is_permutation(order: [Int], before: [Int], after: [Int]) {
   axes = range_list(0, before.size)
   order_is_permutation(order)
   permutation_map(order, axes, axis => before.get(axis) else 0)
-  prove axes.map(axis => before.get(axis) else 0) == before
   prove order.map(axis => before.get(axis) else 0) == after
 }
 
@@ -143,14 +124,5 @@ proof fn order_is_permutation(order: [Int]) {
   pigeonhole_in_range(order, axis => axis, 0, order.size)
   prove every axis in order + axes { order.count_of(axis) == axes.count_of(axis) } by {
     prove 0 <= axis < order.size and axes[axis] == axis
-    counted_once(order, axis)
-    counted_once(axes, axis)
   }
-}
-
-proof fn counted_once(order: [Int], axis: Int) {
-  require order.all_distinct(k => k)
-  claim order.count_of(axis) == if order.has(axis) { 1 } else { 0 }
-
-  if order.size > 0 { counted_once(order[..order.size - 1], axis) }
 }
