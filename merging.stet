@@ -33,7 +33,7 @@ pub spec fn is_result<T: Exact>(view: [Axis], source: [T], target: [T]) -> Bool 
 }
 
 // The result has at least one axis, and one of length 1 only if that's all there is.
-pub fn merge(view: [Axis]) -> List<Axis> {
+internal fn merge(view: [Axis]) -> List<Axis> {
   proved require every axis in view { axis.length >= 1 }
   claim is_merged(result)
   claim count(result) == count(view)
@@ -71,7 +71,7 @@ fn join(outer: Axis, inner: Axis) -> Axis? {
 }
 
 // Whether the view is the whole of a source with this many elements, in the source's own order.
-pub fn is_identity(view: [Axis], source_count: Int) -> Bool {
+internal fn is_identity(view: [Axis], source_count: Int) -> Bool {
   require source_count >= 1
   proved require is_merged(view)
   claim result

@@ -133,7 +133,7 @@ pub type Route {
   claim @schedule.ends_within(merging.moves_for(@view))
 
 // The view has to be merged, though its first axis may have been shortened since, and not empty.
-pub fn Route.new(view: [Axis]) -> Route {
+internal fn Route.new(view: [Axis]) -> Route {
   proved require merging.are_apart(view)
   claim result.view == view
 
@@ -323,7 +323,7 @@ fn as_gather(edit inner: Loop, max_length: Int) -> Method {
   :gather(Spaced { length: inner.width, stride: inner.source_stride })
 }
 
-pub fn Route.run<T: Plain>(self, source: [T], edit target: [T]) {
+internal fn Route.run<T: Plain>(self, source: [T], edit target: [T]) {
   proved require target.size == merging.count(@view)
   claim merging.is_result(@view, source, target)
 

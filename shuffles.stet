@@ -17,7 +17,7 @@ pub data Rows { start: Stride = 0, source_stride: Stride, target_stride: Stride 
 // Counting row by row, stored element i is loaded element pick(i). That has to depend only on
 // sizes, so that the compiler can turn it into vector shuffles, for any width of element.
 // `piece` is the moves that this amounts to, which only proofs read.
-pub inline fn shuffle<T: Plain, n, loaded, stored>(
+internal inline fn shuffle<T: Plain, n, loaded, stored>(
   batch: Batch,
   rows: Rows,
   source: [T],

@@ -14,7 +14,7 @@ const scratch_size = 16_000
 
 // The view has to be merged, and to keep every element. Returns false, having changed nothing, if
 // its slabs move or the array is too small to gain from this.
-pub fn rearrange<T: Plain>(view: [Axis], edit array: [T], most: Int = scratch_size) -> Bool {
+internal fn rearrange<T: Plain>(view: [Axis], edit array: [T], most: Int = scratch_size) -> Bool {
   proved require merging.are_apart(view)
   proved require merging.count(view) == array.size, most >= 0
   claim if result { merging.is_result(view, old array, array) } else { identical(array, old array) }

@@ -205,6 +205,20 @@ pub proof fn spaced_in_parts(count: Int, length: Int, source_stride: Int, target
   spec starts = spaced(count, length * source_stride, length * target_stride)
   spec each = spaced(length, source_stride, target_stride)
   claim repeated(starts, each) == spaced(count * length, source_stride, target_stride)
+
+  // Move n is move n % length of part n / length.
+  prove every n in 0..count * length {
+    grid(starts, each)[n] == Move { source: n * source_stride, target: n * target_stride }
+  } by {
+    quotient_bound(n, length, count)
+    scaled_parts(n, length, source_stride)
+    scaled_parts(n, length, target_stride)
+  }
+}
+
+proof fn scaled_parts(n: Int, length: Int, stride: Int) {
+  require length >= 1
+  claim n / length * (length * stride) + n % length * stride == n * stride
 }
 
 // A piece has been moved if each of its parts has.

@@ -134,9 +134,19 @@ proof fn passes_cover_axis(axis: Loop) {
   prove every move in repeated(starts, piece) { whole.has(move) } by {
     (start, step) = moves.parts(starts, piece, move)
     if starts.find(start) is some(pass) and piece.find(step) is some(i) {
-      prove whole[min(pass * axis.width, axis.length - axis.width) + i] == move
+      // No pass starts so late that its piece would run past the end.
+      first = min(pass * axis.width, axis.length - axis.width)
+      prove start == axis.move(first) and step == axis.move(i) and 0 <= first + i < axis.length
+      indexes_add(axis, first, i)
     }
   }
+}
+
+proof fn indexes_add(axis: Loop, first: Int, offset: Int) {
+  require 0 <= first + offset < axis.length
+  claim axis.moves(:whole).has(axis.move(first).plus(axis.move(offset)))
+
+  prove axis.moves(:whole)[first + offset] == axis.move(first).plus(axis.move(offset))
 }
 
 proof fn passes_cover_loops(loops: [Loop]) {
