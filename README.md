@@ -76,9 +76,10 @@ These hold for every call that doesn't panic. The claims are in axes.stet and pr
 - **Which requests get a plan.** `plan` fails with `ShapeError` exactly when a length is negative or the count would overflow. Otherwise it fails exactly when a step doesn't fit, and names the first such step and the shape that it met.
 - **What a plan says.** Its `shape`, `count` and `source_index` are those that index arithmetic gives for the chain. `moves_nothing` is true exactly when the chain keeps every element in its place.
 - **Where the elements land.** `apply`, `apply_to_copy` and `apply_into` each give `count` elements, and each element is the one that `source_index` names, whether or not the sizes divide into tiles. That covers the choice of method, the loops, the batches, every kernel, the growing of a new list, and rearranging a list a part at a time. So a plan gives the same result each time, whatever the target held.
-- **Wrong buffers.** Applying a plan fails exactly when a buffer has the wrong size, and then changes nothing. `apply` also leaves the list unchanged if the plan moves nothing.
+- **Wrong buffers.** Applying a plan fails exactly when a buffer has the wrong size, and then changes nothing.
+- **Chains that cancel.** If the plan moves nothing, `apply` leaves the list as it was, and runs none of the copying methods.
 
-The last two are proved for the element types that this folder's programs use: `u8`, `u16`, `[u8; 3]`, `F32`, `F64` and `Int`. Other types run the same code. The compiler also checks that `apply_into` doesn't allocate.
+The last three are proved for the element types that this folder's programs use: `u8`, `u16`, `[u8; 3]`, `F32`, `F64` and `Int`. Other types run the same code. The compiler also checks that `apply_into` doesn't allocate.
 
 moves.stet has the terms in which the kernels and schedules are proved, and most of the lemmas are in proofs/. A new kernel claims to carry out its piece's moves, and adds them to `Method.moves`. `stet prove proved.stet` proves it for Int in seconds, and `stet prove` for every type in a few minutes. A function with a `proved require` is `internal` and not `pub`, or every program that imports the package would have to prove it all again.
 

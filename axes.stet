@@ -147,6 +147,9 @@ pub fn Plan.apply<T: Plain>(self, edit array: List<T>) fails SizeError {
   claim if fails or @moves_nothing { identical(array, old array) }
   claim if succeeds { @is_result(old array, array) }
 
+  // Copying every element to where it already is would meet those too.
+  claim if @moves_nothing { Route.run never called and Route.collect never called }
+
   @check_source(array.size)
   if @moves_nothing { return }
   if @count == @source_count and slabs.rearrange(@merged, edit array) { return }
