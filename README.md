@@ -41,7 +41,7 @@ An array is a flat list in row-major order, so its last axis varies fastest. Its
 | Call | What it does |
 |-|-|
 | `axes.plan(shape, steps)` | Makes a plan, in some microseconds. It fails with `ShapeError` if a length is negative or the element count doesn't fit in an Int, and with `StepError` if a step doesn't fit. |
-| `plan.apply(edit list)` | Replaces the list with the result. That takes a second list, unless the list is large and the plan keeps every element and leaves the outermost axis alone, when it's rearranged a part at a time. If the plan moves nothing, the list isn't touched. |
+| `plan.apply(edit list)` | Replaces the list with the result. That usually takes a second list (see Memory). If the plan moves nothing, the list isn't touched. |
 | `plan.apply_to_copy(source)` | Returns the result as a new list. |
 | `plan.apply_into(source, edit target)` | Writes the result over your buffer, and doesn't allocate. This is the fastest way to reuse a plan. |
 | `plan.shape`, `plan.count` | The result's shape and element count. The source's are `source_shape` and `source_count`. |
@@ -50,6 +50,9 @@ An array is a flat list in row-major order, so its last axis varies fastest. Its
 | `"{plan}"` | The shapes, the copying method and the merged axes, with their strides in the source. |
 
 The three ways to apply a plan fail with `SizeError` if a buffer has the wrong number of elements.
+
+## Memory
+`apply` needs no second list if the list is large, and the plan keeps every element and leaves alone the outermost axis that's longer than 1. It then rearranges the list a part at a time, and a part is at least one index of that axis. So putting color first in a batch of 64 photos takes room for one more photo, and so does a batch of one.
 
 ## Speed
 pipeline/main.stet times a numerical pipeline's mix of arrays: `stet build pipeline/main.stet -o tmp/pipeline && tmp/pipeline`. These are its totals in seconds, before and after the package was tuned on it. They're from one core of a busy, shared Xeon with AVX-512, where a time can double from one minute to the next, so the two builds took turns and each job's best of three was kept.
@@ -87,5 +90,6 @@ moves.stet has the terms in which the kernels and schedules are proved, and most
 - **That a valid call returns, and doesn't panic.** Positions and sums that the compiler can't prove safe are checked at run time, so a bug there would panic, and not reach outside a buffer. The tests apply plans for generated shapes and chains, and for the sizes on both sides of each tile and block size. They also plan every method for an array whose count only just fits.
 - **The machine code.** The proofs are about the source, so the scripts in test/ run 10,000 random chains on the real vector instructions, with and without AVX-512, for elements of 1, 2, 3, 4 and 8 bytes. slow/huge.stet, which is run by hand, samples an array of over 2^32 elements.
 - **That arithmetic.stet says what's meant.** The tests compare results with test/model.stet, which shares none of its code. proved.stet also proves it against formulas for two requests: putting color first, and a slice that's reversed and thinned.
-- **What only affects speed:** which method is chosen, how much batches overlap, what's prefetched, and when a list is rearranged a part at a time.
+- **When `apply` needs no second list.** The tests run it under a memory limit.
+- **What only affects speed:** which method is chosen, how much batches overlap, and what's prefetched.
 - **The text of a plan, and the details of an error,** such as a `StepError`'s `problem`.

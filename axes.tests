@@ -1,5 +1,6 @@
 import cores
 import random
+import tasks
 import ./test/chains
 import ./test/model
 
@@ -200,6 +201,25 @@ test "a list that's large enough is rearranged a part at a time" {
   var array = List.filled_by(made.count, i => i)
   made.apply(edit array)
   expect array == List.filled_by(made.count, i => i / 1000 * 1000 + i % 25 * 40 + i % 1000 / 25)
+}
+
+// Applies the steps to a list of bytes, and is stopped if that takes half as much memory again.
+fn apply_in_little_memory(shape: [Int], steps: [Step]) {
+  made = plan(shape, steps)
+  tasks.isolated(limits: tasks.Limits { memory: made.source_count * 3 / 2 }, () => {
+    var array = List.filled(made.source_count, u8(7))
+    made.apply(edit array)
+  })
+}
+
+test "a chain that cancels itself out needs no second list" {
+  apply_in_little_memory([100, 100, 200], [:swap(0, 2), :swap(0, 2)])
+}
+
+test "a large list needs no second one, if its outermost axis that's longer than 1 stays" {
+  apply_in_little_memory([100, 100, 200], [:swap(1, 2)])
+  apply_in_little_memory([1, 100, 100, 200], [:swap(2, 3)])
+  apply_in_little_memory([1000, 700, 3], [:reverse(2)])
 }
 
 test "several cores can use one plan at once" {
