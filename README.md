@@ -27,7 +27,7 @@ fn main() {
 demo/main.stet shows more: `stet build demo/main.stet -o tmp/demo && tmp/demo`.
 
 ## Steps
-An array is a flat list in row-major order, so its last axis varies fastest. Its elements can be of any `Plain` type, such as `u8`, `F32` or a record of numbers. Axes are numbered from 0, in the array that the earlier steps have made.
+An array is a flat list in row-major order, so its last axis varies fastest. Its elements can be of any `Plain` type, such as `u8`, `F32` or a record of numbers, up to 32 KB each (see Memory). Axes are numbered from 0, in the array that the earlier steps have made.
 
 | Step | What it does |
 |-|-|
@@ -53,6 +53,8 @@ The three ways to apply a plan fail with `SizeError` if a buffer has the wrong n
 
 ## Memory
 `apply` needs no second list if the list is large, and the plan keeps every element and leaves alone the outermost axis that's longer than 1. It then rearranges the list a part at a time, and a part is at least one index of that axis. So putting color first in a batch of 64 photos takes room for one more photo, and so does a batch of one.
+
+The kernels hold some hundreds of elements on the stack, so an element should be at most 32 KB. From about 64 KB, an unoptimized build such as `stet run` makes can run out of stack and panic. If your elements are larger, such as whole images, make their contents the last axes of the shape.
 
 ## Speed
 pipeline/main.stet times a numerical pipeline's mix of arrays: `stet build pipeline/main.stet -o tmp/pipeline && tmp/pipeline`. These are its totals in seconds, before and after the package was tuned on it. They're from one core of a busy, shared Xeon with AVX-512, where a time can double from one minute to the next, so the two builds took turns and each job's best of three was kept.
@@ -87,7 +89,7 @@ The last three are proved for the element types that this folder's programs use:
 moves.stet has the terms in which the kernels and schedules are proved, and most of the lemmas are in proofs/. A new kernel claims to carry out its piece's moves, and adds them to `Method.moves`. `stet prove proved.stet` proves it for Int in seconds, and `stet prove` for every type in a few minutes. A function with a `proved require` is `internal` and not `pub`, or every program that imports the package would have to prove it all again.
 
 ## What's only tested
-- **That a valid call returns, and doesn't panic.** Positions and sums that the compiler can't prove safe are checked at run time, so a bug there would panic, and not reach outside a buffer. The tests apply plans for generated shapes and chains, and for the sizes on both sides of each tile and block size. They also plan every method for an array whose count only just fits.
+- **That a valid call returns, and doesn't panic.** Positions and sums that the compiler can't prove safe are checked at run time, so a bug there would panic, and not reach outside a buffer. The tests apply plans for generated shapes and chains, and for the sizes on both sides of each tile and block size. They also plan every method for an array whose count only just fits, and run each on elements of 32 KB.
 - **The machine code.** The proofs are about the source, so the scripts in test/ run 10,000 random chains on the real vector instructions, with and without AVX-512, for elements of 1, 2, 3, 4 and 8 bytes. slow/huge.stet, which is run by hand, samples an array of over 2^32 elements.
 - **That arithmetic.stet says what's meant.** The tests compare results with test/model.stet, which shares none of its code. proved.stet also proves it against formulas for two requests: putting color first, and a slice that's reversed and thinned.
 - **When `apply` needs no second list.** The tests run it under a memory limit.

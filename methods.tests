@@ -137,3 +137,31 @@ test "a list of small matrices has each one transposed" {
   expect checked_method([each(16, 17, 50), side, side], [:swap(1, 2)])
     == "transpose matrices of {side}x{side}"
 }
+
+// A kernel holds its rows on the stack. That takes the most room in an unoptimized build like this.
+test "every kernel has room for elements of 32 KB" {
+  cases: List<(List<Int>, List<Step>, Text)> = [
+    ([2, 33], [:reverse(0)], "copy blocks"),
+    ([33], [:reverse(0)], "reverse blocks"),
+    ([16, 16], [:swap(0, 1)], "transpose tiles of 16"),
+    ([16, 4, 4], [:swap(1, 2)], "transpose matrices"),
+    ([8, 32], [:swap(0, 1)], "join 8"),
+    ([9, 33], [:swap(0, 1)], "join 9"),
+    ([32, 8], [:swap(0, 1)], "split 8"),
+    ([33, 5], [:swap(0, 1)], "split 5"),
+    ([32, 4], [:reverse(0), :swap(0, 1)], "mirror and split"),
+    ([32, 4], [:reverse(0)], "mirror pixels"),
+    ([64, 4], [:every_nth(0, 2)], "keep every second pixel"),
+    ([8, 8, 3], [:swap(0, 1)], "transpose pixels of 3"),
+    ([8, 8, 4], [:swap(0, 1)], "transpose pixels of 4"),
+    ([64], [:every_nth(0, 2)], "gather runs"),
+    ([2, 3], [:swap(0, 1)], "move single elements"),
+  ]
+
+  for (shape, steps, method) in cases {
+    plan = axes.plan(shape, steps)
+    expect "{plan}".contains(": {method}")
+    moved = plan.apply_to_copy(List.filled_by(plan.source_count, i => [i; 4096]))
+    expect moved == model.source_indexes(shape, steps).map(i => [i; 4096])
+  }
+}
