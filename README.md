@@ -86,7 +86,7 @@ These hold for every call that doesn't panic. The claims are in axes.stet and pr
 
 The last three are proved for the element types that this folder's programs use: `u8`, `u16`, `[u8; 3]`, `F32`, `F64` and `Int`. Other types run the same code. The compiler also checks that `apply_into` doesn't allocate.
 
-moves.stet has the terms in which the kernels and schedules are proved, and most of the lemmas are in proofs/. A new kernel claims to carry out its piece's moves, and adds them to `Method.moves`. `stet prove proved.stet` proves it for Int in seconds, and `stet prove` for every type in a few minutes. A function with a `proved require` is `internal` and not `pub`, or every program that imports the package would have to prove it all again.
+moves.stet has the terms in which the kernels and schedules are proved, and most of the lemmas are in proofs/. A new kernel claims to carry out its piece's moves, and adds them to `Method.moves`. `stet prove proved.stet` proves it for Int in seconds, and `stet prove` for every type in a few minutes. A function with a `proved require` is `internal` and not `pub`, or every program that imports the package would have to prove it all again. test/importer.sh checks that, and runs the example above in a new program.
 
 ## What's only tested
 - **That a valid call returns, and doesn't panic.** Positions and sums that the compiler can't prove safe are checked at run time, so a bug there would panic, and not reach outside a buffer. The tests apply plans for generated shapes and chains, and for the sizes on both sides of each tile and block size. They also plan every method for an array whose count only just fits, and run each on elements of 32 KB.
