@@ -84,7 +84,7 @@ These hold for every call that doesn't panic. The claims are in axes.stet and pr
 - **Wrong buffers.** Applying a plan fails exactly when a buffer has the wrong size, and then changes nothing.
 - **Chains that cancel.** If the plan moves nothing, `apply` leaves the list as it was, and runs none of the copying methods.
 
-The last three are proved for the element types that this folder's programs use: `u8`, `u16`, `[u8; 3]`, `F32`, `F64` and `Int`. Other types run the same code. The compiler also checks that `apply_into` doesn't allocate.
+The last three are proved for the element types that this folder's programs use: `u8`, `u16`, `[u8; 3]`, `F32`, `F64` and `Int`. Other types run the same code. The compiler also checks that `apply_into` doesn't allocate in those programs, but doesn't check it again in yours, or for JavaScript.
 
 moves.stet has the terms in which the kernels and schedules are proved, and most of the lemmas are in proofs/. A new kernel claims to carry out its piece's moves, and adds them to `Method.moves`. `stet prove proved.stet` proves it for Int in seconds, and `stet prove` for every type in a few minutes. A function with a `proved require` is `internal` and not `pub`, or every program that imports the package would have to prove it all again. test/importer.sh checks that, and runs the example above in a new program.
 
