@@ -5,6 +5,7 @@
 pub module
 
 import ./arithmetic { all_fit, fits, result_shape }
+import ./layouts
 import ./merging
 import ./methods { Route }
 import ./shapes
@@ -14,6 +15,8 @@ import ./views { Axis }
 pub type Step = views.Step
 pub type StepProblem = views.StepProblem
 pub type ShapeError = shapes.ShapeError
+pub type Layout = layouts.Layout
+pub type LayoutProblem = layouts.LayoutProblem
 
 // The step at this position in the chain doesn't fit the shape that the steps before it made.
 pub data StepError { position: Int, step: Step, shape: List<Int>, problem: StepProblem }

@@ -1,6 +1,6 @@
-// Makes random shapes, and chains of steps that fit them.
+// Makes random shapes, and chains of steps and layouts for them.
 
-import axes { Step }
+import axes { Layout, Step }
 import random { Rng }
 import ./model
 
@@ -53,4 +53,17 @@ pub fn any_order(edit rng: Rng, rank: Size) -> List<Int> {
   var order = List.filled_by(rank, axis => axis)
   rng.shuffle(edit order)
   order
+}
+
+// A layout that may well be refused, for any of the reasons.
+pub fn any_numbers(edit rng: Rng, shape: [Int]) -> Layout {
+  rank = if rng.below(16) == 0 { rng.below(7) } else { shape.size }
+  start = any_number(edit rng, 0, 200)
+  Layout { start, strides: List.filled_by(rank, _ => any_number(edit rng, -12, 24)) }
+}
+
+const extremes = [Int.min_value(), -1, 1 << 61, 1 << 62, Int.max_value() - 1, Int.max_value()]
+
+fn any_number(edit rng: Rng, low: Int, high: Int) -> Int {
+  if rng.below(12) == 0 { extremes[rng.below(extremes.size)] } else { low + rng.below(high - low) }
 }

@@ -1,7 +1,7 @@
 // Plain index arithmetic, for the tests to compare the package with. It takes one step at a time,
-// and knows nothing of strides.
+// and only meets strides when it looks an index up in a layout.
 
-import axes { Step }
+import axes { Layout, LayoutProblem, Step }
 
 // The shape before each step, and then the shape of the result.
 pub fn shapes_along(shape: [Int], steps: [Step]) -> List<List<Int>> {
@@ -60,4 +60,42 @@ pub fn source_index(shapes: [List<Int>], steps: [Step], result_index: Int) -> In
 pub fn source_indexes(shape: [Int], steps: [Step]) -> List<Int> {
   shapes = shapes_along(shape, steps)
   List.filled_by(count(shapes[steps.size]), i => source_index(shapes, steps, i))
+}
+
+// Where the layout puts element n of an array that's counted row by row. It's exact, however large.
+pub fn position(shape: [Int], layout: Layout, n: Int) -> i128 {
+  var position = i128(layout.start), rest = n
+  for axis, length in reverse shape {
+    position += i128(rest % length) * layout.strides[axis]
+    rest /= length
+  }
+
+  position
+}
+
+// The position of every element. With no layout, the array is dense.
+pub fn positions(shape: [Int], layout: Layout?) -> List<Int> {
+  List.filled_by(count(shape), n => {
+    if layout is some(given) { Int(position(shape, given, n)) } else { n }
+  })
+}
+
+// Why the layout is refused, if it is. This looks at every position, so the array has to be small.
+pub fn layout_problem(shape: [Int], layout: Layout, is_target: Bool) -> LayoutProblem? {
+  if layout.strides.size != shape.size { return :wrong_stride_count }
+  if count(shape) == 0 { return none }
+  for n in 0..count(shape) {
+    if not (0 <= position(shape, layout, n) < Int.max_value()) { return :out_of_range }
+  }
+
+  if not is_target { return none }
+  var sum = 0
+  longer = List.filled_by(shape.size, axis => axis).filter(axis => shape[axis] > 1)
+  for axis in longer.sorted_by(axis => layout.strides[axis].abs()) {
+    size = layout.strides[axis].abs()
+    if size <= sum { return :could_overlap }
+    sum += (shape[axis] - 1) * size
+  }
+
+  none
 }
