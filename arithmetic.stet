@@ -1,6 +1,7 @@
 // What a chain of steps means, in plain index arithmetic. The package's claims are in these terms.
-// An index has a number for each axis, and nothing here knows of strides.
+// An index has a number for each axis, and only meets strides when it's looked up in a layout.
 
+import ./layouts { Layout }
 import ./views { Step }
 
 // Says which steps are allowed.
@@ -48,16 +49,21 @@ pub spec fn all_fit(shape: [Int], steps: [Step]) -> Bool {
   every k, step in steps { fits(step, result_shape(shape, steps[..k])) }
 }
 
-// Where element n of the result is in the source, if both are counted row by row.
-pub spec fn source_index(shape: [Int], steps: [Step], n: Int) -> Int {
-  followed_back(shape, steps, nth_index(result_shape(shape, steps), n))
+// Where element n of the result, counted row by row, is in the source.
+pub spec fn source_index(shape: [Int], layout: Layout?, steps: [Step], n: Int) -> Int {
+  followed_back(shape, layout, steps, nth_index(result_shape(shape, steps), n))
 }
 
 // Follows an index of the result back through the steps, to its position in the source.
-pub spec fn followed_back(shape: [Int], steps: [Step], index: [Int]) -> Int {
-  last = steps.last() else return flat(shape, index)
+pub spec fn followed_back(shape: [Int], layout: Layout?, steps: [Step], index: [Int]) -> Int {
+  last = steps.last() else return position(shape, layout, index)
   earlier = steps[..steps.size - 1]
-  followed_back(shape, earlier, index_before(last, result_shape(shape, earlier), index))
+  followed_back(shape, layout, earlier, index_before(last, result_shape(shape, earlier), index))
+}
+
+// The position of an index in its buffer. An array with no layout is dense and row-major.
+pub spec fn position(shape: [Int], layout: Layout?, index: [Int]) -> Int {
+  if layout is some(given) { given.position(index) } else { flat(shape, index) }
 }
 
 // The index in an array of this shape whose element the step puts at `index`.

@@ -1,6 +1,6 @@
 // Rearranges the axes of many-dimensional arrays. Describe the shape and a chain of steps, get a
-// plan, and apply it to as many arrays as you like. Arrays are dense and row-major, so the last
-// axis varies fastest.
+// plan, and apply it to as many arrays as you like. An array is dense and row-major, so that its
+// last axis varies fastest, unless it's given a layout.
 
 pub module
 
@@ -36,7 +36,22 @@ StepError is Shown {
 
 pub type Buffer = source | target
 
-// A buffer doesn't have the number of elements that its shape calls for.
+// The layout for this buffer isn't allowed.
+pub data LayoutError { buffer: Buffer, problem: LayoutProblem }
+
+LayoutError is Shown {
+  fn text(self) -> Text {
+    reason = match @problem {
+      :wrong_stride_count => "it needs one stride for each axis"
+      :out_of_range => "its positions have to be from 0 to {Int.max_value() - 1}"
+      :could_overlap => "its elements could overlap"
+    }
+
+    "the {@buffer}'s layout is refused: {reason}"
+  }
+}
+
+// A buffer doesn't have the number of elements that the plan needs. With a layout, it has too few.
 pub data SizeError { buffer: Buffer, size: Int, expected: Int }
 
 SizeError is Shown {
@@ -49,14 +64,20 @@ SizeError is Shown {
 pub type Plan {
   pub readonly source_shape: List<Int>,
   pub readonly source_count: Int,
+  pub readonly source_layout: Layout?,
   pub readonly shape: List<Int>,
   pub readonly count: Int,
-  // True if the result has all of the source's elements in the same order. Its shape may differ.
+  // How many elements each buffer needs. One that has a layout may have more.
+  pub readonly source_size: Int,
+  pub readonly target_size: Int,
+  // True if the result has as many elements as the source's shape, and each is written to the
+  // position that it's read from. Its shape may differ.
   pub readonly moves_nothing: Bool,
   // If the result is empty, there are no axes and no route.
   merged: List<Axis>,
   route: Route?,
 }
+  claim @target_size == @count
   // The route, the count and `moves_nothing` all describe the merged axes.
   claim merging.are_apart(@merged)
   claim if @route is some(route) {
@@ -77,47 +98,94 @@ pub spec fn Plan.is_result<T: Exact>(self, source: [T], target: [T]) -> Bool {
   }
 }
 
-// Plans the steps, in order, for an array of this shape.
+pub spec fn Plan.takes_source(self, size: Int) -> Bool {
+  if @source_layout is none { size == @source_size } else { size >= @source_size }
+}
+
+// Whether it's the plan that this request calls for.
+pub spec fn Plan.is_for(self, source_shape: [Int], layout: Layout?, steps: [Step]) -> Bool {
+  @source_shape == source_shape
+    and @source_count == shapes.product(source_shape)
+    and @source_layout == layout
+    and @source_size == (layout?.size_needed(source_shape) else @source_count)
+    and @shape == result_shape(source_shape, steps)
+    and @count == shapes.product(@shape)
+    and @count <= @source_count
+    // Every element is to come from where plain index arithmetic says.
+    and (every i in 0..@count {
+      @source_of(i) == arithmetic.source_index(source_shape, layout, steps, i)
+    })
+    // A chain is recognized exactly when it would leave every element in its place.
+    and @moves_nothing
+      == (@count == @source_count
+        and every i in 0..@count { arithmetic.source_index(source_shape, layout, steps, i) == i })
+}
+
+// Whether it names the first step that doesn't fit, and the shape that the step met.
+pub spec fn StepError.is_for(self, source_shape: [Int], steps: [Step]) -> Bool {
+  steps.get(@position) == @step
+    and all_fit(source_shape, steps[..@position])
+    and @shape == result_shape(source_shape, steps[..@position])
+    and not fits(@step, @shape)
+}
+
+// Plans the steps, in order, for a dense array of this shape.
 pub fn plan(source_shape: [Int], steps: [Step]) -> Plan fails ShapeError | StepError {
   // It refuses just the shapes that can't be counted, and the chains with a step that doesn't fit.
   claim succeeds == (shapes.is_countable(source_shape) and all_fit(source_shape, steps))
   claim (fails ShapeError) == not shapes.is_countable(source_shape)
-
-  // A refusal names the first such step, and the shape that it met.
-  claim if fails StepError(error) {
-    steps.get(error.position) == error.step
-      and all_fit(source_shape, steps[..error.position])
-      and error.shape == result_shape(source_shape, steps[..error.position])
-      and not fits(error.step, error.shape)
-  }
-
-  claim if succeeds {
-    result.source_shape == source_shape
-      and result.source_count == shapes.product(source_shape)
-      and result.shape == result_shape(source_shape, steps)
-      and result.count == shapes.product(result.shape)
-      and result.count <= result.source_count
-  }
-
-  // Every element is to come from where plain index arithmetic says.
-  claim if succeeds {
-    every i in 0..result.count {
-      result.source_of(i) == arithmetic.source_index(source_shape, steps, i)
-    }
-  }
-
-  // A chain is recognized exactly when it would leave every element in its place.
-  claim if succeeds {
-    result.moves_nothing
-      == (result.count == result.source_count
-        and every i in 0..result.count { arithmetic.source_index(source_shape, steps, i) == i })
-  }
+  claim if fails StepError(error) { error.is_for(source_shape, steps) }
+  claim if succeeds { result.is_for(source_shape, none, steps) }
 
   source_count = shapes.element_count(source_shape)
-  var view = views.dense(source_shape)
+  fold(source_shape, source_count, none, source_count, steps)
+}
+
+// The same, for a source that has this layout.
+pub fn plan_with_source(source_shape: [Int], layout: Layout, steps: [Step]) -> Plan
+    fails ShapeError | LayoutError | StepError {
+  // The shape is checked first, then the layout, and then the steps.
+  spec is_countable = shapes.is_countable(source_shape)
+  spec problem = layout.source_problem(source_shape)
+  claim succeeds == (is_countable and problem is none and all_fit(source_shape, steps))
+  claim (fails ShapeError) == not is_countable
+  claim (fails LayoutError) == (is_countable and problem is not none)
+  claim if fails LayoutError(error) { error.buffer == :source and error.problem == problem }
+  claim if fails StepError(error) { error.is_for(source_shape, steps) }
+  claim if succeeds { result.is_for(source_shape, layout, steps) }
+
+  source_count = shapes.element_count(source_shape)
+  source_size = layouts.source_size(source_shape, layout) catch reason {
+    fail LayoutError { buffer: :source, problem: reason }
+  }
+
+  fold(source_shape, source_count, layout, source_size, steps)
+}
+
+// Folds the steps into a plan, for a source that has passed its checks.
+fn fold(
+  source_shape: [Int],
+  source_count: Int,
+  source_layout: Layout?,
+  source_size: Int,
+  steps: [Step],
+) -> Plan fails ShapeError | StepError {
+  proved require shapes.is_countable(source_shape), source_count == shapes.product(source_shape)
+  proved require source_size == (source_layout?.size_needed(source_shape) else source_count)
+  claim succeeds == all_fit(source_shape, steps)
+  claim never (fails ShapeError)
+  claim if fails StepError(error) { error.is_for(source_shape, steps) }
+  claim if succeeds { result.is_for(source_shape, source_layout, steps) }
+
+  var view = if source_layout is some(layout) {
+    views.laid_out(source_shape, layout)
+  } else {
+    views.dense(source_shape)
+  }
+
   for position, step in steps {
     invariant all_fit(source_shape, steps[..position])
-    invariant views.stands_for(view, source_shape, steps[..position])
+    invariant views.stands_for(view, source_shape, source_layout, steps[..position])
     invariant shapes.product(views.shape_of(view)) <= source_count
 
     spec before = view
@@ -125,14 +193,25 @@ pub fn plan(source_shape: [Int], steps: [Step]) -> Plan fails ShapeError | StepE
       fail StepError { position, step, shape: view.map(axis => axis.length), problem }
     }
 
-    proof views.step_extends_chain(source_shape, steps[..position], step, before, view)
+    proof views.step_extends_chain(
+      source_shape,
+      source_layout,
+      steps[..position],
+      step,
+      before,
+      view,
+    )
     proof views.step_adds_no_elements(step, views.shape_of(before))
   }
 
   shape = view.map(axis => axis.length)
   count = shapes.element_count(shape)
   proof merging.count_is_product(view)
-  proof if count > 0 { merging.positions_follow_chain(view, source_shape, steps) }
+  proof if count > 0 {
+    merging.positions_follow_chain(view, source_shape, source_layout, steps)
+  }
+
+  if source_layout is some(layout) { view.push(views.starting_at(layout.start)) }
   merged = if count == 0 { List<Axis>() } else { merging.merge(view) }
   moves_nothing = if count == 0 {
     source_count == 0
@@ -141,27 +220,43 @@ pub fn plan(source_shape: [Int], steps: [Step]) -> Plan fails ShapeError | StepE
   }
 
   route = if count == 0 { none } else { some(Route(merged)) }
-  Plan { source_shape, source_count, shape, count, moves_nothing, merged, route }
+  Plan {
+    source_shape,
+    source_count,
+    source_layout,
+    shape,
+    count,
+    source_size,
+    target_size: count,
+    moves_nothing,
+    merged,
+    route,
+  }
 }
 
-// Replaces the array with the result. If the plan moves nothing, the list isn't touched.
+// Replaces the array with the result. If the plan moves nothing, the list only loses any elements
+// that come after the result's.
 pub fn Plan.apply<T: Plain>(self, edit array: List<T>) fails SizeError {
-  claim fails == (old array.size != @source_count)
-  claim if fails or @moves_nothing { identical(array, old array) }
+  claim fails == not @takes_source(old array.size)
+  claim if fails or (@moves_nothing and old array.size == @count) { identical(array, old array) }
   claim if succeeds { @is_result(old array, array) }
 
   // Copying every element to where it already is would meet those too.
   claim if @moves_nothing { Route.run never called and Route.collect never called }
 
   @check_source(array.size)
-  if @moves_nothing { return }
-  if @count == @source_count and slabs.rearrange(@merged, edit array) { return }
+  if @moves_nothing {
+    array.truncate(@count)
+    return
+  }
+
+  if @count == array.size and slabs.rearrange(@merged, edit array) { return }
   array = @apply_to_copy(array)
 }
 
 // Returns the result as a new list.
 pub fn Plan.apply_to_copy<T: Plain>(self, source: [T]) -> List<T> fails SizeError {
-  claim fails == (source.size != @source_count)
+  claim fails == not @takes_source(source.size)
   claim if succeeds { @is_result(source, result) }
 
   @check_source(source.size)
@@ -171,26 +266,27 @@ pub fn Plan.apply_to_copy<T: Plain>(self, source: [T]) -> List<T> fails SizeErro
 
 // Writes the result over the target, which is the fastest way to apply a plan many times.
 pub fn Plan.apply_into<T: Plain>(self, source: [T], edit target: [T]) fails SizeError {
-  claim fails == (source.size != @source_count or target.size != @count)
+  claim fails == (not @takes_source(source.size) or target.size != @count)
   claim if fails { identical(target, old target) }
   claim if succeeds { @is_result(source, target) }
   claim never allocates
 
   @check_source(source.size)
-  if target.size != @count {
-    fail SizeError { buffer: :target, size: target.size, expected: @count }
-  }
-
+  check_size(:target, target.size, @target_size, has_layout: false)
   if @route is some(route) { route.run(source, edit target) }
 }
 
 fn Plan.check_source(self, size: Int) fails SizeError {
-  if size != @source_count {
-    fail SizeError { buffer: :source, size, expected: @source_count }
+  check_size(:source, size, @source_size, has_layout: @source_layout is not none)
+}
+
+fn check_size(buffer: Buffer, size: Int, expected: Int, has_layout: Bool) fails SizeError {
+  if size < expected or (size > expected and not has_layout) {
+    fail SizeError { buffer, size, expected }
   }
 }
 
-// Returns the position in the source of the element that lands at this position in the result.
+// Returns the position that this element of the result, counted row by row, is read from.
 pub fn Plan.source_index(self, index: Int) -> Int {
   require 0 <= index < @count
   claim result == @source_of(index)
@@ -206,15 +302,26 @@ pub fn Plan.source_index(self, index: Int) -> Int {
   position
 }
 
+// Returns the position that it's written to, which in a dense target is the same number.
+pub fn Plan.target_index(self, index: Int) -> Int {
+  require 0 <= index < @count
+
+  index
+}
+
 pub Plan is Shown {
   fn text(self) -> Text {
-    var text = "{@source_shape} -> {@shape}"
-    if @moves_nothing { return text + ": nothing to move" }
-    route = @route else return text + ": nothing is kept"
+    var text = "{@source_shape} -> {@shape}: {summary(@moves_nothing, @route)}"
+    if @source_layout is some(layout) { text.add("\n  source layout: {layout}") }
+    if @moves_nothing or @count == 0 { return text }
 
-    text.add(": {route.method}")
     text.add("\n  start at element {@source_index(0)}")
     for axis in @merged { text.add("\n  axis of {axis.length}, stride {axis.stride}") }
     text
   }
+}
+
+fn summary(moves_nothing: Bool, route: Route?) -> Text {
+  if moves_nothing { return "nothing to move" }
+  if route is some(taken) { "{taken.method}" } else { "nothing is kept" }
 }

@@ -232,3 +232,137 @@ test "several cores can use one plan at once" {
 
   expect results == firsts.map(first => expected.map(i => first + i))
 }
+
+// Sources that have a layout.
+
+fn at(start: Int, strides: [Int]) -> Layout { Layout { start, strides } }
+
+// A buffer that holds its own positions.
+fn numbered(size: Int) -> List<Int> { List.filled_by(size, i => i) }
+
+test "padded rows are read from a buffer that reaches the last element" {
+  made = plan_with_source([2, 3], at(0, [4, 1]), [:swap(0, 1)])
+  expect (made.source_size, made.target_size) == (7, 6)
+  expect made.apply_to_copy(numbered(each(7, 8))) == [0, 4, 1, 5, 2, 6]
+
+  var array = numbered(8)
+  made.apply(edit array)
+  expect array == [0, 4, 1, 5, 2, 6]
+  expect made.apply(edit array) fails SizeError { buffer: :source, size: 6, expected: 7 }
+  expect made.apply_to_copy(array) fails SizeError { buffer: :source, size: 6, expected: 7 }
+
+  var target = List.filled(7, 9)
+  expect made.apply_into(numbered(7), edit target) fails SizeError {
+    buffer: :target,
+    size: 7,
+    expected: 6,
+  }
+
+  expect array == [0, 4, 1, 5, 2, 6] and target == List.filled(7, 9)
+}
+
+test "whether a plan moves nothing goes by positions, and not by its chain" {
+  columns = plan_with_source([2, 3], at(0, [1, 2]), [])
+  expect not columns.moves_nothing and columns.apply_to_copy(numbered(6)) == [0, 2, 4, 1, 3, 5]
+
+  swapped = plan_with_source([2, 3], at(0, [1, 2]), [:swap(0, 1)])
+  var array = numbered(7)
+  swapped.apply(edit array)
+  expect swapped.moves_nothing and array == [0, 1, 2, 3, 4, 5]
+
+  padded = plan_with_source([2, 3], at(0, [4, 1]), [:swap(0, 1), :swap(0, 1)])
+  expect not padded.moves_nothing and padded.apply_to_copy(numbered(7)) == [0, 1, 2, 4, 5, 6]
+  expect not plan_with_source([2, 3], at(0, [4, 1]), [:slice(0, 0, 1)]).moves_nothing
+  expect not plan_with_source([2, 3], at(1, [3, 1]), []).moves_nothing
+}
+
+test "a source's elements may share positions" {
+  sliding = plan_with_source([3, 3], at(0, [1, 1]), [])
+  expect sliding.source_size == 5
+  expect sliding.apply_to_copy(numbered(5)) == [0, 1, 2, 1, 2, 3, 2, 3, 4]
+
+  repeated = plan_with_source([3, 3], at(0, [0, 1]), [:swap(0, 1)])
+  expect repeated.source_size == 3
+  expect repeated.apply_to_copy(numbered(3)) == [0, 0, 0, 1, 1, 1, 2, 2, 2]
+}
+
+test "a source's layout and buffer are judged whole, however little the chain keeps" {
+  kept = Step.slice(0, 0, each(0, 1))
+  expect plan_with_source([2, 3], at(3, [-4, 1]), [kept]) fails LayoutError {
+    buffer: :source,
+    problem: :out_of_range,
+  }
+
+  expect plan_with_source([2, 3], at(0, [4, 1]), [kept])
+    .apply_to_copy(numbered(6)) fails SizeError { expected: 7, .. }
+}
+
+test "the shape is checked before the source's layout, and that before the steps" {
+  expect plan_with_source([2, -3], at(0, [1]), [:reverse(2)]) fails ShapeError.negative_length(1)
+  expect plan_with_source([1 << 32, 1 << 32], at(0, [0, 0]), []) fails ShapeError.too_many_elements
+  expect plan_with_source([2, 3], at(0, [1]), [:reverse(2)]) fails LayoutError {
+    buffer: :source,
+    problem: :wrong_stride_count,
+  }
+
+  expect plan_with_source([2, 3], at(0, [3, 1]), [:reverse(2)]) fails StepError { position: 0, .. }
+}
+
+test "a source's layout can reach the limit, and have any stride on an axis of length 1" {
+  most = Int.max_value()
+  expect plan_with_source([2], at(0, [most - 1]), []).source_size == most
+  expect plan_with_source([2], at(0, [most]), []) fails LayoutError { problem: :out_of_range, .. }
+  expect plan_with_source([1, 3], at(0, [Int.min_value(), 1]), [:reverse(0)]).moves_nothing
+}
+
+test "an empty source takes any buffer, and a replaced list ends empty" {
+  made = plan_with_source([0, 3], at(-5, [0, each(0, Int.min_value())]), [:reverse(1)])
+  var array = numbered(each(0, 4))
+  made.apply(edit array)
+  expect made.moves_nothing and made.source_size == 0 and array.is_empty()
+}
+
+test "a plan prints its source's layout, and a refusal says what's wrong with one" {
+  expect "{plan_with_source([2, 3], at(4, [-4, 1]), [])}" == """
+    [2, 3] -> [2, 3]: copy blocks of 3
+      source layout: start 4, strides [-4, 1]
+      start at element 4
+      axis of 2, stride -4
+      axis of 3, stride 1
+    """
+  expect "{plan_with_source([3], at(0, [1]), [])}" == """
+    [3] -> [3]: nothing to move
+      source layout: start 0, strides [1]
+    """
+  expect "{LayoutError { buffer: :source, problem: :wrong_stride_count }}"
+    == "the source's layout is refused: it needs one stride for each axis"
+}
+
+test "each way of applying a plan reads its source's layout as the model does" (seed: u64) {
+  var rng = random.new(seed)
+  shape = chains.any_shape(edit rng, small_lengths, 300)
+  layout = chains.any_source_layout(edit rng, shape)
+  steps = chains.any_chain(edit rng, shape)
+  made = plan_with_source(shape, layout, steps)
+  expected = model.read_positions(shape, layout, steps)
+
+  expect made.source_size == model.size_needed(shape, layout)
+  expect List.filled_by(made.count, i => made.source_index(i)) == expected
+  expect List.filled_by(made.count, i => made.target_index(i)) == numbered(made.target_size)
+  expect made.moves_nothing == (expected == numbered(model.count(shape)))
+
+  var array = numbered(made.source_size + rng.below(3)), target = List.filled(made.count, -1)
+  expect made.apply_to_copy(array) == expected
+  made.apply_into(array, edit target)
+  expect target == expected
+  made.apply(edit array)
+  expect array == expected
+}
+
+test "a list that's rearranged a part at a time may have a layout" {
+  layout = each(at(0, [1000, 1, 25]), at(7, [1000, 3, 1]), at(39, [1000, 0, -1]), at(0, [0, 40, 1]))
+  made = plan_with_source([67, 25, 40], layout, [])
+  var array = numbered(made.count)
+  made.apply(edit array)
+  expect array == model.positions([67, 25, 40], layout)
+}

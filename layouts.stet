@@ -11,6 +11,10 @@ pub Layout is Shown {
 // In the order in which they're checked. Only a target is refused for overlap.
 pub type LayoutProblem = wrong_stride_count | out_of_range | could_overlap
 
+pub spec fn Layout.position(self, index: [Int]) -> Int {
+  @start + range_list(0, index.size).sum(k => (index.get(k) else 0) * @stride(k))
+}
+
 // How far the last index of axis k is from its first, which is negative if the stride is.
 pub spec fn Layout.span(self, shape: [Int], k: Int) -> Int {
   ((shape.get(k) else 1) - 1) * @stride(k)

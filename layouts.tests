@@ -62,7 +62,7 @@ test "layouts are refused just as the model refuses them" (seed: u64) {
 
     expect model.layout_problem(shape, layout, is_target) is none
     positions = model.positions(shape, layout)
-    expect size == (positions.max() else -1) + 1
+    expect size == model.size_needed(shape, layout)
     expect not is_target or Set.of(positions).size == positions.size
   }
 }

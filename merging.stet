@@ -2,6 +2,7 @@
 // be. Chains that differ but have the same effect then end in the same view.
 
 import ./arithmetic
+import ./layouts { Layout }
 import ./moves { Move }
 import ./shapes
 import ./views { Axis }
@@ -125,10 +126,15 @@ pub proof fn outer_axis_comes_first(view: [Axis], n: Int) {
   }
 }
 
-pub proof fn positions_follow_chain(view: [Axis], shape: [Int], steps: [views.Step]) {
-  require views.stands_for(view, shape, steps), every axis in view { axis.length >= 1 }
+pub proof fn positions_follow_chain(
+  view: [Axis],
+  shape: [Int],
+  layout: Layout?,
+  steps: [views.Step],
+) {
+  require views.stands_for(view, shape, layout, steps), every axis in view { axis.length >= 1 }
   claim every n in 0..count(view) {
-    position(view, n) == arithmetic.source_index(shape, steps, n)
+    (layout?.start else 0) + position(view, n) == arithmetic.source_index(shape, layout, steps, n)
   } by {
     position_locates_nth_index(view, n)
   }

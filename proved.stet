@@ -14,7 +14,7 @@ pub fn rearranged(shape: [Int], steps: [Step], source: [Int]) -> List<Int> {
   claim if succeeds {
     result.size == shapes.product(arithmetic.result_shape(shape, steps))
       and every i, element in result {
-        source.get(arithmetic.source_index(shape, steps, i)) == element
+        source.get(arithmetic.source_index(shape, none, steps, i)) == element
       }
   }
 
@@ -23,7 +23,7 @@ pub fn rearranged(shape: [Int], steps: [Step], source: [Int]) -> List<Int> {
 
 // A plan gives the same result each time, however it's applied and whatever the target held.
 pub fn every_use_agrees(plan: Plan, take array: List<Int>, take target: List<Int>) -> Bool {
-  claim if array.size == plan.source_count and target.size == plan.count { succeeds and result }
+  claim if plan.takes_source(array.size) and target.size == plan.count { succeeds and result }
 
   copied = plan.apply_to_copy(array)
   plan.apply_into(array, edit target)
@@ -69,7 +69,7 @@ pub fn counting_down(length: Int, start: Int, end: Int, n: Int, i: Int) -> Int {
     prove arithmetic.index_before(steps[1], [end - start], [i * n]) == [end - start - 1 - i * n]
     prove arithmetic.index_before(steps[0], [length], [end - start - 1 - i * n])
       == [end - 1 - i * n]
-    unfold arithmetic.followed_back([length], steps, [i]) 4
+    unfold arithmetic.followed_back([length], none, steps, [i]) 4
   }
 
   axes.plan([length], steps).source_index(i)

@@ -12,8 +12,8 @@ import ./views { Axis }
 // This many elements are still in the cache when they're written back.
 const scratch_size = 16_000
 
-// The view has to be merged, and to keep every element. Returns false, having changed nothing, if
-// its slabs move or the array is too small to gain from this.
+// The view has to be merged, and to have as many elements as the array. Returns false, having
+// changed nothing, if its slabs move or the array is too small to gain from this.
 internal fn rearrange<T: Plain>(view: [Axis], edit array: [T], most: Int = scratch_size) -> Bool {
   proved require merging.are_apart(view)
   proved require merging.count(view) == array.size, most >= 0

@@ -5,6 +5,7 @@
 part proofs/views
 
 import ./arithmetic { fits, index_before, is_inside, lists_each_axis_once, shape_after }
+import ./layouts { Layout }
 import ./shapes
 
 // Axes are numbered from 0, in the array that the steps before have made.
@@ -39,10 +40,12 @@ pub spec fn share(view: [Axis], index: [Int], k: Int) -> Int {
 pub spec data Index { along: List<Int> }
 
 // Whether the view has the chain's shape, and finds every element where index arithmetic does.
-pub spec fn stands_for(view: [Axis], shape: [Int], steps: [Step]) -> Bool {
+// Its positions are counted from the layout's start.
+pub spec fn stands_for(view: [Axis], shape: [Int], layout: Layout?, steps: [Step]) -> Bool {
   shape_of(view) == arithmetic.result_shape(shape, steps) and every index: Index {
     if is_inside(shape_of(view), index.along) {
-      locate(view, index.along) == arithmetic.followed_back(shape, steps, index.along)
+      (layout?.start else 0) + locate(view, index.along)
+        == arithmetic.followed_back(shape, layout, steps, index.along)
     }
   }
 }
@@ -50,7 +53,7 @@ pub spec fn stands_for(view: [Axis], shape: [Int], steps: [Step]) -> Bool {
 // The view of a row-major array as it is.
 pub fn dense(shape: [Int]) -> List<Axis> {
   claim succeeds == shapes.is_countable(shape)
-  claim if succeeds { stands_for(result, shape, []) }
+  claim if succeeds { stands_for(result, shape, none, []) }
 
   // An empty array has no positions, and its strides could overflow, so they're all 0.
   var stride = min(shapes.element_count(shape), 1), view = List<Axis>()
@@ -67,6 +70,21 @@ pub fn dense(shape: [Int]) -> List<Axis> {
   proof dense_stands_for_no_steps(view, shape, unit)
   view
 }
+
+// The view of an array with this layout, which has to be one that's allowed.
+pub fn laid_out(shape: [Int], layout: Layout) -> List<Axis> {
+  require layout.strides.size == shape.size
+  claim stands_for(result, shape, layout, [])
+
+  // A stride that leads to no position can be any number, and a step on it could overflow.
+  is_empty = shape.has(0)
+  List.filled_by(shape.size, k => {
+    Axis { length: shape[k], stride: if is_empty or shape[k] == 1 { 0 } else { layout.strides[k] } }
+  })
+}
+
+// An innermost axis of length 1 moves every position by the same amount, and changes no order.
+pub fn starting_at(start: Int) -> Axis { Axis { length: 1, first: start, stride: 0 } }
 
 pub fn apply(edit view: List<Axis>, step: Step) fails StepProblem {
   claim succeeds == fits(step, shape_of(old view))

@@ -11,7 +11,7 @@ spec fn is_dense(view: [Axis], unit: Int) -> Bool {
 
 proof fn dense_stands_for_no_steps(view: [Axis], shape: [Int], unit: Int) {
   require is_dense(view, unit), shape_of(view) == shape, unit == 1 or shape.has(0)
-  claim stands_for(view, shape, [])
+  claim stands_for(view, shape, none, [])
 
   prove every index: Index {
     if is_inside(shape, index.along) {
@@ -50,17 +50,19 @@ pub proof fn last_axis_adds_its_share(view: [Axis], index: [Int]) {
 
 pub proof fn step_extends_chain(
   shape: [Int],
+  layout: Layout?,
   steps: [Step],
   step: Step,
   before: [Axis],
   after: [Axis],
 ) {
-  require stands_for(before, shape, steps), follows(step, before, after)
-  claim stands_for(after, shape, steps + [step])
+  require stands_for(before, shape, layout, steps), follows(step, before, after)
+  claim stands_for(after, shape, layout, steps + [step])
 
   prove every index: Index {
     if is_inside(shape_of(after), index.along) {
-      locate(after, index.along) == arithmetic.followed_back(shape, steps + [step], index.along)
+      (layout?.start else 0) + locate(after, index.along)
+        == arithmetic.followed_back(shape, layout, steps + [step], index.along)
     }
   } by {
     step_keeps_location(step, before, after, index.along)

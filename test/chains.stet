@@ -67,3 +67,37 @@ const extremes = [Int.min_value(), -1, 1 << 61, 1 << 62, Int.max_value() - 1, In
 fn any_number(edit rng: Rng, low: Int, high: Int) -> Int {
   if rng.below(12) == 0 { extremes[rng.below(extremes.size)] } else { low + rng.below(high - low) }
 }
+
+// A layout that a target can have. Its axes are in any order and direction, with gaps or without.
+pub fn any_target_layout(edit rng: Rng, shape: [Int]) -> Layout {
+  order = match rng.below(4) {
+    0 => any_order(edit rng, shape.size)
+    1 => List.filled_by(shape.size, axis => axis)
+    else => List.filled_by(shape.size, axis => shape.size - 1 - axis)
+  }
+
+  var start = rng.below(2) * rng.below(9), strides = List.filled(shape.size, 0), spanned = 0
+  for axis in order {
+    if shape[axis] == 1 or shape.has(0) {
+      strides[axis] = any_number(edit rng, -9, 9)
+      continue
+    }
+
+    size = spanned + 1 + if rng.below(4) == 0 { 1 + rng.below(3) } else { 0 }
+    spanned += (shape[axis] - 1) * size
+    strides[axis] = if rng.below(5) == 0 { -size } else { size }
+    if strides[axis] < 0 { start += (shape[axis] - 1) * size }
+  }
+
+  Layout { start, strides }
+}
+
+// A source's elements may share positions too.
+pub fn any_source_layout(edit rng: Rng, shape: [Int]) -> Layout {
+  var layout = any_target_layout(edit rng, shape)
+  for edit stride in layout.strides {
+    if rng.below(8) == 0 { stride = stride.clamp(-rng.below(4), rng.below(4)) }
+  }
+
+  layout
+}

@@ -99,3 +99,13 @@ pub fn layout_problem(shape: [Int], layout: Layout, is_target: Bool) -> LayoutPr
 
   none
 }
+
+// Where every element of the result is read from, in a source that may have a layout.
+pub fn read_positions(shape: [Int], layout: Layout?, steps: [Step]) -> List<Int> {
+  all = positions(shape, layout)
+  source_indexes(shape, steps).map(n => all[n])
+}
+
+pub fn size_needed(shape: [Int], layout: Layout?) -> Int {
+  (positions(shape, layout).max() else -1) + 1
+}
