@@ -27,6 +27,11 @@ pub spec fn moves_for(view: [Axis]) -> [Move] {
   range_list(0, count(view)).map(n => Move { source: position(view, n), target: n })
 }
 
+// The moves that copy it to the positions of another view of the same shape.
+pub spec fn moves_between(from: [Axis], to: [Axis]) -> [Move] {
+  range_list(0, count(from)).map(n => Move { source: position(from, n), target: position(to, n) })
+}
+
 // Whether the target is the view's elements, row by row, and nothing more.
 pub spec fn is_result<T: Exact>(view: [Axis], source: [T], target: [T]) -> Bool {
   target.size == count(view)

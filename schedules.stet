@@ -103,6 +103,26 @@ pub fn Nest.new(view: [Axis]) -> Nest {
   Nest { origin, loops }
 }
 
+// The loops that copy a view that isn't empty to the positions of another of the same shape.
+pub fn Nest.between(from: [Axis], to: [Axis]) -> Nest {
+  claim if views.shape_of(from) == views.shape_of(to) {
+    result.moves(:whole) == merging.moves_between(from, to)
+  }
+
+  claim are_narrow(result.loops)
+
+  loops = List.filled_by(from.size, k => {
+    Loop { length: from[k].length, source_stride: from[k].stride, target_stride: to[k].stride }
+  })
+
+  origin = Offsets { source: from.sum(axis => axis.first), target: to.sum(axis => axis.first) }
+  Nest { origin, loops }
+}
+
+pub spec fn are_narrow(loops: [Loop]) -> Bool {
+  every axis in loops { axis.width == 1 }
+}
+
 // Whether there's a loop for each axis, and they put the view's elements `unit` apart.
 pub spec fn is_packing(loops: [Loop], view: [Axis], unit: Int) -> Bool {
   loops.size == view.size and every k, axis in loops {
@@ -134,6 +154,46 @@ pub fn Nest.turn_around(edit self, k: Int) {
   @origin.target += (axis.length - 1) * axis.target_stride
   (axis.source_stride, axis.target_stride) = (-axis.source_stride, -axis.target_stride)
   proof turning_keeps_moves(was, self, k)
+}
+
+// Has the loops go through the target from its lowest position to its highest, as they do in a
+// dense one, and merges those that are then adjacent in both arrays. The methods look for that.
+pub fn Nest.follow_target(edit self) {
+  claim are_same(@moves(:whole), (old self).moves(:whole))
+  claim are_narrow(@loops)
+
+  for k in 0..@loops.size {
+    if @loops[k].target_stride < 0 { @turn_around(k) }
+  }
+
+  @loops.sort_by(axis => -axis.target_stride)
+  @loops = merged(@loops)
+}
+
+// The result has at least one loop, and one of length 1 only if that's all there is.
+fn merged(loops: [Loop]) -> List<Loop> {
+  claim nested(result, :whole) == nested(loops, :whole)
+  claim are_narrow(result)
+
+  var kept: List<Loop> = [Loop { length: 1, source_stride: 1, target_stride: 1 }]
+  for inner in loops {
+    last = kept.size - 1
+    outer = kept[last]
+    if inner.length == 1 { continue }
+    if outer.length == 1 or outer.steps_over(inner) {
+      kept[last] = Loop { ..inner, length: outer.length * inner.length, width: 1 }
+    } else {
+      kept.push(Loop { ..inner, width: 1 })
+    }
+  }
+
+  kept
+}
+
+// Whether it carries on from where the inner loop ends, in both arrays.
+fn Loop.steps_over(self, inner: Loop) -> Bool {
+  inner.source_stride.checked_mul(inner.length) == @source_stride
+    and inner.target_stride.checked_mul(inner.length) == @target_stride
 }
 
 // Whether it differs from the other in nothing but its width.
