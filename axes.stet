@@ -81,7 +81,7 @@ pub type Plan {
   // The route, the count and `moves_nothing` all describe the merged axes.
   claim merging.are_apart(@merged)
   claim if @route is some(route) {
-    route.view == @merged and @count == merging.count(@merged)
+    route.wanted == merging.moves_for(@merged) and @count == merging.count(@merged)
   } else {
     @count == 0
   }

@@ -123,35 +123,63 @@ const min_vector_run = 32
 const max_close_run = 2048
 const max_far_run = 128
 
-// A way to copy a view. Its pieces make just the view's moves, and no batch needs a longer target.
+// A way to copy a view. Its pieces make just the wanted moves, and no batch needs a longer target.
 pub type Route {
   pub readonly method: Method,
   schedule: Schedule,
-  pub readonly view: ProofOnly<List<Axis>>,
+  pub readonly wanted: ProofOnly<List<Move>>,
 }
-  claim are_same(@schedule.moves(@method.moves()), merging.moves_for(@view))
-  claim @schedule.ends_within(merging.moves_for(@view))
+  claim are_same(@schedule.moves(@method.moves()), @wanted)
+  claim @schedule.ends_within(@wanted)
 
-// The view has to be merged, though its first axis may have been shortened since, and not empty.
+// Copies a view that isn't empty to a dense target. It's fastest if the view has been merged.
 internal fn Route.new(view: [Axis]) -> Route {
-  proved require merging.are_apart(view)
-  claim result.view == view
+  claim result.wanted == merging.moves_for(view)
 
-  var nest = Nest(view)
-  method = choose(edit nest)
+  Route.along(Nest(view), planes.max_channels, proof_only(merging.moves_for(view)))
+}
+
+// Copies it to the positions of another view, and writes nowhere else.
+internal fn Route.between(from: [Axis], to: [Axis]) -> Route {
+  proved require views.shape_of(from) == views.shape_of(to)
+  claim result.wanted == merging.moves_between(from, to)
+  claim result.method is not :join_channels(from_planes)
+    or from_planes.channels <= planes.max_joined_exactly
+
+  var nest = Nest.between(from, to)
+  nest.follow_target()
+  Route.along(nest, planes.max_joined_exactly, proof_only(merging.moves_between(from, to)))
+}
+
+fn Route.along(take nest: Nest, max_joined: Int, wanted: ProofOnly<List<Move>>) -> Route {
+  proved require schedules.are_narrow(nest.loops), are_same(nest.moves(:whole), wanted)
+  claim result.wanted == wanted
+
+  method = choose(edit nest, max_joined)
   schedule = Schedule(nest, method.pace(nest))
-  proof schedule_makes_the_moves(schedule, nest, method.moves(), merging.moves_for(view))
-  Route { method, schedule, view: proof_only(view) }
+  proof schedule_makes_the_moves(schedule, nest, method.moves(), wanted)
+  Route { method, schedule, wanted }
 }
 
 // Returns the best method, and widens the loops that its piece spans.
-fn choose(edit nest: Nest) -> Method {
-  proved require is_unchosen(nest.loops)
+fn choose(edit nest: Nest, max_joined: Int) -> Method {
+  proved require schedules.are_narrow(nest.loops)
   claim is_chosen(result, old nest, nest)
 
   last = nest.loops.size - 1
   inner = nest.loops[last]
-  if last > 0 and nest.loops.edit_two(last - 1, last, as_pixels) is some(method) { return method }
+
+  // Every other method writes runs of adjacent elements.
+  if inner.target_stride != 1 { return :move_element }
+  if last > 0 {
+    packed = nest.loops.edit_two(
+      last - 1,
+      last,
+      (line, channels) => as_pixels(edit line, edit channels, max_joined),
+    )
+    if packed is some(method) { return method }
+  }
+
   if last > 1 and nest.loops.edit_three(last - 2, last - 1, last, as_matrices) is some(method) {
     return method
   }
@@ -196,9 +224,8 @@ fn as_blocks(edit nest: Nest) -> Method {
 }
 
 // Takes the target's last two axes as pixels and their channels.
-fn as_pixels(edit line: Loop, edit channels: Loop) -> Method? {
-  proved require line.target_stride == channels.length, channels.target_stride == 1
-  proved require line.source_stride != channels.source_stride * channels.length
+fn as_pixels(edit line: Loop, edit channels: Loop, max_joined: Int) -> Method? {
+  proved require channels.target_stride == 1
   claim line.is_widened(old line) and channels.is_widened(old channels)
   claim if result is some(method) {
     method.moves() == repeated(line.moves(:piece), channels.moves(:piece))
@@ -206,15 +233,16 @@ fn as_pixels(edit line: Loop, edit channels: Loop) -> Method? {
     line == old line and channels == old channels
   }
 
-  if line.length < pixels.group { return none }
+  if line.length < pixels.group or line.target_stride != channels.length { return none }
 
-  if line.source_stride == 1 and channels.length <= planes.max_channels {
+  if line.source_stride == 1 and channels.length <= max_joined {
     (line.width, channels.width) = (planes.group, channels.length)
     return :join_channels(Planes { channels: channels.length, stride: channels.source_stride })
   }
 
-  // If the two ran in the same direction, they'd have been merged.
-  is_packed = channels.source_stride.abs() == 1 and line.source_stride.abs() == channels.length
+  // The two run in opposite directions. Otherwise they'd have been merged.
+  is_packed = channels.source_stride.abs() == 1
+    and line.source_stride == -channels.source_stride * channels.length
   if is_packed and channels.length <= pixels.max_channels {
     (line.width, channels.width) = (runs.piece_length(line.length), channels.length)
     is_mirrored = line.source_stride < 0
@@ -241,6 +269,7 @@ fn as_pixel_tiles(edit nest: Nest) -> Method? {
   last = nest.loops.size - 1
   if last < 2 or not is_pixel(nest.loops[last]) { return none }
   (line, channels) = (nest.loops[last - 1], nest.loops[last].length)
+  if line.target_stride != channels { return none }
   k = try nest.loops[..last - 1].find_where(axis => axis.source_stride.abs() == channels)
   if min(nest.loops[k].length, line.length) < pixels.side { return none }
 
@@ -277,8 +306,7 @@ fn as_planes(edit channels: Loop, edit line: Loop) -> Method? {
 
 // Takes the target's last three axes as a list of square matrices.
 fn as_matrices(edit list: Loop, edit rows: Loop, edit columns: Loop) -> Method? {
-  proved require columns.target_stride == 1, rows.target_stride == columns.length
-  proved require list.target_stride == rows.target_stride * rows.length
+  proved require columns.target_stride == 1
   claim list.is_widened(old list) and rows.is_widened(old rows) and columns.is_widened(old columns)
   claim if result is some(method) {
     method.moves()
@@ -295,6 +323,8 @@ fn as_matrices(edit list: Loop, edit rows: Loop, edit columns: Loop) -> Method? 
   if (list.source_stride, rows.source_stride, columns.source_stride) != (side * side, 1, side) {
     return none
   }
+
+  if (list.target_stride, rows.target_stride) != (side * side, side) { return none }
 
   (list.width, rows.width, columns.width) = (tiles.matrix_group, side, side)
   :transpose_matrices(side)
@@ -324,29 +354,31 @@ fn as_gather(edit inner: Loop, max_length: Int) -> Method {
 }
 
 internal fn Route.run<T: Plain>(self, source: [T], edit target: [T]) {
-  proved require target.size == merging.count(@view)
-  claim merging.is_result(@view, source, target)
+  claim carries_out(@wanted, source, old target, target)
 
   @schedule.each_batch((done, batch) => {
-    invariant are_made(@first_moves(done), source, target)
+    invariant carries_out(@first_moves(done), source, old target, target)
 
-    spec so_far = target
     @method.run(batch, source, edit target)
-    proof one_more_batch(self, done, batch.starts(), source, so_far, target)
   })
+}
 
-  proof all_batches_give_the_result(self, source, target)
+// Whether the moves fill a target from its start, in order.
+pub spec fn is_dense(wanted: [Move]) -> Bool {
+  every n, move in wanted { move.target == n }
 }
 
 // A list has to be filled before it can be written out of order. Doing that just ahead of each
 // batch fills memory that's about to be needed in the cache anyway.
-pub fn Route.collect<T: Plain>(self, source: [T], count: Int) -> List<T> {
-  claim merging.is_result(@view, source, result)
+internal fn Route.collect<T: Plain>(self, source: [T], count: Int) -> List<T> {
+  proved require is_dense(@wanted)
+  claim result.size == @wanted.size
+  claim every n, move in @wanted { is_copied(source, move.source, result, n) }
 
   var target = List<T>()
   target.reserve_exact(count)
   @schedule.each_batch((done, batch) => {
-    invariant are_made(@first_moves(done), source, target) and target.size <= merging.count(@view)
+    invariant are_made(@first_moves(done), source, target) and target.size <= @wanted.size
 
     spec shorter = target
     target.grow_to(@schedule.target_end(batch), source[0])

@@ -1,4 +1,5 @@
 import ./axes
+import ./layouts { Layout }
 import ./test/model
 import ./views { Step }
 
@@ -164,4 +165,78 @@ test "every kernel has room for elements of 32 KB" {
     moved = plan.apply_to_copy(List.filled_by(plan.source_count, i => [i; 4096]))
     expect moved == model.source_indexes(shape, steps).map(i => [i; 4096])
   }
+}
+
+// Targets that have a layout.
+
+fn at(start: Int, strides: [Int]) -> Layout { Layout { start, strides } }
+
+// Checks the route between two layouts against the model, in a target that has room to spare, and
+// returns the name of its method.
+fn method_between(shape: [Int], from: Layout, to: Layout) -> Text {
+  route = Route.between(
+    views.laid_out(shape, from) + [views.starting_at(from.start)],
+    views.laid_out(shape, to) + [views.starting_at(to.start)],
+  )
+  var target = List.filled(model.size_needed(shape, to) + 20, -1), expected = copy target
+  reads = model.positions(shape, from)
+  for n, position in model.positions(shape, to) { expected[position] = reads[n] }
+  route.run(List.filled_by(model.size_needed(shape, from), i => i), edit target)
+  expect target == expected
+  "{route.method}"
+}
+
+test "padded, bottom-up and column-major arrays get blocks and tiles, on either side" {
+  row_major = each(at(0, [35, 1]), at(0, [40, 1]), at(680, [-40, 1]), at(205, [100, 1]))
+  (other, method) = each(
+    (at(3, [36, 1]), "copy blocks of 35"),
+    (at(612, [-36, 1]), "copy blocks of 35"),
+    (at(34, [36, -1]), "reverse blocks of 35"),
+    (at(0, [1, 18]), "transpose tiles of 16x16"),
+    (at(20, [-1, 21]), "transpose tiles of 16x16"),
+  )
+  expect method_between([18, 35], row_major, other) == method
+  expect method_between([18, 35], other, row_major) == method
+}
+
+test "two column-major arrays are copied as blocks" {
+  expect method_between([18, 35], at(0, [1, 18]), at(0, [1, 20])) == "copy blocks of 18"
+  expect method_between([18, 35], at(0, [1, 18]), at(5, [1, 18])) == "copy blocks of 630"
+}
+
+test "the methods for pixels write into a window, but not into pixels that have gaps" {
+  (from, method, with_gaps) = each(
+    (at(0, [3, 30, 1]), "transpose pixels of 3 channels", "copy blocks of 3"),
+    (at(96, [99, -3, 1]), "mirror pixels of 3 channels", "copy blocks of 3"),
+    (at(2, [99, 3, -1]), "reverse the 3 channels of each pixel", "reverse blocks of 3"),
+    (at(0, [200, 6, 1]), "keep every second pixel of 3 channels", "copy blocks of 3"),
+    (at(0, [33, 1, 400]), "join 3 channels", "move single elements"),
+    (at(0, [33, 1, 0]), "join 3 channels", "move single elements"),
+  )
+  expect method_between([9, 33, 3], from, at(7, [120, 3, 1])) == method
+  expect method_between([9, 33, 3], from, at(7, [140, 4, 1])) == with_gaps
+}
+
+test "pixels are split into padded planes" {
+  channels = each(2..=15)
+  expect method_between([2, 33, channels], at(0, [500, channels, 1]), at(1, [35, 1, 75]))
+    == "split {channels} channels"
+}
+
+test "the kernel that writes past its pixels is kept out of a target that has a layout" {
+  channels = each(2..=15)
+  to = each(at(0, [channels, 1]), at(5, [channels, 1]))
+  expect method_between([33, channels], at(0, [1, 33]), to)
+    == if channels <= 8 { "join {channels} channels" } else { "transpose tiles of 8x8" }
+}
+
+test "small matrices are only transposed in groups if the target has no gaps" {
+  from = at(0, [9, 1, 3])
+  expect method_between([17, 3, 3], from, at(2, [9, 3, 1])) == "transpose matrices of 3x3"
+  expect method_between([17, 3, 3], from, each(at(0, [10, 3, 1]), at(0, [12, 4, 1])))
+    == "move single elements"
+}
+
+test "a target with no adjacent elements is written one at a time" {
+  expect method_between([20, 40], at(0, [40, 1]), at(1, [130, 3])) == "move single elements"
 }

@@ -19,6 +19,10 @@ pub const group = 32
 // caller's build takes. So the rarer numbers share a tile of this side, and use only part of it.
 const side = max_channels + 1
 
+// Joining more channels than this uses that tile, which writes past its last pixel and then puts
+// back what was there. That's only allowed in a dense target, where it's all part of the result.
+pub const max_joined_exactly = 8
+
 // Each channel is contiguous, and starts `stride` after the one before.
 pub data Planes { channels: Int, stride: Int }
 

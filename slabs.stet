@@ -15,7 +15,6 @@ const scratch_size = 16_000
 // The view has to be merged, and to have as many elements as the array. Returns false, having
 // changed nothing, if its slabs move or the array is too small to gain from this.
 internal fn rearrange<T: Plain>(view: [Axis], edit array: [T], most: Int = scratch_size) -> Bool {
-  proved require merging.are_apart(view)
   proved require merging.count(view) == array.size, most >= 0
   claim if result { merging.is_result(view, old array, array) } else { identical(array, old array) }
 
@@ -41,7 +40,7 @@ internal fn rearrange<T: Plain>(view: [Axis], edit array: [T], most: Int = scrat
 }
 
 fn rearrange_groups<T: Plain>(view: [Axis], at_once: Int, edit array: [T]) {
-  proved require merging.are_apart(view), has_slabs(view), 1 <= at_once <= view[0].length
+  proved require has_slabs(view), 1 <= at_once <= view[0].length
   proved require array.size % (at_once * view[0].stride) == 0, array.size <= merging.count(view)
   claim is_done_up_to(array.size, view, old array, array)
 

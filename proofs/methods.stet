@@ -1,16 +1,8 @@
 part of methods
 
-// Whether the loops are as `Nest.new` makes them from a merged view.
+// Whether no loop has been widened yet, and the last is contiguous in the target.
 spec fn is_unchosen(loops: [Loop]) -> Bool {
-  every k, axis in loops {
-    axis.width == 1
-      and if loops.get(k + 1) is some(inner) {
-        axis.target_stride == inner.target_stride * inner.length
-          and axis.source_stride != inner.source_stride * inner.length
-      } else {
-        axis.target_stride == 1
-      }
-  }
+  schedules.are_narrow(loops) and loops.last() is some(inner) and inner.target_stride == 1
 }
 
 // Whether the nest still makes the same moves, and one pass of it is one of the method's pieces.
@@ -141,7 +133,8 @@ proof fn one_more_batch<T: Exact>(
   spec pieces = route.schedule.pieces()
   spec piece = route.method.moves()
 
-  require 0 <= done < origins.size,
+  require is_dense(route.wanted),
+    0 <= done < origins.size,
     starts == moves.shifted(origins[done].source, origins[done].target, pieces)
   require are_made(route.first_moves(done), source, before)
   require carries_out(repeated(starts, piece), source, before, after)
@@ -152,9 +145,9 @@ proof fn one_more_batch<T: Exact>(
   moves.one_more_start(origins, done, batch)
   moves.from_one_start(origins[done], batch)
   moves.shifting_the_starts(origins[done].source, origins[done].target, pieces, piece)
-  first_moves_are_wanted(origins, done + 1, batch, route.view)
+  first_moves_are_wanted(origins, done + 1, batch, route.wanted)
   overlaps_do_no_harm(
-    route.view,
+    route.wanted,
     route.first_moves(done),
     repeated(starts, piece),
     source,
@@ -163,38 +156,32 @@ proof fn one_more_batch<T: Exact>(
   )
 }
 
-proof fn first_moves_are_wanted(origins: [Move], count: Int, batch: [Move], view: [Axis]) {
-  require 0 <= count <= origins.size, are_same(repeated(origins, batch), merging.moves_for(view))
-  claim every move in repeated(origins[..count], batch) {
-    move.source == merging.position(view, move.target)
-  } by {
+proof fn first_moves_are_wanted(origins: [Move], count: Int, batch: [Move], wanted: [Move]) {
+  require 0 <= count <= origins.size, are_same(repeated(origins, batch), wanted)
+  claim every move in repeated(origins[..count], batch) { wanted.has(move) } by {
     (origin, step) = moves.parts(origins[..count], batch, move)
     moves.repeated_has(origins, batch, origin, step)
-    unfold are_same(repeated(origins, batch), merging.moves_for(view))
+    unfold are_same(repeated(origins, batch), wanted)
   }
 }
 
 // A position that's written twice gets the same element both times.
 proof fn overlaps_do_no_harm<T: Exact>(
-  view: [Axis],
+  wanted: [Move],
   first: [Move],
   second: [Move],
   source: [T],
   before: [T],
   after: [T],
 ) {
-  require every move in first + second { move.source == merging.position(view, move.target) }
+  require is_dense(wanted), every move in first + second { wanted.has(move) }
   require are_made(first, source, before), carries_out(second, source, before, after)
   claim are_made(first + second, source, after)
 }
 
 proof fn all_batches_give_the_result<T: Exact>(route: Route, source: [T], target: [T]) {
   require are_made(route.first_moves(route.schedule.origins().size), source, target)
-  require target.size <= merging.count(route.view)
-  claim merging.is_result(route.view, source, target)
-
-  (made, wanted) = (route.schedule.moves(route.method.moves()), merging.moves_for(route.view))
-  prove every n in 0..wanted.size {
-    is_copied(source, merging.position(route.view, n), target, n)
-  }
+  require is_dense(route.wanted), target.size <= route.wanted.size
+  claim target.size == route.wanted.size
+  claim every n, move in route.wanted { is_copied(source, move.source, target, n) }
 }
