@@ -4,10 +4,14 @@
 
 pub module
 
+part target_plans
+
 import ./arithmetic { all_fit, fits, result_shape }
 import ./layouts
 import ./merging
 import ./methods { Route }
+import ./moves { is_copied }
+import ./schedules { Nest }
 import ./shapes
 import ./slabs
 import ./views { Axis }
@@ -73,11 +77,15 @@ pub type Plan {
   // True if the result has as many elements as the source's shape, and each is written to the
   // position that it's read from. Its shape may differ.
   pub readonly moves_nothing: Bool,
-  // If the result is empty, there are no axes and no route.
+  // The result's axes as the chain left them, and one more that adds the source's start.
+  view: List<Axis>,
+  // If the result is empty, there are no merged axes and no route.
   merged: List<Axis>,
   route: Route?,
 }
-  claim @target_size == @count
+  claim @target_size == @count and @count == shapes.product(@shape)
+  claim views.shape_of(@view) == @shape + [1]
+  claim every i in 0..@count { merging.position(@view, i) == merging.position(@merged, i) }
   // The route, the count and `moves_nothing` all describe the merged axes.
   claim merging.are_apart(@merged)
   claim if @route is some(route) {
@@ -211,7 +219,7 @@ fn fold(
     merging.positions_follow_chain(view, source_shape, source_layout, steps)
   }
 
-  if source_layout is some(layout) { view.push(views.starting_at(layout.start)) }
+  view.push(views.starting_at(source_layout?.start else 0))
   merged = if count == 0 { List<Axis>() } else { merging.merge(view) }
   moves_nothing = if count == 0 {
     source_count == 0
@@ -229,6 +237,7 @@ fn fold(
     source_size,
     target_size: count,
     moves_nothing,
+    view,
     merged,
     route,
   }
@@ -291,15 +300,7 @@ pub fn Plan.source_index(self, index: Int) -> Int {
   require 0 <= index < @count
   claim result == @source_of(index)
 
-  var position = 0, rest = index
-  for k, axis in reverse @merged {
-    invariant position + merging.position(@merged[..k], rest) == @source_of(index)
-
-    position += axis.first + rest % axis.length * axis.stride
-    rest /= axis.length
-  }
-
-  position
+  merging.find_position(@merged, index)
 }
 
 // Returns the position that it's written to, which in a dense target is the same number.

@@ -14,6 +14,21 @@ pub spec fn position(view: [Axis], n: Int) -> Int {
   position(view[..view.size - 1], n / inner.length) + inner.at(n % inner.length)
 }
 
+// Works that out, for an element that the view has.
+pub fn find_position(view: [Axis], n: Int) -> Int {
+  claim result == position(view, n)
+
+  var found = 0, rest = n
+  for k, axis in reverse view {
+    invariant found + position(view[..k], rest) == position(view, n)
+
+    found += axis.first + rest % axis.length * axis.stride
+    rest /= axis.length
+  }
+
+  found
+}
+
 pub spec fn count(view: [Axis]) -> Int {
   claim result >= 0
   claim if every axis in view { axis.length >= 1 } { result >= 1 }
@@ -85,6 +100,18 @@ internal fn is_identity(view: [Axis], source_count: Int) -> Bool {
 
   proof if every n in 0..count(view) { position(view, n) == n } { identity_is_one_axis(view) }
   view == [Axis { length: source_count, first: 0, stride: 1 }]
+}
+
+// Whether two views of the same shape have every element in the same position.
+internal fn coincide(a: [Axis], b: [Axis]) -> Bool {
+  proved require views.shape_of(a) == views.shape_of(b), every axis in a { axis.length >= 1 }
+  claim result == every n in 0..count(a) { position(a, n) == position(b, n) }
+
+  for k, axis in a {
+    if axis.length > 1 and axis.stride != b[k].stride { return false }
+  }
+
+  find_position(a, 0) == find_position(b, 0)
 }
 
 pub spec fn is_merged(view: [Axis]) -> Bool {

@@ -178,9 +178,8 @@ fn method_between(shape: [Int], from: Layout, to: Layout) -> Text {
     views.laid_out(shape, from) + [views.starting_at(from.start)],
     views.laid_out(shape, to) + [views.starting_at(to.start)],
   )
-  var target = List.filled(model.size_needed(shape, to) + 20, -1), expected = copy target
-  reads = model.positions(shape, from)
-  for n, position in model.positions(shape, to) { expected[position] = reads[n] }
+  var target = List.filled(model.size_needed(shape, to) + 20, -1)
+  expected = model.written(target, model.positions(shape, from), model.positions(shape, to), i => i)
   route.run(List.filled_by(model.size_needed(shape, from), i => i), edit target)
   expect target == expected
   "{route.method}"

@@ -109,3 +109,16 @@ pub fn read_positions(shape: [Int], layout: Layout?, steps: [Step]) -> List<Int>
 pub fn size_needed(shape: [Int], layout: Layout?) -> Int {
   (positions(shape, layout).max() else -1) + 1
 }
+
+// What a target holds once the result has been written into it, if the source's elements are
+// `element` of their positions.
+pub fn written<T: Plain>(
+  target: [T],
+  reads: [Int],
+  writes: [Int],
+  element: fn(Int) -> T,
+) -> List<T> {
+  var after = target.list()
+  for n, position in writes { after[position] = element(reads[n]) }
+  after
+}
