@@ -2,6 +2,7 @@
 // of as many elements. An argument picks the cases whose names contain it.
 
 import axes { Plan, Step }
+import ./timing { best_ms }
 
 data Case { name: Text, shape: List<Int>, steps: List<Step> }
 
@@ -63,18 +64,6 @@ fn time<T: Plain + Equal>(case: Case, type_name: Str, element: fn(Int) -> T) {
   planned = best_ms(() => plan.apply_into(source, edit target))
   if target != expected { panic("{case.name} gave the wrong result") }
   Console.print("{case.name.pad_end(26)}{type_name.pad_end(4)}{planned}{by_hand}{copied}")
-}
-
-fn best_ms<E>(work: fn() fails E) -> Text fails E {
-  var best = 1h
-  deadline = Clock.monotonic() + 300ms
-  while Clock.monotonic() < deadline {
-    start = Clock.monotonic()
-    work()
-    best = min(best, Clock.monotonic() - start)
-  }
-
-  (best.float_seconds() * 1000.0).to_fixed(3).pad_start(8)
 }
 
 data Axis { length: Int, stride: Int }

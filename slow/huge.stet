@@ -1,7 +1,7 @@
 // Rearranges an array of more than 2^32 elements, where a 32-bit position would wrap, and compares
 // a sample of each result with the model. It needs 9 GB of memory, and an optimized build.
 
-import axes { Step }
+import axes { Layout, Step }
 import random
 import ../test/model
 
@@ -20,6 +20,8 @@ fn main() {
   check(shape, [:reverse(1)], source, edit target)
   check(shape, [:reverse(0), :reverse(1), :reverse(2)], source, edit target)
   check(shape.reversed(), [:permute([1, 2, 0])], source, edit target)
+  check_window([:swap(0, 1), :reverse(1)], source, edit target)
+  check_window([:reverse(1)], source, edit target)
 }
 
 fn check(source_shape: [Int], steps: [Step], source: [u8], edit target: [u8]) {
@@ -36,5 +38,35 @@ fn check(source_shape: [Int], steps: [Step], source: [u8], edit target: [u8]) {
         panic("element {i} is wrong")
       }
     }
+  }
+}
+
+// Reads a bottom-up square of the source, and writes it into a window that leaves a margin.
+fn check_window(steps: [Step], source: [u8], edit target: [u8]) {
+  (side, row) = (37_940, shape[1] * 3)
+  square = [side, side, 3]
+  from = Layout { start: (shape[0] - 1) * row, strides: [-row, 3, 1] }
+  to = Layout { start: 5 * row + 9, strides: [row, 3, 1] }
+  plan = axes.plan_with_source(square, from, steps).with_target(to)
+  target.fill(7)
+  start = Clock.monotonic()
+  plan.apply_into(source, edit target)
+  Console.print("{plan}\n  took {Clock.monotonic() - start}")
+
+  shapes = model.shapes_along(square, steps)
+  var rng = random.new(1)
+  for n in 0..200_000 {
+    for i in [n, rng.below(plan.count), plan.count - 1 - n] {
+      read = Int(model.position(square, from, model.source_index(shapes, steps, i)))
+      if target[Int(model.position(square, to, i))] != element(read) {
+        panic("element {i} is wrong")
+      }
+    }
+  }
+
+  for y in 0..shape[0] {
+    line = target.chunk(y, row)
+    margins = if 5 <= y < 5 + side { line[..9] + line[9 + side * 3..] } else { line.list() }
+    if margins.any(byte => byte != 7) { panic("row {y} was written outside the window") }
   }
 }

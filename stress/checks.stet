@@ -1,7 +1,7 @@
 // The other tests run vector code a lane at a time, on small arrays. These are built as a user's
 // program would be, so they check the real instructions, on arrays that take many batches.
 
-import axes { Plan, Step }
+import axes { Layout, Plan, Step }
 import random
 import ../test/chains
 import ../test/model
@@ -71,6 +71,86 @@ pub fn check_all<T: Plain + Equal>(element: fn(Int) -> T) {
   _ = check([1080, 1920, 3], [:swap(0, 1), :reverse(1)], element)
   _ = check([2049, 3001], [:reverse(1), :swap(0, 1)], element)
   _ = check(List.filled(20, 2), [:permute(chains.any_order(edit rng, 20))], element)
+  check_layouts(element)
+}
+
+// Random chains with layouts have to reach these.
+const methods_with_layouts = [
+  "nothing to move",
+  "nothing is kept",
+  "copy blocks",
+  "reverse blocks",
+  "transpose tiles of 16",
+  "transpose tiles of 8",
+  "transpose tiles of 4",
+  "join",
+  "split",
+  "mirror and split",
+  "mirror pixels",
+  "reverse the",
+  "transpose pixels",
+  "gather runs",
+  "move single elements",
+]
+
+fn check_layouts<T: Plain + Equal>(element: fn(Int) -> T) {
+  var rng = random.new(2), unreached = methods_with_layouts.list()
+  for round in 0..5000 {
+    shape = chains.any_shape(edit rng, lengths, if round % 20 == 0 { 1_000_000 } else { 30_000 })
+    from = chains.any_source_layout(edit rng, shape)
+    steps = chains.any_chain(edit rng, shape)
+    to = chains.any_target_layout(edit rng, model.shapes_along(shape, steps)[steps.size])
+    printed = check_between(shape, from, steps, to, element)
+    unreached.retain(method => not printed.contains(": {method}"))
+  }
+
+  if not unreached.is_empty() { panic("no layouts reached {unreached}") }
+
+  for channels in 2..=16 {
+    planes = Layout { start: 3, strides: [1, 2510] }
+    pixels = Layout { start: 5, strides: [channels, 1] }
+    _ = check_between([2501, channels], planes, [], pixels, element)
+    _ = check_between([2501, channels], pixels, [], planes, element)
+  }
+
+  check_canvas(element)
+}
+
+// Checks the source's layout alone and then with the target's, and returns that plan as it prints.
+fn check_between<T: Plain + Equal>(
+  shape: [Int],
+  from: Layout,
+  steps: [Step],
+  to: Layout,
+  element: fn(Int) -> T,
+) -> Text {
+  dense = axes.plan_with_source(shape, from, steps)
+  reads = model.read_positions(shape, from, steps)
+  if not agrees(dense, reads, element) { panic("{steps} gave the wrong result, with {dense}") }
+
+  plan = dense.with_target(to)
+  var target = List.filled_by(plan.target_size + 20, i => element(3 * i + 1))
+  expected = model.written(target, reads, model.positions(plan.shape, to), element)
+  plan.apply_into(List.filled_by(plan.source_size, element), edit target)
+  if target != expected { panic("{steps} gave the wrong result, with {plan}") }
+  "{plan}"
+}
+
+// Rotates a padded frame into row 100, column 200 of a canvas, and looks at all of the canvas.
+fn check_canvas<T: Plain + Equal>(element: fn(Int) -> T) {
+  frame = Layout { strides: [5824, 3, 1] }
+  window = Layout { start: 1_152_600, strides: [11_520, 3, 1] }
+  plan =
+    axes.plan_with_source([1080, 1920, 3], frame, [:swap(0, 1), :reverse(1)]).with_target(window)
+  var canvas = List.filled_by(2160 * 3840 * 3, i => element(i + 7))
+  plan.apply_into(List.filled_by(plan.source_size, element), edit canvas)
+
+  for i, found in canvas {
+    (row, column, color) = (i / 11_520 - 100, i / 3 % 3840 - 200, i % 3)
+    is_inside = 0 <= row < 1920 and 0 <= column < 1080
+    expected = if is_inside { (1079 - column) * 5824 + row * 3 + color } else { i + 7 }
+    if found != element(expected) { panic("element {i} of the canvas is wrong") }
+  }
 }
 
 fn check<T: Plain + Equal>(shape: [Int], steps: [Step], element: fn(Int) -> T) -> Plan {
@@ -85,7 +165,7 @@ fn check<T: Plain + Equal>(shape: [Int], steps: [Step], element: fn(Int) -> T) -
 // The target starts out wrong in nearly every place, so that an element that's skipped shows.
 fn agrees<T: Plain + Equal>(plan: Plan, expected: [Int], element: fn(Int) -> T) -> Bool {
   var target = expected.map(i => element(i + 1))
-  var array = List.filled_by(plan.source_count, element)
+  var array = List.filled_by(plan.source_size, element)
   plan.apply_into(array, edit target)
   copied = plan.apply_to_copy(array)
   plan.apply(edit array)
