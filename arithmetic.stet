@@ -2,6 +2,7 @@
 // An index has a number for each axis, and only meets strides when it's looked up in a layout.
 
 import ./layouts { Layout }
+import ./shapes
 import ./views { Step }
 
 // Says which steps are allowed.
@@ -104,4 +105,17 @@ pub spec fn nth_index(shape: [Int], n: Int) -> [Int] {
 
 pub spec fn is_inside(shape: [Int], index: [Int]) -> Bool {
   index.size == shape.size and every k in 0..shape.size { 0 <= index[k] < shape[k] }
+}
+
+// Different elements have different indexes.
+pub proof fn flat_undoes_nth_index(shape: [Int], n: Int) {
+  require every length in shape { length >= 1 }, 0 <= n < shapes.product(shape)
+  decreases shape.size
+  claim flat(shape, nth_index(shape, n)) == n
+
+  if shape.last() is some(length) {
+    rest = shape[..shape.size - 1]
+    quotient_bound(n, length, shapes.product(rest))
+    flat_undoes_nth_index(rest, n / length)
+  }
 }

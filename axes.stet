@@ -4,7 +4,7 @@
 
 pub module
 
-part target_plans
+part target_plans, proofs/axes
 
 import ./arithmetic { all_fit, fits, result_shape }
 import ./layouts
@@ -86,6 +86,12 @@ pub type Plan {
   claim @target_size == @count and @count == shapes.product(@shape)
   claim views.shape_of(@view) == @shape + [1]
   claim every i in 0..@count { merging.position(@view, i) == merging.position(@merged, i) }
+  // A source that's accepted has every position that's read.
+  claim if @source_layout is none {
+    @source_size == @source_count
+  } else {
+    every i in 0..@count { 0 <= merging.position(@merged, i) < @source_size }
+  }
   // The route, the count and `moves_nothing` all describe the merged axes.
   claim merging.are_apart(@merged)
   claim if @route is some(route) {
@@ -179,6 +185,7 @@ fn fold(
   steps: [Step],
 ) -> Plan fails ShapeError | StepError {
   proved require shapes.is_countable(source_shape), source_count == shapes.product(source_shape)
+  proved require source_layout is not some(given) or given.source_problem(source_shape) is none
   proved require source_size == (source_layout?.size_needed(source_shape) else source_count)
   claim succeeds == all_fit(source_shape, steps)
   claim never (fails ShapeError)
@@ -259,7 +266,7 @@ pub fn Plan.apply<T: Plain>(self, edit array: List<T>) fails SizeError {
     return
   }
 
-  if @count == array.size and slabs.rearrange(@merged, edit array) { return }
+  if @count == @source_count == array.size and slabs.rearrange(@merged, edit array) { return }
   array = @apply_to_copy(array)
 }
 
@@ -282,7 +289,9 @@ pub fn Plan.apply_into<T: Plain>(self, source: [T], edit target: [T]) fails Size
 
   @check_source(source.size)
   check_size(:target, target.size, @target_size, has_layout: false)
-  if @route is some(route) { route.run(source, edit target) }
+  route = @route else return
+  route.run(source, edit target)
+  proof merging.moves_give_the_result(@merged, source, old target, target)
 }
 
 fn Plan.check_source(self, size: Int) fails SizeError {

@@ -1,6 +1,10 @@
 // A layout says where an array's elements are in a buffer that isn't dense and row-major. This
 // module has the rules for which layouts are allowed, and how large a buffer they need.
 
+part proofs/layouts
+
+import ./arithmetic { is_inside }
+
 // An element's position is the start, plus each of its indexes times that axis's stride.
 pub data Layout { start: Int = 0, strides: List<Int> }
 
@@ -12,8 +16,10 @@ pub Layout is Shown {
 pub type LayoutProblem = wrong_stride_count | out_of_range | could_overlap
 
 pub spec fn Layout.position(self, index: [Int]) -> Int {
-  @start + range_list(0, index.size).sum(k => (index.get(k) else 0) * @stride(k))
+  @start + range_list(0, index.size).sum(k => @share(index, k))
 }
+
+pub spec fn Layout.share(self, index: [Int], k: Int) -> Int { (index.get(k) else 0) * @stride(k) }
 
 // How far the last index of axis k is from its first, which is negative if the stride is.
 pub spec fn Layout.span(self, shape: [Int], k: Int) -> Int {
@@ -31,12 +37,18 @@ pub spec fn Layout.highest(self, shape: [Int]) -> Int {
   @start + range_list(0, shape.size).sum(k => max(@span(shape, k), 0))
 }
 
+pub spec fn Layout.covers(self, shape: [Int], position: Int) -> Bool {
+  not shape.has(0) and @lowest(shape) <= position <= @highest(shape)
+}
+
 // Whether each axis that's longer than 1 steps past all that the others with no larger stride span.
 // That's the rule on axes in rising order of stride, since a tie breaks it in either order.
 pub spec fn Layout.is_spread_out(self, shape: [Int]) -> Bool {
-  every k, length in shape {
-    length == 1 or @stride(k).abs() > range_list(0, shape.size).sum(j => @span_within(shape, j, k))
-  }
+  every k, length in shape { length <= 1 or @steps_past_the_others(shape, k) }
+}
+
+spec fn Layout.steps_past_the_others(self, shape: [Int], k: Int) -> Bool {
+  @stride(k).abs() > range_list(0, shape.size).sum(j => @span_within(shape, j, k))
 }
 
 spec fn Layout.span_within(self, shape: [Int], j: Int, k: Int) -> Int {
@@ -72,6 +84,9 @@ pub fn source_size(shape: [Int], layout: Layout) -> Int fails LayoutProblem {
   // The lengths, less 1 each, add up to less than the element count, so these fit in 128 bits.
   var lowest = i128(layout.start), highest = lowest
   for k, length in shape {
+    invariant lowest == layout.start + range_list(0, k).sum(j => min(layout.span(shape, j), 0))
+    invariant highest == layout.start + range_list(0, k).sum(j => max(layout.span(shape, j), 0))
+
     span = i128(length - 1) * layout.strides[k]
     lowest += min(span, 0)
     highest += max(span, 0)
@@ -82,7 +97,8 @@ pub fn source_size(shape: [Int], layout: Layout) -> Int fails LayoutProblem {
 }
 
 // The same, for a layout that's written to.
-pub fn target_size(shape: [Int], layout: Layout) -> Int fails LayoutProblem {
+internal fn target_size(shape: [Int], layout: Layout) -> Int fails LayoutProblem {
+  proved require every length in shape { length >= 0 }
   claim succeeds == (layout.target_problem(shape) is none)
   claim if fails problem { layout.target_problem(shape) == problem }
   claim if succeeds { result == layout.size_needed(shape) }
@@ -98,9 +114,14 @@ pub fn target_size(shape: [Int], layout: Layout) -> Int fails LayoutProblem {
 
 // The layout's positions have to be in range, or the spans could overflow.
 fn steps_past_the_others(shape: [Int], layout: Layout, k: Int) -> Bool {
+  proved require every length in shape { length >= 1 }
+  claim result == layout.steps_past_the_others(shape, k)
+
   step = layout.strides[k].abs()
   var spanned = 0
   for j, length in shape {
+    invariant spanned == range_list(0, j).sum(i => layout.span_within(shape, i, k))
+
     // The stride of an axis of length 1 can be anything, even one whose size doesn't fit in an Int.
     if j == k or length == 1 { continue }
     other = layout.strides[j].abs()

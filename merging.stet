@@ -107,6 +107,11 @@ internal fn coincide(a: [Axis], b: [Axis]) -> Bool {
   proved require views.shape_of(a) == views.shape_of(b), every axis in a { axis.length >= 1 }
   claim result == every n in 0..count(a) { position(a, n) == position(b, n) }
 
+  proof equal_strides_keep_the_gap(a, b)
+  proof if every n in 0..count(a) { position(a, n) == position(b, n) } {
+    equal_positions_have_equal_strides(a, b, 0)
+  }
+
   for k, axis in a {
     if axis.length > 1 and axis.stride != b[k].stride { return false }
   }
@@ -169,6 +174,16 @@ pub proof fn positions_follow_chain(
     (layout?.start else 0) + position(view, n) == arithmetic.source_index(shape, layout, steps, n)
   } by {
     position_locates_nth_index(view, n)
+  }
+
+  claim if layout is some(given) {
+    every n in 0..count(view) { given.covers(shape, given.start + position(view, n)) }
+  } by {
+    prove every n in 0..count(view) {
+      layout?.covers(shape, (layout?.start else 0) + position(view, n)) else true
+    } by {
+      position_locates_nth_index(view, n)
+    }
   }
 }
 
@@ -233,4 +248,67 @@ proof fn stride_is_first_gap(view: [Axis]) {
   require view.size >= 1, every axis in view { axis.length >= 2 }
   claim count(view) >= 2
   claim position(view, 1) - position(view, 0) == view[view.size - 1].stride
+}
+
+spec fn have_equal_strides(a: [Axis], b: [Axis]) -> Bool {
+  a.size == b.size and every k, axis in a { axis.length == 1 or axis.stride == b[k].stride }
+}
+
+proof fn equal_strides_keep_the_gap(a: [Axis], b: [Axis]) {
+  require views.shape_of(a) == views.shape_of(b), every axis in a { axis.length >= 1 }
+  decreases a.size
+  claim if have_equal_strides(a, b) {
+    every n in 0..count(a) {
+      position(a, n) - position(b, n) == position(a, 0) - position(b, 0)
+    }
+  }
+
+  last = a.size - 1
+  if last >= 0 and have_equal_strides(a, b) {
+    equal_strides_keep_the_gap(a[..last], b[..last])
+    prove a[last].length == b[last].length
+    prove every n in 0..count(a) {
+      position(a, n) - position(b, n) == position(a, 0) - position(b, 0)
+    } by {
+      quotient_bound(n, a[last].length, count(a[..last]))
+    }
+  }
+}
+
+proof fn equal_positions_have_equal_strides(a: [Axis], b: [Axis], gap: Int) {
+  require views.shape_of(a) == views.shape_of(b), every axis in a { axis.length >= 1 }
+  require every n in 0..count(a) { position(a, n) - position(b, n) == gap }
+  decreases a.size
+  claim have_equal_strides(a, b)
+
+  last = a.size - 1
+  if last >= 0 {
+    length = a[last].length
+    prove length == b[last].length
+    outer_gap = gap - a[last].first + b[last].first
+    prove every row in 0..count(a[..last]) {
+      position(a[..last], row) - position(b[..last], row) == outer_gap
+    } by {
+      index_splits(row, 0, length)
+      prove position(a, row * length) - position(b, row * length) == gap
+    }
+
+    equal_positions_have_equal_strides(a[..last], b[..last], outer_gap)
+    if length > 1 {
+      prove position(a[..last], 0) - position(b[..last], 0) == outer_gap
+      prove position(a, 1) - position(b, 1) == gap
+      prove a[last].stride == b[last].stride
+    }
+  }
+}
+
+pub proof fn moves_give_the_result<T: Exact>(view: [Axis], source: [T], before: [T], after: [T]) {
+  require moves.carries_out(moves_for(view), source, before, after), after.size == count(view)
+  claim is_result(view, source, after)
+
+  all = moves_for(view)
+  moves.distinct_moves_all_arrive(all, source, before, after)
+  prove every n in 0..after.size { moves.is_copied(source, position(view, n), after, n) } by {
+    prove all[n] == Move { source: position(view, n), target: n }
+  }
 }

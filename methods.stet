@@ -359,8 +359,18 @@ internal fn Route.run<T: Plain>(self, source: [T], edit target: [T]) {
   @schedule.each_batch((done, batch) => {
     invariant carries_out(@first_moves(done), source, old target, target)
 
+    spec so_far = target
     @method.run(batch, source, edit target)
+    proof batch_is_a_piece(self, done, batch.starts(), source, old target, so_far, target)
   })
+
+  proof moves.same_moves_are_carried_out(
+    @first_moves(@schedule.origins().size),
+    @wanted,
+    source,
+    old target,
+    target,
+  )
 }
 
 // Whether the moves fill a target from its start, in order.

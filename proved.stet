@@ -2,7 +2,8 @@
 // ones here say what some everyday requests do without it, and would fail if it were wrong.
 
 import ./arithmetic
-import ./axes { Plan, Step }
+import ./axes { Layout, Plan, Step }
+import ./moves { is_copied }
 import ./shapes
 
 // Planning a chain and applying it puts every element where plain index arithmetic does.
@@ -73,4 +74,42 @@ pub fn counting_down(length: Int, start: Int, end: Int, n: Int, i: Int) -> Int {
   }
 
   axes.plan([length], steps).source_index(i)
+}
+
+// Planning with both layouts and applying that puts every element where index arithmetic and the
+// layouts do, and changes nothing else.
+pub fn placed(
+  shape: [Int],
+  from: Layout,
+  steps: [Step],
+  to: Layout,
+  source: [Int],
+  edit target: [Int],
+) {
+  spec after = arithmetic.result_shape(shape, steps)
+  claim succeeds
+    == (shapes.is_countable(shape)
+      and from.source_problem(shape) is none
+      and arithmetic.all_fit(shape, steps)
+      and to.target_problem(after) is none
+      and source.size >= from.size_needed(shape)
+      and target.size >= to.size_needed(after))
+  claim if fails { identical(target, old target) }
+  claim if succeeds {
+    every i in 0..shapes.product(after) {
+      is_copied(
+        source,
+        arithmetic.source_index(shape, from, steps, i),
+        target,
+        to.position(arithmetic.nth_index(after, i)),
+      )
+    }
+  }
+
+  claim every at in 0..target.size {
+    target[at] == (old target)[at]
+      or any i in 0..shapes.product(after) { to.position(arithmetic.nth_index(after, i)) == at }
+  }
+
+  axes.plan_with_source(shape, from, steps).with_target(to).apply_into(source, edit target)
 }

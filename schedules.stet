@@ -116,6 +116,8 @@ pub fn Nest.between(from: [Axis], to: [Axis]) -> Nest {
   })
 
   origin = Offsets { source: from.sum(axis => axis.first), target: to.sum(axis => axis.first) }
+  proof if views.shape_of(from) == views.shape_of(to) { loops_follow_views(loops, from, to) }
+  proof moves.from_one_start(origin.move(), nested(loops, :whole))
   Nest { origin, loops }
 }
 
@@ -163,25 +165,54 @@ pub fn Nest.follow_target(edit self) {
   claim are_narrow(@loops)
 
   for k in 0..@loops.size {
+    invariant are_same(@moves(:whole), (old self).moves(:whole))
+
     if @loops[k].target_stride < 0 { @turn_around(k) }
   }
 
+  spec unsorted = @loops
   @loops.sort_by(axis => -axis.target_stride)
+  proof order_keeps_moves(@loops, unsorted, :whole)
+  proof moves.repeating_the_same(
+    [@origin.move()],
+    nested(@loops, :whole),
+    [@origin.move()],
+    nested(unsorted, :whole),
+  )
+  spec sorted = @loops
   @loops = merged(@loops)
+  proof moves.repeating_the_same(
+    [@origin.move()],
+    nested(@loops, :whole),
+    [@origin.move()],
+    nested(sorted, :whole),
+  )
 }
 
 // The result has at least one loop, and one of length 1 only if that's all there is.
 fn merged(loops: [Loop]) -> List<Loop> {
-  claim nested(result, :whole) == nested(loops, :whole)
+  claim are_same(nested(result, :whole), nested(loops, :whole))
   claim are_narrow(result)
 
   var kept: List<Loop> = [Loop { length: 1, source_stride: 1, target_stride: 1 }]
-  for inner in loops {
+  for done, inner in loops {
+    invariant kept.size >= 1 and are_narrow(kept)
+    invariant are_same(nested(kept, :whole), nested(loops[..done], :whole))
+
+    spec before = kept
+    proof moves.repeating_the_same(
+      nested(before, :whole),
+      inner.moves(:whole),
+      nested(loops[..done], :whole),
+      inner.moves(:whole),
+    )
     last = kept.size - 1
     outer = kept[last]
-    if inner.length == 1 { continue }
-    if outer.length == 1 or outer.steps_over(inner) {
+    if inner.length == 1 {
+      proof moves.one_step_adds_nothing(nested(before, :whole), inner.moves(:whole))
+    } else if outer.length == 1 or outer.steps_over(inner) {
       kept[last] = Loop { ..inner, length: outer.length * inner.length, width: 1 }
+      proof joining_keeps_moves(before[..last], outer, inner, kept[last])
     } else {
       kept.push(Loop { ..inner, width: 1 })
     }

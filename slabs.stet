@@ -55,6 +55,7 @@ fn rearrange_groups<T: Plain>(view: [Axis], at_once: Int, edit array: [T]) {
     edit group = array.chunk(k, scratch.size)
     scratch.copy_from(group)
     route.run(scratch, edit group)
+    proof merging.moves_give_the_result(shortened, scratch, scratch, group)
     proof more_slabs(
       view,
       k * at_once,

@@ -25,7 +25,8 @@ pub type TargetPlan {
   } else {
     @count == 0
   }
-  // No two elements land in one position.
+  // A target that's accepted has every element's position, and no two land in the same one.
+  claim every i in 0..@count { 0 <= merging.position(@to, i) < @target_size }
   claim every i in 0..@count {
     every j in 0..i { merging.position(@to, i) != merging.position(@to, j) }
   }
@@ -73,7 +74,10 @@ pub fn Plan.with_target(self, layout: Layout) -> TargetPlan fails LayoutError {
     fail LayoutError { buffer: :target, problem: reason }
   }
 
-  to = views.laid_out(@shape, layout) + [views.starting_at(layout.start)]
+  var to = views.laid_out(@shape, layout)
+  spec window = to
+  to.push(views.starting_at(layout.start))
+  proof if @count > 0 { targets_follow_layout(window, to, @shape, layout) }
   moves_nothing = @count == @source_count and (@count == 0 or merging.coincide(@view, to))
   route = if @count == 0 { none } else { some(Route.between(@view, to)) }
   TargetPlan {
@@ -108,7 +112,12 @@ pub fn TargetPlan.apply_into<T: Plain>(self, source: [T], edit target: [T]) fail
 
   check_size(:source, source.size, @source_size, has_layout: @source_layout is not none)
   check_size(:target, target.size, @target_size, has_layout: true)
-  if @route is some(route) { route.run(source, edit target) }
+  route = @route else return
+  route.run(source, edit target)
+  proof moves.distinct_moves_all_arrive(route.wanted, source, old target, target)
+  prove every i in 0..@count { is_copied(source, @source_of(i), target, @target_of(i)) } by {
+    prove route.wanted[i].source == @source_of(i) and route.wanted[i].target == @target_of(i)
+  }
 }
 
 // Returns the position that this element of the result, counted row by row, is read from.

@@ -44,8 +44,9 @@ pub spec data Index { along: List<Int> }
 pub spec fn stands_for(view: [Axis], shape: [Int], layout: Layout?, steps: [Step]) -> Bool {
   shape_of(view) == arithmetic.result_shape(shape, steps) and every index: Index {
     if is_inside(shape_of(view), index.along) {
-      (layout?.start else 0) + locate(view, index.along)
-        == arithmetic.followed_back(shape, layout, steps, index.along)
+      position = (layout?.start else 0) + locate(view, index.along)
+      position == arithmetic.followed_back(shape, layout, steps, index.along)
+        and (layout is not some(given) or given.covers(shape, position))
     }
   }
 }
@@ -78,9 +79,12 @@ pub fn laid_out(shape: [Int], layout: Layout) -> List<Axis> {
 
   // A stride that leads to no position can be any number, and a step on it could overflow.
   is_empty = shape.has(0)
-  List.filled_by(shape.size, k => {
+  view = List.filled_by(shape.size, k => {
     Axis { length: shape[k], stride: if is_empty or shape[k] == 1 { 0 } else { layout.strides[k] } }
   })
+
+  proof layout_stands_for_no_steps(view, shape, layout)
+  view
 }
 
 // An innermost axis of length 1 moves every position by the same amount, and changes no order.

@@ -106,6 +106,41 @@ spec fn Route.first_moves(self, batches: Int) -> [Move] {
   repeated(origins[..batches.clamp(0, origins.size)], repeated(@schedule.pieces(), @method.moves()))
 }
 
+proof fn batch_is_a_piece<T: Exact>(
+  route: Route,
+  done: Int,
+  starts: [Move],
+  source: [T],
+  before: [T],
+  between: [T],
+  after: [T],
+) {
+  spec origins = route.schedule.origins()
+  spec pieces = route.schedule.pieces()
+  spec piece = route.method.moves()
+
+  require 0 <= done < origins.size,
+    starts == moves.shifted(origins[done].source, origins[done].target, pieces)
+  require carries_out(route.first_moves(done), source, before, between)
+  require carries_out(repeated(starts, piece), source, between, after)
+
+  claim carries_out(route.first_moves(done + 1), source, before, after)
+
+  (from, to) = (origins[done].source, origins[done].target)
+  moves.shifting_the_starts(from, to, pieces, piece)
+  moves.one_more_piece(
+    origins,
+    done,
+    from,
+    to,
+    repeated(pieces, piece),
+    source,
+    before,
+    between,
+    after,
+  )
+}
+
 spec fn are_made<T: Exact>(made: [Move], source: [T], target: [T]) -> Bool {
   opaque
 

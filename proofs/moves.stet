@@ -248,3 +248,23 @@ pub proof fn parts_make_the_piece<T: Exact>(
     after,
   )
 }
+
+// If no two moves lead to one position, each one's own element is there.
+pub proof fn distinct_moves_all_arrive<T: Exact>(
+  all: [Move],
+  source: [T],
+  before: [T],
+  after: [T],
+) {
+  require carries_out(all, source, before, after)
+  require every i in 0..all.size {
+    every j in 0..i { all[i].target != all[j].target }
+  }
+
+  claim every move in all { is_copied(source, move.source, after, move.target) }
+  claim every at in 0..after.size {
+    identical(after[at], before[at]) or any move in all { move.target == at }
+  }
+
+  unfold carries_out(all, source, before, after)
+}

@@ -25,6 +25,61 @@ proof fn packing_follows_view(loops: [Loop], view: [Axis], unit: Int) {
   }
 }
 
+proof fn loops_follow_views(loops: [Loop], from: [Axis], to: [Axis]) {
+  require loops.size == from.size, loops.size == to.size
+  require every k, axis in loops {
+    axis.is_along(from[k]) and axis.length == to[k].length and axis.target_stride == to[k].stride
+  }
+
+  decreases loops.size
+
+  spec all = nested(loops, :whole)
+  spec source = from.sum(axis => axis.first)
+  spec target = to.sum(axis => axis.first)
+  claim all.size == merging.count(from)
+  claim every n in 0..all.size {
+    all[n] == Move {
+      source: merging.position(from, n) - source,
+      target: merging.position(to, n) - target,
+    }
+  }
+
+  last = loops.size - 1
+  if last >= 0 {
+    length = from[last].length
+    outer = nested(loops[..last], :whole)
+    loops_follow_views(loops[..last], from[..last], to[..last])
+    prove all == moves.grid(outer, spaced(length, from[last].stride, to[last].stride))
+    prove every n in 0..all.size {
+      all[n] == Move {
+        source: merging.position(from, n) - source,
+        target: merging.position(to, n) - target,
+      }
+    } by {
+      quotient_bound(n, length, outer.size)
+    }
+  }
+}
+
+proof fn joining_keeps_moves(rest: [Loop], outer: Loop, inner: Loop, joined: Loop) {
+  require joined.length == outer.length * inner.length
+  require joined.source_stride == inner.source_stride, joined.target_stride == inner.target_stride
+  require outer.length == 1
+    or (outer.source_stride == inner.length * inner.source_stride
+      and outer.target_stride == inner.length * inner.target_stride)
+
+  spec others = nested(rest, :whole)
+  claim are_same(
+    repeated(others, joined.moves(:whole)),
+    repeated(repeated(others, outer.moves(:whole)), inner.moves(:whole)),
+  )
+
+  prove outer.moves(:whole)
+    == spaced(outer.length, inner.length * inner.source_stride, inner.length * inner.target_stride)
+  moves.spaced_in_parts(outer.length, inner.length, inner.source_stride, inner.target_stride)
+  moves.repeating_associates(others, outer.moves(:whole), inner.moves(:whole))
+}
+
 pub proof fn widening_keeps_moves(a: [Loop], b: [Loop]) {
   about nested(a, :whole), nested(b, :whole)
 

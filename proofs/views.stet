@@ -22,6 +22,30 @@ proof fn dense_stands_for_no_steps(view: [Axis], shape: [Int], unit: Int) {
   }
 }
 
+proof fn layout_stands_for_no_steps(view: [Axis], shape: [Int], layout: Layout) {
+  require shape_of(view) == shape
+  require every k, axis in view {
+    axis.first == 0 and (axis.stride == layout.stride(k) or shape[k] == 1 or shape.has(0))
+  }
+
+  claim stands_for(view, shape, layout, [])
+
+  prove every index: Index {
+    if is_inside(shape, index.along) {
+      layout.start + locate(view, index.along) == layout.position(index.along)
+        and layout.covers(shape, layout.position(index.along))
+    }
+  } by {
+    unfold locate(view, index.along)
+    sum_same(
+      range_list(0, view.size),
+      k => share(view, index.along, k),
+      k => layout.share(index.along, k),
+    )
+    layouts.positions_are_covered(shape, layout, index.along)
+  }
+}
+
 proof fn dense_is_row_major(view: [Axis], unit: Int, index: [Int]) {
   require is_dense(view, unit), index.size == view.size
   decreases view.size
@@ -61,8 +85,9 @@ pub proof fn step_extends_chain(
 
   prove every index: Index {
     if is_inside(shape_of(after), index.along) {
-      (layout?.start else 0) + locate(after, index.along)
-        == arithmetic.followed_back(shape, layout, steps + [step], index.along)
+      position = (layout?.start else 0) + locate(after, index.along)
+      position == arithmetic.followed_back(shape, layout, steps + [step], index.along)
+        and (layout is not some(given) or given.covers(shape, position))
     }
   } by {
     step_keeps_location(step, before, after, index.along)
