@@ -115,7 +115,6 @@ pub proof fn flat_undoes_nth_index(shape: [Int], n: Int) {
 
   if shape.last() is some(length) {
     rest = shape[..shape.size - 1]
-    quotient_bound(n, length, shapes.product(rest))
     flat_undoes_nth_index(rest, n / length)
   }
 }

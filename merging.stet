@@ -20,6 +20,7 @@ pub fn find_position(view: [Axis], n: Int) -> Int {
 
   var found = 0, rest = n
   for k, axis in reverse view {
+    // The axes before k add the rest.
     invariant found + position(view[..k], rest) == position(view, n)
 
     found += axis.first + rest % axis.length * axis.stride
@@ -178,12 +179,6 @@ pub proof fn positions_follow_chain(
 
   claim if layout is some(given) {
     every n in 0..count(view) { given.covers(shape, given.start + position(view, n)) }
-  } by {
-    prove every n in 0..count(view) {
-      layout?.covers(shape, (layout?.start else 0) + position(view, n)) else true
-    } by {
-      position_locates_nth_index(view, n)
-    }
   }
 }
 
@@ -267,11 +262,6 @@ proof fn equal_strides_keep_the_gap(a: [Axis], b: [Axis]) {
   if last >= 0 and have_equal_strides(a, b) {
     equal_strides_keep_the_gap(a[..last], b[..last])
     prove a[last].length == b[last].length
-    prove every n in 0..count(a) {
-      position(a, n) - position(b, n) == position(a, 0) - position(b, 0)
-    } by {
-      quotient_bound(n, a[last].length, count(a[..last]))
-    }
   }
 }
 
@@ -284,21 +274,15 @@ proof fn equal_positions_have_equal_strides(a: [Axis], b: [Axis], gap: Int) {
   last = a.size - 1
   if last >= 0 {
     length = a[last].length
-    prove length == b[last].length
     outer_gap = gap - a[last].first + b[last].first
     prove every row in 0..count(a[..last]) {
       position(a[..last], row) - position(b[..last], row) == outer_gap
     } by {
-      index_splits(row, 0, length)
       prove position(a, row * length) - position(b, row * length) == gap
     }
 
     equal_positions_have_equal_strides(a[..last], b[..last], outer_gap)
-    if length > 1 {
-      prove position(a[..last], 0) - position(b[..last], 0) == outer_gap
-      prove position(a, 1) - position(b, 1) == gap
-      prove a[last].stride == b[last].stride
-    }
+    if length > 1 { prove position(a, 1) - position(b, 1) == gap }
   }
 }
 
@@ -308,7 +292,4 @@ pub proof fn moves_give_the_result<T: Exact>(view: [Axis], source: [T], before: 
 
   all = moves_for(view)
   moves.distinct_moves_all_arrive(all, source, before, after)
-  prove every n in 0..after.size { moves.is_copied(source, position(view, n), after, n) } by {
-    prove all[n] == Move { source: position(view, n), target: n }
-  }
 }

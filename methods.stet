@@ -357,6 +357,7 @@ internal fn Route.run<T: Plain>(self, source: [T], edit target: [T]) {
   claim carries_out(@wanted, source, old target, target)
 
   @schedule.each_batch((done, batch) => {
+    // The batches before this one have been moved, and nothing else has changed.
     invariant carries_out(@first_moves(done), source, old target, target)
 
     spec so_far = target

@@ -165,8 +165,6 @@ pub fn Nest.follow_target(edit self) {
   claim are_narrow(@loops)
 
   for k in 0..@loops.size {
-    invariant are_same(@moves(:whole), (old self).moves(:whole))
-
     if @loops[k].target_stride < 0 { @turn_around(k) }
   }
 
@@ -179,14 +177,7 @@ pub fn Nest.follow_target(edit self) {
     [@origin.move()],
     nested(unsorted, :whole),
   )
-  spec sorted = @loops
   @loops = merged(@loops)
-  proof moves.repeating_the_same(
-    [@origin.move()],
-    nested(@loops, :whole),
-    [@origin.move()],
-    nested(sorted, :whole),
-  )
 }
 
 // The result has at least one loop, and one of length 1 only if that's all there is.
@@ -196,7 +187,6 @@ fn merged(loops: [Loop]) -> List<Loop> {
 
   var kept: List<Loop> = [Loop { length: 1, source_stride: 1, target_stride: 1 }]
   for done, inner in loops {
-    invariant kept.size >= 1 and are_narrow(kept)
     invariant are_same(nested(kept, :whole), nested(loops[..done], :whole))
 
     spec before = kept
@@ -461,8 +451,6 @@ fn Loop.starts_from(self, origins: [Offsets]) -> List<Offsets> {
   var starts = List<Offsets>()
   starts.reserve_exact(origins.size * passes)
   for k, origin in origins {
-    invariant every n, start in starts { all.get(n) == start.move() }
-
     for pass in 0..passes {
       invariant starts.size == k * passes + pass
       invariant every n, start in starts { all.get(n) == start.move() }

@@ -115,9 +115,6 @@ pub fn TargetPlan.apply_into<T: Plain>(self, source: [T], edit target: [T]) fail
   route = @route else return
   route.run(source, edit target)
   proof moves.distinct_moves_all_arrive(route.wanted, source, old target, target)
-  prove every i in 0..@count { is_copied(source, @source_of(i), target, @target_of(i)) } by {
-    prove route.wanted[i].source == @source_of(i) and route.wanted[i].target == @target_of(i)
-  }
 }
 
 // Returns the position that this element of the result, counted row by row, is read from.

@@ -59,8 +59,7 @@ pub fn dense(shape: [Int]) -> List<Axis> {
   // An empty array has no positions, and its strides could overflow, so they're all 0.
   var stride = min(shapes.element_count(shape), 1), view = List<Axis>()
   spec unit = stride
-  for k, length in reverse shape {
-    invariant view.size == shape.size - k
+  for length in reverse shape {
     invariant stride == if view.last() is some(inner) { inner.stride * inner.length } else { unit }
 
     view.push(Axis { length, stride })

@@ -15,8 +15,6 @@ pub proof fn spread_out_positions_differ(shape: [Int], layout: Layout, a: [Int],
   claim layout.position(a) != layout.position(b)
 
   k = widest_difference(layout, a, b, shape.size)
-  prove k >= 0 and shape[k] > 1
-  prove layout.steps_past_the_others(shape, k)
   others_are_outweighed(shape, layout, a, b, k, shape.size)
   prove (layout.share(a, k) - layout.share(b, k)).abs() >= layout.stride(k).abs()
 }

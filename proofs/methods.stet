@@ -193,11 +193,7 @@ proof fn one_more_batch<T: Exact>(
 
 proof fn first_moves_are_wanted(origins: [Move], count: Int, batch: [Move], wanted: [Move]) {
   require 0 <= count <= origins.size, are_same(repeated(origins, batch), wanted)
-  claim every move in repeated(origins[..count], batch) { wanted.has(move) } by {
-    (origin, step) = moves.parts(origins[..count], batch, move)
-    moves.repeated_has(origins, batch, origin, step)
-    unfold are_same(repeated(origins, batch), wanted)
-  }
+  claim every move in repeated(origins[..count], batch) { wanted.has(move) }
 }
 
 // A position that's written twice gets the same element both times.

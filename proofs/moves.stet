@@ -209,16 +209,7 @@ pub proof fn spaced_in_parts(count: Int, length: Int, source_stride: Int, target
   // Move n is move n % length of part n / length.
   prove every n in 0..count * length {
     grid(starts, each)[n] == Move { source: n * source_stride, target: n * target_stride }
-  } by {
-    quotient_bound(n, length, count)
-    scaled_parts(n, length, source_stride)
-    scaled_parts(n, length, target_stride)
   }
-}
-
-proof fn scaled_parts(n: Int, length: Int, stride: Int) {
-  require length >= 1
-  claim n / length * (length * stride) + n % length * stride == n * stride
 }
 
 // A piece has been moved if each of its parts has.
@@ -265,6 +256,4 @@ pub proof fn distinct_moves_all_arrive<T: Exact>(
   claim every at in 0..after.size {
     identical(after[at], before[at]) or any move in all { move.target == at }
   }
-
-  unfold carries_out(all, source, before, after)
 }

@@ -74,8 +74,6 @@ proof fn joining_keeps_moves(rest: [Loop], outer: Loop, inner: Loop, joined: Loo
     repeated(repeated(others, outer.moves(:whole)), inner.moves(:whole)),
   )
 
-  prove outer.moves(:whole)
-    == spaced(outer.length, inner.length * inner.source_stride, inner.length * inner.target_stride)
   moves.spaced_in_parts(outer.length, inner.length, inner.source_stride, inner.target_stride)
   moves.repeating_associates(others, outer.moves(:whole), inner.moves(:whole))
 }
@@ -191,7 +189,6 @@ proof fn passes_cover_axis(axis: Loop) {
     if starts.find(start) is some(pass) and piece.find(step) is some(i) {
       // No pass starts so late that its piece would run past the end.
       first = min(pass * axis.width, axis.length - axis.width)
-      prove start == axis.move(first) and step == axis.move(i) and 0 <= first + i < axis.length
       indexes_add(axis, first, i)
     }
   }

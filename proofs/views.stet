@@ -36,7 +36,6 @@ proof fn layout_stands_for_no_steps(view: [Axis], shape: [Int], layout: Layout) 
         and layout.covers(shape, layout.position(index.along))
     }
   } by {
-    unfold locate(view, index.along)
     sum_same(
       range_list(0, view.size),
       k => share(view, index.along, k),
@@ -127,6 +126,7 @@ pub proof fn step_adds_no_elements(step: Step, shape: [Int]) {
   if step is :swap(_, _) { shapes.order_keeps_product(after, shape) }
   if step is :permute(order) { reordering_is_permutation(order, shape, after) }
 
+  // These only shorten an axis.
   if step is :slice(axis, _, _) | :every_nth(axis, _) {
     shapes.shortening_lowers_product(shape, axis, after[axis])
   }
