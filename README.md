@@ -1,5 +1,5 @@
 # axes
-A Stet package that rearranges the axes of many-dimensional arrays. You describe a shape and a chain of swaps, slices and reversals. It folds the chain into one plan, merges the axes that stay adjacent, and moves the elements in a single pass of block copies, reversals or SIMD tile transposes.
+A Stet package that rearranges the axes of many-dimensional arrays. You describe a shape and a chain of swaps, slices and reversals. It folds the chain into one plan, merges the axes that stay adjacent, and moves the elements in a single pass of block copies, reversals or SIMD tile transposes. Either array may be padded, bottom-up, column-major or a window of something larger.
 
 Add it to your program with `stet add PATH_TO_THIS_FOLDER local/axes`.
 
@@ -27,7 +27,7 @@ fn main() {
 demo/main.stet shows more: `stet build demo/main.stet -o tmp/demo && tmp/demo`.
 
 ## Steps
-An array is a flat list in row-major order, so its last axis varies fastest. Its elements can be of any `Plain` type, such as `u8`, `F32` or a record of numbers, up to 32 KB each (see Memory). Axes are numbered from 0, in the array that the earlier steps have made.
+Unless it has a layout, an array is a flat list in row-major order, so its last axis varies fastest. Its elements can be of any `Plain` type, such as `u8`, `F32` or a record of numbers, up to 32 KB each (see Memory). Axes are numbered from 0, in the array that the earlier steps have made.
 
 | Step | What it does |
 |-|-|
@@ -37,22 +37,67 @@ An array is a flat list in row-major order, so its last axis varies fastest. Its
 | `:slice(axis, start, end)` | Keeps the indexes from `start` up to, but not including, `end`. |
 | `:every_nth(axis, n)` | Keeps the indexes 0, n, 2n and so on. |
 
+## Layouts
+A `Layout` is a start and one stride for each axis, counted in elements. An element's position is the start, plus each of its indexes times that axis's stride. A source's layout describes the source's shape, and a target's describes the result's.
+
+```stet
+import local/axes { Layout }
+
+fn main() {
+  // A frame of 2 by 3, with rows that are padded to 4. Rotate it into a canvas that's 5 wide.
+  rotation = axes.plan_with_source([2, 3], Layout { strides: [4, 1] }, [:swap(0, 1), :reverse(1)])
+  plan = rotation.with_target(Layout { start: 6, strides: [5, 1] })
+  Console.print("{plan}")
+
+  var canvas = List.filled(20, u8('.'))
+  plan.apply_into("abc-def-".bytes, edit canvas)
+  for row in canvas.chunks(5) { Console.print(row.utf8_lossy()) }
+}
+```
+```text
+[2, 3] -> [3, 2]: move single elements
+  source layout: start 0, strides [4, 1]
+  target layout: start 6, strides [5, 1]
+  start at element 4 -> 6
+  axis of 3, stride 1 -> 5
+  axis of 2, stride -4 -> 1
+.....
+.da..
+.eb..
+.fc..
+```
+
+Strides may be negative or zero, and a source's elements may share a position. The stride of an axis of length 1 is ignored. A layout is refused with a `LayoutError`, which names its `buffer` and the first `problem` that applies:
+
+| Problem | When |
+|-|-|
+| `:wrong_stride_count` | It doesn't have one stride for each axis. |
+| `:out_of_range` | A position would be negative, or the buffer would need more than 2^63 - 1 elements. |
+| `:could_overlap` | It's a target's, and breaks this rule. Take its axes that are longer than 1, in rising order of stride size, ignoring sign. Each size has to exceed the sum of (length - 1) × size over the axes before it. |
+
+An empty array has no positions, so only the first applies to it. The shape is checked first, then the source's layout, the steps and the target's layout.
+
+A buffer that has a layout has to reach its highest position, and may be longer. Any buffer suits an empty array's layout. A source's layout and buffer are judged whole, however little the chain keeps. Only the positions of the result's elements are written.
+
 ## Calls
 | Call | What it does |
 |-|-|
 | `axes.plan(shape, steps)` | Makes a plan, in some microseconds. It fails with `ShapeError` if a length is negative or the element count doesn't fit in an Int, and with `StepError` if a step doesn't fit. |
-| `plan.apply(edit list)` | Replaces the list with the result. That usually takes a second list (see Memory). If the plan moves nothing, the list isn't touched. |
+| `axes.plan_with_source(shape, layout, steps)` | The same, for a source that has a layout. It can also fail with `LayoutError`. |
+| `plan.with_target(layout)` | Makes a `TargetPlan`, which writes the result where the layout says, or fails with `LayoutError`. That has all that's below, except `apply` and `apply_to_copy`. |
+| `plan.apply(edit list)` | Replaces the list with the result, and nothing more. That usually takes a second list (see Memory). If the plan moves nothing, the list only loses any elements that come after the result's. |
 | `plan.apply_to_copy(source)` | Returns the result as a new list. |
 | `plan.apply_into(source, edit target)` | Writes the result over your buffer, and doesn't allocate. This is the fastest way to reuse a plan. |
 | `plan.shape`, `plan.count` | The result's shape and element count. The source's are `source_shape` and `source_count`. |
-| `plan.moves_nothing` | Whether the result has all of the source's elements in the same order, as when a chain cancels itself out. |
-| `plan.source_index(i)` | Where element `i` of the result comes from. `i` has to be below `plan.count`. |
-| `"{plan}"` | The shapes, the copying method and the merged axes, with their strides in the source. |
+| `plan.source_size`, `plan.target_size` | How many elements each buffer needs. |
+| `plan.moves_nothing` | Whether the result has as many elements as the source's shape, and each is written to the position that it's read from. With no layouts, a chain that cancels itself out is such a plan. |
+| `plan.source_index(i)`, `plan.target_index(i)` | The positions that element `i` of the result, counted row by row, is read from and written to. `i` has to be below `plan.count`. |
+| `"{plan}"` | The shapes, the copying method, any layouts and the merged axes, with their strides in the source. A `TargetPlan` lists the axes in the order of the target's memory, with their strides in both. |
 
-The three ways to apply a plan fail with `SizeError` if a buffer has the wrong number of elements.
+Applying a plan fails with `SizeError` if a buffer has fewer elements than it needs, or has more and no layout.
 
 ## Memory
-`apply` needs no second list if the list is large, and the plan keeps every element and leaves alone the outermost axis that's longer than 1. It then rearranges the list a part at a time, and a part is at least one index of that axis. So putting color first in a batch of 64 photos takes room for one more photo, and so does a batch of one.
+`apply` needs no second list if the list is large, and the plan keeps every element and leaves alone the outermost axis that's longer than 1. It then rearranges the list a part at a time, and a part is at least one index of that axis. So putting color first in a batch of 64 photos takes room for one more photo, and so does a batch of one. With a source layout, the list also has to be just as long as the result, with that axis's stride as it is in the result.
 
 The kernels hold some hundreds of elements on the stack, so an element should be at most 32 KB. From about 64 KB, an unoptimized build such as `stet run` makes can run out of stack and panic. If your elements are larger, such as whole images, make their contents the last axes of the shape.
 
@@ -74,24 +119,31 @@ Large arrays are limited by memory, so a plan prefetches both of them. On that m
 
 bench/main.stet compares plans with hand-written loops and with a straight copy. Some gain little over the loops: strides of 8 or more with no contiguous axis, and transposes of bytes in tiles smaller than 16 × 16.
 
+A plan follows its layouts in the same single pass, with the same methods. bench/layouts.stet compares that with a dense result that's then copied into place. Rotating a padded 1080p frame into a 4K canvas takes as long as the rotation alone: 1.4 ms for `u8` against 2.1 for the two passes, and 3.4 ms for `F32` against 6.3. Three kinds of target are slower than a dense one:
+- One with no adjacent elements, such as one color of an image, is written an element at a time.
+- Pixels with gaps between them, such as RGB in RGBX, are written a pixel at a time at best.
+- Joining 9 to 15 channels uses tiles of 8 × 8, since the faster kernel writes past its pixels. For bytes, that takes about twice as long as two passes.
+
 The kernels are compiled for each type of element that a program uses. Each type adds some 300 KB to the program, and 15 seconds to its first build.
 
 ## What's proved
-These hold for every call that doesn't panic. The claims are in axes.stet and proved.stet, and "index arithmetic" is what arithmetic.stet defines.
-- **Which requests get a plan.** `plan` fails with `ShapeError` exactly when a length is negative or the count would overflow. Otherwise it fails exactly when a step doesn't fit, and names the first such step and the shape that it met.
-- **What a plan says.** Its `shape`, `count` and `source_index` are those that index arithmetic gives for the chain. `moves_nothing` is true exactly when the chain keeps every element in its place.
-- **Where the elements land.** `apply`, `apply_to_copy` and `apply_into` each give `count` elements, and each element is the one that `source_index` names, whether or not the sizes divide into tiles. That covers the choice of method, the loops, the batches, every kernel, the growing of a new list, and rearranging a list a part at a time. So a plan gives the same result each time, whatever the target held.
-- **Wrong buffers.** Applying a plan fails exactly when a buffer has the wrong size, and then changes nothing.
-- **Chains that cancel.** If the plan moves nothing, `apply` leaves the list as it was, and runs none of the copying methods.
+These hold for every call that doesn't panic. The claims are in axes.stet, target_plans.stet and proved.stet. "Index arithmetic" is what arithmetic.stet defines, and the rules for layouts are the spec functions in layouts.stet.
+- **Which requests get a plan.** Planning fails with `ShapeError` exactly when a length is negative or the count would overflow. Otherwise it fails exactly when a layout breaks the rules or a step doesn't fit, in the order given above. It names the layout's side and its first problem, or the first such step and the shape that it met.
+- **What a plan says.** Its `shape`, `count`, sizes and `source_index`, and a `TargetPlan`'s `target_index`, are those that index arithmetic and the layouts give. `moves_nothing` is true exactly when the plan keeps every element, at the position that it's read from.
+- **No two elements land in one position,** and a buffer of the size that a layout needs has every position that's used.
+- **Where the elements land.** With a dense target, `apply`, `apply_to_copy` and `apply_into` each give `count` elements, and each element is the one that `source_index` names, whether or not the sizes divide into tiles. A `TargetPlan` puts each at its `target_index`, and every other position ends with what it held. That covers the choice of method, the loops, the batches, every kernel, the growing of a new list, and rearranging a list a part at a time. So a plan gives the same result each time, whatever the target held.
+- **Wrong buffers.** Applying a plan fails exactly when a buffer is too short, or is too long and has no layout, and then changes nothing.
+- **Plans that move nothing.** `apply` then leaves the result's elements as they were, and runs none of the copying methods.
 
 The last three are proved for the element types that this folder's programs use: `u8`, `u16`, `[u8; 3]`, `F32`, `F64` and `Int`. Other types run the same code. The compiler also checks that `apply_into` doesn't allocate in those programs, but doesn't check it again in yours, or for JavaScript.
 
-moves.stet has the terms in which the kernels and schedules are proved, and most of the lemmas are in proofs/. A new kernel claims to carry out its piece's moves, and adds them to `Method.moves`. `stet prove proved.stet` proves it for Int in seconds, and `stet prove` for every type in a few minutes. A function with a `proved require` is `internal` and not `pub`, or every program that imports the package would have to prove it all again. test/importer.sh checks that, and runs the example above in a new program.
+moves.stet has the terms in which the kernels and schedules are proved, and most of the lemmas are in proofs/. A new kernel claims to carry out its piece's moves, and adds them to `Method.moves`. `stet prove proved.stet` proves it for Int in seconds, and `stet prove` for every type in a few minutes. A function with a `proved require` is `internal` and not `pub`, or every program that imports the package would have to prove it all again. test/importer.sh checks that, and runs the examples above in a new program.
 
 ## What's only tested
-- **That a valid call returns, and doesn't panic.** Positions and sums that the compiler can't prove safe are checked at run time, so a bug there would panic, and not reach outside a buffer. The tests apply plans for generated shapes and chains, and for the sizes on both sides of each tile and block size. They also plan every method for an array whose count only just fits, and run each on elements of 32 KB.
-- **The machine code.** The proofs are about the source, so the scripts in test/ run 10,000 random chains on the real vector instructions, with and without AVX-512, for elements of 1, 2, 3, 4 and 8 bytes. slow/huge.stet, which is run by hand, samples an array of over 2^32 elements.
-- **That arithmetic.stet says what's meant.** The tests compare results with test/model.stet, which shares none of its code. proved.stet also proves it against formulas for two requests: putting color first, and a slice that's reversed and thinned.
+- **That a valid call returns, and doesn't panic.** Positions and sums that the compiler can't prove safe are checked at run time, so a bug there would panic, and not reach outside a buffer. The tests apply plans for generated shapes and chains, and for the sizes on both sides of each tile and block size. They also plan every method for an array whose count only just fits, run each on elements of 32 KB, and plan layouts whose positions only just fit.
+- **The machine code.** The proofs are about the source, so the scripts in test/ run 10,000 random chains, and 5,000 more with layouts, on the real vector instructions, with and without AVX-512, for elements of 1, 2, 3, 4 and 8 bytes. slow/huge.stet, which is run by hand, samples an array of over 2^32 elements.
+- **That arithmetic.stet and layouts.stet say what's meant.** The tests compare results with test/model.stet, which shares none of their code. It looks at every position, and sorts the axes to judge overlap, where the proved rule compares each axis with the others. proved.stet also proves arithmetic.stet against formulas for two requests: putting color first, and a slice that's reversed and thinned.
+- **That padding isn't written even for a moment.** The proofs are about what a call leaves behind. One kernel writes past its pixels and puts back what was there, and it's proved that a target's layout never gets more than 8 channels joined. A test checks that too, but that no other kernel does the same comes from reading them.
 - **When `apply` needs no second list.** The tests run it under a memory limit.
 - **What only affects speed:** which method is chosen, how much batches overlap, and what's prefetched.
 - **The text of a plan, and the details of an error,** such as a `StepError`'s `problem`.
