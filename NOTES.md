@@ -1,15 +1,17 @@
 # Notes
 
 ## Open questions about the spec
-None.
+- **What should the way back do if the first plan reads one position twice,** as it may with sliding windows or a stride of 0? Two elements would land in one position, which rule 1 forbids, and one of them would be lost. The ticket doesn't say, so just those plans are refused a way back. If you'd rather have one of the elements win, rule 1 has to change.
 
 ## Rules that must always hold
 1. Every element lands where plain index arithmetic and the layouts put it, even when sizes don't divide into tiles, and no two land in one position.
 2. Only the positions of the result's elements are ever written. Padding, and whatever surrounds a window, keep what they held.
 3. A plan moves nothing exactly when the result has as many elements as the source's shape, and each is written to the position that it's read from.
 4. A shape whose element count would pass 2^63 - 1 is refused, and every other shape can be planned.
-5. A step, a layout or a buffer is refused exactly when the rules in README.md say, before anything is written.
+5. A step, a layout, a way back or a buffer is refused exactly when the rules in README.md say, before anything is written.
 6. A plan can be used any number of times, on any data of its shape, and always does the same thing.
+7. Applying a plan and then its way back, to the same two buffers, leaves the first plan's source as it was.
+8. A way back writes only to positions that the first plan reads.
 
 ## Other rules
 - Nothing is clamped or counted from the end. A slice needs `0 <= start <= end <= length`, and a negative axis is refused.
@@ -24,4 +26,6 @@ None.
 - A plan that moves nothing still fills a second buffer.
 - A `StepError` numbers steps from 0, and names the first that doesn't fit.
 - Plans, layouts and errors can be printed, but a step by itself can't.
+- The way back of an empty result prints "nothing to move", since its own source is empty too.
+- A way back has no way back of its own, and can't be given another target.
 - A plan runs on the caller's thread alone.
