@@ -101,3 +101,12 @@ pub fn any_source_layout(edit rng: Rng, shape: [Int]) -> Layout {
 
   layout
 }
+
+// A source's layout whose strides take no account of each other, so its axes often interleave.
+pub fn any_tangled_layout(edit rng: Rng, shape: [Int]) -> Layout {
+  most = 1 + rng.below(2 * model.count(shape) + 2)
+  strides = List.filled_by(shape.size, _ => rng.below(2 * most + 1) - most)
+  var start = rng.below(3)
+  for axis, stride in strides { start += max(shape[axis] - 1, 0) * max(-stride, 0) }
+  Layout { start, strides }
+}

@@ -122,3 +122,5 @@ pub fn written<T: Plain>(
   for n, position in writes { after[position] = element(reads[n]) }
   after
 }
+
+pub fn has_repeats(positions: [Int]) -> Bool { Set.of(positions).size < positions.size }

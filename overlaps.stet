@@ -1,0 +1,67 @@
+// Finds out whether a copy would put two elements in one position. A target's layout is held to a
+// simpler rule, which also refuses some axes that interleave and never meet. A way back can't use
+// that, since it writes wherever a source's layout had its elements.
+
+import ./merging
+import ./moves { Move }
+import ./schedules { Loop, Nest, Offsets, nested }
+import ./views { Axis }
+
+// Whether two of the moves bring different elements to one position, if the first is shifted by
+// this much in each array.
+pub spec fn has_clash(all: [Move], source_gap: Int, target_gap: Int) -> Bool {
+  any a in all {
+    any b in all {
+      a.target + target_gap == b.target and a.source + source_gap != b.source
+    }
+  }
+}
+
+// Whether copying a view that isn't empty to the positions of another would do that.
+internal fn would_clash(from: [Axis], to: [Axis]) -> Bool {
+  proved require views.shape_of(from) == views.shape_of(to)
+  claim result == has_clash(merging.moves_between(from, to), 0, 0)
+
+  var nest = Nest.between(from, to)
+  nest.follow_target()
+  search(nest.loops.reversed(), Offsets { source: 0, target: 0 })
+}
+
+// Tries each distance that two elements could be apart along the last loop, and searches the other
+// loops for the rest. The answer is the same in any order, but it's quickest if the target's
+// strides rise. Then a loop that steps past all of those before it has only one distance to try.
+fn search(loops: [Loop], gap: Offsets) -> Bool {
+  claim result == has_clash(nested(loops, :whole), gap.source, gap.target)
+
+  if gap.target.abs() > span(loops) { return false }
+  outer = loops.last() else return gap.source != 0
+  inner = loops[..loops.size - 1]
+
+  // If the inner loops clash by themselves, that's found before any long search of this one.
+  if search(inner, gap) { return true }
+
+  (lowest, highest) = distances(outer, gap.target, span(inner))
+  for distance in lowest..=highest {
+    if distance == 0 { continue }
+    rest = Offsets {
+      source: gap.source + distance * outer.source_stride,
+      target: gap.target + distance * outer.target_stride,
+    }
+
+    if search(inner, rest) { return true }
+  }
+
+  false
+}
+
+// How far apart the loops' lowest and highest positions are in the target.
+fn span(loops: [Loop]) -> Int {
+  loops.sum(axis => (axis.length - 1) * axis.target_stride.abs())
+}
+
+// The lowest and highest distance along the loop that could bring the gap down to `limit` or less.
+fn distances(axis: Loop, gap: Int, limit: Int) -> (Int, Int) {
+  (most, stride) = (axis.length - 1, axis.target_stride)
+  if stride <= 0 { return (-most, most) }
+  (max(-(limit + gap).floor_div(stride), -most), min((limit - gap).floor_div(stride), most))
+}
