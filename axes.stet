@@ -4,13 +4,14 @@
 
 pub module
 
-part target_plans, proofs/axes
+part target_plans, ways_back, proofs/axes
 
 import ./arithmetic { all_fit, fits, result_shape }
 import ./layouts
 import ./merging
 import ./methods { Route }
 import ./moves { is_copied }
+import ./overlaps
 import ./schedules { Nest }
 import ./shapes
 import ./slabs

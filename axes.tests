@@ -566,3 +566,127 @@ test "several cores can write with one plan at once" {
   results = simulate(only: [], () => cores.map(sizes, size => nines_after(made, size)))
   expect results == sizes.map(size => nines_after(made, size))
 }
+
+// Ways back.
+
+fn put_back(back: WayBack, source: [Int], take target: List<Int>) -> List<Int> {
+  back.apply_into(source, edit target)
+  target
+}
+
+test "color is put first, and back" {
+  back = plan([2, 2, 3], [:permute([2, 0, 1])]).way_back()
+  expect back.source_shape == [3, 2, 2] and back.shape == [3, 2, 2]
+  expect put_back(back, numbered(12).map(i => 100 + i), List.filled(12, 9))
+    == [100, 104, 108, 101, 105, 109, 102, 106, 110, 103, 107, 111]
+  expect (back.source_index(1), back.target_index(1)) == (1, 3)
+}
+
+test "a mirrored crop is put back, between buffers of exact sizes" {
+  back = plan([3, 4], [:slice(0, 1, 3), :slice(1, 1, 3), :reverse(1)]).way_back()
+  expect put_back(back, [20, 21, 22, 23], numbered(12)) == [0, 1, 2, 3, 4, 21, 20, 7, 8, 23, 22, 11]
+
+  size = each(11, 13)
+  var target = numbered(size)
+  wrong_target = SizeError { buffer: :target, size, expected: 12 }
+  wrong_source = SizeError { buffer: :source, size: 5, expected: 4 }
+  expect back.apply_into([20, 21, 22, 23], edit target) fails wrong_target
+  expect back.apply_into(numbered(5), edit target) fails wrong_source
+  expect put_back(back, numbered(5), numbered(12)) fails wrong_source
+  expect target == numbered(size)
+}
+
+test "what was thinned away keeps what it held" {
+  back = plan([7], [:reverse(0), :every_nth(0, 3)]).way_back()
+  expect put_back(back, [20, 21, 22], List.filled(7, 9)) == [22, 9, 9, 21, 9, 9, 20]
+}
+
+test "a way back goes from the target's layout to the source's" {
+  first = plan_with_source([2, 3], at(4, [-4, 1]), [:reverse(1)]).with_target(at(6, [5, 1]))
+  back = first.way_back()
+  expect (back.source_size, back.target_size) == (14, 7)
+  expect put_back(back, numbered(20), List.filled(8, 99)) == [13, 12, 11, 99, 8, 7, 6, 99]
+  expect (back.source_index(3), back.target_index(3)) == (11, 2)
+  expect put_back(back, numbered(13), numbered(7)) fails SizeError {
+    buffer: :source,
+    size: 13,
+    expected: 14,
+  }
+}
+
+test "the way back of a first row moves nothing, but needs the whole buffer and fills its part" {
+  first = plan_with_source([2, 3], at(0, [4, 1]), [:slice(0, 0, 1)])
+  back = first.way_back()
+  expect back.moves_nothing and not first.moves_nothing
+  expect put_back(back, [20, 21, 22], List.filled(7, 9)) == [20, 21, 22, 9, 9, 9, 9]
+  expect put_back(back, [20, 21, 22], List.filled(6, 9)) fails SizeError {
+    buffer: :target,
+    size: 6,
+    expected: 7,
+  }
+}
+
+test "the way back of no elements still judges its buffers" {
+  back = plan([2, 3], [:slice(1, 0, 0)]).way_back()
+  expect back.source_shape == [2, 0] and back.shape == [2, 0] and back.moves_nothing
+  expect put_back(back, [], numbered(6)) == numbered(6)
+  expect put_back(back, [], numbered(each(0, 5, 7))) fails SizeError {
+    buffer: :target,
+    expected: 6,
+    ..,
+  }
+
+  expect put_back(back, [1], numbered(6)) fails SizeError { buffer: :source, expected: 0, .. }
+}
+
+expect put_back(plan([], []).way_back(), [5], [9]) == [5]
+
+// stress/checks.stet applies this one.
+test "a frame is rotated back out of a canvas" {
+  back = plan_with_source([1080, 1920, 3], at(0, [5824, 3, 1]), [:swap(0, 1), :reverse(1)])
+    .with_target(at(1_152_600, [11_520, 3, 1]))
+    .way_back()
+  last = back.count - 1
+  expect (back.source_size, back.target_size) == (23_262_720, 6_289_856)
+  expect (back.source_index(0), back.target_index(0)) == (1_152_600, 6_284_096)
+  expect (back.source_index(last), back.target_index(last)) == (23_262_719, 5759)
+  expect "{back}" == """
+    [1920, 1080, 3] -> [1920, 1080, 3]: transpose pixels of 3 channels
+      source layout: start 1152600, strides [11520, 3, 1]
+      target layout: start 6284096, strides [3, -5824, 1]
+      start at element 1155837 -> 0
+      axis of 1080, stride -3 -> 5824
+      axis of 1920, stride 11520 -> 3
+      axis of 3, stride 1 -> 1
+    """
+}
+
+test "a way back prints no layout for a buffer that had none" {
+  expect "{plan([7], [:reverse(0), :every_nth(0, 3)]).way_back()}" == """
+    [3] -> [3]: move single elements
+      start at element 2 -> 0
+      axis of 3, stride -1 -> 3
+    """
+  expect "{plan([2, 3], [:slice(1, 0, each(0, 3))]).way_back()}".ends_with("]: nothing to move")
+}
+
+test "there's no way back if two elements were read from one position" {
+  overlap = LayoutError { buffer: :target, problem: :could_overlap }
+  first = plan_with_source([3, 3], at(0, [each(0, 1, 2), 1]), [])
+  expect first.way_back() fails overlap
+  expect first.with_target(at(0, [4, 1])).way_back() fails overlap
+}
+
+test "a source that shares positions has a way back, if the chain keeps each only once" {
+  windows = plan_with_source([3, 2], at(0, [1, 1]), [:every_nth(0, 2)])
+  expect put_back(windows.way_back(), [20, 21, 22, 23], numbered(4)) == [20, 21, 22, 23]
+
+  one_row = plan_with_source([3, 2], at(1, [0, 1]), [:slice(0, 2, 3)])
+  expect put_back(one_row.way_back(), [20, 21], numbered(3)) == [0, 20, 21]
+  expect plan_with_source([3, 2], at(0, [0, 0]), [:slice(1, 0, 0)]).way_back().moves_nothing
+}
+
+test "axes that interleave and never meet have a way back, though a target can't be given them" {
+  back = plan_with_source([2, 3], at(0, [3, 2]), []).way_back()
+  expect put_back(back, numbered(6), List.filled(8, 9)) == [0, 9, 1, 3, 2, 4, 9, 5]
+}

@@ -38,6 +38,13 @@ pub spec fn count(view: [Axis]) -> Int {
   count(view[..view.size - 1]) * inner.length
 }
 
+// Whether no two of the view's first `n` elements are in one position.
+pub spec fn are_distinct(view: [Axis], n: Int) -> Bool {
+  every i in 0..n {
+    every j in 0..i { position(view, i) != position(view, j) }
+  }
+}
+
 // The moves that copy the view to a row-major target.
 pub spec fn moves_for(view: [Axis]) -> [Move] {
   range_list(0, count(view)).map(n => Move { source: position(view, n), target: n })

@@ -138,15 +138,17 @@ pub TargetPlan is Shown {
     var text = "{@source_shape} -> {@shape}: {summary(@moves_nothing, @route)}"
     if @source_layout is some(layout) { text.add("\n  source layout: {layout}") }
     text.add("\n  target layout: {@target_layout}")
-    if @moves_nothing or @count == 0 { return text }
-
-    var nest = Nest.between(@from, @to)
-    nest.follow_target()
-    text.add("\n  start at element {nest.origin.source} -> {nest.origin.target}")
-    for axis in nest.loops {
-      text.add("\n  axis of {axis.length}, stride {axis.source_stride} -> {axis.target_stride}")
-    }
-
+    if not @moves_nothing and @count > 0 { add_loops(edit text, @from, @to) }
     text
+  }
+}
+
+// Lists the merged axes of a copy that isn't empty, in the order of the target's memory.
+fn add_loops(edit text: Text, from: [Axis], to: [Axis]) {
+  var nest = Nest.between(from, to)
+  nest.follow_target()
+  text.add("\n  start at element {nest.origin.source} -> {nest.origin.target}")
+  for axis in nest.loops {
+    text.add("\n  axis of {axis.length}, stride {axis.source_stride} -> {axis.target_stride}")
   }
 }

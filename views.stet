@@ -89,6 +89,14 @@ pub fn laid_out(shape: [Int], layout: Layout) -> List<Axis> {
 // An innermost axis of length 1 moves every position by the same amount, and changes no order.
 pub fn starting_at(start: Int) -> Axis { Axis { length: 1, first: start, stride: 0 } }
 
+// The layout that has the same positions as a view whose last axis is from `starting_at`.
+pub fn layout_of(view: [Axis]) -> Layout {
+  Layout {
+    start: view.sum(axis => axis.first),
+    strides: view[..view.size - 1].map(axis => axis.stride),
+  }
+}
+
 pub fn apply(edit view: List<Axis>, step: Step) fails StepProblem {
   claim succeeds == fits(step, shape_of(old view))
   claim if succeeds { follows(step, old view, view) }
