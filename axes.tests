@@ -690,3 +690,121 @@ test "axes that interleave and never meet have a way back, though a target can't
   back = plan_with_source([2, 3], at(0, [3, 2]), []).way_back()
   expect put_back(back, numbered(6), List.filled(8, 9)) == [0, 9, 1, 3, 2, 4, 9, 5]
 }
+
+// Checks a way back against the positions that the model says the first plan reads and writes.
+fn check_way_back(back: WayBack, reads: [Int], writes: [Int], source_size: Int, target_size: Int) {
+  expect List.filled_by(back.count, i => back.source_index(i)) == writes
+  expect List.filled_by(back.count, i => back.target_index(i)) == reads
+  expect back.moves_nothing == (reads == writes)
+  expect back.target_layout is not some(window) or model.positions(back.shape, window) == reads
+
+  target = List.filled(target_size, -1)
+  expect put_back(back, numbered(source_size), target)
+    == model.written(target, writes, reads, i => i)
+}
+
+test "a way back writes where the model says its plan reads, and restores the source" (seed: u64) {
+  var rng = random.new(seed)
+  shape = chains.any_shape(edit rng, small_lengths, 300)
+  from = match rng.below(3) {
+    0 => none
+    1 => some(chains.any_source_layout(edit rng, shape))
+    else => some(chains.any_tangled_layout(edit rng, shape))
+  }
+
+  steps = chains.any_chain(edit rng, shape)
+  dense = if from is some(layout) {
+    plan_with_source(shape, layout, steps)
+  } else {
+    plan(shape, steps)
+  }
+
+  to = chains.any_target_layout(edit rng, dense.shape)
+  placed = dense.with_target(to)
+  reads = model.read_positions(shape, from, steps)
+  if model.has_repeats(reads) {
+    expect dense.way_back() fails LayoutError { buffer: :target, problem: :could_overlap }
+    expect placed.way_back() fails LayoutError { buffer: :target, problem: :could_overlap }
+    return
+  }
+
+  source = numbered(dense.source_size + if from is none { 0 } else { rng.below(3) })
+  var canvas = List.filled(placed.target_size + rng.below(3), -1)
+  placed.apply_into(source, edit canvas)
+  expect put_back(placed.way_back(), canvas, source) == source
+  expect put_back(dense.way_back(), dense.apply_to_copy(source), source) == source
+
+  check_way_back(dense.way_back(), reads, numbered(dense.count), dense.count, source.size)
+  check_way_back(
+    placed.way_back(),
+    reads,
+    model.positions(dense.shape, to),
+    canvas.size,
+    source.size,
+  )
+}
+
+test "a way back uses the method of a plan that's given the same positions by layouts" (seed: u64) {
+  var rng = random.new(seed)
+  shape = chains.any_shape(edit rng, [1, 2, 3, 4, 12, 17, 33, 100], 1 << 20)
+  from = chains.any_target_layout(edit rng, shape)
+  dense = plan_with_source(shape, from, chains.any_chain(edit rng, shape))
+  to = chains.any_target_layout(edit rng, dense.shape)
+  back = dense.with_target(to).way_back()
+  window = back.target_layout else panic("the source had a layout")
+  expect "{back}" == "{plan_with_source(dense.shape, to, []).with_target(window)}"
+}
+
+test "a way back doesn't use the kernel that writes past its pixels, even with no layouts" {
+  channels = each(9..=15)
+  back = plan([35, channels], [:slice(0, 1, 34), :swap(0, 1)]).way_back()
+  expect "{back}".contains(": transpose tiles of 8x8")
+}
+
+test "nothing overflows in planning a way back whose count or positions only just fit" (seed: u64) {
+  var rng = random.new(seed)
+  var shape = chains.any_shape(edit rng, [1, 2, 3, 4, 17, 33, 1 << 16, (1 << 31) - 1], 1 << 52)
+  from = stretched(shape, chains.any_source_layout(edit rng, shape), edit rng)
+  first = if rng.below(2) == 0 {
+    plan_with_source(shape, from, chains.any_chain(edit rng, shape))
+  } else {
+    shape.insert(rng.below(shape.size + 1), Int.max_value() / model.count(shape))
+    plan(shape, chains.any_chain(edit rng, shape))
+  }
+
+  back = first.way_back() catch _ {
+    // A source that would do as a target has no position twice.
+    expect first.source_layout is not none
+    expect layouts.target_size(shape, from) fails :could_overlap
+    return
+  }
+
+  expect "{back}".starts_with("{first.shape} -> {first.shape}: ")
+  if back.count == 0 { return }
+  for i in [0, rng.below(back.count), back.count - 1] {
+    expect (back.source_index(i), back.target_index(i)) == (i, first.source_index(i))
+  }
+}
+
+test "an empty array has a way back, however long its other axes are" {
+  (shape, least) = ([Int.max_value(), 0, Int.max_value()], Int.min_value())
+  back = plan_with_source(shape, at(least, [least, 0, 1]), [:reverse(0)]).way_back()
+  expect back.moves_nothing and put_back(back, [], numbered(4)) == numbered(4)
+  expect put_back(plan(shape, [:reverse(2)]).way_back(), [], []).is_empty()
+}
+
+test "a way back has no limit on the number of axes" {
+  back = plan([2] + List.filled(5000, 1) + [3], [:swap(0, 5001)]).way_back()
+  expect put_back(back, [0, 3, 1, 4, 2, 5], List.filled(6, 9)) == numbered(6)
+}
+
+test "several cores can use one way back at once" {
+  first = plan([17, 19], [:swap(0, 1)])
+  back = first.way_back()
+  sources = [0, 1000, 2000].map(start => numbered(first.count).map(i => start + i))
+  results = simulate(only: [], () => {
+    cores.map(sources, source => put_back(back, first.apply_to_copy(source), List.filled(323, 9)))
+  })
+
+  expect results == sources
+}
