@@ -22,6 +22,7 @@ fn main() {
   check(shape.reversed(), [:permute([1, 2, 0])], source, edit target)
   check_window([:swap(0, 1), :reverse(1)], source, edit target)
   check_window([:reverse(1)], source, edit target)
+  check_way_back(source, edit target)
 }
 
 fn check(source_shape: [Int], steps: [Step], source: [u8], edit target: [u8]) {
@@ -69,4 +70,26 @@ fn check_window(steps: [Step], source: [u8], edit target: [u8]) {
     margins = if 5 <= y < 5 + side { line[..9] + line[9 + side * 3..] } else { line.list() }
     if margins.any(byte => byte != 7) { panic("row {y} was written outside the window") }
   }
+}
+
+// Takes the source as a rotated crop that lacks the first row, and puts that back.
+fn check_way_back(source: [u8], edit target: [u8]) {
+  steps: List<Step> = [:slice(0, 1, shape[0]), :swap(0, 1), :reverse(1)]
+  back = axes.plan(shape, steps).way_back()
+  target.fill(7)
+  start = Clock.monotonic()
+  back.apply_into(source[..back.source_size], edit target)
+  Console.print("{back}\n  took {Clock.monotonic() - start}")
+
+  shapes = model.shapes_along(shape, steps)
+  var rng = random.new(1)
+  for n in 0..200_000 {
+    for i in [n, rng.below(back.count), back.count - 1 - n] {
+      if target[model.source_index(shapes, steps, i)] != element(i) {
+        panic("element {i} is wrong")
+      }
+    }
+  }
+
+  if target[..shape[1] * 3].any(byte => byte != 7) { panic("the first row was written") }
 }

@@ -72,6 +72,7 @@ pub fn check_all<T: Plain + Equal>(element: fn(Int) -> T) {
   _ = check([2049, 3001], [:reverse(1), :swap(0, 1)], element)
   _ = check(List.filled(20, 2), [:permute(chains.any_order(edit rng, 20))], element)
   check_layouts(element)
+  check_ways_back(element)
 }
 
 // Random chains with layouts have to reach these.
@@ -136,7 +137,8 @@ fn check_between<T: Plain + Equal>(
   "{plan}"
 }
 
-// Rotates a padded frame into row 100, column 200 of a canvas, and looks at all of the canvas.
+// Rotates a padded frame into row 100, column 200 of a canvas, and back out into another frame. It
+// looks at all of both.
 fn check_canvas<T: Plain + Equal>(element: fn(Int) -> T) {
   frame = Layout { strides: [5824, 3, 1] }
   window = Layout { start: 1_152_600, strides: [11_520, 3, 1] }
@@ -151,6 +153,80 @@ fn check_canvas<T: Plain + Equal>(element: fn(Int) -> T) {
     expected = if is_inside { (1079 - column) * 5824 + row * 3 + color } else { i + 7 }
     if found != element(expected) { panic("element {i} of the canvas is wrong") }
   }
+
+  var restored = List.filled_by(plan.source_size, i => element(i + 7))
+  plan.way_back().apply_into(canvas, edit restored)
+  for i, found in restored {
+    is_padding = i % 5824 >= 5760
+    if found != element(if is_padding { i + 7 } else { i }) {
+      panic("element {i} of the frame is wrong")
+    }
+  }
+}
+
+// Ways back into axes that interleave have to reach these.
+const methods_back = [
+  "copy blocks",
+  "reverse blocks",
+  "transpose tiles",
+  "join",
+  "split",
+  "mirror pixels",
+  "reverse the",
+  "transpose pixels",
+  "gather runs",
+  "move single elements",
+]
+
+fn check_ways_back<T: Plain + Equal>(element: fn(Int) -> T) {
+  var rng = random.new(3), printed = List<Text>()
+  for round in 0..1000 {
+    inner = chains.any_shape(edit rng, lengths, if round % 50 == 0 { 40_000 } else { 1000 })
+    (shape, from) = interleaved(3 + rng.below(15), inner, chains.any_target_layout(edit rng, inner))
+    steps = chains.any_chain(edit rng, shape)
+    to = chains.any_target_layout(edit rng, model.shapes_along(shape, steps)[steps.size])
+    printed.push(check_way_back(shape, from, steps, to, element))
+  }
+
+  // Random chains seldom reach the methods for pixels.
+  for channels in 2..=16 {
+    (shape, from) = interleaved(3, [9, 70, channels], Layout { strides: [1200, channels, 1] })
+    (planes, columns) = ([70, 1, 630], [channels, 9 * channels, 1])
+    (mirrored, swizzled) = ([1200, -channels, 1], [1200, channels, -1])
+    for inner in [planes, columns, mirrored, swizzled] {
+      to = Layout { start: 1200, strides: [36_000, 12_000] + inner.list() }
+      printed.push(check_way_back(shape, from, [], to, element))
+    }
+  }
+
+  unreached = methods_back.filter(method => not printed.any(text => text.contains(": {method}")))
+  if not unreached.is_empty() { panic("no way back reached {unreached}") }
+}
+
+// Two rows of blocks that take turns in memory. Only a way back can write to such a layout.
+fn interleaved(length: Int, inner: [Int], block: Layout) -> (List<Int>, Layout) {
+  size = model.size_needed(inner, block)
+  ([2, length] + inner, Layout { ..block, strides: [3 * size, 2 * size] + block.strides })
+}
+
+// Returns the way back as it prints.
+fn check_way_back<T: Plain + Equal>(
+  shape: [Int],
+  from: Layout,
+  steps: [Step],
+  to: Layout,
+  element: fn(Int) -> T,
+) -> Text {
+  back = axes.plan_with_source(shape, from, steps).with_target(to).way_back()
+  var target = List.filled_by(back.target_size + 20, i => element(3 * i + 1))
+  reads = model.read_positions(shape, from, steps)
+  expected = model.written(target, model.positions(back.shape, to), reads, element)
+  back.apply_into(List.filled_by(back.source_size, element), edit target)
+  if target != expected {
+    panic("the way back of {steps} gave the wrong result, with {back}")
+  }
+
+  "{back}"
 }
 
 fn check<T: Plain + Equal>(shape: [Int], steps: [Step], element: fn(Int) -> T) -> Plan {
