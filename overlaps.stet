@@ -2,6 +2,8 @@
 // simpler rule, which also refuses some axes that interleave and never meet. A way back can't use
 // that, since it writes wherever a source's layout had its elements.
 
+part proofs/overlaps
+
 import ./merging
 import ./moves { Move }
 import ./schedules { Loop, Nest, Offsets, nested }
@@ -11,10 +13,12 @@ import ./views { Axis }
 // this much in each array.
 pub spec fn has_clash(all: [Move], source_gap: Int, target_gap: Int) -> Bool {
   any a in all {
-    any b in all {
-      a.target + target_gap == b.target and a.source + source_gap != b.source
-    }
+    any b in all { is_clash(a, b, source_gap, target_gap) }
   }
+}
+
+pub spec fn is_clash(a: Move, b: Move, source_gap: Int, target_gap: Int) -> Bool {
+  a.target + target_gap == b.target and a.source + source_gap != b.source
 }
 
 // Whether copying a view that isn't empty to the positions of another would do that.
@@ -24,7 +28,12 @@ internal fn would_clash(from: [Axis], to: [Axis]) -> Bool {
 
   var nest = Nest.between(from, to)
   nest.follow_target()
-  search(nest.loops.reversed(), Offsets { source: 0, target: 0 })
+  rising = nest.loops.reversed()
+  proof same_moves_clash_alike(nest.moves(:whole), merging.moves_between(from, to))
+  proof origin_adds_no_clash(nest.origin.move(), nested(nest.loops, :whole))
+  proof schedules.order_keeps_moves(rising, nest.loops, :whole)
+  proof same_moves_clash_alike(nested(rising, :whole), nested(nest.loops, :whole))
+  search(rising, Offsets { source: 0, target: 0 })
 }
 
 // Tries each distance that two elements could be apart along the last loop, and searches the other
@@ -33,15 +42,22 @@ internal fn would_clash(from: [Axis], to: [Axis]) -> Bool {
 fn search(loops: [Loop], gap: Offsets) -> Bool {
   claim result == has_clash(nested(loops, :whole), gap.source, gap.target)
 
+  proof positions_are_within_span(loops)
   if gap.target.abs() > span(loops) { return false }
   outer = loops.last() else return gap.source != 0
   inner = loops[..loops.size - 1]
+  proof clash_is_at_some_distance(inner, outer, gap)
+  proof far_distances_dont_clash(inner, outer, gap)
+  proof { unfold clashes_at(inner, outer, gap, 0) }
 
   // If the inner loops clash by themselves, that's found before any long search of this one.
   if search(inner, gap) { return true }
 
   (lowest, highest) = distances(outer, gap.target, span(inner))
-  for distance in lowest..=highest {
+  for distance in lowest..highest + 1 {
+    invariant every tried in lowest..distance { not clashes_at(inner, outer, gap, tried) }
+
+    proof { unfold clashes_at(inner, outer, gap, distance) }
     if distance == 0 { continue }
     rest = Offsets {
       source: gap.source + distance * outer.source_stride,
@@ -56,11 +72,18 @@ fn search(loops: [Loop], gap: Offsets) -> Bool {
 
 // How far apart the loops' lowest and highest positions are in the target.
 fn span(loops: [Loop]) -> Int {
+  claim result == exact_span(loops)
+
   loops.sum(axis => (axis.length - 1) * axis.target_stride.abs())
 }
 
 // The lowest and highest distance along the loop that could bring the gap down to `limit` or less.
 fn distances(axis: Loop, gap: Int, limit: Int) -> (Int, Int) {
+  claim -axis.length < result.0 and result.1 < axis.length
+  claim every distance in 1 - axis.length..axis.length {
+    if (gap + distance * axis.target_stride).abs() <= limit { result.0 <= distance <= result.1 }
+  }
+
   (most, stride) = (axis.length - 1, axis.target_stride)
   if stride <= 0 { return (-most, most) }
   (max(-(limit + gap).floor_div(stride), -most), min((limit - gap).floor_div(stride), most))

@@ -2,7 +2,7 @@
 // ones here say what some everyday requests do without it, and would fail if it were wrong.
 
 import ./arithmetic
-import ./axes { Layout, Plan, Step }
+import ./axes { Layout, Plan, Step, TargetPlan }
 import ./moves { is_copied }
 import ./shapes
 
@@ -112,4 +112,48 @@ pub fn placed(
   }
 
   axes.plan_with_source(shape, from, steps).with_target(to).apply_into(source, edit target)
+}
+
+// Applying a plan and then its way back leaves the source as it was.
+pub fn there_and_back(plan: Plan, edit source: [Int], edit target: [Int]) {
+  claim identical(source, old source)
+  claim succeeds
+    == (plan.takes_source(source.size) and target.size == plan.count and every i in 0..plan.count {
+      every j in 0..i { plan.source_of(i) != plan.source_of(j) }
+    })
+
+  plan.apply_into(source, edit target)
+  plan.way_back().apply_into(target, edit source)
+}
+
+// So does one whose target has a layout.
+pub fn into_layout_and_back(plan: TargetPlan, edit source: [Int], edit target: [Int]) {
+  claim identical(source, old source)
+  claim succeeds
+    == (plan.takes_source(source.size)
+      and target.size >= plan.target_size
+      and every i in 0..plan.count {
+        every j in 0..i { plan.source_of(i) != plan.source_of(j) }
+      })
+
+  plan.apply_into(source, edit target)
+  plan.way_back().apply_into(target, edit source)
+}
+
+// Whatever was done to a result, putting it back brings each element to where index arithmetic says
+// it came from, and changes nothing else.
+pub fn put_back(shape: [Int], from: Layout, steps: [Step], retouched: [Int], edit original: [Int]) {
+  spec count = shapes.product(arithmetic.result_shape(shape, steps))
+  claim if succeeds {
+    every i in 0..count {
+      is_copied(retouched, i, original, arithmetic.source_index(shape, from, steps, i))
+    }
+  }
+
+  claim every at in 0..original.size {
+    original[at] == (old original)[at]
+      or any i in 0..count { arithmetic.source_index(shape, from, steps, i) == at }
+  }
+
+  axes.plan_with_source(shape, from, steps).way_back().apply_into(retouched, edit original)
 }

@@ -15,3 +15,18 @@ test "an array is placed" {
   )
   expect target == [9, 2, 9, 9, 0]
 }
+
+test "a result is put back" {
+  plan = axes.plan([3], [:slice(0, 1, 3), :reverse(0)])
+  var source: List<Int> = [4, 5, 6], target = List.filled(2, 9)
+  there_and_back(plan, edit source, edit target)
+  expect source == [4, 5, 6] and target == [6, 5]
+  into_layout_and_back(
+    plan.with_target(Layout { start: 1, strides: [-1] }),
+    edit source,
+    edit target,
+  )
+  expect source == [4, 5, 6] and target == [5, 6]
+  put_back([2], Layout { strides: [2] }, [:reverse(0)], [7, 8], edit source)
+  expect source == [8, 5, 7]
+}

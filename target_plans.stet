@@ -20,6 +20,8 @@ pub type TargetPlan {
   // If the result is empty, there's no route.
   route: Route?,
 }
+  claim views.shape_of(@from) == @shape + [1] and views.shape_of(@to) == @shape + [1]
+  claim @count == shapes.product(@shape)
   claim if @route is some(route) {
     route.wanted == merging.moves_between(@from, @to) and @count == merging.count(@from)
   } else {

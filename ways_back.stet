@@ -66,7 +66,9 @@ pub fn Plan.way_back(self) -> WayBack fails LayoutError {
   }
 
   var to = views.dense(@shape) catch _ { panic("a plan's result has been counted") }
+  spec packed = to
   to.push(views.starting_at(0))
+  proof if @count > 0 { dense_positions_count_up(packed, to, @shape) }
   WayBack.between(
     @shape,
     @count,
@@ -111,6 +113,8 @@ fn WayBack.between(shape: [Int], count: Int, from: Side, to: Side) -> WayBack fa
   claim succeeds == merging.are_distinct(to.view, count)
   claim if fails error { error.buffer == :target and error.problem == :could_overlap }
 
+  proof merging.count_is_product(from.view)
+  proof overlaps.clash_is_a_shared_position(from.view, to.view)
   if count > 0 and overlaps.would_clash(from.view, to.view) {
     fail LayoutError { buffer: :target, problem: :could_overlap }
   }

@@ -39,3 +39,17 @@ proof fn targets_follow_layout(window: [Axis], to: [Axis], shape: [Int], layout:
     )
   }
 }
+
+proof fn dense_positions_count_up(packed: [Axis], to: [Axis], shape: [Int]) {
+  require views.stands_for(packed, shape, none, []), every length in shape { length >= 1 }
+  require to.size == packed.size + 1, to[..packed.size] == packed
+  require to[packed.size].length == 1, to[packed.size].first == 0
+  claim every i in 0..shapes.product(shape) { merging.position(to, i) == i }
+
+  merging.count_is_product(packed)
+  merging.positions_follow_chain(packed, shape, none, [])
+  prove every i in 0..shapes.product(shape) { merging.position(to, i) == i } by {
+    arithmetic.flat_undoes_nth_index(shape, i)
+    prove merging.position(to, i) == merging.position(packed, i)
+  }
+}

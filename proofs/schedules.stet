@@ -156,7 +156,7 @@ proof fn opposite_starts_at_the_end(axis: Loop, opposite: Loop) {
   }
 }
 
-proof fn order_keeps_moves(a: [Loop], b: [Loop], extent: Extent) {
+pub proof fn order_keeps_moves(a: [Loop], b: [Loop], extent: Extent) {
   require is_permutation(a, b)
   decreases a.size
   claim are_same(nested(a, extent), nested(b, extent))
