@@ -1,6 +1,8 @@
 // What a chain of steps means, in plain index arithmetic. The package's claims are in these terms.
 // An index has a number for each axis, and only meets strides when it's looked up in a layout.
 
+part proofs/arithmetic
+
 import ./layouts { Layout }
 import ./shapes
 import ./views { Step }

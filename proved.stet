@@ -2,7 +2,7 @@
 // ones here say what some everyday requests do without it, and would fail if it were wrong.
 
 import ./arithmetic
-import ./axes { Layout, Plan, Step, TargetPlan }
+import ./axes { Layout, Plan, Step, TargetPlan, WayBack }
 import ./moves { is_copied }
 import ./shapes
 
@@ -156,4 +156,18 @@ pub fn put_back(shape: [Int], from: Layout, steps: [Step], retouched: [Int], edi
   }
 
   axes.plan_with_source(shape, from, steps).way_back().apply_into(retouched, edit original)
+}
+
+// A plan with no layouts is never refused a way back.
+pub fn dense_way_back(shape: [Int], steps: [Step]) -> WayBack {
+  claim succeeds == (shapes.is_countable(shape) and arithmetic.all_fit(shape, steps))
+
+  plan = axes.plan(shape, steps)
+  prove every i in 0..plan.count {
+    every j in 0..i { plan.source_of(i) != plan.source_of(j) }
+  } by {
+    arithmetic.dense_sources_differ(shape, steps, i, j)
+  }
+
+  plan.way_back()
 }

@@ -2,6 +2,7 @@ expect rearranged([2, 3], [:swap(0, 1)], [0, 1, 2, 3, 4, 5]) == [0, 3, 1, 4, 2, 
 expect every_use_agrees(axes.plan([3], [:reverse(0)]), [1, 2, 3], [7, 8, 9])
 expect color_first(480, 640, 3, 1, 2, 1) == 1927
 expect counting_down(10, 1, 9, 3, 2) == 2
+expect dense_way_back([7], [:every_nth(0, 3)]).target_index(2) == 6
 
 test "an array is placed" {
   var target = List.filled(5, 9)
