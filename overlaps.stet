@@ -32,7 +32,6 @@ internal fn would_clash(from: [Axis], to: [Axis]) -> Bool {
   proof same_moves_clash_alike(nest.moves(:whole), merging.moves_between(from, to))
   proof origin_adds_no_clash(nest.origin.move(), nested(nest.loops, :whole))
   proof schedules.order_keeps_moves(rising, nest.loops, :whole)
-  proof same_moves_clash_alike(nested(rising, :whole), nested(nest.loops, :whole))
   search(rising, Offsets { source: 0, target: 0 })
 }
 
@@ -47,7 +46,6 @@ fn search(loops: [Loop], gap: Offsets) -> Bool {
   outer = loops.last() else return gap.source != 0
   inner = loops[..loops.size - 1]
   proof clash_is_at_some_distance(inner, outer, gap)
-  proof far_distances_dont_clash(inner, outer, gap)
   proof { unfold clashes_at(inner, outer, gap, 0) }
 
   // If the inner loops clash by themselves, that's found before any long search of this one.

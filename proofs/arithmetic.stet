@@ -8,7 +8,7 @@ pub proof fn dense_sources_differ(shape: [Int], steps: [Step], i: Int, j: Int) {
 
   after = result_shape(shape, steps)
   flat_undoes_nth_index(after, i)
-  flat_undoes_nth_index(after, j)
+  flat_undoes_nth_index(after, j)  // So the two elements' indexes differ.
   chain_keeps_indexes_apart(shape, steps, nth_index(after, i), nth_index(after, j))
 }
 
@@ -40,9 +40,6 @@ proof fn step_keeps_indexes_apart(step: Step, shape: [Int], a: [Int], b: [Int]) 
   spec (x, y) = (index_before(step, shape, a), index_before(step, shape, b))
   claim is_inside(shape, x) and is_inside(shape, y) and x != y
 
-  unfold shape_after(step, shape)
-  unfold index_before(step, shape, a)
-  unfold index_before(step, shape, b)
   if step is :permute(order) {
     pigeonhole_in_range(order, axis => axis, 0, order.size)
     prove every k, axis in order { x[axis] == a[k] and y[axis] == b[k] }
@@ -57,8 +54,5 @@ proof fn flat_keeps_indexes_apart(shape: [Int], a: [Int], b: [Int]) {
   last = shape.size - 1
   if last >= 0 {
     flat_keeps_indexes_apart(shape[..last], a[..last], b[..last])
-    if flat(shape, a) == flat(shape, b) {
-      prove flat(shape[..last], a[..last]) == flat(shape[..last], b[..last]) and a[last] == b[last]
-    }
   }
 }

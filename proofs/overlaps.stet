@@ -29,9 +29,6 @@ proof fn positions_are_within_span(loops: [Loop]) {
 proof fn steps_are_within_span(axis: Loop, a: Move, b: Move) {
   require axis.moves(:whole).has(a), axis.moves(:whole).has(b)
   claim (a.target - b.target).abs() <= (axis.length - 1) * axis.target_stride.abs()
-
-  distance = distance_between(axis, a, b)
-  prove (distance * axis.target_stride).abs() <= (axis.length - 1) * axis.target_stride.abs()
 }
 
 spec fn distance_between(axis: Loop, a: Move, b: Move) -> Int {
@@ -73,13 +70,11 @@ proof fn clash_is_at_some_distance(inner: [Loop], outer: Loop, gap: Offsets) {
     (b_start, b_step) = moves.parts(starts, steps, b)
     apart = distance_between(outer, a_step, b_step)
     unfold clashes_at(inner, outer, gap, apart)
-    prove if is_clash(a, b, gap.source, gap.target) { clashes_at(inner, outer, gap, apart) }
   }
 
   prove every distance in 1 - outer.length..outer.length {
     if clashes_at(inner, outer, gap, distance) { has_clash(all, gap.source, gap.target) }
   } by {
-    unfold clashes_at(inner, outer, gap, distance)
     clash_extends(starts, steps, steps[max(distance, 0)], steps[max(-distance, 0)], gap)
   }
 }
@@ -102,18 +97,6 @@ proof fn clash_extends(starts: [Move], steps: [Move], a_step: Move, b_step: Move
   }
 }
 
-// Nothing is lost by trying only the distances from `lowest` to `highest`.
-proof fn far_distances_dont_clash(inner: [Loop], outer: Loop, gap: Offsets) {
-  claim every distance in 1 - outer.length..outer.length {
-    if clashes_at(inner, outer, gap, distance) {
-      (gap.target + distance * outer.target_stride).abs() <= exact_span(inner)
-    }
-  } by {
-    unfold clashes_at(inner, outer, gap, distance)
-    positions_are_within_span(inner)
-  }
-}
-
 proof fn same_moves_clash_alike(a: [Move], b: [Move]) {
   require moves.are_same(a, b)
   claim has_clash(a, 0, 0) == has_clash(b, 0, 0)
@@ -121,14 +104,6 @@ proof fn same_moves_clash_alike(a: [Move], b: [Move]) {
 
 proof fn origin_adds_no_clash(origin: Move, all: [Move]) {
   claim has_clash(moves.repeated([origin], all), 0, 0) == has_clash(all, 0, 0)
-
-  moves.from_one_start(origin, all)
-  shifted = moves.repeated([origin], all)
-  prove every i in 0..all.size {
-    every j in 0..all.size {
-      is_clash(shifted[i], shifted[j], 0, 0) == is_clash(all[i], all[j], 0, 0)
-    }
-  }
 }
 
 // If each element is read from a position of its own, a clash is any two that land in one.
@@ -137,11 +112,4 @@ pub proof fn clash_is_a_shared_position(from: [Axis], to: [Axis]) {
 
   spec all = merging.moves_between(from, to)
   claim has_clash(all, 0, 0) == not merging.are_distinct(to, merging.count(from))
-
-  prove every i in 0..all.size {
-    every j in 0..all.size {
-      is_clash(all[i], all[j], 0, 0)
-        == (i != j and merging.position(to, i) == merging.position(to, j))
-    }
-  }
 }
