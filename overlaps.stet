@@ -40,6 +40,7 @@ internal fn would_clash(from: [Axis], to: [Axis]) -> Bool {
 // strides rise. Then a loop that steps past all of those before it has only one distance to try.
 fn search(loops: [Loop], gap: Offsets) -> Bool {
   claim result == has_clash(nested(loops, :whole), gap.source, gap.target)
+  claim terminates
 
   proof positions_are_within_span(loops)
   if gap.target.abs() > span(loops) { return false }
@@ -49,6 +50,7 @@ fn search(loops: [Loop], gap: Offsets) -> Bool {
   proof { unfold clashes_at(inner, outer, gap, 0) }
 
   // If the inner loops clash by themselves, that's found before any long search of this one.
+  // allow(deep-input): an array that can be counted has at most 62 axes that are longer than 1.
   if search(inner, gap) { return true }
 
   (lowest, highest) = distances(outer, gap.target, span(inner))

@@ -81,6 +81,7 @@ pub fn Plan.with_target(self, layout: Layout) -> TargetPlan fails LayoutError {
   to.push(views.starting_at(layout.start))
   proof if @count > 0 { targets_follow_layout(window, to, @shape, layout) }
   moves_nothing = @count == @source_count and (@count == 0 or merging.coincide(@view, to))
+  proof merging.count_is_product(@view)  // This spares the prover a long search.
   route = if @count == 0 { none } else { some(Route.between(@view, to)) }
   TargetPlan {
     source_shape: @source_shape,
