@@ -1,5 +1,5 @@
 # axes
-A Stet package that rearranges the axes of many-dimensional arrays. You describe a shape and a chain of swaps, slices and reversals. It folds the chain into one plan, merges the axes that stay adjacent, and moves the elements in a single pass of block copies, reversals or SIMD tile transposes. Either array may be padded, bottom-up, column-major or a window of something larger.
+A Stet package that rearranges the axes of many-dimensional arrays. You describe a shape and a chain of swaps, slices and reversals. It folds the chain into one plan, merges the axes that stay adjacent, and moves the elements in a single pass of block copies, reversals or SIMD tile transposes. Either array may be padded, bottom-up, column-major or a window of something larger, and a plan can put its result back where it came from.
 
 Add it to your program with `stet add PATH_TO_THIS_FOLDER local/axes`.
 
@@ -79,12 +79,46 @@ An empty array has no positions, so only the first applies to it. The shape is c
 
 A buffer that has a layout has to reach its highest position, and may be longer. Any buffer suits an empty array's layout. A source's layout and buffer are judged whole, however little the chain keeps. Only the positions of the result's elements are written.
 
+## The way back
+`plan.way_back()` makes a second plan, a `WayBack`, which reads each element of the result from where the first plan writes it, and writes it to where the first plan reads it. Whatever the chain sliced or thinned away keeps what it held.
+
+```stet
+import local/axes
+
+fn main() {
+  // Cut a mirrored crop out of an image of 3 by 4, retouch it, and put it back.
+  plan = axes.plan([3, 4], [:slice(0, 1, 3), :slice(1, 1, 3), :reverse(1)])
+  back = plan.way_back()
+  Console.print("{back}")
+
+  var image = copy "abcdefghijkl".bytes
+  var crop = plan.apply_to_copy(image)
+  crop[0] = '*'
+  back.apply_into(crop, edit image)
+  for row in image.chunks(4) { Console.print(row.utf8_lossy()) }
+}
+```
+```text
+[2, 2] -> [2, 2]: reverse blocks of 2
+  start at element 1 -> 5
+  axis of 2, stride 2 -> 4
+  axis of 2, stride -1 -> 1
+abcd
+ef*h
+ijkl
+```
+
+Its `source_shape` and `shape` are both the first result's shape, and its elements are numbered the same way. The two buffers change places, and each is judged as the first plan judges it: an exact size where that had no layout, and a least size where it had one. A `SizeError` calls the buffer that the way back reads the source. If the first plan's source had a layout, the way back prints the window that the chain kept as its target's layout, but still needs a buffer for the whole.
+
+There's no way back if two elements of the result were read from one position, since both would land there. `way_back` then fails with a `LayoutError` for the `:target`, whose problem is `:could_overlap`. Only a source's layout can cause that, with sliding windows or a stride of 0, say. It goes by the positions that the chain keeps, and not by the rule for a target's layout, so one of the windows can be put back, and so can axes that interleave and never meet.
+
 ## Calls
 | Call | What it does |
 |-|-|
 | `axes.plan(shape, steps)` | Makes a plan, in some microseconds. It fails with `ShapeError` if a length is negative or the element count doesn't fit in an Int, and with `StepError` if a step doesn't fit. |
 | `axes.plan_with_source(shape, layout, steps)` | The same, for a source that has a layout. It can also fail with `LayoutError`. |
 | `plan.with_target(layout)` | Makes a `TargetPlan`, which writes the result where the layout says, or fails with `LayoutError`. That has all that's below, except `apply` and `apply_to_copy`. |
+| `plan.way_back()` | Makes a `WayBack`, or fails with `LayoutError`. That too has all that's below, except `apply` and `apply_to_copy`. |
 | `plan.apply(edit list)` | Replaces the list with the result, and nothing more. That usually takes a second list (see Memory). If the plan moves nothing, the list only loses any elements that come after the result's. |
 | `plan.apply_to_copy(source)` | Returns the result as a new list. |
 | `plan.apply_into(source, edit target)` | Writes the result over your buffer, and doesn't allocate. This is the fastest way to reuse a plan. |
@@ -92,7 +126,7 @@ A buffer that has a layout has to reach its highest position, and may be longer.
 | `plan.source_size`, `plan.target_size` | How many elements each buffer needs. |
 | `plan.moves_nothing` | Whether the result has as many elements as the source's shape, and each is written to the position that it's read from. With no layouts, a chain that cancels itself out is such a plan. |
 | `plan.source_index(i)`, `plan.target_index(i)` | The positions that element `i` of the result, counted row by row, is read from and written to. `i` has to be below `plan.count`. |
-| `"{plan}"` | The shapes, the copying method, any layouts and the merged axes, with their strides in the source. A `TargetPlan` lists the axes in the order of the target's memory, with their strides in both. |
+| `"{plan}"` | The shapes, the copying method, any layouts and the merged axes, with their strides in the source. A `TargetPlan` or a `WayBack` lists the axes in the order of the target's memory, with their strides in both. |
 
 Applying a plan fails with `SizeError` if a buffer has fewer elements than it needs, or has more and no layout.
 
@@ -124,26 +158,29 @@ A plan follows its layouts in the same single pass, with the same methods. bench
 - Pixels with gaps between them, such as RGB in RGBX, are written a pixel at a time at best.
 - Joining 9 to 15 channels uses tiles of 8 × 8, since the faster kernel writes past its pixels. For bytes, that takes about twice as long as two passes.
 
+A way back uses the method of a plan that's given the same positions by layouts, and takes as long (bench/ways_back.stet). So those three are slower for it too, even if the first plan had no layouts. Making one takes some microseconds, unless the axes that are kept interleave. Then it has to search for two elements that meet, and that can be slow if none do: 1 ms for two axes of 30,000, but 6 s for 20 contrived axes of 2, and three times as long for each axis more.
+
 The kernels are compiled for each type of element that a program uses. Each type adds some 300 KB to the program, and 15 seconds to its first build.
 
 ## What's proved
-These hold for every call that doesn't panic. The claims are in axes.stet, target_plans.stet and proved.stet. "Index arithmetic" is what arithmetic.stet defines, and the rules for layouts are the spec functions in layouts.stet.
+These hold for every call that doesn't panic. The claims are in axes.stet, target_plans.stet, ways_back.stet and proved.stet. "Index arithmetic" is what arithmetic.stet defines, and the rules for layouts are the spec functions in layouts.stet.
 - **Which requests get a plan.** Planning fails with `ShapeError` exactly when a length is negative or the count would overflow. Otherwise it fails exactly when a layout breaks the rules or a step doesn't fit, in the order given above. It names the layout's side and its first problem, or the first such step and the shape that it met.
 - **What a plan says.** Its `shape`, `count`, sizes and `source_index`, and a `TargetPlan`'s `target_index`, are those that index arithmetic and the layouts give. `moves_nothing` is true exactly when the plan keeps every element, at the position that it's read from.
 - **No two elements land in one position,** and a buffer of the size that a layout needs has every position that's used.
-- **Where the elements land.** With a dense target, `apply`, `apply_to_copy` and `apply_into` each give `count` elements, and each element is the one that `source_index` names, whether or not the sizes divide into tiles. A `TargetPlan` puts each at its `target_index`, and every other position ends with what it held. That covers the choice of method, the loops, the batches, every kernel, the growing of a new list, and rearranging a list a part at a time. So a plan gives the same result each time, whatever the target held.
+- **Which plans have a way back, and what it says.** It's refused exactly when two elements are read from one position, and so never without a source layout. It has the result's shape, and the first plan's sizes and positions with their sides exchanged. It moves nothing exactly when each element's two positions are the same.
+- **Where the elements land.** With a dense target, `apply`, `apply_to_copy` and `apply_into` each give `count` elements, and each element is the one that `source_index` names, whether or not the sizes divide into tiles. A `TargetPlan` or a `WayBack` puts each at its `target_index`, and every other position ends with what it held. That covers the choice of method, the loops, the batches, every kernel, the growing of a new list, and rearranging a list a part at a time. So a plan gives the same result each time, whatever the target held.
 - **Wrong buffers.** Applying a plan fails exactly when a buffer is too short, or is too long and has no layout, and then changes nothing.
 - **Plans that move nothing.** `apply` then leaves the result's elements as they were, and runs none of the copying methods.
 
-The last three are proved for the element types that this folder's programs use: `u8`, `u16`, `[u8; 3]`, `F32`, `F64` and `Int`. Other types run the same code. The compiler also checks that `apply_into` doesn't allocate in those programs, but doesn't check it again in yours, or for JavaScript.
+That a plan's `apply_into` and then its way back's leave the source as it was is proved for `Int`, from those claims. The last three above are proved for the element types that this folder's programs use: `u8`, `u16`, `[u8; 3]`, `F32`, `F64` and `Int`. Other types run the same code. The compiler also checks that `apply_into` doesn't allocate in those programs, but doesn't check it again in yours, or for JavaScript.
 
 moves.stet has the terms in which the kernels and schedules are proved, and most of the lemmas are in proofs/. A new kernel claims to carry out its piece's moves, and adds them to `Method.moves`. `stet prove proved.stet` proves it for Int in seconds, and `stet prove` for every type in a few minutes. A function with a `proved require` is `internal` and not `pub`, or every program that imports the package would have to prove it all again. test/importer.sh checks that, and runs the examples above in a new program.
 
 ## What's only tested
 - **That a valid call returns, and doesn't panic.** Positions and sums that the compiler can't prove safe are checked at run time, so a bug there would panic, and not reach outside a buffer. The tests apply plans for generated shapes and chains, and for the sizes on both sides of each tile and block size. They also plan every method for an array whose count only just fits, run each on elements of 32 KB, and plan layouts whose positions only just fit.
-- **The machine code.** The proofs are about the source, so the scripts in test/ run 10,000 random chains, and 5,000 more with layouts, on the real vector instructions, with and without AVX-512, for elements of 1, 2, 3, 4 and 8 bytes. slow/huge.stet, which is run by hand, samples an array of over 2^32 elements.
+- **The machine code.** The proofs are about the source, so the scripts in test/ run 10,000 random chains, 5,000 more with layouts and 1,000 ways back, on the real vector instructions, with and without AVX-512, for elements of 1, 2, 3, 4 and 8 bytes. slow/huge.stet, which is run by hand, samples an array of over 2^32 elements.
 - **That arithmetic.stet and layouts.stet say what's meant.** The tests compare results with test/model.stet, which shares none of their code. It looks at every position, and sorts the axes to judge overlap, where the proved rule compares each axis with the others. proved.stet also proves arithmetic.stet against formulas for two requests: putting color first, and a slice that's reversed and thinned.
-- **That padding isn't written even for a moment.** The proofs are about what a call leaves behind. One kernel writes past its pixels and puts back what was there, and it's proved that a target's layout never gets more than 8 channels joined. A test checks that too, but that no other kernel does the same comes from reading them.
+- **That padding isn't written even for a moment.** The proofs are about what a call leaves behind. One kernel writes past its pixels and puts back what was there, and it's proved that a target's layout or a way back never gets more than 8 channels joined. A test checks that too, but that no other kernel does the same comes from reading them.
 - **When `apply` needs no second list.** The tests run it under a memory limit.
 - **What only affects speed:** which method is chosen, how much batches overlap, and what's prefetched.
-- **The text of a plan, and the details of an error,** such as a `StepError`'s `problem`.
+- **The text of a plan, and the details of an error,** such as a `StepError`'s `problem`, the buffer that a `SizeError` names, or the window that a way back prints.
