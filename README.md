@@ -163,16 +163,22 @@ A way back uses the method of a plan that's given the same positions by layouts,
 The kernels are compiled for each type of element that a program uses. Each type adds some 300 KB to the program, and 15 seconds to its first build.
 
 ## What's proved
-These hold for every call that doesn't panic. The claims are in axes.stet, target_plans.stet, ways_back.stet and proved.stet. "Index arithmetic" is what arithmetic.stet defines, and the rules for layouts are the spec functions in layouts.stet.
-- **Which requests get a plan.** Planning fails with `ShapeError` exactly when a length is negative or the count would overflow. Otherwise it fails exactly when a layout breaks the rules or a step doesn't fit, in the order given above. It names the layout's side and its first problem, or the first such step and the shape that it met.
+These hold for every call that returns. That a valid call does return, and doesn't panic, is only tested.
+- **Which requests get a plan.** A request is refused exactly when its shape, a layout or a step breaks the rules, and they're checked in the order given above. A `LayoutError` names the buffer and its first problem. A `StepError` names the first step that doesn't fit, and the shape that it met.
 - **What a plan says.** Its `shape`, `count`, sizes and `source_index`, and a `TargetPlan`'s `target_index`, are those that index arithmetic and the layouts give. `moves_nothing` is true exactly when the plan keeps every element, at the position that it's read from.
 - **No two elements land in one position,** and a buffer of the size that a layout needs has every position that's used.
-- **Which plans have a way back, and what it says.** It's refused exactly when two elements are read from one position, and so never without a source layout. It has the result's shape, and the first plan's sizes and positions with their sides exchanged. It moves nothing exactly when each element's two positions are the same.
-- **Where the elements land.** With a dense target, `apply`, `apply_to_copy` and `apply_into` each give `count` elements, and each element is the one that `source_index` names, whether or not the sizes divide into tiles. A `TargetPlan` or a `WayBack` puts each at its `target_index`, and every other position ends with what it held. That covers the choice of method, the loops, the batches, every kernel, the growing of a new list, and rearranging a list a part at a time. So a plan gives the same result each time, whatever the target held.
-- **Wrong buffers.** Applying a plan fails exactly when a buffer is too short, or is too long and has no layout, and then changes nothing.
-- **Plans that move nothing.** `apply` then leaves the result's elements as they were, and runs none of the copying methods.
+- **Which plans have a way back.** It's refused exactly when two elements are read from one position, and so never without a source layout.
+- **What a way back says.** It has the result's shape, and the first plan's sizes and positions, with source and target exchanged. It moves nothing exactly when each element is written to the position that it's read from.
 
-That a plan's `apply_into` and then its way back's leave the source as it was is proved for `Int`, from those claims. The last three above are proved for the element types that this folder's programs use: `u8`, `u16`, `[u8; 3]`, `F32`, `F64` and `Int`. Other types run the same code. The compiler also checks that `apply_into` doesn't allocate in those programs, but doesn't check it again in yours, or for JavaScript.
+The rules about applying a plan are proved for elements of `u8`, `u16`, `[u8; 3]`, `F32`, `F64` and `Int`. Other types run the same code.
+- **Where the elements land.** With a dense target, `apply`, `apply_to_copy` and `apply_into` each give `count` elements, and each is the one that `source_index` names. A `TargetPlan` or a `WayBack` puts each at its `target_index`, and every other position ends with what it held. That's so for every copying method, whether or not the sizes divide into tiles, and however often the plan is used.
+- **Wrong buffers.** Applying a plan fails exactly when a buffer is too short, or is too long and has no layout, and then changes nothing.
+- **Plans that move nothing.** `apply` leaves the result's elements as they were, and runs none of the copying methods.
+- **There and back.** A plan's `apply_into`, followed by its way back's, leaves the source as it was. This one is proved just for `Int`.
+
+The compiler also checks that `apply_into` doesn't allocate in this folder's programs. It doesn't check that again in yours, or for JavaScript.
+
+The claims are in axes.stet, target_plans.stet, ways_back.stet and proved.stet. "Index arithmetic" is what arithmetic.stet defines, and the rules for layouts are the spec functions in layouts.stet.
 
 moves.stet has the terms in which the kernels and schedules are proved, and most of the lemmas are in proofs/. A new kernel claims to carry out its piece's moves, and adds them to `Method.moves`. `stet prove proved.stet` proves it for Int in seconds, and `stet prove` for every type in a few minutes. A function with a `proved require` is `internal` and not `pub`, or every program that imports the package would have to prove it all again. test/importer.sh checks that, and runs the examples above in a new program.
 
@@ -180,7 +186,7 @@ moves.stet has the terms in which the kernels and schedules are proved, and most
 - **That a valid call returns, and doesn't panic.** Positions and sums that the compiler can't prove safe are checked at run time, so a bug there would panic, and not reach outside a buffer. The tests apply plans for generated shapes and chains, and for the sizes on both sides of each tile and block size. They also plan every method for an array whose count only just fits, run each on elements of 32 KB, and plan layouts whose positions only just fit.
 - **The machine code.** The proofs are about the source, so the scripts in test/ run 10,000 random chains, 5,000 more with layouts and 1,000 ways back, on the real vector instructions, with and without AVX-512, for elements of 1, 2, 3, 4 and 8 bytes. slow/huge.stet, which is run by hand, samples an array of over 2^32 elements.
 - **That arithmetic.stet and layouts.stet say what's meant.** The tests compare results with test/model.stet, which shares none of their code. It looks at every position, and sorts the axes to judge overlap, where the proved rule compares each axis with the others. proved.stet also proves arithmetic.stet against formulas for two requests: putting color first, and a slice that's reversed and thinned.
-- **That padding isn't written even for a moment.** The proofs are about what a call leaves behind. One kernel writes past its pixels and puts back what was there, and it's proved that a target's layout or a way back never gets more than 8 channels joined. A test checks that too, but that no other kernel does the same comes from reading them.
+- **That padding isn't written even for a moment.** The proofs are about what a call leaves behind. The kernel that joins 9 to 15 channels writes past its pixels, and then puts back what was there. Tests check that a target's layout or a way back never gets that kernel. That no other kernel does the same comes from reading them.
 - **When `apply` needs no second list.** The tests run it under a memory limit.
 - **What only affects speed:** which method is chosen, how much batches overlap, and what's prefetched.
-- **The text of a plan, and the details of an error,** such as a `StepError`'s `problem`, the buffer that a `SizeError` names, or the window that a way back prints.
+- **The text of a plan, and the details of an error,** such as a `StepError`'s `problem`, the buffer that a `SizeError` names, or the window that a way back prints and gives as its `target_layout`.
