@@ -4,7 +4,7 @@
 Everything was tried from a new program that imports the package, in an optimized build unless it says otherwise.
 
 - **Results.** 150,000 random chains on arrays of up to 2 million elements, against a new model that keeps a table of positions for each axis. Each went through `apply`, `apply_to_copy`, `apply_into`, a target's layout and both ways back, in buffers of the least size. Half of the sources had strides of 0, overlapping strides, or strides that resemble a pixel's or a matrix's. The sizes, `moves_nothing`, a way back's window and which ways back were refused all agreed too.
-- **Types that the proofs leave out.** `u32` and `Bool` in those, and 33,600 more chains on `i128`, an optional, a variant, a tuple, `[u8; 5]`, a padded record, an empty record and elements of 32 KB. An `F32` keeps its NaN payload and the sign of its zero.
+- **Types that the proofs leave out.** `u32` and `Bool` in those, and 39,600 more chains on `i128`, an optional, a variant, a tuple, `[u8; 5]`, a padded record, an empty record and elements of 32 KB. An `F32` keeps its NaN payload and the sign of its zero.
 - **Limits.** 1.5 million random requests, many with a count or a position near 2^63 - 1, were planned and printed with no panic. A million axes with a million steps took 1.2 s.
 - **Time and memory.** None of 1,500 large random copies took over 45 ns an element. Putting color first in a batch of 1.5 GB took 24 MB more. Ways back for sliding windows, dilated patches and broadcasts were made or refused in microseconds.
 - **Shipping.** `stet release` of an importing program passes, and that program runs.
