@@ -44,8 +44,17 @@ try_python() {
     && PYTHONPATH=python/unpacked python3 host.py
 }
 
+# The header has the most stack that a call could take, by any path through the package. README.md
+# allows 230 elements and 100 KB, and the library itself may hold 10 more.
+fits_readme() {
+  needed=$(awk '$2 == "large_stet_stack" { print $3 }' c/large.h)
+  echo "A call needs $needed bytes of stack."
+  [ "$needed" -le $((240 * 32 * 1024 + 100 * 1024)) ]
+}
+
 try_c() {
   stet build large.stet --lib c -o c "$@" \
+    && fits_readme \
     && cc -iquote c host.c c/large_rt.c c/liblarge.a -pthread -o c/host \
     && c/host
 }
