@@ -13,6 +13,7 @@
 6. A plan can be used any number of times, on any data of its shape, and always does the same thing.
 7. Applying a plan and then its way back, to the same two buffers, leaves the first plan's source as it was.
 8. A way back writes only to positions that the first plan reads.
+9. An element within README.md's limit never runs a call out of an 8 MiB stack.
 
 ## Other rules
 - Nothing is clamped or counted from the end. A slice needs `0 <= start <= end <= length`, and a negative axis is refused.

@@ -133,7 +133,35 @@ Applying a plan fails with `SizeError` if a buffer has fewer elements than it ne
 ## Memory
 `apply` needs no second list if the list is large, and the plan keeps every element and leaves alone the outermost axis that's longer than 1. It then rearranges the list a part at a time, and a part is at least one index of that axis. So putting color first in a batch of 64 photos takes room for one more photo, and so does a batch of one. With a source layout, the list also has to be just as long as the result, with that axis's stride as it is in the result.
 
-The kernels hold some hundreds of elements on the stack, so an element should be at most 32 KB. From about 64 KB, an unoptimized build such as `stet run` makes can run out of stack and panic. If your elements are larger, such as whole images, make their contents the last axes of the shape.
+**An element can be up to 32 KB** (32,768 bytes). The kernels hold elements on the stack, so a call that applies a plan needs up to 230 times an element's size, and 100 KB more. That's so whichever method the plan uses, and whether or not the build is optimized.
+
+| An element of | Needs this much stack |
+|-|-|
+| 8 bytes | 0.1 MiB |
+| 4 KB | 1 MiB |
+| 16 KB | 3.7 MiB |
+| 32 KB | 7.3 MiB, which leaves your own code 0.7 MiB of a thread's usual 8 |
+
+The package can't tell how large an element is, so it doesn't refuse one that's past the limit. On 8 MiB, elements of about 35 KB or more run out of stack. Python then raises "Depth: too little of this thread's stack is left", a C host can be killed by a segmentation fault, and a Wasm build fails. A Stet program has 64 MiB, which lasts until about 280 KB. From there it panics under `stet run`, and an optimized build fails with `frame-too-large`.
+
+To move something larger, make its contents the last axes of the shape. They're then copied as blocks, and the stack only has to suit the numbers inside.
+
+```stet
+import local/axes
+
+fn main() {
+  // A grid of 2 by 3 images, each 224 by 224 by 3 bytes. Image i is filled with i.
+  image_size = 224 * 224 * 3
+  images = List.filled_by(6 * image_size, i => u8(i / image_size))
+
+  plan = axes.plan([2, 3, 224, 224, 3], [:swap(0, 1)])
+  moved = plan.apply_to_copy(images)
+  Console.print("{moved.chunks(image_size).map(image => Int(image[0]))}")
+}
+```
+```text
+[0, 3, 1, 4, 2, 5]
+```
 
 ## Speed
 pipeline/main.stet times a numerical pipeline's mix of arrays: `stet build pipeline/main.stet -o tmp/pipeline && tmp/pipeline`. These are its totals in seconds, before and after the package was tuned on it. They're from one core of a busy, shared Xeon with AVX-512, where a time can double from one minute to the next, so the two builds took turns and each job's best of three was kept.
@@ -185,6 +213,7 @@ moves.stet has the terms in which the kernels and schedules are proved, and most
 ## What's only tested
 - **That a valid call returns, and doesn't panic.** Positions and sums that the compiler can't prove safe are checked at run time, so a bug there would panic, and not reach outside a buffer. The tests apply plans for generated shapes and chains, and for the sizes on both sides of each tile and block size. They also plan every method for an array whose count only just fits, run each on elements of 32 KB, and plan layouts whose positions only just fit.
 - **The machine code.** The proofs are about the source, so the scripts in test/ run 10,000 random chains, 5,000 more with layouts and 1,000 ways back, on the real vector instructions, with and without AVX-512, for elements of 1, 2, 3, 4 and 8 bytes. slow/huge.stet, which is run by hand, samples an array of over 2^32 elements.
+- **How much stack a call needs.** test/large_elements.sh moves nested arrays, records, tuples and optionals of 32 KB by every method, from Python, C and Wasm, and compares the compiler's own count of the stack with the figure above. slow/large_elements.sh, which is run by hand, does that for optimized builds.
 - **That arithmetic.stet and layouts.stet say what's meant.** The tests compare results with test/model.stet, which shares none of their code. It looks at every position, and sorts the axes to judge overlap, where the proved rule compares each axis with the others. proved.stet also proves arithmetic.stet against formulas for two requests: putting color first, and a slice that's reversed and thinned.
 - **That padding isn't written even for a moment.** The proofs are about what a call leaves behind. The kernel that joins 9 to 15 channels writes past its pixels, and then puts back what was there. Tests check that a target's layout or a way back never gets that kernel. That no other kernel does the same comes from reading them.
 - **When `apply` needs no second list.** The tests run it under a memory limit.

@@ -119,37 +119,31 @@ simd fn halve_groups<T: Plain, channels>(batch: Batch, source: [T], edit target:
     spec so_far = target
     ahead.advance(source, target)
 
-    // The last pixel that's skipped may not exist, so the last row starts a pixel early.
+    // The last pixel that's skipped may not exist, so the last row isn't whole, and can't be held.
     stretch = source[from..][..(2 * group - 1) * channels]
-    var rows = [[stretch[0]; group]; 2 * channels]
-    for i in 0..2 * channels {
-      start = min(i * group, (2 * group - 1) * channels - group)
-      for k in 0..group { rows[i][k] = stretch[start + k] }
-    }
+    held = shuffles.load<T, group, min(2 * channels - 1, 6)>(stretch, 0, group, target[to])
+    edit kept = target[to..][..group * channels]
+    for i in 0..channels {
+      invariant every j in 0..i * group { is_copied(stretch, j + j / channels * channels, kept, j) }
 
-    prove every i in 0..2 * channels {
-      every k in 0..group {
-        is_copied(
-          source,
-          from + i * group + k - if i == 2 * channels - 1 { channels } else { 0 },
-          rows[i],
-          k,
-        )
+      var row = [kept[0]; group]
+      for k in 0..group {
+        invariant every j in i * group..i * group + k {
+          is_copied(stretch, j + j / channels * channels, row, j - i * group)
+        }
+
+        at = i * group + k + (i * group + k) / channels * channels
+        if at / group < held.size {
+          row[k] = held[at / group][at % group]
+        } else {
+          row[k] = stretch[at]
+        }
       }
+
+      shuffles.store(row, edit kept, i * group)
     }
 
-    kept = shuffles.picked<T, group, 2 * channels, channels>(rows, i => {
-      at = i + i / channels * channels
-      at + at / ((2 * channels - 1) * group) * channels
-    })
-
-    prove every i in 0..channels * group {
-      is_copied(source, from + i + i / channels * channels, kept[i / group], i % group)
-    }
-
-    shuffles.store(kept, edit target, to, group)
-    proof shuffles.storing_carries_out(kept, group, from, to, group, piece, source, so_far, target)
-    proof moves.one_more_piece(
+    proof moves.one_more_run(
       batch.starts(),
       done,
       from,
@@ -210,7 +204,7 @@ simd fn transpose_tiles<T: Plain, channels>(
   )
 }
 
-// A row of 24 elements isn't a vector, so it's held as its first 16 and its last 16.
+// A row of 24 elements isn't a vector, so it's moved as its first 16 and its last 16.
 simd fn transpose_triples<T: Plain>(batch: Batch, rows: Rows, source: [T], edit target: [T]) {
   spec piece = tile_moves(3, rows.source_stride, rows.target_stride)
   claim carries_out(batch.moves(piece), source, old target, target)
@@ -251,55 +245,44 @@ inline fn transpose_triple<T: Plain>(
   spec piece = moves.shifted(from, to, tile_moves(3, source_stride, target_stride))
   claim carries_out(piece, source, old target, target)
 
-  var before = [[source[from]; 32]; side]
-  for i in 0..side {
-    invariant every row in 0..i {
-      every k in 0..32 {
-        is_copied(source, from + row * source_stride + k - k / 16 * 8, before[row], k)
-      }
-    }
-
-    for k in 0..16 { before[i][k] = source[from + i * source_stride + k] }
-    for k in 0..16 { before[i][16 + k] = source[from + i * source_stride + 8 + k] }
-  }
-
-  after = shuffles.picked<T, 32, side, side>(before, i => {
-    stored = i % 32 - i % 32 / 16 * 8
-    loaded = i / 32 * 3 + stored % 3
-    stored / 3 * 32 + loaded + loaded / 16 * 8
-  })
-
   spec line = line_moves(side, 3, source_stride)
   spec starts = moves.shifted(from, to, spaced(side, 3, target_stride))
-  for i in 0..side {
-    invariant carries_out(moves.repeated(starts[..i], line), source, old target, target)
 
-    spec so_far = target
-    spec first = to + i * target_stride
-    prove every k in 0..32 {
-      is_copied(source, from + i * 3 + line[k - k / 16 * 8].source, after[i], k)
-    } by {
-      index_splits(i, k, 32)
+  // The first 16 of each row have its first four pixels, and the last 16 have the others.
+  for half in 0..2 {
+    invariant carries_out(moves.repeated(starts[..4 * half], line), source, old target, target)
+
+    held = shuffles.load<T, 16, side>(source, from + 8 * half, source_stride, target[to])
+    for j in 0..4 {
+      invariant carries_out(
+        moves.repeated(starts[..4 * half + j], line),
+        source,
+        old target,
+        target,
+      )
+
+      spec so_far = target
+      i = 4 * half + j
+      first = to + i * target_stride
+      var row = [target[to]; 16]
+      for k in 0..16 { row[k] = held[k / 3][4 * half + j * 3 + k % 3] }
+      prove every k in 0..16 { is_copied(source, from + i * 3 + line[k].source, row, k) }
+      shuffles.store(row, edit target, first)
+      for k in 0..16 { row[k] = held[(k + 8) / 3][4 * half + j * 3 + (k + 8) % 3] }
+      prove every k in 0..16 { is_copied(source, from + i * 3 + line[k + 8].source, row, k) }
+      shuffles.store(row, edit target, first + 8)
+      proof moves.one_more_run(
+        starts,
+        i,
+        from + i * 3,
+        first,
+        line,
+        source,
+        old target,
+        so_far,
+        target,
+      )
     }
-
-    for k in 0..16 { target[to + i * target_stride + k] = after[i][k] }
-    prove every at in first..first + 16 { is_copied(after[i], at - first, target, at) }
-    for k in 0..16 { target[to + i * target_stride + 8 + k] = after[i][16 + k] }
-    prove every at in first..first + 24 {
-      is_copied(after[i], at - first + if at < first + 8 { 0 } else { 8 }, target, at)
-    }
-
-    proof moves.one_more_run(
-      starts,
-      i,
-      from + i * 3,
-      first,
-      line,
-      source,
-      old target,
-      so_far,
-      target,
-    )
   }
 
   proof moves.shifting_the_starts(from, to, spaced(side, 3, target_stride), line)

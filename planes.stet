@@ -16,12 +16,13 @@ pub const max_channels = 15
 pub const group = 32
 
 // Kernels for a fixed number of channels are the fastest, but each one adds to the time that a
-// caller's build takes. So the rarer numbers share a tile of this side, and use only part of it.
+// caller's build takes. So the larger numbers share a tile of this side, and use only part of it.
 const side = max_channels + 1
+const min_tiled = 9
 
 // Joining more channels than this uses that tile, which writes past its last pixel and then puts
 // back what was there. That's only allowed in a dense target, where it's all part of the result.
-pub const max_joined_exactly = 8
+pub const max_joined_exactly = min_tiled - 1
 
 // Each channel is contiguous, and starts `stride` after the one before.
 pub data Planes { channels: Int, stride: Int }
@@ -149,42 +150,47 @@ inline fn join_tile<T: Plain>(
     return
   }
 
-  var rows = [[source[from]; side]; side]
-  for c in 0..side {
-    invariant every i in 0..min(c, channels) {
-      every k in 0..side { is_copied(source, from + i * stride + k, rows[i], k) }
-    }
-
-    plane = source[from + min(c, channels - 1) * stride..][..side]
-    for k in 0..side { rows[c][k] = plane[k] }
-  }
-
   // Each pixel's row spills into the next one's, so what follows the last has to be put back.
-  following = shuffles.load<T, side, 1>(target, end, 0)
-  pixels = transposed(rows)
-  shuffles.store(pixels, edit target, to, channels)
-  spec spilled = target
-  shuffles.store(following, edit target, end, 0)
-  proof shuffles.overlapping_rows(pixels, side, to, channels, old target, spilled)
-  prove every at in to..end { is_copied(source, from + tile[at - to].source, target, at) } by {
-    (k, c) = ((at - to) / channels, (at - to) % channels)
-    prove is_copied(source, from + c * stride + k, rows[c], k)
-  }
+  following = shuffles.load<T, side, 1>(target, end, 0, source[from])
+  join_rows(channels, stride, source, from, edit target, to)
+  shuffles.store(following[0], edit target, end)
+  prove every at in to..end { is_copied(source, from + tile[at - to].source, target, at) }
 }
 
-inline fn transposed<T: Plain>(rows: [[T; side]; side]) -> [[T; side]; side] {
-  claim every i in 0..side {
-    every k in 0..side { identical(result[i][k], rows[k][i]) }
-  }
+inline fn join_rows<T: Plain>(
+  channels: Int,
+  stride: Stride,
+  source: [T],
+  from: Size,
+  edit target: [T],
+  to: Size,
+) {
+  require 1 <= channels <= side
+  require shuffles.has_rows(source.size, from, stride, channels, side)
+  require shuffles.has_rows(target.size, to, channels, side, side)
 
-  columns = shuffles.picked<T, side, side, side>(rows, i => i % side * side + i / side)
-  prove every i in 0..side {
-    every k in 0..side { identical(columns[i][k], rows[k][i]) }
-  } by {
-    index_splits(i, k, side)
-  }
+  spec tile = join_moves(side, channels, stride)
+  spec end = to + side * channels
+  claim every at in to..end { is_copied(source, from + tile[at - to].source, target, at) }
+  claim only_changes(to, end + side, old target, target)
 
-  columns
+  for k in 0..side {
+    invariant every at in to..to + k * channels {
+      is_copied(source, from + tile[at - to].source, target, at)
+    }
+
+    invariant only_changes(to, end + side, old target, target)
+
+    first = to + k * channels
+    var row = [target[to]; side]
+    for c in 0..side { row[c] = source[from + min(c, channels - 1) * stride + k] }
+    shuffles.store(row, edit target, first)
+    prove every at in first..first + channels {
+      is_copied(source, from + tile[at - to].source, target, at)
+    } by {
+      index_splits(k, at - first, channels)
+    }
+  }
 }
 
 // The direction is -1 if the pixels are mirrored, and otherwise 1.
@@ -204,7 +210,9 @@ pub fn split<T: Plain>(batch: Batch, planes: Planes, source: [T], edit target: [
     2 => split_groups<T, 2>(batch, planes.stride, source, edit target)
     3 => split_groups<T, 3>(batch, planes.stride, source, edit target)
     4 => split_groups<T, 4>(batch, planes.stride, source, edit target)
+    5 => split_groups<T, 5>(batch, planes.stride, source, edit target)
     6 => split_groups<T, 6>(batch, planes.stride, source, edit target)
+    7 => split_groups<T, 7>(batch, planes.stride, source, edit target)
     8 => split_groups<T, 8>(batch, planes.stride, source, edit target)
     else => split_tiles(batch, planes, source, edit target)
   }
@@ -221,7 +229,7 @@ simd fn split_groups<T: Plain, channels>(batch: Batch, stride: Int, source: [T],
 }
 
 simd fn split_tiles<T: Plain>(batch: Batch, planes: Planes, source: [T], edit target: [T]) {
-  require 1 <= planes.channels <= side
+  require min_tiled <= planes.channels <= side
   spec piece = split_moves(group, planes.channels, planes.stride, 1)
   claim carries_out(batch.moves(piece), source, old target, target)
 
@@ -272,7 +280,7 @@ inline fn split_tile<T: Plain>(
   edit target: [T],
   to: Size,
 ) {
-  require 1 <= channels <= side
+  require min_tiled <= channels <= side
 
   spec tile = split_moves(side, channels, stride, 1)
   claim carries_out(shifted(from, to, tile), source, old target, target)
@@ -300,16 +308,61 @@ inline fn split_tile<T: Plain>(
     return
   }
 
-  rows = transposed(shuffles.load<T, side, side>(source, from, channels))
+  split_rows(channels, stride, source, from, edit target, to)
+}
+
+// The compiler only sees a transpose if all of its rows are made with no branch between them. So
+// those that may not be wanted are made anyway, and are stored afterward.
+inline fn split_rows<T: Plain>(
+  channels: Int,
+  stride: Stride,
+  source: [T],
+  from: Size,
+  edit target: [T],
+  to: Size,
+) {
+  require min_tiled <= channels <= side
+  require shuffles.has_rows(source.size, from, channels, side, side)
+  require shuffles.has_rows(target.size, to, stride, channels, side)
+
+  spec line = spaced(side, channels, 1)
+  spec starts = shifted(from, to, spaced(channels, 1, stride))
+  claim carries_out(repeated(starts, line), source, old target, target)
+
+  held = shuffles.load<T, side, 4>(source, from, channels, target[to])
+  var rest = [[target[to]; side]; side - min_tiled]
   for c in 0..side {
+    invariant carries_out(repeated(starts[..min(c, min_tiled)], line), source, old target, target)
+    invariant every i in 0..c - min_tiled {
+      every k in 0..side {
+        is_copied(source, from + k * channels + i + min_tiled, rest[i], k)
+      }
+    }
+
+    spec so_far = target
+    var row = [target[to]; side]
+    for k in 0..side {
+      invariant every j in 0..k { is_copied(source, from + j * channels + c, row, j) }
+
+      if k < held.size { row[k] = held[k][c] } else { row[k] = source[from + k * channels + c] }
+    }
+
+    if c < min_tiled {
+      first = to + c * stride
+      shuffles.store(row, edit target, first)
+      proof moves.one_more_run(starts, c, from + c, first, line, source, old target, so_far, target)
+    } else {
+      for k in 0..side { rest[c - min_tiled][k] = row[k] }
+    }
+  }
+
+  for c in min_tiled..side {
     invariant carries_out(repeated(starts[..min(c, channels)], line), source, old target, target)
 
     if c < channels {
       spec so_far = target
       first = to + c * stride
-      edit plane = target[first..][..side]
-      for k in 0..side { plane[k] = rows[c][k] }
-      prove every at in first..first + side { is_copied(rows[c], at - first, target, at) }
+      shuffles.store(rest[c - min_tiled], edit target, first)
       proof moves.one_more_run(starts, c, from + c, first, line, source, old target, so_far, target)
     }
   }

@@ -1,10 +1,17 @@
 // The kernel that the vector methods share. It loads a few rows of elements, rearranges them in
 // registers, and stores them as rows again.
+//
+// Large elements are on the stack instead, and generic code can't ask how large they are. So no
+// kernel may hold more than `max_held` of them and a row. README.md's limit rests on that, and
+// test/large_elements.sh checks it.
 
 part proofs/shuffles
 
-import ./moves { Move, carries_out, is_copied }
+import cpu/simd512
+import ./moves { Move, carries_out, is_copied, only_changes, shifted }
 import ./schedules { Batch }
+
+const max_held = 192
 
 // No list is longer than this, which lets rows be found with no overflow checks.
 pub type Stride = Int where -(1 << 56) <= it <= 1 << 56
@@ -50,10 +57,52 @@ internal inline fn shuffle<T: Plain, n, loaded, stored>(
 
     spec so_far = target
     ahead.advance(source, target)
-    before = load<T, n, loaded>(source, from + rows.start, rows.source_stride)
-    after = picked<T, n, loaded, stored>(before, pick)
-    store(after, edit target, to, rows.target_stride)
-    proof storing_carries_out(after, n, from, to, rows.target_stride, piece, source, so_far, target)
+    (start, stride) = (from + rows.start, rows.source_stride)
+    held = load<T, n, min(loaded, max_held / n)>(source, start, stride, target[to])
+    for i in 0..stored {
+      invariant carries_out(shifted(from, to, piece[..i * n]), source, so_far, target)
+
+      spec between = target
+      first = to + i * rows.target_stride
+
+      // Rows that aren't held are read from the source. Choosing in a helper, or by an `if` that
+      // has a value, is several times slower for small records.
+      if 4 < stored < 8 {
+        // AVX2 puts these rows together in pieces, and would stall if it read them back.
+        simd512.enable()
+        for k in 0..n {
+          invariant every at in first..first + k {
+            is_copied(source, from + piece[i * n + at - first].source, target, at)
+          }
+
+          invariant only_changes(first, first + n, between, target)
+
+          at = pick(i * n + k)
+          if at / n < held.size {
+            target[first + k] = held[at / n][at % n]
+          } else {
+            target[first + k] = source[start + below(loaded, at / n) * stride + below(n, at % n)]
+          }
+        }
+      } else {
+        var row = [target[to]; n]
+        for k in 0..n {
+          invariant every j in 0..k { is_copied(source, from + piece[i * n + j].source, row, j) }
+
+          at = pick(i * n + k)
+          if at / n < held.size {
+            row[k] = held[at / n][at % n]
+          } else {
+            row[k] = source[start + below(loaded, at / n) * stride + below(n, at % n)]
+          }
+        }
+
+        store(row, edit target, first)
+      }
+
+      proof one_more_row(piece, n, i, from, to, first, source, so_far, between, target)
+    }
+
     proof moves.one_more_piece(
       batch.starts(),
       done,
@@ -68,17 +117,27 @@ internal inline fn shuffle<T: Plain, n, loaded, stored>(
   })
 }
 
+// The guard costs nothing once a kernel's loops are unrolled, and spares it one on the source.
+inline fn below(limit: Int, i: Int) -> Int {
+  require 0 <= i < limit
+
+  i
+}
+
+// The filler is overwritten. It shouldn't be one of the elements that are loaded, or the compiler
+// takes that lane from it and loses the pattern.
 pub inline fn load<T: Plain, n, count>(
   source: [T],
   first: Size,
   stride: Stride,
+  filler: T,
 ) -> [[T; n]; count] {
   require has_rows(source.size, first, stride, count, n)
   claim every i in 0..count {
     every k in 0..n { is_copied(source, first + i * stride + k, result[i], k) }
   }
 
-  var rows = [[source[first]; n]; count]
+  var rows = [[filler; n]; count]
   for i in 0..count {
     for k in 0..n { rows[i][k] = source[first + i * stride + k] }
   }
@@ -86,76 +145,15 @@ pub inline fn load<T: Plain, n, count>(
   rows
 }
 
-pub inline fn picked<T: Plain, n, loaded, stored>(
-  before: [[T; n]; loaded],
-  pick: fn(Int) -> Int,
-) -> [[T; n]; stored] {
-  claim every i in 0..stored * n {
-    0 <= pick(i) < loaded * n and identical(result[i / n][i % n], before[pick(i) / n][pick(i) % n])
-  }
+pub inline fn store<T: Plain, n>(row: [T; n], edit target: [T], first: Int) {
+  claim every at in first..first + n { is_copied(row, at - first, target, at) }
+  claim only_changes(first, first + n, old target, target)
 
-  var after = [before[0]; stored]
-  for i in 0..stored {
-    for k in 0..n {
-      at = pick(i * n + k)
-      after[i][k] = before[at / n][at % n]
-    }
-  }
-
-  after
-}
-
-pub inline fn store<T: Plain, n, count>(
-  rows: [[T; n]; count],
-  edit target: [T],
-  first: Size,
-  stride: Stride,
-) {
-  require has_rows(target.size, first, stride, count, n)
-  claim is_stored(rows, n, first, stride, old target, target)
-
-  for i in 0..count {
-    invariant is_stored(rows[..i], n, first, stride, old target, target)
-
-    for k in 0..n { target[first + i * stride + k] = rows[i][k] }
-  }
+  for k in 0..n { target[first + k] = row[k] }
 }
 
 // If the first and the last row are in the buffer, so are the others.
 pub inline fn has_rows(size: Size, first: Size, stride: Stride, count: Int, length: Int) -> Bool {
   last = first + (count - 1) * stride
   first + length <= size and last >= 0 and last + length <= size
-}
-
-// Whether the rows, of n elements each, were written one after another, and nothing else was.
-pub spec fn is_stored<T: Exact>(
-  rows: [List<T>],
-  n: Int,
-  first: Int,
-  stride: Int,
-  before: [T],
-  after: [T],
-) -> Bool {
-  opaque
-
-  claim if result { after.size == before.size }
-
-  after.size == before.size
-    and (every i in 0..rows.size { 0 <= first + i * stride <= after.size - n })
-    and every at in 0..after.size {
-      if last_row_at(at - first, rows.size, n, stride) is some(i) {
-        is_copied(rows[i], at - first - i * stride, after, at)
-      } else {
-        identical(after[at], before[at])
-      }
-    }
-}
-
-// The last row that covers this offset. They overlap if the stride is less than their length.
-pub spec fn last_row_at(offset: Int, count: Int, n: Int, stride: Int) -> Int? {
-  claim if result is some(i) { 0 <= i < count and 0 <= offset - i * stride < n }
-
-  if count <= 0 { return none }
-  if 0 <= offset - (count - 1) * stride < n { return count - 1 }
-  last_row_at(offset, count - 1, n, stride)
 }

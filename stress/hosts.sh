@@ -36,7 +36,7 @@ int main(void) {
 END
 
 mkdir host
-printf 'import large\n\nfn main() { large.check() }\n' > host/main.stet
+printf 'import ../large\n\nfn main() { large.check() }\n' > host/main.stet
 
 try_python() {
   stet build large.stet --lib python -o python "$@" \
@@ -45,11 +45,11 @@ try_python() {
 }
 
 # The header has the most stack that a call could take, by any path through the package. README.md
-# allows 230 elements and 100 KB, and the library itself may hold 10 more.
+# allows 230 elements and 100 KB.
 fits_readme() {
   needed=$(awk '$2 == "large_stet_stack" { print $3 }' c/large.h)
   echo "A call needs $needed bytes of stack."
-  [ "$needed" -le $((240 * 32 * 1024 + 100 * 1024)) ]
+  [ "$needed" -le $((230 * 32 * 1024 + 100 * 1024)) ]
 }
 
 try_c() {

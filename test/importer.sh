@@ -16,7 +16,7 @@ readme_block() {
 stet new "$dir/user" tool empty
 cd "$dir/user"
 stet add "$package" local/axes
-for example in 1 2 3; do
+for example in 1 2 3 4; do
   readme_block stet "$example" > src/main.stet
   readme_block text "$example" > "$dir/expected"
   stet run > "$dir/printed"
