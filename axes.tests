@@ -677,6 +677,20 @@ test "there's no way back if two elements were read from one position" {
   expect first.with_target(at(0, [4, 1])).way_back() fails overlap
 }
 
+// Why there's no way back from a plan with this source, or "" if there is one.
+fn way_back_refusal(shape: [Int], layout: Layout, steps: [Step] = []) -> Text {
+  _ = plan_with_source(shape, layout, steps).way_back() catch e { return "{e}" }
+  ""
+}
+
+const sharing = "there's no way back: two elements of the result are read from one position"
+
+test "overlapping frames and repeated rows are told why they have no way back" {
+  expect way_back_refusal([1_000_000, 2048], at(0, [512, 1])) == sharing
+  expect way_back_refusal([2, 3], at(0, [0, 1])) == sharing
+  expect way_back_refusal([1_000_000, 2048], at(0, [512, 1]), [:every_nth(0, 4)]) == ""
+}
+
 test "a source that shares positions has a way back, if the chain keeps each only once" {
   windows = plan_with_source([3, 2], at(0, [1, 1]), [:every_nth(0, 2)])
   expect put_back(windows.way_back(), [20, 21, 22, 23], numbered(4)) == [20, 21, 22, 23]
@@ -689,6 +703,12 @@ test "a source that shares positions has a way back, if the chain keeps each onl
 test "axes that interleave and never meet have a way back, though a target can't be given them" {
   back = plan_with_source([2, 3], at(0, [3, 2]), []).way_back()
   expect put_back(back, numbered(6), List.filled(8, 9)) == [0, 9, 1, 3, 2, 4, 9, 5]
+
+  across = plan_with_source([3, 2], at(0, [2, 3]), []).way_back()
+  expect put_back(across, [20, 21, 22, 23, 24, 25], List.filled(8, 9))
+    == [20, 9, 22, 21, 24, 23, 9, 25]
+  message = "{plan([3, 2], []).with_target(at(0, [2, 3]))}" catch e { "{e}" }
+  expect message == "the target's layout is refused: its elements could overlap"
 }
 
 // Checks a way back against the positions that the model says the first plan reads and writes.
