@@ -671,10 +671,9 @@ test "a way back prints no layout for a buffer that had none" {
 }
 
 test "there's no way back if two elements were read from one position" {
-  overlap = LayoutError { buffer: :target, problem: :could_overlap }
   first = plan_with_source([3, 3], at(0, [each(0, 1, 2), 1]), [])
-  expect first.way_back() fails overlap
-  expect first.with_target(at(0, [4, 1])).way_back() fails overlap
+  expect first.way_back() fails WayBackError.shared_position
+  expect first.with_target(at(0, [4, 1])).way_back() fails WayBackError.shared_position
 }
 
 // Why there's no way back from a plan with this source, or "" if there is one.
@@ -743,8 +742,8 @@ test "a way back writes where the model says its plan reads, and restores the so
   placed = dense.with_target(to)
   reads = model.read_positions(shape, from, steps)
   if model.has_repeats(reads) {
-    expect dense.way_back() fails LayoutError { buffer: :target, problem: :could_overlap }
-    expect placed.way_back() fails LayoutError { buffer: :target, problem: :could_overlap }
+    expect dense.way_back() fails WayBackError.shared_position
+    expect placed.way_back() fails WayBackError.shared_position
     return
   }
 

@@ -3,6 +3,19 @@
 
 part of axes
 
+// Why a plan has no way back.
+pub type WayBackError = shared_position
+
+WayBackError is Shown {
+  fn text(self) -> Text {
+    reason = match self {
+      :shared_position => "two elements of the result are read from one position"
+    }
+
+    "there's no way back: {reason}"
+  }
+}
+
 // A plan that puts a result back. Its public fields mean what a Plan's do.
 pub type WayBack {
   pub readonly source_shape: List<Int>,
@@ -45,12 +58,10 @@ pub spec fn WayBack.takes_target(self, size: Int) -> Bool {
 
 // Returns a plan that puts each element of the result back where this one reads it from. It fails
 // if two are read from one position, which only a source's layout can bring about.
-pub fn Plan.way_back(self) -> WayBack fails LayoutError {
+pub fn Plan.way_back(self) -> WayBack fails WayBackError {
   claim succeeds == every i in 0..@count {
     every j in 0..i { @source_of(i) != @source_of(j) }
   }
-
-  claim if fails error { error.buffer == :target and error.problem == :could_overlap }
 
   // The buffers change places, and so do each element's positions.
   claim if succeeds {
@@ -78,12 +89,11 @@ pub fn Plan.way_back(self) -> WayBack fails LayoutError {
 }
 
 // The same, for a result that's read from its place in the target's layout.
-pub fn TargetPlan.way_back(self) -> WayBack fails LayoutError {
+pub fn TargetPlan.way_back(self) -> WayBack fails WayBackError {
   claim succeeds == every i in 0..@count {
     every j in 0..i { @source_of(i) != @source_of(j) }
   }
 
-  claim if fails error { error.buffer == :target and error.problem == :could_overlap }
   claim if succeeds {
     result.shape == @shape
       and result.count == @count
@@ -107,11 +117,10 @@ pub fn TargetPlan.way_back(self) -> WayBack fails LayoutError {
 // One of the first plan's buffers, and where the result's elements are in it.
 data Side { view: List<Axis>, layout: Layout?, size: Int }
 
-fn WayBack.between(shape: [Int], count: Int, from: Side, to: Side) -> WayBack fails LayoutError {
+fn WayBack.between(shape: [Int], count: Int, from: Side, to: Side) -> WayBack fails WayBackError {
   proved require views.shape_of(from.view) == shape + [1], views.shape_of(to.view) == shape + [1]
   proved require count == shapes.product(shape), merging.are_distinct(from.view, count)
   claim succeeds == merging.are_distinct(to.view, count)
-  claim if fails error { error.buffer == :target and error.problem == :could_overlap }
 
   proof merging.count_is_product(from.view)
   proof overlaps.clash_is_a_shared_position(from.view, to.view)
