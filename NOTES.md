@@ -1,7 +1,6 @@
 # Notes
 
 ## Open questions about the spec
-- **What should the way back do if the first plan reads one position twice,** as it may with sliding windows or a stride of 0? Two elements would land in one position, which rule 1 forbids, and one of them would be lost. The ticket doesn't say, so just those plans are refused a way back. If you'd rather have one of the elements win, rule 1 has to change.
 - **Will layouts come from people you don't trust?** Telling exactly whether interleaved axes meet can take hours for a contrived layout of some 27 axes or more. Holding a way back to the rule for a target's layout would always be quick, but would refuse some plans that the ticket gives a way back, so it isn't done.
 
 ## Rules that must always hold

@@ -110,7 +110,7 @@ ijkl
 
 Its `source_shape` and `shape` are both the first result's shape, and its elements are numbered the same way. The two buffers change places, and each is judged as the first plan judges it: an exact size where that had no layout, and a least size where it had one. A `SizeError` calls the buffer that the way back reads the source. If the first plan's source had a layout, the way back prints the window that the chain kept as its target's layout, but still needs a buffer for the whole.
 
-There's no way back if two elements of the result were read from one position, since both would land there. `way_back` then fails with a `LayoutError` for the `:target`, whose problem is `:could_overlap`. Only a source's layout can cause that, with sliding windows or a stride of 0, say. It goes by the positions that the chain keeps, and not by the rule for a target's layout, so one of the windows can be put back, and so can axes that interleave and never meet.
+There's no way back if two elements of the result were read from one position, since both would land there. `way_back` then fails with the `WayBackError` `:shared_position`. Only a source's layout can cause that, with sliding windows or a stride of 0, say. It goes by the positions that the chain keeps, and not by the rule for a target's layout, so one of the windows can be put back, and so can axes that interleave and never meet.
 
 ## Calls
 | Call | What it does |
@@ -118,7 +118,7 @@ There's no way back if two elements of the result were read from one position, s
 | `axes.plan(shape, steps)` | Makes a plan, in some microseconds. It fails with `ShapeError` if a length is negative or the element count doesn't fit in an Int, and with `StepError` if a step doesn't fit. |
 | `axes.plan_with_source(shape, layout, steps)` | The same, for a source that has a layout. It can also fail with `LayoutError`. |
 | `plan.with_target(layout)` | Makes a `TargetPlan`, which writes the result where the layout says, or fails with `LayoutError`. That has all that's below, except `apply` and `apply_to_copy`. |
-| `plan.way_back()` | Makes a `WayBack`, or fails with `LayoutError`. That too has all that's below, except `apply` and `apply_to_copy`. |
+| `plan.way_back()` | Makes a `WayBack`, or fails with `WayBackError`. That too has all that's below, except `apply` and `apply_to_copy`. |
 | `plan.apply(edit list)` | Replaces the list with the result, and nothing more. That usually takes a second list (see Memory). If the plan moves nothing, the list only loses any elements that come after the result's. |
 | `plan.apply_to_copy(source)` | Returns the result as a new list. |
 | `plan.apply_into(source, edit target)` | Writes the result over your buffer, and doesn't allocate. This is the fastest way to reuse a plan. |

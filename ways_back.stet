@@ -124,9 +124,7 @@ fn WayBack.between(shape: [Int], count: Int, from: Side, to: Side) -> WayBack fa
 
   proof merging.count_is_product(from.view)
   proof overlaps.clash_is_a_shared_position(from.view, to.view)
-  if count > 0 and overlaps.would_clash(from.view, to.view) {
-    fail LayoutError { buffer: :target, problem: :could_overlap }
-  }
+  if count > 0 and overlaps.would_clash(from.view, to.view) { fail :shared_position }
 
   WayBack {
     source_shape: shape,
