@@ -4,6 +4,7 @@
 
 part proofs/overlaps
 
+import cost
 import ./merging
 import ./moves { Move }
 import ./schedules { Loop, Nest, Offsets, nested }
@@ -32,7 +33,19 @@ internal fn would_clash(from: [Axis], to: [Axis]) -> Bool {
   proof same_moves_clash_alike(nest.moves(:whole), merging.moves_between(from, to))
   proof origin_adds_no_clash(nest.origin.move(), nested(nest.loops, :whole))
   proof schedules.order_keeps_moves(rising, nest.loops, :whole)
-  search(rising, Offsets { source: 0, target: 0 })
+  has_any_clash(rising)
+}
+
+// The most distances that a search may try.
+const max_tries = 100_000_000
+
+fn has_any_clash(loops: [Loop]) -> Bool {
+  claim result == has_clash(nested(loops, :whole), 0, 0)
+
+  // No length or stride can make it take longer.
+  claim cost.steps() <= 3 * (max_tries + loops.size)
+
+  search(loops, Offsets { source: 0, target: 0 })
 }
 
 // Tries each distance that two elements could be apart along the last loop, and searches the other
