@@ -1,7 +1,7 @@
 # Notes
 
 ## Open questions about the spec
-- **Will layouts come from people you don't trust?** Telling exactly whether interleaved axes meet can take hours for a contrived layout of some 27 axes or more. Holding a way back to the rule for a target's layout would always be quick, but would refuse some plans that the ticket gives a way back, so it isn't done.
+None.
 
 ## Rules that must always hold
 1. Every element lands where plain index arithmetic and the layouts put it, even when sizes don't divide into tiles, and no two land in one position.
@@ -13,6 +13,8 @@
 7. Applying a plan and then its way back, to the same two buffers, leaves the first plan's source as it was.
 8. A way back writes only to positions that the first plan reads.
 9. An element within README.md's limit never runs a call out of an 8 MiB stack.
+10. A way back is never given if two elements share a position, and is only said to share one when they do.
+11. Making a way back takes bounded work, whatever the layout, and a request gets the same answer on every machine.
 
 ## Other rules
 - Nothing is clamped or counted from the end. A slice needs `0 <= start <= end <= length`, and a negative axis is refused.

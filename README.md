@@ -112,6 +112,13 @@ Its `source_shape` and `shape` are both the first result's shape, and its elemen
 
 There's no way back if two elements of the result were read from one position, since both would land there. `way_back` then fails with the `WayBackError` `:shared_position`. Only a source's layout can cause that, with sliding windows or a stride of 0, say. It goes by the positions that the chain keeps, and not by the rule for a target's layout, so one of the windows can be put back, and so can axes that interleave and never meet.
 
+Telling whether interleaved axes meet takes a search, which tries the distances that two elements could be apart along each axis. **It gives up after 80 million tries,** which is about a second in an optimized native build, and takes next to no memory. `way_back` then fails with `:too_long_to_check`, whether or not two elements meet. The limit is on work and not on time, so a request gets the same answer on every machine. There's no search if the plan has no source layout, or if the axes that it keeps would pass the rule for a target's layout.
+
+| `WayBackError` | It prints as |
+|-|-|
+| `:shared_position` | there's no way back: two elements of the result are read from one position |
+| `:too_long_to_check` | there's no way back: it would take too long to check that no two elements share a position |
+
 ## Calls
 | Call | What it does |
 |-|-|
@@ -186,7 +193,7 @@ A plan follows its layouts in the same single pass, with the same methods. bench
 - Pixels with gaps between them, such as RGB in RGBX, are written a pixel at a time at best.
 - Joining 9 to 15 channels uses tiles of 8 × 8, since the faster kernel writes past its pixels. For bytes, that takes about twice as long as two passes.
 
-A way back uses the method of a plan that's given the same positions by layouts, and takes as long (bench/ways_back.stet). So those three are slower for it too, even if the first plan had no layouts. Making one takes some microseconds, unless the axes that are kept interleave. Then it has to search for two elements that meet, and that can be slow if none do: 1 ms for two axes of 30,000, but 6 s for 20 contrived axes of 2, and three times as long for each axis more.
+A way back uses the method of a plan that's given the same positions by layouts, and takes as long (bench/ways_back.stet). So those three are slower for it too, even if the first plan had no layouts. Making one takes some microseconds, unless the axes that are kept interleave. Then it has to search for two elements that meet, and that can be slow if none do: under 1 ms for two axes of 30,000, and 0.6 s for the layout of a prime-factor transform of 61 million elements. 19 contrived axes of 2 reach the limit.
 
 The kernels are compiled for each type of element that a program uses. Each type adds some 300 KB to the program, and 15 seconds to its first build.
 
@@ -195,7 +202,8 @@ These hold for every call that returns. That a valid call does return, and doesn
 - **Which requests get a plan.** A request is refused exactly when its shape, a layout or a step breaks the rules, and they're checked in the order given above. A `LayoutError` names the buffer and its first problem. A `StepError` names the first step that doesn't fit, and the shape that it met.
 - **What a plan says.** Its `shape`, `count`, sizes and `source_index`, and a `TargetPlan`'s `target_index`, are those that index arithmetic and the layouts give. `moves_nothing` is true exactly when the plan keeps every element, at the position that it's read from.
 - **No two elements land in one position,** and a buffer of the size that a layout needs has every position that's used.
-- **Which plans have a way back.** It's refused exactly when two elements are read from one position, and so never without a source layout.
+- **Which plans have a way back.** It's never given if two elements are read from one position, and is only refused for that reason when two are. It's never refused at all without a source layout, or if the window that's kept passes the rule for a target's layout. That other plans get an answer before the search gives up is only tested.
+- **The search is bounded.** Whatever the lengths and strides, it takes at most three steps for each try that it's allowed, and three for each axis. That the rest of making a way back is quick is only tested.
 - **What a way back says.** It has the result's shape, and the first plan's sizes and positions, with source and target exchanged. It moves nothing exactly when each element is written to the position that it's read from.
 
 The rules about applying a plan are proved for elements of `u8`, `u16`, `[u8; 3]`, `F32`, `F64` and `Int`. Other types run the same code.
@@ -206,7 +214,7 @@ The rules about applying a plan are proved for elements of `u8`, `u16`, `[u8; 3]
 
 The compiler also checks that `apply_into` doesn't allocate in this folder's programs. It doesn't check that again in yours, or for JavaScript.
 
-The claims are in axes.stet, target_plans.stet, ways_back.stet and proved.stet. "Index arithmetic" is what arithmetic.stet defines, and the rules for layouts are the spec functions in layouts.stet.
+The claims are in axes.stet, target_plans.stet, ways_back.stet, overlaps.stet and proved.stet. "Index arithmetic" is what arithmetic.stet defines, and the rules for layouts are the spec functions in layouts.stet.
 
 moves.stet has the terms in which the kernels and schedules are proved, and most of the lemmas are in proofs/. A new kernel claims to carry out its piece's moves, and adds them to `Method.moves`. `stet prove proved.stet` proves it for Int in seconds, and `stet prove` for every type in a few minutes. A function with a `proved require` is `internal` and not `pub`, or every program that imports the package would have to prove it all again. test/importer.sh checks that, and runs the examples above in a new program.
 
@@ -219,3 +227,4 @@ moves.stet has the terms in which the kernels and schedules are proved, and most
 - **When `apply` needs no second list.** The tests run it under a memory limit.
 - **What only affects speed:** which method is chosen, how much batches overlap, and what's prefetched.
 - **The text of a plan, and the details of an error,** such as a `StepError`'s `problem`, the buffer that a `SizeError` names, or the window that a way back prints and gives as its `target_layout`.
+- **How long a search takes.** test/tangles.sh times those that reach the limit.

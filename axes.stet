@@ -93,6 +93,7 @@ pub type Plan {
   } else {
     every i in 0..@count { 0 <= merging.position(@merged, i) < @source_size }
   }
+  claim @source_layout is not none or merging.are_distinct(@view, @count)
   // The route, the count and `moves_nothing` all describe the merged axes.
   claim merging.are_apart(@merged)
   claim if @route is some(route) {
@@ -228,6 +229,7 @@ fn fold(
   }
 
   view.push(views.starting_at(source_layout?.start else 0))
+  proof if count > 0 and source_layout is none { dense_view_is_distinct(view, source_shape, steps) }
   merged = if count == 0 { List<Axis>() } else { merging.merge(view) }
   moves_nothing = if count == 0 {
     source_count == 0

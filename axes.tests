@@ -710,6 +710,21 @@ test "axes that interleave and never meet have a way back, though a target can't
   expect message == "the target's layout is refused: its elements could overlap"
 }
 
+// test/tangles.sh has more of these, in an optimized build.
+test "axes that are too tangled to check are refused, unless the chain keeps few of them" {
+  set_time_limit(120s)
+  (shape, layout) = (List.filled(22, 2), at(0, List.filled_by(22, i => (1 << 22) + (1 << i))))
+  expect plan_with_source(shape, layout, []).way_back() fails WayBackError.too_long_to_check
+  expect way_back_refusal(shape, layout, List.filled_by(10, axis => Step.slice(axis, 0, 1))) == ""
+}
+
+test "a window that would do for a target is never too large to check" {
+  shape = List.filled(62, 2)
+  expect plan(shape, [:swap(0, 61)]).way_back().count == 1 << 62
+  expect way_back_refusal(shape, at(0, List.filled_by(62, i => 1 << i))) == ""
+  expect way_back_refusal([1 << 40, 1 << 20], at(0, [1, 1]), [:every_nth(0, 1 << 20)]) == ""
+}
+
 // Checks a way back against the positions that the model says the first plan reads and writes.
 fn check_way_back(back: WayBack, reads: [Int], writes: [Int], source_size: Int, target_size: Int) {
   expect List.filled_by(back.count, i => back.source_index(i)) == writes

@@ -252,11 +252,11 @@ proof fn stride_is_first_gap(view: [Axis]) {
   claim position(view, 1) - position(view, 0) == view[view.size - 1].stride
 }
 
-spec fn have_equal_strides(a: [Axis], b: [Axis]) -> Bool {
+pub spec fn have_equal_strides(a: [Axis], b: [Axis]) -> Bool {
   a.size == b.size and every k, axis in a { axis.length == 1 or axis.stride == b[k].stride }
 }
 
-proof fn equal_strides_keep_the_gap(a: [Axis], b: [Axis]) {
+pub proof fn equal_strides_keep_the_gap(a: [Axis], b: [Axis]) {
   require views.shape_of(a) == views.shape_of(b), every axis in a { axis.length >= 1 }
   decreases a.size
   claim if have_equal_strides(a, b) {

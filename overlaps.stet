@@ -22,10 +22,18 @@ pub spec fn is_clash(a: Move, b: Move, source_gap: Int, target_gap: Int) -> Bool
   a.target + target_gap == b.target and a.source + source_gap != b.source
 }
 
+// Telling exactly can take exponential time, so a search gives up after trying this many distances.
+pub const max_tries = 80_000_000
+
+pub data OutOfTries {}
+
+const no_gap = Offsets { source: 0, target: 0 }
+
 // Whether copying a view that isn't empty to the positions of another would do that.
-internal fn would_clash(from: [Axis], to: [Axis]) -> Bool {
+internal fn would_clash(from: [Axis], to: [Axis], tries: Size = max_tries) -> Bool
+    fails OutOfTries {
   proved require views.shape_of(from) == views.shape_of(to)
-  claim result == has_clash(merging.moves_between(from, to), 0, 0)
+  claim if succeeds { result == has_clash(merging.moves_between(from, to), 0, 0) }
 
   var nest = Nest.between(from, to)
   nest.follow_target()
@@ -33,42 +41,54 @@ internal fn would_clash(from: [Axis], to: [Axis]) -> Bool {
   proof same_moves_clash_alike(nest.moves(:whole), merging.moves_between(from, to))
   proof origin_adds_no_clash(nest.origin.move(), nested(nest.loops, :whole))
   proof schedules.order_keeps_moves(rising, nest.loops, :whole)
-  has_any_clash(rising)
+  has_any_clash(rising, tries)
 }
 
-// The most distances that a search may try.
-const max_tries = 100_000_000
-
-fn has_any_clash(loops: [Loop]) -> Bool {
-  claim result == has_clash(nested(loops, :whole), 0, 0)
+fn has_any_clash(loops: [Loop], tries: Size) -> Bool fails OutOfTries {
+  claim if succeeds { result == has_clash(nested(loops, :whole), 0, 0) }
 
   // No length or stride can make it take longer.
-  claim cost.steps() <= 3 * (max_tries + loops.size)
+  claim cost.steps() <= 3 * (tries + loops.size)
 
-  search(loops, Offsets { source: 0, target: 0 })
+  var left = tries
+  search(loops, span(loops), no_gap, edit left)
 }
 
 // Tries each distance that two elements could be apart along the last loop, and searches the other
 // loops for the rest. The answer is the same in any order, but it's quickest if the target's
 // strides rise. Then a loop that steps past all of those before it has only one distance to try.
-fn search(loops: [Loop], gap: Offsets) -> Bool {
-  claim result == has_clash(nested(loops, :whole), gap.source, gap.target)
-  claim terminates
+fn search(loops: [Loop], reach: Int, gap: Offsets, edit tries: Size) -> Bool fails OutOfTries {
+  proved require reach == exact_span(loops)
+  claim if succeeds {
+    result == has_clash(nested(loops, :whole), gap.source, gap.target)
+  }
 
+  // Each try pays for its own work.
+  claim if succeeds { tries < old tries } else { tries <= old tries }
+  claim cost.steps() <= 3 * (old tries - tries) - if succeeds { 2 } else { 0 }
+
+  if tries == 0 { fail OutOfTries {} }
+  tries -= 1
   proof positions_are_within_span(loops)
-  if gap.target.abs() > span(loops) { return false }
+  if gap.target.abs() > reach { return false }
   outer = loops.last() else return gap.source != 0
   inner = loops[..loops.size - 1]
+  inner_reach = reach - (outer.length - 1) * outer.target_stride.abs()
   proof clash_is_at_some_distance(inner, outer, gap)
   proof { unfold clashes_at(inner, outer, gap, 0) }
 
   // If the inner loops clash by themselves, that's found before any long search of this one.
   // allow(deep-input): an array that can be counted has at most 62 axes that are longer than 1.
-  if search(inner, gap) { return true }
+  if search(inner, inner_reach, gap, edit tries) { return true }
 
-  (lowest, highest) = distances(outer, gap.target, span(inner))
+  // With no gap yet, the two elements can change places, so half of the distances are enough.
+  (lowest, farthest) = distances(outer, gap.target, inner_reach)
+  highest = if gap == no_gap { 0 } else { farthest }
+  proof if gap == no_gap { clashes_go_both_ways(inner, outer, gap) }
   for distance in lowest..highest + 1 {
     invariant every tried in lowest..distance { not clashes_at(inner, outer, gap, tried) }
+    invariant tries < old tries
+    invariant cost.steps() <= 3 * (old tries - tries) - if lowest <= 0 < distance { 3 } else { 4 }
 
     proof { unfold clashes_at(inner, outer, gap, distance) }
     if distance == 0 { continue }
@@ -77,7 +97,7 @@ fn search(loops: [Loop], gap: Offsets) -> Bool {
       target: gap.target + distance * outer.target_stride,
     }
 
-    if search(inner, rest) { return true }
+    if search(inner, inner_reach, rest, edit tries) { return true }
   }
 
   false

@@ -6,10 +6,11 @@ import ./test/model
 fn at(start: Int, strides: [Int]) -> Layout { Layout { start, strides } }
 
 // Whether a dense array would clash with itself, if it were copied to this layout.
-fn clashes(shape: [Int], to: Layout) -> Bool {
+fn clashes(shape: [Int], to: Layout, tries: Size = max_tries) -> Bool {
   would_clash(
     views.dense(shape) + [views.starting_at(0)],
     views.laid_out(shape, to) + [views.starting_at(to.start)],
+    tries,
   )
 }
 
@@ -53,4 +54,17 @@ test "a clash is found just when the model has a position twice" (seed: u64) {
   shape = chains.any_shape(edit rng, [1, 2, 2, 2, 3, 3, 4, 7], 100)
   layout = chains.any_tangled_layout(edit rng, shape)
   expect clashes(shape, layout) == model.has_repeats(model.positions(shape, layout))
+}
+
+test "a search that's cut short gives no answer, and never a wrong one" (seed: u64) {
+  var rng = random.new(seed)
+  shape = chains.any_shape(edit rng, [2, 2, 2, 3, 3, 4, 7], 100)
+  layout = chains.any_tangled_layout(edit rng, shape)
+  found = clashes(shape, layout, rng.below(20)) catch OutOfTries(_) { return }
+  expect found == model.has_repeats(model.positions(shape, layout))
+}
+
+test "each distance along each axis is one try" {
+  expect not clashes([1000, 1000], at(0, [1001, 1000]), 2000)
+  expect clashes([1000, 1000], at(0, [1001, 1000]), 900) fails OutOfTries {}
 }

@@ -2,7 +2,7 @@
 // ones here say what some everyday requests do without it, and would fail if it were wrong.
 
 import ./arithmetic
-import ./axes { Layout, Plan, Step, TargetPlan, WayBack }
+import ./axes { Layout, Plan, Step, TargetPlan, WayBack, WayBackError }
 import ./moves { is_copied }
 import ./shapes
 
@@ -116,11 +116,14 @@ pub fn placed(
 
 // Applying a plan and then its way back leaves the source as it was.
 pub fn there_and_back(plan: Plan, edit source: [Int], edit target: [Int]) {
-  claim identical(source, old source)
-  claim succeeds
-    == (plan.takes_source(source.size) and target.size == plan.count and every i in 0..plan.count {
+  spec is_allowed = plan.takes_source(source.size)
+    and target.size == plan.count
+    and every i in 0..plan.count {
       every j in 0..i { plan.source_of(i) != plan.source_of(j) }
-    })
+    }
+
+  claim identical(source, old source)
+  claim if not (fails WayBackError.too_long_to_check) { succeeds == is_allowed }
 
   plan.apply_into(source, edit target)
   plan.way_back().apply_into(target, edit source)
@@ -128,13 +131,14 @@ pub fn there_and_back(plan: Plan, edit source: [Int], edit target: [Int]) {
 
 // So does one whose target has a layout.
 pub fn into_layout_and_back(plan: TargetPlan, edit source: [Int], edit target: [Int]) {
+  spec is_allowed = plan.takes_source(source.size)
+    and target.size >= plan.target_size
+    and every i in 0..plan.count {
+      every j in 0..i { plan.source_of(i) != plan.source_of(j) }
+    }
+
   claim identical(source, old source)
-  claim succeeds
-    == (plan.takes_source(source.size)
-      and target.size >= plan.target_size
-      and every i in 0..plan.count {
-        every j in 0..i { plan.source_of(i) != plan.source_of(j) }
-      })
+  claim if not (fails WayBackError.too_long_to_check) { succeeds == is_allowed }
 
   plan.apply_into(source, edit target)
   plan.way_back().apply_into(target, edit source)
@@ -162,12 +166,5 @@ pub fn put_back(shape: [Int], from: Layout, steps: [Step], retouched: [Int], edi
 pub fn dense_way_back(shape: [Int], steps: [Step]) -> WayBack {
   claim succeeds == (shapes.is_countable(shape) and arithmetic.all_fit(shape, steps))
 
-  plan = axes.plan(shape, steps)
-  prove every i in 0..plan.count {
-    every j in 0..i { plan.source_of(i) != plan.source_of(j) }
-  } by {
-    arithmetic.dense_sources_differ(shape, steps, i, j)
-  }
-
-  plan.way_back()
+  axes.plan(shape, steps).way_back()
 }

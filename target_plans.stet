@@ -27,6 +27,7 @@ pub type TargetPlan {
   } else {
     @count == 0
   }
+  claim @source_layout is not none or merging.are_distinct(@from, @count)
   // A target that's accepted has every element's position, and no two land in the same one.
   claim every i in 0..@count { 0 <= merging.position(@to, i) < @target_size }
   claim every i in 0..@count {

@@ -4,12 +4,13 @@
 part of axes
 
 // Why a plan has no way back.
-pub type WayBackError = shared_position
+pub type WayBackError = shared_position | too_long_to_check
 
 WayBackError is Shown {
   fn text(self) -> Text {
     reason = match self {
       :shared_position => "two elements of the result are read from one position"
+      :too_long_to_check => "it would take too long to check that no two elements share a position"
     }
 
     "there's no way back: {reason}"
@@ -56,11 +57,22 @@ pub spec fn WayBack.takes_target(self, size: Int) -> Bool {
   if @target_layout is none { size == @target_size } else { size >= @target_size }
 }
 
+// The window of the source that the chain keeps, as a layout for the result's shape.
+pub spec fn Plan.kept(self) -> Layout { views.layout_of(@view) }
+pub spec fn TargetPlan.kept(self) -> Layout { views.layout_of(@from) }
+
 // Returns a plan that puts each element of the result back where this one reads it from. It fails
-// if two are read from one position, which only a source's layout can bring about.
+// if two are read from one position, or if that would take too long to rule out. Only a source's
+// layout can bring either about, and only if the window that's kept wouldn't do for a target.
 pub fn Plan.way_back(self) -> WayBack fails WayBackError {
-  claim succeeds == every i in 0..@count {
+  spec is_apart = every i in 0..@count {
     every j in 0..i { @source_of(i) != @source_of(j) }
+  }
+
+  claim if succeeds { is_apart }
+  claim if fails :shared_position { not is_apart }
+  claim if fails {
+    @source_layout is not none and @kept().target_problem(@shape) is not none
   }
 
   // The buffers change places, and so do each element's positions.
@@ -90,8 +102,14 @@ pub fn Plan.way_back(self) -> WayBack fails WayBackError {
 
 // The same, for a result that's read from its place in the target's layout.
 pub fn TargetPlan.way_back(self) -> WayBack fails WayBackError {
-  claim succeeds == every i in 0..@count {
+  spec is_apart = every i in 0..@count {
     every j in 0..i { @source_of(i) != @source_of(j) }
+  }
+
+  claim if succeeds { is_apart }
+  claim if fails :shared_position { not is_apart }
+  claim if fails {
+    @source_layout is not none and @kept().target_problem(@shape) is not none
   }
 
   claim if succeeds {
@@ -120,11 +138,24 @@ data Side { view: List<Axis>, layout: Layout?, size: Int }
 fn WayBack.between(shape: [Int], count: Int, from: Side, to: Side) -> WayBack fails WayBackError {
   proved require views.shape_of(from.view) == shape + [1], views.shape_of(to.view) == shape + [1]
   proved require count == shapes.product(shape), merging.are_distinct(from.view, count)
-  claim succeeds == merging.are_distinct(to.view, count)
+  proved require to.layout is not none or merging.are_distinct(to.view, count)
+  claim if succeeds { merging.are_distinct(to.view, count) }
+  claim if fails :shared_position { not merging.are_distinct(to.view, count) }
+  claim if fails {
+    to.layout is not none and views.layout_of(to.view).target_problem(shape) is not none
+  }
 
+  window = if to.layout is none { none } else { some(views.layout_of(to.view)) }
   proof merging.count_is_product(from.view)
-  proof overlaps.clash_is_a_shared_position(from.view, to.view)
-  if count > 0 and overlaps.would_clash(from.view, to.view) { fail :shared_position }
+  if count > 0 and window is some(kept) {
+    if suits_a_target(shape, kept) {
+      proof spread_out_view_is_distinct(to.view, shape, kept)
+    } else {
+      proof overlaps.clash_is_a_shared_position(from.view, to.view)
+      is_shared = overlaps.would_clash(from.view, to.view) catch _ { fail :too_long_to_check }
+      if is_shared { fail :shared_position }
+    }
+  }
 
   WayBack {
     source_shape: shape,
@@ -132,7 +163,7 @@ fn WayBack.between(shape: [Int], count: Int, from: Side, to: Side) -> WayBack fa
     source_layout: from.layout,
     shape,
     count,
-    target_layout: if to.layout is none { none } else { some(views.layout_of(to.view)) },
+    target_layout: window,
     source_size: from.size,
     target_size: to.size,
     moves_nothing: count == 0 or merging.coincide(from.view, to.view),
@@ -140,6 +171,14 @@ fn WayBack.between(shape: [Int], count: Int, from: Side, to: Side) -> WayBack fa
     to: to.view,
     route: if count == 0 { none } else { some(Route.between(from.view, to.view)) },
   }
+}
+
+fn suits_a_target(shape: [Int], layout: Layout) -> Bool {
+  proved require every length in shape { length >= 0 }
+  claim result == (layout.target_problem(shape) is none)
+
+  _ = layouts.target_size(shape, layout) catch _ { return false }
+  true
 }
 
 // Writes each element back to its position in the target, and leaves the rest alone.

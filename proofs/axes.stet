@@ -53,3 +53,41 @@ proof fn dense_positions_count_up(packed: [Axis], to: [Axis], shape: [Int]) {
     prove merging.position(to, i) == merging.position(packed, i)
   }
 }
+
+proof fn dense_view_is_distinct(view: [Axis], shape: [Int], steps: [Step]) {
+  spec count = shapes.product(result_shape(shape, steps))
+
+  require all_fit(shape, steps), every length in result_shape(shape, steps) { length >= 1 }
+  require every i in 0..count {
+    merging.position(view, i) == arithmetic.source_index(shape, none, steps, i)
+  }
+
+  claim merging.are_distinct(view, count)
+
+  prove every i in 0..count {
+    every j in 0..i { merging.position(view, i) != merging.position(view, j) }
+  } by {
+    arithmetic.dense_sources_differ(shape, steps, i, j)
+  }
+}
+
+// The view's positions are those of a target with its strides, all moved by the same amount.
+proof fn spread_out_view_is_distinct(view: [Axis], shape: [Int], layout: Layout) {
+  require views.shape_of(view) == shape + [1], every length in shape { length >= 1 }
+  require layout.target_problem(shape) is none
+  require every k, stride in layout.strides { stride == view[k].stride }
+  claim merging.are_distinct(view, shapes.product(shape))
+
+  window = range_list(0, shape.size).map(k => {
+    Axis { length: shape[k], stride: if shape[k] == 1 { 0 } else { layout.strides[k] } }
+  })
+
+  to = window + [views.starting_at(layout.start)]
+  views.layout_stands_for_no_steps(window, shape, layout)
+  targets_follow_layout(window, to, shape, layout)
+  merging.count_is_product(view)
+  prove layout.strides.size == shape.size and view.size == to.size
+  prove every k in 0..shape.size { view[k].length == shape[k] and to[k].length == shape[k] }
+  prove merging.have_equal_strides(view, to)
+  merging.equal_strides_keep_the_gap(view, to)
+}

@@ -97,6 +97,16 @@ proof fn clash_extends(starts: [Move], steps: [Move], a_step: Move, b_step: Move
   }
 }
 
+proof fn clashes_go_both_ways(inner: [Loop], outer: Loop, gap: Offsets) {
+  require gap == no_gap
+  claim every distance in 1..outer.length {
+    clashes_at(inner, outer, gap, distance) == clashes_at(inner, outer, gap, -distance)
+  } by {
+    unfold clashes_at(inner, outer, gap, distance)
+    unfold clashes_at(inner, outer, gap, -distance)
+  }
+}
+
 proof fn same_moves_clash_alike(a: [Move], b: [Move]) {
   require moves.are_same(a, b)
   claim has_clash(a, 0, 0) == has_clash(b, 0, 0)

@@ -22,7 +22,7 @@ proof fn dense_stands_for_no_steps(view: [Axis], shape: [Int], unit: Int) {
   }
 }
 
-proof fn layout_stands_for_no_steps(view: [Axis], shape: [Int], layout: Layout) {
+pub proof fn layout_stands_for_no_steps(view: [Axis], shape: [Int], layout: Layout) {
   require shape_of(view) == shape
   require every k, axis in view {
     axis.first == 0 and (axis.stride == layout.stride(k) or shape[k] == 1 or shape.has(0))
