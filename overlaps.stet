@@ -63,6 +63,8 @@ fn search(loops: [Loop], reach: Int, gap: Offsets, edit tries: Size) -> Bool fai
     result == has_clash(nested(loops, :whole), gap.source, gap.target)
   }
 
+  claim terminates
+
   // Each try pays for its own work.
   claim if succeeds { tries < old tries } else { tries <= old tries }
   claim cost.steps() <= 3 * (old tries - tries) - if succeeds { 2 } else { 0 }

@@ -185,11 +185,7 @@ inline fn join_rows<T: Plain>(
     var row = [target[to]; side]
     for c in 0..side { row[c] = source[from + min(c, channels - 1) * stride + k] }
     shuffles.store(row, edit target, first)
-    prove every at in first..first + channels {
-      is_copied(source, from + tile[at - to].source, target, at)
-    } by {
-      index_splits(k, at - first, channels)
-    }
+    proof pixel_is_joined(channels, stride, k)
   }
 }
 

@@ -21,3 +21,14 @@ proof fn tiles_split_a_group(channels: Int, stride: Int) {
   moves.spaced_in_parts(group / side, side, channels, 1)
   moves.outer_two_commute(tiles, spaced(channels, 1, stride), spaced(side, channels, 1))
 }
+
+proof fn pixel_is_joined(channels: Int, stride: Int, k: Int) {
+  require channels >= 1, 0 <= k < side
+
+  spec tile = join_moves(side, channels, stride)
+  claim every n in k * channels..k * channels + channels {
+    tile[n].source == k + (n - k * channels) * stride
+  } by {
+    index_splits(k, n - k * channels, channels)
+  }
+}
