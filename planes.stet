@@ -154,7 +154,6 @@ inline fn join_tile<T: Plain>(
   following = shuffles.load<T, side, 1>(target, end, 0, source[from])
   join_rows(channels, stride, source, from, edit target, to)
   shuffles.store(following[0], edit target, end)
-  prove every at in to..end { is_copied(source, from + tile[at - to].source, target, at) }
 }
 
 inline fn join_rows<T: Plain>(
@@ -178,8 +177,6 @@ inline fn join_rows<T: Plain>(
     invariant every at in to..to + k * channels {
       is_copied(source, from + tile[at - to].source, target, at)
     }
-
-    invariant only_changes(to, end + side, old target, target)
 
     first = to + k * channels
     var row = [target[to]; side]
@@ -283,7 +280,6 @@ inline fn split_tile<T: Plain>(
 
   spec line = spaced(side, channels, 1)
   spec starts = shifted(from, to, spaced(channels, 1, stride))
-  proof moves.shifting_the_starts(from, to, spaced(channels, 1, stride), line)
 
   // Each pixel's row reads on into the next one's, and the array's last pixel has none.
   if from + (side - 1) * channels + side > source.size {

@@ -86,8 +86,5 @@ proof fn spread_out_view_is_distinct(view: [Axis], shape: [Int], layout: Layout)
   views.layout_stands_for_no_steps(window, shape, layout)
   targets_follow_layout(window, to, shape, layout)
   merging.count_is_product(view)
-  prove layout.strides.size == shape.size and view.size == to.size
-  prove every k in 0..shape.size { view[k].length == shape[k] and to[k].length == shape[k] }
-  prove merging.have_equal_strides(view, to)
   merging.equal_strides_keep_the_gap(view, to)
 }

@@ -101,9 +101,6 @@ proof fn clashes_go_both_ways(inner: [Loop], outer: Loop, gap: Offsets) {
   require gap == no_gap
   claim every distance in 1..outer.length {
     clashes_at(inner, outer, gap, distance) == clashes_at(inner, outer, gap, -distance)
-  } by {
-    unfold clashes_at(inner, outer, gap, distance)
-    unfold clashes_at(inner, outer, gap, -distance)
   }
 }
 

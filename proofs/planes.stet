@@ -28,7 +28,5 @@ proof fn pixel_is_joined(channels: Int, stride: Int, k: Int) {
   spec tile = join_moves(side, channels, stride)
   claim every n in k * channels..k * channels + channels {
     tile[n].source == k + (n - k * channels) * stride
-  } by {
-    index_splits(k, n - k * channels, channels)
   }
 }

@@ -22,12 +22,4 @@ proof fn one_more_row<T: Exact>(
 
   require only_changes(first, first + n, between, after)
   claim carries_out(shifted(from, to, piece[..i * n + n]), source, before, after)
-
-  (done, row) = (shifted(from, to, piece[..i * n]), shifted(from, to, piece[i * n..i * n + n]))
-  prove shifted(from, to, piece[..i * n + n]) == done + row
-  prove every at in first..first + n { moves.has_arrived(row, source, after, at) } by {
-    prove row[at - first].target == at
-  }
-
-  prove carries_out(row, source, between, after)
 }
