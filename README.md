@@ -149,7 +149,7 @@ Applying a plan fails with `SizeError` if a buffer has fewer elements than it ne
 | 16 KB | 3.7 MiB |
 | 32 KB | 7.3 MiB, which leaves your own code 0.7 MiB of a thread's usual 8 |
 
-The package can't tell how large an element is, so it doesn't refuse one that's past the limit. On 8 MiB, elements of about 35 KB or more run out of stack. Python then raises "Depth: too little of this thread's stack is left", a C host can be killed by a segmentation fault, and a Wasm build fails. A Stet program has 64 MiB, which lasts until about 280 KB. From there it panics under `stet run`, and an optimized build fails with `frame-too-large`.
+The package can't tell how large an element is, so it doesn't refuse one that's past the limit. On 8 MiB, elements of about 36 KB or more run out of stack. Python then raises "Depth: too little of this thread's stack is left", a C host can be killed by a segmentation fault, and a Wasm build fails. A Stet program has 64 MiB, which lasts until about 290 KB. From there it panics under `stet run`, and an optimized build fails with `frame-too-large`.
 
 To move something larger, make its contents the last axes of the shape. They're then copied as blocks, and the stack only has to suit the numbers inside.
 
@@ -203,7 +203,6 @@ These hold for every call that returns. That a valid call does return, and doesn
 - **What a plan says.** Its `shape`, `count`, sizes and `source_index`, and a `TargetPlan`'s `target_index`, are those that index arithmetic and the layouts give. `moves_nothing` is true exactly when the plan keeps every element, at the position that it's read from.
 - **No two elements land in one position,** and a buffer of the size that a layout needs has every position that's used.
 - **Which plans have a way back.** It's never given if two elements are read from one position, and is only refused for that reason when two are. It's never refused at all without a source layout, or if the window that's kept passes the rule for a target's layout. That other plans get an answer before the search gives up is only tested.
-- **The search is bounded.** Whatever the lengths and strides, it takes at most three steps for each try that it's allowed, and three for each axis. That the rest of making a way back is quick is only tested.
 - **What a way back says.** It has the result's shape, and the first plan's sizes and positions, with source and target exchanged. It moves nothing exactly when each element is written to the position that it's read from.
 
 The rules about applying a plan are proved for elements of `u8`, `u16`, `[u8; 3]`, `F32`, `F64` and `Int`. Other types run the same code.
@@ -227,4 +226,4 @@ moves.stet has the terms in which the kernels and schedules are proved, and most
 - **When `apply` needs no second list.** The tests run it under a memory limit.
 - **What only affects speed:** which method is chosen, how much batches overlap, and what's prefetched.
 - **The text of a plan, and the details of an error,** such as a `StepError`'s `problem`, the buffer that a `SizeError` names, or the window that a way back prints and gives as its `target_layout`.
-- **How long a search takes.** test/tangles.sh times those that reach the limit.
+- **That making a way back takes bounded work.** It's proved that the search ends, and that each call of it that answers uses up a try. The tests give it generated layouts with a small limit, and test/tangles.sh times some that reach the real one.

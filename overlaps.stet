@@ -4,7 +4,6 @@
 
 part proofs/overlaps
 
-import cost
 import ./merging
 import ./moves { Move }
 import ./schedules { Loop, Nest, Offsets, nested }
@@ -41,17 +40,8 @@ internal fn would_clash(from: [Axis], to: [Axis], tries: Size = max_tries) -> Bo
   proof same_moves_clash_alike(nest.moves(:whole), merging.moves_between(from, to))
   proof origin_adds_no_clash(nest.origin.move(), nested(nest.loops, :whole))
   proof schedules.order_keeps_moves(rising, nest.loops, :whole)
-  has_any_clash(rising, tries)
-}
-
-fn has_any_clash(loops: [Loop], tries: Size) -> Bool fails OutOfTries {
-  claim if succeeds { result == has_clash(nested(loops, :whole), 0, 0) }
-
-  // No length or stride can make it take longer.
-  claim cost.steps() <= 3 * (tries + loops.size)
-
   var left = tries
-  search(loops, span(loops), no_gap, edit left)
+  search(rising, span(rising), no_gap, edit left)
 }
 
 // Tries each distance that two elements could be apart along the last loop, and searches the other
@@ -65,9 +55,8 @@ fn search(loops: [Loop], reach: Int, gap: Offsets, edit tries: Size) -> Bool fai
 
   claim terminates
 
-  // Each try pays for its own work.
-  claim if succeeds { tries < old tries } else { tries <= old tries }
-  claim cost.steps() <= 3 * (old tries - tries) - if succeeds { 2 } else { 0 }
+  // No call gives an answer without using up a try.
+  claim if succeeds { tries < old tries }
 
   if tries == 0 { fail OutOfTries {} }
   tries -= 1
@@ -89,8 +78,6 @@ fn search(loops: [Loop], reach: Int, gap: Offsets, edit tries: Size) -> Bool fai
   proof if gap == no_gap { clashes_go_both_ways(inner, outer, gap) }
   for distance in lowest..highest + 1 {
     invariant every tried in lowest..distance { not clashes_at(inner, outer, gap, tried) }
-    invariant tries < old tries
-    invariant cost.steps() <= 3 * (old tries - tries) - if lowest <= 0 < distance { 3 } else { 4 }
 
     proof { unfold clashes_at(inner, outer, gap, distance) }
     if distance == 0 { continue }

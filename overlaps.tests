@@ -68,3 +68,18 @@ test "each distance along each axis is one try" {
   expect not clashes([1000, 1000], at(0, [1001, 1000]), 2000)
   expect clashes([1000, 1000], at(0, [1001, 1000]), 900) fails OutOfTries {}
 }
+
+// Without a limit, most of these would take hours. Any that isn't held to it runs out of time.
+test "a search ends within its tries, however many axes interleave and however long" (seed: u64) {
+  var rng = random.new(seed), shape = List<Int>(), room = 1 << 50
+  most = 2 << rng.below(25)
+  while room >= most {
+    length = 2 + rng.below(most - 1)
+    shape.push(length)
+    room /= length
+  }
+
+  widest = Int.max_value() / shape.sum()
+  layout = at(0, shape.map(_ => widest - rng.below(widest >> rng.below(20))))
+  _ = clashes(shape, layout, 10_000) catch OutOfTries(_) {}
+}
