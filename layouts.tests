@@ -1,11 +1,10 @@
 import random
 import ./test/chains
+import ./test/helpers { at }
 import ./test/model
 
 const most = Int.max_value()
 const least = Int.min_value()
-
-fn at(start: Int, strides: [Int]) -> Layout { Layout { start, strides } }
 
 test "a buffer has to reach the highest position" {
   expect source_size([2, 3], at(0, [4, 1])) == 7

@@ -1,5 +1,6 @@
 import ./axes
 import ./layouts { Layout }
+import ./test/helpers { at }
 import ./test/model
 import ./views { Step }
 
@@ -168,8 +169,6 @@ test "every kernel has room for elements of 32 KB" {
 }
 
 // Targets that have a layout.
-
-fn at(start: Int, strides: [Int]) -> Layout { Layout { start, strides } }
 
 // Checks the route between two layouts against the model, in a target that has room to spare, and
 // returns the name of its method.

@@ -1,9 +1,8 @@
 import random
 import ./layouts { Layout }
 import ./test/chains
+import ./test/helpers { at }
 import ./test/model
-
-fn at(start: Int, strides: [Int]) -> Layout { Layout { start, strides } }
 
 // Whether a dense array would clash with itself, if it were copied to this layout.
 fn clashes(shape: [Int], to: Layout, tries: Size = max_tries) -> Bool {

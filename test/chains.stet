@@ -4,6 +4,8 @@ import axes { Layout, Step }
 import random { Rng }
 import ./model
 
+pub const small_lengths = [0, 1, 1, 2, 2, 2, 3, 3, 3, 4, 4, 5, 6]
+
 // A shape of up to 6 axes, with at most `limit` elements. Its lengths are drawn from `lengths`.
 pub fn any_shape(edit rng: Rng, lengths: [Int], limit: Int) -> List<Int> {
   var shape = List<Int>(), room = limit
@@ -109,4 +111,17 @@ pub fn any_tangled_layout(edit rng: Rng, shape: [Int]) -> Layout {
   var start = rng.below(3)
   for axis, stride in strides { start += max(shape[axis] - 1, 0) * max(-stride, 0) }
   Layout { start, strides }
+}
+
+// The same layout with its positions moved up or spread out, so that the highest only just fits.
+pub fn stretched(edit rng: Rng, shape: [Int], layout: Layout) -> Layout {
+  highest = max(axes.plan_with_source(shape, layout, []).source_size - 1, 1)
+  factor = if rng.below(2) == 0 { 1 } else { (Int.max_value() - 1) / highest }
+  Layout {
+    start: layout.start * factor + (Int.max_value() - 1 - highest * factor),
+    strides: List.filled_by(
+      shape.size,
+      k => layout.strides[k] * if shape[k] > 1 { factor } else { 1 },
+    ),
+  }
 }
