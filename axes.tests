@@ -124,6 +124,22 @@ test "each refusal says what's wrong" {
   expect refusal([2], [], [7]) == "the source has 1 elements, but the plan needs 2"
 }
 
+// Why a plan for six elements refuses these buffers.
+fn size_refusal(source_size: Size, edit target: [Int]) -> Text {
+  plan([2, 3], [:swap(0, 1)]).apply_into(numbered(source_size), edit target) catch e {
+    return "{e}"
+  }
+
+  ""
+}
+
+test "a wrong source is reported before a wrong target" {
+  var target = List.filled(7, 9)
+  expect size_refusal(5, edit target) == "the source has 5 elements, but the plan needs 6"
+  expect size_refusal(6, edit target) == "the target has 7 elements, but the plan needs 6"
+  expect target == List.filled(7, 9)
+}
+
 test "any chain followed by its opposite moves nothing" (seed: u64) {
   var rng = random.new(seed)
   shape = chains.any_shape(edit rng, [1, 2, 3, 17, 1000], Int.max_value())
@@ -330,6 +346,25 @@ test "a plan prints its source's layout, and a refusal says what's wrong with on
     """
   expect "{LayoutError { buffer: :source, problem: :wrong_stride_count }}"
     == "the source's layout is refused: it needs one stride for each axis"
+}
+
+test "a source that runs back past its buffer's start is told which positions there are" {
+  message = "{plan_with_source([3], at(1, [-1]), [])}" catch e { "{e}" }
+  expect message
+    == "the source's layout is refused: its positions have to be from 0 to 9223372036854775806"
+}
+
+test "a single element is read from its layout's start, whatever the strides" {
+  made = plan_with_source([1, 1], at(4, [7, 9]), [])
+  var array: List<Int> = [10, 11, 12, 13, 14, 15]
+  made.apply(edit array)
+  expect array == [14]
+  expect "{made}" == """
+    [1, 1] -> [1, 1]: copy blocks of 1
+      source layout: start 4, strides [7, 9]
+      start at element 4
+      axis of 1, stride 1
+    """
 }
 
 test "each way of applying a plan reads its source's layout as the model does" (seed: u64) {

@@ -111,6 +111,17 @@ test "a frame is rotated into a canvas" {
     """
 }
 
+test "a target that runs backward is written and printed from its lowest position" {
+  made = plan([2, 3], []).with_target(at(5, [-3, -1]))
+  expect nines_after(made, 6) == [5, 4, 3, 2, 1, 0]
+  expect "{made}" == """
+    [2, 3] -> [2, 3]: reverse blocks of 6
+      target layout: start 5, strides [-3, -1]
+      start at element 5 -> 0
+      axis of 6, stride -1 -> 1
+    """
+}
+
 test "a plan with nothing to do still prints its target's layout" {
   expect "{plan([3], []).with_target(at(0, [1]))}"
     == "[3] -> [3]: nothing to move\n  target layout: start 0, strides [1]"

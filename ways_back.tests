@@ -105,6 +105,33 @@ test "a way back prints no layout for a buffer that had none" {
   expect "{plan([2, 3], [:slice(1, 0, each(0, 3))]).way_back()}".ends_with("]: nothing to move")
 }
 
+test "a way back from a layout to a dense source needs that source's exact size" {
+  back = plan([2, 3], [:slice(0, 1, 2)]).with_target(at(2, [100, 2])).way_back()
+  source = [10, 11, 12, 13, 14, 15, 16, 17]
+  expect (back.source_size, back.target_size) == (7, 6) and back.target_layout is none
+  expect put_back(back, source, List.filled(6, 9)) == [9, 9, 9, 12, 14, 16]
+
+  message = "{put_back(back, source, List.filled(7, 9))}" catch e { "{e}" }
+  expect message == "the target has 7 elements, but the plan needs 6"
+  expect "{back}" == """
+    [1, 3] -> [1, 3]: move single elements
+      source layout: start 2, strides [100, 2]
+      start at element 2 -> 3
+      axis of 3, stride 2 -> 1
+    """
+}
+
+test "the way back of no elements still prints both layouts" {
+  first = plan_with_source([2, 3], at(1, [4, 1]), [:slice(1, 0, 0)]).with_target(at(3, [5, 1]))
+  back = first.way_back()
+  expect (back.source_size, back.target_size) == (0, 8)
+  expect "{back}" == """
+    [2, 0] -> [2, 0]: nothing to move
+      source layout: start 3, strides [5, 1]
+      target layout: start 1, strides [4, 1]
+    """
+}
+
 test "there's no way back if two elements were read from one position" {
   first = plan_with_source([3, 3], at(0, [each(0, 1, 2), 1]), [])
   expect first.way_back() fails WayBackError.shared_position
@@ -151,6 +178,14 @@ test "axes that are too tangled to check are refused, unless the chain keeps few
   (shape, layout) = (List.filled(22, 2), at(0, List.filled_by(22, i => (1 << 22) + (1 << i))))
   expect plan_with_source(shape, layout, []).way_back() fails WayBackError.too_long_to_check
   expect way_back_refusal(shape, layout, List.filled_by(10, axis => Step.slice(axis, 0, 1))) == ""
+}
+
+test "axes that are too tangled to check can be given a target, but still have no way back" {
+  set_time_limit(120s)
+  (shape, layout) = (List.filled(22, 2), at(0, List.filled_by(22, i => (1 << 22) + (1 << i))))
+  placed = plan_with_source(shape, layout, []).with_target(at(0, List.filled_by(22, i => 1 << i)))
+  expect placed.target_size == 4_194_304
+  expect placed.way_back() fails WayBackError.too_long_to_check
 }
 
 test "a window that would do for a target is never too large to check" {
