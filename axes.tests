@@ -4,6 +4,7 @@ import tasks
 import ./test/chains { small_lengths }
 import ./test/helpers { at, numbered }
 import ./test/model
+import ./test/requests
 
 test "a plan agrees with plain index arithmetic" (seed: u64) {
   var rng = random.new(seed)
@@ -167,32 +168,22 @@ test "steps made of any numbers are planned or refused, and never panic" (
 
 // A claim says nothing of a call that panics, so the next few tests look for one.
 
-test "every method can be planned for the largest array that suits it" {
-  cases: List<(List<Int>, List<Step>, Text)> = [
-    ([300], [:reverse(0)], "copy blocks"),
-    ([300], [:reverse(1)], "reverse blocks"),
-    ([17], [:swap(0, 1), :reverse(0)], "transpose tiles"),
-    ([3, 3], [:swap(1, 2)], "transpose matrices"),
-    ([13, 33], [:swap(1, 2)], "join 13"),
-    ([7], [:swap(0, 1), :reverse(0)], "split 7"),
-    ([3], [:reverse(0), :swap(0, 1)], "mirror and split"),
-    ([3], [:reverse(0)], "mirror pixels"),
-    ([3], [:reverse(1)], "reverse the 3"),
-    ([3], [:every_nth(0, 2)], "keep every second pixel"),
-    ([9, 3], [:swap(0, 1), :reverse(0)], "transpose pixels"),
-    ([], [:every_nth(0, 7)], "gather runs"),
-    ([], [:every_nth(0, 1 << 40), :reverse(0)], "gather runs"),
-    ([2, 3], [:swap(1, 2)], "move single elements"),
-  ]
-
-  for (inner, steps, method) in cases {
-    shape = [Int.max_value() / model.count(inner)] + inner
-    made = plan(shape, steps)
-    expect "{made}".contains(": {method}")
-    for i in [0, made.count - 1] {
-      expect made.source_index(i) == model.source_index(model.shapes_along(shape, steps), steps, i)
-    }
+// Plans the steps for the largest array that has these axes after its first.
+fn check_largest(inner: [Int], steps: [Step], method: Str) {
+  shape = [Int.max_value() / model.count(inner)] + inner
+  made = plan(shape, steps)
+  expect "{made}".contains(": {method}")
+  for i in [0, made.count - 1] {
+    expect made.source_index(i) == model.source_index(model.shapes_along(shape, steps), steps, i)
   }
+}
+
+test "every method can be planned for the largest array that suits it" {
+  for request in requests.all {
+    check_largest(request.shape[1..], request.steps, request.method)
+  }
+
+  check_largest([], [:every_nth(0, 1 << 40), :reverse(0)], "gather runs")
 }
 
 test "an empty array can be rearranged, however long its other axes are" (seed: u64) {

@@ -2,6 +2,7 @@ import ./axes
 import ./layouts { Layout }
 import ./test/helpers { at }
 import ./test/model
+import ./test/requests
 import ./views { Step }
 
 // Checks a plan's result against the model, and returns the name of the method that it used.
@@ -140,31 +141,38 @@ test "a list of small matrices has each one transposed" {
     == "transpose matrices of {side}x{side}"
 }
 
+// A new method won't compile until it has a number here. Raise the count to make room for it.
+fn number_of(method: Method) -> Int {
+  match method {
+    :copy_block(_) => 0
+    :reverse_block(_) => 1
+    :transpose(_) => 2
+    :transpose_matrices(_) => 3
+    :join_channels(_) => 4
+    :split_channels(_) => 5
+    :split_mirrored(_) => 6
+    :reverse_pixels(_) => 7
+    :halve_pixels(_) => 8
+    :transpose_pixels(_, _) => 9
+    :gather(_) => 10
+    :move_element => method_count - 1
+  }
+}
+
+const method_count = 12
+
+test "the table of requests has one for every method" {
+  routes = requests.all.filter_map(request => axes.plan(request.shape, request.steps).route)
+  expect Set.of(routes.map(route => number_of(route.method))).size == method_count
+}
+
 // A kernel holds its rows on the stack. That takes the most room in an unoptimized build like this.
 test "every kernel has room for elements of 32 KB" {
-  cases: List<(List<Int>, List<Step>, Text)> = [
-    ([2, 33], [:reverse(0)], "copy blocks"),
-    ([33], [:reverse(0)], "reverse blocks"),
-    ([16, 16], [:swap(0, 1)], "transpose tiles of 16"),
-    ([16, 4, 4], [:swap(1, 2)], "transpose matrices"),
-    ([8, 32], [:swap(0, 1)], "join 8"),
-    ([9, 33], [:swap(0, 1)], "join 9"),
-    ([32, 8], [:swap(0, 1)], "split 8"),
-    ([33, 5], [:swap(0, 1)], "split 5"),
-    ([32, 4], [:reverse(0), :swap(0, 1)], "mirror and split"),
-    ([32, 4], [:reverse(0)], "mirror pixels"),
-    ([64, 4], [:every_nth(0, 2)], "keep every second pixel"),
-    ([8, 8, 3], [:swap(0, 1)], "transpose pixels of 3"),
-    ([8, 8, 4], [:swap(0, 1)], "transpose pixels of 4"),
-    ([64], [:every_nth(0, 2)], "gather runs"),
-    ([2, 3], [:swap(0, 1)], "move single elements"),
-  ]
-
-  for (shape, steps, method) in cases {
-    plan = axes.plan(shape, steps)
-    expect "{plan}".contains(": {method}")
+  for request in requests.all {
+    plan = axes.plan(request.shape, request.steps)
+    expect "{plan}".contains(": {request.method}")
     moved = plan.apply_to_copy(List.filled_by(plan.source_count, i => [i; 4096]))
-    expect moved == model.source_indexes(shape, steps).map(i => [i; 4096])
+    expect moved == model.source_indexes(request.shape, request.steps).map(i => [i; 4096])
   }
 }
 

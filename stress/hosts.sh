@@ -9,7 +9,9 @@ trap 'rm -rf "$dir"' EXIT
 cd "$dir" || exit 1
 stet new . package empty --name large > /dev/null || exit 1
 stet add "$package" local/axes > /dev/null || exit 1
-sed 's|^import axes|import local/axes|' "$package/stress/large_elements.stet" > large.stet
+imports='s|^import axes|import local/axes|; s|^import ../test/|import ./|'
+sed "$imports" "$package/stress/large_elements.stet" > large.stet
+sed "$imports" "$package/test/requests.stet" > requests.stet
 
 cat > host.py <<'END'
 import concurrent.futures, threading, stet_large

@@ -1,6 +1,7 @@
 // A library that moves large elements, for stress/hosts.sh to build. It panics if one goes astray.
 
-import axes { Layout, Plan, Step }
+import axes { Layout, Plan }
+import ../test/requests { Request }
 
 // README.md's limit, which is the size of each element below but the patches.
 const limit = 32 * 1024
@@ -45,30 +46,8 @@ fn record(i: Int) -> Record {
   Record { left: [F32(i); limit / 8], right: [-F32(i); limit / 8] }
 }
 
-// The largest kernel of each method, and any that's built differently.
-const cases: List<(List<Int>, List<Step>, Text)> = [
-  ([2, 33], [:reverse(0)], "copy blocks"),
-  ([33], [:reverse(0)], "reverse blocks"),
-  ([16, 16], [:swap(0, 1)], "transpose tiles of 16"),
-  ([16, 4, 4], [:swap(1, 2)], "transpose matrices"),
-  ([7, 32], [:swap(0, 1)], "join 7"),
-  ([8, 32], [:swap(0, 1)], "join 8"),
-  ([9, 33], [:swap(0, 1)], "join 9"),
-  ([33, 5], [:swap(0, 1)], "split 5"),
-  ([32, 8], [:swap(0, 1)], "split 8"),
-  ([33, 11], [:swap(0, 1)], "split 11"),
-  ([32, 4], [:reverse(0), :swap(0, 1)], "mirror and split"),
-  ([32, 4], [:reverse(0)], "mirror pixels"),
-  ([32, 4], [:reverse(1)], "reverse the 4"),
-  ([64, 4], [:every_nth(0, 2)], "keep every second pixel"),
-  ([8, 8, 3], [:swap(0, 1)], "transpose pixels of 3"),
-  ([8, 8, 4], [:swap(0, 1)], "transpose pixels of 4"),
-  ([64], [:every_nth(0, 2)], "gather runs"),
-  ([2, 3], [:swap(0, 1)], "move single elements"),
-]
-
 fn check_every_method<T: Plain + Equal>(element: fn(Int) -> T) {
-  for (shape, steps, method) in cases {
+  for Request { shape, steps, method } in requests.all {
     plan = axes.plan(shape, steps)
     if not "{plan}".contains(": {method}") { panic("{method} isn't the method of {plan}") }
     if not every_way_agrees(plan, element) { panic("an element went astray, with {plan}") }
