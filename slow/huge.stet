@@ -32,12 +32,15 @@ fn check(source_shape: [Int], steps: [Step], source: [u8], edit target: [u8]) {
   Console.print("{plan}\n  took {Clock.monotonic() - start}")
 
   shapes = model.shapes_along(source_shape, steps)
+  check_samples(plan.count, i => target[i] == element(model.source_index(shapes, steps, i)))
+}
+
+// Looks at the first and the last elements of a result, and at as many others.
+fn check_samples(count: Int, is_right: fn(Int) -> Bool) {
   var rng = random.new(1)
   for n in 0..200_000 {
-    for i in [n, rng.below(plan.count), plan.count - 1 - n] {
-      if target[i] != element(model.source_index(shapes, steps, i)) {
-        panic("element {i} is wrong")
-      }
+    for i in [n, rng.below(count), count - 1 - n] {
+      if not is_right(i) { panic("element {i} is wrong") }
     }
   }
 }
@@ -55,15 +58,10 @@ fn check_window(steps: [Step], source: [u8], edit target: [u8]) {
   Console.print("{plan}\n  took {Clock.monotonic() - start}")
 
   shapes = model.shapes_along(square, steps)
-  var rng = random.new(1)
-  for n in 0..200_000 {
-    for i in [n, rng.below(plan.count), plan.count - 1 - n] {
-      read = Int(model.position(square, from, model.source_index(shapes, steps, i)))
-      if target[Int(model.position(square, to, i))] != element(read) {
-        panic("element {i} is wrong")
-      }
-    }
-  }
+  check_samples(plan.count, i => {
+    read = Int(model.position(square, from, model.source_index(shapes, steps, i)))
+    target[Int(model.position(square, to, i))] == element(read)
+  })
 
   for y in 0..shape[0] {
     line = target.chunk(y, row)
@@ -82,14 +80,6 @@ fn check_way_back(source: [u8], edit target: [u8]) {
   Console.print("{back}\n  took {Clock.monotonic() - start}")
 
   shapes = model.shapes_along(shape, steps)
-  var rng = random.new(1)
-  for n in 0..200_000 {
-    for i in [n, rng.below(back.count), back.count - 1 - n] {
-      if target[model.source_index(shapes, steps, i)] != element(i) {
-        panic("element {i} is wrong")
-      }
-    }
-  }
-
+  check_samples(back.count, i => target[model.source_index(shapes, steps, i)] == element(i))
   if target[..shape[1] * 3].any(byte => byte != 7) { panic("the first row was written") }
 }

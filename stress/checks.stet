@@ -1,7 +1,7 @@
 // The other tests run vector code a lane at a time, on small arrays. These are built as a user's
 // program would be, so they check the real instructions, on arrays that take many batches.
 
-import axes { Layout, Plan, Step }
+import axes { Layout, Plan, SizeError, Step }
 import random
 import ../test/chains
 import ../test/model
@@ -42,8 +42,8 @@ pub fn check_all<T: Plain + Equal>(element: fn(Int) -> T) {
   var rng = random.new(1), unreached = methods.list()
   for round in 0..10_000 {
     shape = chains.any_shape(edit rng, lengths, if round % 20 == 0 { 1_000_000 } else { 30_000 })
-    plan = check(shape, chains.any_chain(edit rng, shape), element)
-    unreached.retain(method => not "{plan}".contains(": {method}"))
+    printed = check(shape, chains.any_chain(edit rng, shape), element)
+    unreached.retain(method => not printed.contains(": {method}"))
   }
 
   if not unreached.is_empty() { panic("no chain reached {unreached}") }
@@ -115,26 +115,6 @@ fn check_layouts<T: Plain + Equal>(element: fn(Int) -> T) {
   }
 
   check_canvas(element)
-}
-
-// Checks the source's layout alone and then with the target's, and returns that plan as it prints.
-fn check_between<T: Plain + Equal>(
-  shape: [Int],
-  from: Layout,
-  steps: [Step],
-  to: Layout,
-  element: fn(Int) -> T,
-) -> Text {
-  dense = axes.plan_with_source(shape, from, steps)
-  reads = model.read_positions(shape, from, steps)
-  if not agrees(dense, reads, element) { panic("{steps} gave the wrong result, with {dense}") }
-
-  plan = dense.with_target(to)
-  var target = List.filled_by(plan.target_size + 20, i => element(3 * i + 1))
-  expected = model.written(target, reads, model.positions(plan.shape, to), element)
-  plan.apply_into(List.filled_by(plan.source_size, element), edit target)
-  if target != expected { panic("{steps} gave the wrong result, with {plan}") }
-  "{plan}"
 }
 
 // Rotates a padded frame into row 100, column 200 of a canvas, and back out into another frame. It
@@ -209,7 +189,32 @@ fn interleaved(length: Int, inner: [Int], block: Layout) -> (List<Int>, Layout) 
   ([2, length] + inner, Layout { ..block, strides: [3 * size, 2 * size] + block.strides })
 }
 
-// Returns the way back as it prints.
+// Each of the next three checks one kind of plan against the model, and returns it as it prints.
+
+fn check<T: Plain + Equal>(shape: [Int], steps: [Step], element: fn(Int) -> T) -> Text {
+  check_dense(axes.plan(shape, steps), steps, model.source_indexes(shape, steps), element)
+}
+
+// This checks the source's layout alone, and then with the target's.
+fn check_between<T: Plain + Equal>(
+  shape: [Int],
+  from: Layout,
+  steps: [Step],
+  to: Layout,
+  element: fn(Int) -> T,
+) -> Text {
+  dense = axes.plan_with_source(shape, from, steps)
+  reads = model.read_positions(shape, from, steps)
+  _ = check_dense(dense, steps, reads, element)
+
+  plan = dense.with_target(to)
+  source = List.filled_by(plan.source_size, element)
+  writes = model.positions(plan.shape, to)
+  check_writes("{plan}", steps, reads, writes, plan.target_size + spare, element, (edit target) => {
+    plan.apply_into(source, edit target)
+  })
+}
+
 fn check_way_back<T: Plain + Equal>(
   shape: [Int],
   from: Layout,
@@ -218,34 +223,51 @@ fn check_way_back<T: Plain + Equal>(
   element: fn(Int) -> T,
 ) -> Text {
   back = axes.plan_with_source(shape, from, steps).with_target(to).way_back()
-  var target = List.filled_by(back.target_size + 20, i => element(3 * i + 1))
-  reads = model.read_positions(shape, from, steps)
-  expected = model.written(target, model.positions(back.shape, to), reads, element)
-  back.apply_into(List.filled_by(back.source_size, element), edit target)
-  if target != expected {
-    panic("the way back of {steps} gave the wrong result, with {back}")
-  }
-
-  "{back}"
+  source = List.filled_by(back.source_size, element)
+  (reads, writes) = (model.positions(back.shape, to), model.read_positions(shape, from, steps))
+  check_writes("{back}", steps, reads, writes, back.target_size + spare, element, (edit target) => {
+    back.apply_into(source, edit target)
+  })
 }
 
-fn check<T: Plain + Equal>(shape: [Int], steps: [Step], element: fn(Int) -> T) -> Plan {
-  plan = axes.plan(shape, steps)
-  if not agrees(plan, model.source_indexes(shape, steps), element) {
-    panic("{steps} gave the wrong result, with the plan {plan}")
-  }
-
-  plan
-}
-
-// The target starts out wrong in nearly every place, so that an element that's skipped shows.
-fn agrees<T: Plain + Equal>(plan: Plan, expected: [Int], element: fn(Int) -> T) -> Bool {
-  var target = expected.map(i => element(i + 1))
+// Tries all three ways of applying a plan whose target is dense.
+fn check_dense<T: Plain + Equal>(
+  plan: Plan,
+  steps: [Step],
+  reads: [Int],
+  element: fn(Int) -> T,
+) -> Text {
+  writes = model.positions(plan.shape, none)
   var array = List.filled_by(plan.source_size, element)
-  plan.apply_into(array, edit target)
-  copied = plan.apply_to_copy(array)
-  plan.apply(edit array)
-  target == expected.map(element) and copied == target and array == target
+  check_writes("{plan}", steps, reads, writes, reads.size, element, (edit target) => {
+    plan.apply_into(array, edit target)
+    copied = plan.apply_to_copy(array)
+    plan.apply(edit array)
+    if copied != target or array != target { panic("{steps} gave different results, with {plan}") }
+  })
+}
+
+// A target that has a layout gets this many more elements than it needs, to show a stray write.
+const spare = 20
+
+// Checks that `apply` moves the elements from these positions to those, and changes nothing else.
+fn check_writes<T: Plain + Equal>(
+  printed: Text,
+  steps: [Step],
+  reads: [Int],
+  writes: [Int],
+  target_size: Size,
+  element: fn(Int) -> T,
+  apply: fn(edit [T]) fails SizeError,
+) -> Text {
+  filler = List.filled_by(target_size, i => element(3 * i + 1))
+  expected = model.written(filler, reads, writes, element)
+
+  // The target starts out wrong in nearly every place, so that an element that's skipped shows.
+  var target = model.written(filler, reads, writes, i => element(i + 1))
+  apply(edit target)
+  if target != expected { panic("{steps} gave the wrong result, with {printed}") }
+  printed
 }
 
 // Narrow elements can't all differ, but they shouldn't repeat with a period that a stride might
