@@ -11,8 +11,8 @@ import ./layouts
 import ./merging
 import ./methods { Route }
 import ./moves { is_copied }
+import ./nests { Nest }
 import ./overlaps
-import ./schedules { Nest }
 import ./shapes
 import ./slabs
 import ./views { Axis }

@@ -5,10 +5,11 @@ part proofs/methods
 import ./gathers { Spaced }
 import ./merging
 import ./moves { Move, are_same, carries_out, is_copied, repeated, spaced }
+import ./nests { Loop, Nest, nested }
 import ./pixels { Line }
 import ./planes { Planes }
 import ./runs { Block }
-import ./schedules { Batch, Loop, Nest, Pace, Schedule, nested }
+import ./schedules { Batch, Pace, Schedule }
 import ./tiles { Tile }
 import ./views { Axis }
 
@@ -152,7 +153,7 @@ internal fn Route.between(from: [Axis], to: [Axis]) -> Route {
 }
 
 fn Route.along(take nest: Nest, max_joined: Int, wanted: ProofOnly<List<Move>>) -> Route {
-  proved require schedules.are_narrow(nest.loops), are_same(nest.moves(:whole), wanted)
+  proved require nests.are_narrow(nest.loops), are_same(nest.moves(:whole), wanted)
   claim result.wanted == wanted
 
   method = choose(edit nest, max_joined)
@@ -163,7 +164,7 @@ fn Route.along(take nest: Nest, max_joined: Int, wanted: ProofOnly<List<Move>>) 
 
 // Returns the best method, and widens the loops that its piece spans.
 fn choose(edit nest: Nest, max_joined: Int) -> Method {
-  proved require schedules.are_narrow(nest.loops)
+  proved require nests.are_narrow(nest.loops)
   claim is_chosen(result, old nest, nest)
 
   last = nest.loops.size - 1

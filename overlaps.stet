@@ -6,7 +6,7 @@ part proofs/overlaps
 
 import ./merging
 import ./moves { Move }
-import ./schedules { Loop, Nest, Offsets, nested }
+import ./nests { Loop, Nest, Offsets, nested }
 import ./views { Axis }
 
 // Whether two of the moves bring different elements to one position, if the first is shifted by
@@ -39,7 +39,7 @@ internal fn would_clash(from: [Axis], to: [Axis], tries: Size = max_tries) -> Bo
   rising = nest.loops.reversed()
   proof same_moves_clash_alike(nest.moves(:whole), merging.moves_between(from, to))
   proof origin_adds_no_clash(nest.origin.move(), nested(nest.loops, :whole))
-  proof schedules.order_keeps_moves(rising, nest.loops, :whole)
+  proof nests.order_keeps_moves(rising, nest.loops, :whole)
   var left = tries
   search(rising, span(rising), no_gap, edit left)
 }

@@ -2,7 +2,7 @@
 // next is prefetched, a little beside each piece. That goes along each array's own rows, whatever
 // order the pieces are in, and follows a few at once, since memory delivers those faster than one.
 
-import ./schedules { Loop }
+import ./nests { Loop }
 
 // Many more would compete for the same sets of the cache, if their strides are round numbers.
 const streams = 4

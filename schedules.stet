@@ -8,228 +8,9 @@
 
 part proofs/schedules
 
-import ./merging
-import ./moves { Move, are_same, carries_out, repeated, shifted, spaced }
+import ./moves { Move, are_same, carries_out, repeated }
+import ./nests { Loop, Nest, Offsets, nested }
 import ./prefetching { Cursor, Footprint }
-import ./views { Axis }
-
-// A position in the source, and the one in the target that it's copied to.
-pub data Offsets { source: Int, target: Int }
-
-pub spec fn Offsets.move(self) -> Move { Move { source: @source, target: @target } }
-
-// A loop over one axis, which covers `width` indexes in each pass.
-pub data Loop { length: Int, width: Int = 1, source_stride: Int, target_stride: Int }
-  where 1 <= width <= length
-
-pub fn Loop.passes(self) -> Int { @length.ceil_div(@width) }
-
-// The first index that a pass covers. If the width doesn't divide the length, the last pass steps
-// back and overlaps the one before. That writes the same values twice, and needs no edge case.
-fn Loop.start(self, pass: Int) -> Int {
-  require 0 <= pass < @passes()
-  claim 0 <= result and result + @width <= @length
-
-  min(pass * @width, @length - @width)
-}
-
-fn Loop.start_from(self, origin: Offsets, pass: Int) -> Offsets {
-  require 0 <= pass < @passes()
-  claim result.move() == origin.move().plus(@moves(:starts)[pass])
-
-  index = @start(pass)
-  Offsets {
-    source: origin.source + index * @source_stride,
-    target: origin.target + index * @target_stride,
-  }
-}
-
-pub proof fn no_index_is_missed(axis: Loop, index: Int) {
-  require 0 <= index < axis.length
-
-  spec pass = index / axis.width
-  claim pass < axis.passes() and axis.start(pass) <= index < axis.start(pass) + axis.width
-}
-
-// What a loop covers: where each of its passes starts, one pass, or the whole axis.
-pub spec type Extent = starts | piece | whole
-
-pub spec fn Loop.moves(self, extent: Extent) -> [Move] {
-  match extent {
-    :starts => range_list(0, @passes()).map(pass => @move(min(pass * @width, @length - @width)))
-    :piece => spaced(@width, @source_stride, @target_stride)
-    :whole => spaced(@length, @source_stride, @target_stride)
-  }
-}
-
-spec fn Loop.move(self, index: Int) -> Move {
-  Move { source: index * @source_stride, target: index * @target_stride }
-}
-
-// What the loops cover, if each is inside the one before.
-pub spec fn nested(loops: [Loop], extent: Extent) -> [Move] {
-  claim result.size >= 1
-
-  inner = loops.last() else return [Move { source: 0, target: 0 }]
-  repeated(nested(loops[..loops.size - 1], extent), inner.moves(extent))
-}
-
-// Loops that visit each element once, starting from the origin.
-pub data Nest { origin: Offsets, loops: List<Loop> }
-
-pub spec fn Nest.moves(self, extent: Extent) -> [Move] {
-  repeated([@origin.move()], nested(@loops, extent))
-}
-
-// The loops that copy a view that isn't empty to a dense target, outermost first.
-pub fn Nest.new(view: [Axis]) -> Nest {
-  claim result.moves(:whole) == merging.moves_for(view)
-  claim is_packing(result.loops, view, 1)
-
-  var loops = List<Loop>(), target_stride = 1
-  for k, axis in reverse view {
-    invariant loops.size == view.size - k
-    invariant target_stride
-      == if loops.last() is some(inner) { inner.target_stride * inner.length } else { 1 }
-
-    loops.push(Loop { length: axis.length, source_stride: axis.stride, target_stride })
-    target_stride *= axis.length
-  }
-
-  loops.reverse()
-  origin = Offsets { source: view.sum(axis => axis.first), target: 0 }
-  proof packing_follows_view(loops, view, 1)
-  proof moves.from_one_start(origin.move(), nested(loops, :whole))
-  Nest { origin, loops }
-}
-
-// The loops that copy a view that isn't empty to the positions of another of the same shape.
-pub fn Nest.between(from: [Axis], to: [Axis]) -> Nest {
-  claim if views.shape_of(from) == views.shape_of(to) {
-    result.moves(:whole) == merging.moves_between(from, to)
-  }
-
-  claim are_narrow(result.loops)
-
-  loops = List.filled_by(from.size, k => {
-    Loop { length: from[k].length, source_stride: from[k].stride, target_stride: to[k].stride }
-  })
-
-  origin = Offsets { source: from.sum(axis => axis.first), target: to.sum(axis => axis.first) }
-  proof if views.shape_of(from) == views.shape_of(to) { loops_follow_views(loops, from, to) }
-  proof moves.from_one_start(origin.move(), nested(loops, :whole))
-  Nest { origin, loops }
-}
-
-pub spec fn are_narrow(loops: [Loop]) -> Bool {
-  every axis in loops { axis.width == 1 }
-}
-
-// Whether there's a loop for each axis, and they put the view's elements `unit` apart.
-pub spec fn is_packing(loops: [Loop], view: [Axis], unit: Int) -> Bool {
-  loops.size == view.size and every k, axis in loops {
-    axis.is_along(view[k])
-      and axis.target_stride
-        == if k + 1 < loops.size { loops[k + 1].target_stride * loops[k + 1].length } else { unit }
-  }
-}
-
-spec fn Loop.is_along(self, axis: Axis) -> Bool {
-  @length == axis.length and @source_stride == axis.stride and @width == 1
-}
-
-pub fn Nest.product(self, factor: fn(Loop) -> Int) -> Int {
-  var product = 1
-  for axis in @loops { product *= factor(axis) }
-  product
-}
-
-// Makes a loop start at its other end. The same elements go to the same places.
-pub fn Nest.turn_around(edit self, k: Int) {
-  spec was = old self
-  claim 0 <= k < was.loops.size and @loops.size == was.loops.size
-  claim @loops == was.loops.with_item_at(k, @loops[k]) and @loops[k].is_opposite(was.loops[k])
-  claim are_same(@moves(:whole), was.moves(:whole))
-
-  edit axis = @loops[k]
-  @origin.source += (axis.length - 1) * axis.source_stride
-  @origin.target += (axis.length - 1) * axis.target_stride
-  (axis.source_stride, axis.target_stride) = (-axis.source_stride, -axis.target_stride)
-  proof turning_keeps_moves(was, self, k)
-}
-
-// Has the loops go through the target from its lowest position to its highest, as they do in a
-// dense one, and merges those that are then adjacent in both arrays. The methods look for that.
-pub fn Nest.follow_target(edit self) {
-  claim are_same(@moves(:whole), (old self).moves(:whole))
-  claim are_narrow(@loops)
-
-  for k in 0..@loops.size {
-    if @loops[k].target_stride < 0 { @turn_around(k) }
-  }
-
-  spec unsorted = @loops
-  @loops.sort_by(axis => -axis.target_stride)
-  proof order_keeps_moves(@loops, unsorted, :whole)
-  proof moves.repeating_the_same(
-    [@origin.move()],
-    nested(@loops, :whole),
-    [@origin.move()],
-    nested(unsorted, :whole),
-  )
-  @loops = merged(@loops)
-}
-
-// The result has at least one loop, and one of length 1 only if that's all there is.
-fn merged(loops: [Loop]) -> List<Loop> {
-  claim are_same(nested(result, :whole), nested(loops, :whole))
-  claim are_narrow(result)
-
-  var kept: List<Loop> = [Loop { length: 1, source_stride: 1, target_stride: 1 }]
-  for done, inner in loops {
-    invariant are_same(nested(kept, :whole), nested(loops[..done], :whole))
-
-    spec before = kept
-    proof moves.repeating_the_same(
-      nested(before, :whole),
-      inner.moves(:whole),
-      nested(loops[..done], :whole),
-      inner.moves(:whole),
-    )
-    last = kept.size - 1
-    outer = kept[last]
-    if inner.length == 1 {
-      proof moves.one_step_adds_nothing(nested(before, :whole), inner.moves(:whole))
-    } else if outer.length == 1 or outer.steps_over(inner) {
-      kept[last] = Loop { ..inner, length: outer.length * inner.length, width: 1 }
-      proof joining_keeps_moves(before[..last], outer, inner, kept[last])
-    } else {
-      kept.push(Loop { ..inner, width: 1 })
-    }
-  }
-
-  kept
-}
-
-// Whether it carries on from where the inner loop ends, in both arrays.
-fn Loop.steps_over(self, inner: Loop) -> Bool {
-  inner.source_stride.checked_mul(inner.length) == @source_stride
-    and inner.target_stride.checked_mul(inner.length) == @target_stride
-}
-
-// Whether it differs from the other in nothing but its width.
-pub spec fn Loop.is_widened(self, other: Loop) -> Bool {
-  @length == other.length
-    and @source_stride == other.source_stride
-    and @target_stride == other.target_stride
-}
-
-pub spec fn Loop.is_opposite(self, other: Loop) -> Bool {
-  @length == other.length
-    and @width == other.width
-    and @source_stride == -other.source_stride
-    and @target_stride == -other.target_stride
-}
 
 // Where a batch's pieces are, from its origin. The bounds let a kernel check a whole batch against
 // its buffers at once, and then move each piece with no checks.
@@ -244,7 +25,7 @@ spec fn Layout.moves(self) -> [Move] { @pieces.map(piece => piece.move()) }
 fn Layout.new(loops: [Loop]) -> Layout {
   claim result.moves() == nested(loops, :starts)
 
-  pieces = all_starts(loops)
+  pieces = nests.all_starts(loops)
   zero = Offsets { source: 0, target: 0 }
   var lowest = zero, highest = zero
   for piece in pieces {
@@ -376,12 +157,12 @@ pub fn Schedule.new(nest: Nest, pace: Pace) -> Schedule {
   target_reach = batch.sum(axis => (axis.length - 1) * max(axis.target_stride, 0))
   spec all = batch
   spec origins = repeated([nest.origin.move()], nested(outer, :starts))
-  proof order_keeps_moves(unsorted, all, :whole)
+  proof nests.order_keeps_moves(unsorted, all, :whole)
   proof batches_cover_nest(nest, outer, unsorted)
   proof reach_is_a_target(all, origins, nested(unsorted, :whole), nest.moves(:whole))
 
   batch.retain(axis => axis.width < axis.length)
-  batch.sort_by(axis => -axis.distance(1))
+  batch.sort_by(axis => -distance(axis, 1))
   proof pieces_cover_batch(unsorted, all, batch)
   proof moves.repeating_the_same(
     origins,
@@ -432,67 +213,6 @@ pub fn Schedule.each_batch(self, visit: fn(Int, Batch)) {
 // How long the target has to be for this batch.
 pub fn Schedule.target_end(self, batch: Batch) -> Int { batch.origin.target + @target_reach + 1 }
 
-// Where each pass of the innermost loop starts.
-fn all_starts(loops: [Loop]) -> List<Offsets> {
-  claim terminates
-  claim result.map(start => start.move()) == nested(loops, :starts)
-
-  var starts: List<Offsets> = [Offsets { source: 0, target: 0 }]
-  for axis in loops { starts = axis.starts_from(starts) }
-
-  starts
-}
-
-fn Loop.starts_from(self, origins: [Offsets]) -> List<Offsets> {
-  spec all = moves.grid(origins.map(origin => origin.move()), @moves(:starts))
-  claim result.map(start => start.move()) == all
-
-  passes = @passes()
-  var starts = List<Offsets>()
-  starts.reserve_exact(origins.size * passes)
-  for k, origin in origins {
-    for pass in 0..passes {
-      invariant starts.size == k * passes + pass
-      invariant every n, start in starts { all.get(n) == start.move() }
-
-      starts.push(@start_from(origin, pass))
-    }
-  }
-
-  starts
-}
-
-// How many passes the innermost loop makes in all.
-fn Nest.passes(self) -> Int {
-  claim result == nested(@loops, :starts).size
-
-  var passes = 1
-  for axis in @loops { passes *= axis.passes() }
-
-  passes
-}
-
-// Where one of them starts. There may be too many to list.
-fn Nest.start(self, n: Int) -> Offsets {
-  proved require 0 <= n < @moves(:starts).size
-  claim terminates
-  claim result.move() == @moves(:starts)[n]
-
-  proof moves.from_one_start(@origin.move(), nested(@loops, :starts))
-  var start = @origin, rest = n
-  for k, axis in reverse @loops {
-    invariant start.move().plus(nested(@loops[..k], :starts)[rest]) == @moves(:starts)[n]
-
-    prove nested(@loops[..k + 1], :starts)
-      == moves.grid(nested(@loops[..k], :starts), axis.moves(:starts))
-    passes = axis.passes()
-    start = axis.start_from(start, rest % passes)
-    rest /= passes
-  }
-
-  start
-}
-
 // Grows a batch along whichever axis reaches the nearest memory, for as long as there's room.
 fn passes_per_batch(loops: [Loop], max_pieces: Int) -> List<Int> {
   var passes = List.filled(loops.size, 1), pieces = 1
@@ -501,7 +221,7 @@ fn passes_per_batch(loops: [Loop], max_pieces: Int) -> List<Int> {
 
   // allow(may-not-terminate): each pass adds pieces, and there's a limit on those.
   loop {
-    nearest = unfinished.min_by(k => loops[k].distance(passes[k])) else break
+    nearest = unfinished.min_by(k => distance(loops[k], passes[k])) else break
     all = loops[nearest].passes()
 
     // It doubles, or takes the whole axis if that's only a little more.
@@ -527,9 +247,9 @@ fn share_with_little_overlap(total: Int, most: Int) -> Int {
   1
 }
 
-// How far this many passes move, in the array where that's less.
-fn Loop.distance(self, passes: Int) -> Int {
-  min(@source_stride.abs(), @target_stride.abs()) * @width * passes
+// How far this many passes of the loop move, in the array where that's less.
+fn distance(axis: Loop, passes: Int) -> Int {
+  min(axis.source_stride.abs(), axis.target_stride.abs()) * axis.width * passes
 }
 
 // The smallest size of part that covers the total in as few parts as `most` would.

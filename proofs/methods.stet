@@ -2,7 +2,7 @@ part of methods
 
 // Whether no loop has been widened yet, and the last is contiguous in the target.
 spec fn is_unchosen(loops: [Loop]) -> Bool {
-  schedules.are_narrow(loops) and loops.last() is some(inner) and inner.target_stride == 1
+  nests.are_narrow(loops) and loops.last() is some(inner) and inner.target_stride == 1
 }
 
 // Whether the nest still makes the same moves, and one pass of it is one of the method's pieces.
