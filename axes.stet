@@ -13,6 +13,7 @@ import ./methods { Route }
 import ./moves { is_copied }
 import ./nests { Nest }
 import ./overlaps
+import ./positions
 import ./shapes
 import ./slabs
 import ./views { Axis }
@@ -86,26 +87,28 @@ pub type Plan {
 }
   claim @target_size == @count and @count == shapes.product(@shape)
   claim views.shape_of(@view) == @shape + [1]
-  claim every i in 0..@count { merging.position(@view, i) == merging.position(@merged, i) }
+  claim every i in 0..@count {
+    positions.position(@view, i) == positions.position(@merged, i)
+  }
   // A source that's accepted has every position that's read.
   claim if @source_layout is none {
     @source_size == @source_count
   } else {
-    every i in 0..@count { 0 <= merging.position(@merged, i) < @source_size }
+    every i in 0..@count { 0 <= positions.position(@merged, i) < @source_size }
   }
-  claim @source_layout is not none or merging.are_distinct(@view, @count)
+  claim @source_layout is not none or positions.are_distinct(@view, @count)
   // The route, the count and `moves_nothing` all describe the merged axes.
   claim merging.are_apart(@merged)
   claim if @route is some(route) {
-    route.wanted == merging.moves_for(@merged) and @count == merging.count(@merged)
+    route.wanted == positions.moves_for(@merged) and @count == positions.count(@merged)
   } else {
     @count == 0
   }
   claim @moves_nothing
-    == (@count == @source_count and every i in 0..@count { merging.position(@merged, i) == i })
+    == (@count == @source_count and every i in 0..@count { positions.position(@merged, i) == i })
 
 // Where element i of the result comes from. This is `source_index`, for claims to use.
-pub spec fn Plan.source_of(self, i: Int) -> Int { merging.position(@merged, i) }
+pub spec fn Plan.source_of(self, i: Int) -> Int { positions.position(@merged, i) }
 
 // Whether the target has `count` elements, and each is the one that `source_index` names.
 pub spec fn Plan.is_result<T: Exact>(self, source: [T], target: [T]) -> Bool {
@@ -223,9 +226,9 @@ fn fold(
 
   shape = view.map(axis => axis.length)
   count = shapes.element_count(shape)
-  proof merging.count_is_product(view)
+  proof positions.count_is_product(view)
   proof if count > 0 {
-    merging.positions_follow_chain(view, source_shape, source_layout, steps)
+    positions.positions_follow_chain(view, source_shape, source_layout, steps)
   }
 
   view.push(views.starting_at(source_layout?.start else 0))
@@ -294,7 +297,7 @@ pub fn Plan.apply_into<T: Plain>(self, source: [T], edit target: [T]) fails Size
   check_size(:target, target.size, @target_size, has_layout: false)
   route = @route else return
   route.run(source, edit target)
-  proof merging.moves_give_the_result(@merged, source, old target, target)
+  proof positions.moves_give_the_result(@merged, source, old target, target)
 }
 
 fn Plan.check_source(self, size: Int) fails SizeError {
@@ -312,7 +315,7 @@ pub fn Plan.source_index(self, index: Int) -> Int {
   require 0 <= index < @count
   claim result == @source_of(index)
 
-  merging.find_position(@merged, index)
+  positions.find_position(@merged, index)
 }
 
 // Returns the position that it's written to, which in a dense target is the same number.

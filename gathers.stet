@@ -1,7 +1,7 @@
 // Gathers, for views whose elements are spaced apart in the source.
 
+import ./batches { Batch }
 import ./moves { carries_out, is_copied, spaced }
-import ./schedules { Batch }
 
 // Elements that are `stride` apart in the source, and adjacent in the target.
 pub data Spaced { length: Int, stride: Int }

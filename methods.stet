@@ -2,14 +2,15 @@
 
 part proofs/methods
 
+import ./batches { Batch }
 import ./gathers { Spaced }
-import ./merging
 import ./moves { Move, are_same, carries_out, is_copied, repeated, spaced }
 import ./nests { Loop, Nest, nested }
 import ./pixels { Line }
 import ./planes { Planes }
+import ./positions
 import ./runs { Block }
-import ./schedules { Batch, Pace, Schedule }
+import ./schedules { Pace, Schedule }
 import ./tiles { Tile }
 import ./views { Axis }
 
@@ -82,8 +83,8 @@ const small_batch = 8000
 
 // Elements to a cache line, if they're of 8 bytes or of 4. The first suits any width in main
 // memory, but slows a stream of bytes that's short enough to be in some cache.
-const dense_step = 8
-const sparse_step = 16
+const dense_spacing = 8
+const sparse_spacing = 16
 const max_sparse_stream = 4_000_000
 
 fn Method.pace(self, nest: Nest) -> Pace {
@@ -99,10 +100,15 @@ fn Method.pace(self, nest: Nest) -> Pace {
     small_batch
   }
 
-  step = if @is_streamed() and count <= max_sparse_stream { sparse_step } else { dense_step }
+  spacing = if @is_streamed() and count <= max_sparse_stream {
+    sparse_spacing
+  } else {
+    dense_spacing
+  }
+
   Pace {
     max_pieces: min(batch.ceil_div(nest.product(axis => axis.width)), max_pieces),
-    prefetch_step: if is_prefetched { some(step) } else { none },
+    prefetch_spacing: if is_prefetched { some(spacing) } else { none },
   }
 }
 
@@ -135,21 +141,21 @@ pub type Route {
 
 // Copies a view that isn't empty to a dense target. It's fastest if the view has been merged.
 internal fn Route.new(view: [Axis]) -> Route {
-  claim result.wanted == merging.moves_for(view)
+  claim result.wanted == positions.moves_for(view)
 
-  Route.along(Nest(view), planes.max_channels, proof_only(merging.moves_for(view)))
+  Route.along(Nest(view), planes.max_channels, proof_only(positions.moves_for(view)))
 }
 
 // Copies it to the positions of another view, and writes nowhere else.
 internal fn Route.between(from: [Axis], to: [Axis]) -> Route {
   proved require views.shape_of(from) == views.shape_of(to)
-  claim result.wanted == merging.moves_between(from, to)
+  claim result.wanted == positions.moves_between(from, to)
   claim result.method is not :join_channels(from_planes)
     or from_planes.channels <= planes.max_joined_exactly
 
   var nest = Nest.between(from, to)
   nest.follow_target()
-  Route.along(nest, planes.max_joined_exactly, proof_only(merging.moves_between(from, to)))
+  Route.along(nest, planes.max_joined_exactly, proof_only(positions.moves_between(from, to)))
 }
 
 fn Route.along(take nest: Nest, max_joined: Int, wanted: ProofOnly<List<Move>>) -> Route {

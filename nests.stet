@@ -3,8 +3,8 @@
 
 part proofs/nests
 
-import ./merging
 import ./moves { Move, are_same, repeated, spaced }
+import ./positions
 import ./views { Axis }
 
 // A position in the source, and the one in the target that it's copied to.
@@ -70,7 +70,7 @@ pub spec fn Nest.moves(self, extent: Extent) -> [Move] {
 
 // The loops that copy a view that isn't empty to a dense target, outermost first.
 pub fn Nest.new(view: [Axis]) -> Nest {
-  claim result.moves(:whole) == merging.moves_for(view)
+  claim result.moves(:whole) == positions.moves_for(view)
   claim is_packing(result.loops, view, 1)
 
   var loops = List<Loop>(), target_stride = 1
@@ -93,7 +93,7 @@ pub fn Nest.new(view: [Axis]) -> Nest {
 // The loops that copy a view that isn't empty to the positions of another of the same shape.
 pub fn Nest.between(from: [Axis], to: [Axis]) -> Nest {
   claim if views.shape_of(from) == views.shape_of(to) {
-    result.moves(:whole) == merging.moves_between(from, to)
+    result.moves(:whole) == positions.moves_between(from, to)
   }
 
   claim are_narrow(result.loops)

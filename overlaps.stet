@@ -1,12 +1,12 @@
-// Finds out whether a copy would put two elements in one position. A target's layout is held to a
-// simpler rule, which also refuses some axes that interleave and never meet. A way back can't use
-// that, since it writes wherever a source's layout had its elements.
+// Finds out whether a copy would put two elements in one position. A way back tries the rule for a
+// target's layout first, which is quick, but also refuses some axes that interleave and never meet.
+// If its window breaks that rule, this search gives the exact answer, or gives up.
 
 part proofs/overlaps
 
-import ./merging
 import ./moves { Move }
 import ./nests { Loop, Nest, Offsets, nested }
+import ./positions
 import ./views { Axis }
 
 // Whether two of the moves bring different elements to one position, if the first is shifted by
@@ -32,12 +32,12 @@ const no_gap = Offsets { source: 0, target: 0 }
 internal fn would_clash(from: [Axis], to: [Axis], tries: Size = max_tries) -> Bool
     fails OutOfTries {
   proved require views.shape_of(from) == views.shape_of(to)
-  claim if succeeds { result == has_clash(merging.moves_between(from, to), 0, 0) }
+  claim if succeeds { result == has_clash(positions.moves_between(from, to), 0, 0) }
 
   var nest = Nest.between(from, to)
   nest.follow_target()
   rising = nest.loops.reversed()
-  proof same_moves_clash_alike(nest.moves(:whole), merging.moves_between(from, to))
+  proof same_moves_clash_alike(nest.moves(:whole), positions.moves_between(from, to))
   proof origin_adds_no_clash(nest.origin.move(), nested(nest.loops, :whole))
   proof nests.order_keeps_moves(rising, nest.loops, :whole)
   var left = tries

@@ -1,8 +1,8 @@
 // Methods for a target whose last axis has only a few elements, like the channels of a pixel.
 // That's too short for a vector, so these work on many pixels at once.
 
+import ./batches { Batch }
 import ./moves { Move, carries_out, grid, is_copied, only_changes, spaced }
-import ./schedules { Batch }
 import ./shuffles { Rows, Stride, shuffle }
 import ./tiles { Tile }
 

@@ -3,10 +3,10 @@
 
 part proofs/planes
 
+import ./batches { Batch }
 import ./moves {
   Move, are_same, carries_out, grid, is_copied, only_changes, repeated, shifted, spaced,
 }
-import ./schedules { Batch }
 import ./shuffles { Rows, Stride, shuffle }
 
 // With more channels, tiles do the same job.

@@ -1,7 +1,7 @@
 // The positions that each of these calls prefetches, for axes of (length, stride).
-fn prefetched(axes: [(Int, Int)], step: Step, calls: Size) -> List<List<Int>> {
+fn prefetched(axes: [(Int, Int)], spacing: Spacing, calls: Size) -> List<List<Int>> {
   loops = axes.map(((length, stride)) => Loop { length, source_stride: stride, target_stride: 0 })
-  footprint = Footprint(loops, step, axis => axis.source_stride)
+  footprint = Footprint(loops, spacing, axis => axis.source_stride)
   var cursor = footprint.cursor(1000, calls), each_call = List.filled(calls, List<Int>())
   for edit positions in each_call { cursor.advance(position => positions.push(position)) }
   each_call

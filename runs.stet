@@ -1,7 +1,8 @@
 // Block copies and reversals, for views whose last axis is contiguous in the source too.
 
+import ./batches { Batch }
 import ./moves { carries_out, is_copied, only_changes, spaced }
-import ./schedules { Batch }
+import ./schedules
 
 // A run of `length` elements, which is moved `piece` at a time.
 pub data Block { length: Int, piece: Int }

@@ -1,113 +1,20 @@
-// The order in which a copy visits an array.
-//
-// A copying method moves one piece at a time, such as a tile or a run of elements. Pieces that are
-// near each other, in the source or the target, make up a batch. Every batch has the same layout,
-// so a schedule lists one batch's offsets, and loops repeat that over the array. That keeps the
-// work within the cache, and spreads the cost of the loops over many pieces, however short the
-// axes.
+// The order in which a copy visits an array. Every batch has its pieces in the same arrangement, so
+// a schedule lists one batch's offsets, and loops repeat that over the array. That keeps the work
+// within the cache, and spreads the cost of the loops over many pieces, however short the axes.
 
 part proofs/schedules
 
-import ./moves { Move, are_same, carries_out, repeated }
-import ./nests { Loop, Nest, Offsets, nested }
-import ./prefetching { Cursor, Footprint }
-
-// Where a batch's pieces are, from its origin. The bounds let a kernel check a whole batch against
-// its buffers at once, and then move each piece with no checks.
-type Layout { pieces: List<Offsets>, lowest: Offsets, highest: Offsets }
-  where every piece in pieces {
-    lowest.source <= piece.source <= highest.source
-      and lowest.target <= piece.target <= highest.target
-  }
-
-spec fn Layout.moves(self) -> [Move] { @pieces.map(piece => piece.move()) }
-
-fn Layout.new(loops: [Loop]) -> Layout {
-  claim result.moves() == nested(loops, :starts)
-
-  pieces = nests.all_starts(loops)
-  zero = Offsets { source: 0, target: 0 }
-  var lowest = zero, highest = zero
-  for piece in pieces {
-    lowest = Offsets {
-      source: min(lowest.source, piece.source),
-      target: min(lowest.target, piece.target),
-    }
-
-    highest = Offsets {
-      source: max(highest.source, piece.source),
-      target: max(highest.target, piece.target),
-    }
-  }
-
-  // allow(slow-guard): the bounds are checked once, as a plan is made.
-  Layout { pieces, lowest, highest }
-}
-
-pub type Batch { origin: Offsets, layout: read Layout, next: Offsets?, footprints: read Footprints }
-
-type Footprints { source: Footprint, target: Footprint }
-
-// Where each piece is.
-pub spec fn Batch.starts(self) -> [Move] {
-  @layout.pieces.map(piece => @origin.move().plus(piece.move()))
-}
-
-// What a kernel has to do, if these are the moves of one piece.
-pub spec fn Batch.moves(self, piece: [Move]) -> [Move] { repeated(@starts(), piece) }
-
-// Whether a kernel has moved the first `done` pieces.
-pub spec fn Batch.has_moved<T: Exact>(
-  self,
-  done: Int,
-  piece: [Move],
-  source: [T],
-  before: [T],
-  after: [T],
-) -> Bool {
-  0 <= done <= @starts().size
-    and carries_out(repeated(@starts()[..done], piece), source, before, after)
-}
-
-// Whether the source has every position from `first` to `last`, counted from each piece's own.
-pub inline fn Batch.can_read(self, first: Int, last: Int, source_size: Size) -> Bool {
-  @origin.source + @layout.lowest.source + first >= 0
-    and @origin.source + @layout.highest.source + last < source_size
-}
-
-pub inline fn Batch.can_write(self, first: Int, last: Int, target_size: Size) -> Bool {
-  @origin.target + @layout.lowest.target + first >= 0
-    and @origin.target + @layout.highest.target + last < target_size
-}
-
-// Visits each piece, with how many came before it, and its position in the source and the target.
-pub inline fn Batch.each_piece(self, visit: fn(Int, Int, Int)) {
-  for done, piece in @layout.pieces {
-    visit(done, @origin.source + piece.source, @origin.target + piece.target)
-  }
-}
-
-// Prefetches the next batch, if `advance` is called beside each of this one's pieces.
-pub type Lookahead { source: Cursor, target: Cursor }
-
-pub inline fn Batch.lookahead(self) -> Lookahead {
-  Lookahead {
-    source: @footprints.source.cursor(@next?.source, @layout.pieces.size),
-    target: @footprints.target.cursor(@next?.target, @layout.pieces.size),
-  }
-}
-
-pub inline fn Lookahead.advance<T: Plain>(edit self, source: [T], target: [T]) {
-  @source.advance(position => source.prefetch(position))
-  @target.advance(position => target.prefetch(position))
-}
+import ./batches { Arrangement, Batch }
+import ./moves { Move, are_same, repeated }
+import ./nests { Loop, Nest, nested }
+import ./prefetching { Footprint, Footprints, Spacing }
 
 // The size of a batch, and the distance between prefetches if it should have any.
-pub data Pace { max_pieces: Int, prefetch_step: prefetching.Step? = none }
+pub data Pace { max_pieces: Int, prefetch_spacing: Spacing? = none }
 
 pub type Schedule {
   batches: Nest,
-  layout: Layout,
+  arrangement: Arrangement,
   footprints: Footprints,
   // How far past its origin a batch's last element is in the target.
   target_reach: Int,
@@ -117,7 +24,7 @@ pub type Schedule {
 pub spec fn Schedule.origins(self) -> [Move] { @batches.moves(:starts) }
 
 // Where each of a batch's pieces is, from its origin.
-pub spec fn Schedule.pieces(self) -> [Move] { @layout.moves() }
+pub spec fn Schedule.pieces(self) -> [Move] { @arrangement.moves() }
 
 // What all of the batches do, if these are the moves of one piece.
 pub spec fn Schedule.moves(self, piece: [Move]) -> [Move] {
@@ -143,9 +50,9 @@ pub fn Schedule.new(nest: Nest, pace: Pace) -> Schedule {
   var batch = inner
   spec unsorted = batch
   var footprints = Footprints { source: Footprint.empty(), target: Footprint.empty() }
-  if pace.prefetch_step is some(step) and not outer.is_empty() {
-    footprints.source = Footprint(batch, step, axis => axis.source_stride)
-    footprints.target = Footprint(batch, step, axis => axis.target_stride)
+  if pace.prefetch_spacing is some(spacing) and not outer.is_empty() {
+    footprints.source = Footprint(batch, spacing, axis => axis.source_stride)
+    footprints.target = Footprint(batch, spacing, axis => axis.target_stride)
 
     // The order below leaves tiles running along the target. But rows whose stride is a round
     // number share a few sets of the cache, and then it's faster to move on to other rows.
@@ -172,7 +79,7 @@ pub fn Schedule.new(nest: Nest, pace: Pace) -> Schedule {
   )
   Schedule {
     batches: Nest { origin: nest.origin, loops: outer },
-    layout: Layout(batch),
+    arrangement: Arrangement(batch),
     footprints,
     target_reach,
   }
@@ -205,7 +112,7 @@ pub fn Schedule.each_batch(self, visit: fn(Int, Batch)) {
     invariant done == count or origin.move() == @origins()[done]
 
     next = if done + 1 < count { some(@batches.start(done + 1)) } else { none }
-    visit(done, Batch { origin, layout: @layout, next, footprints: @footprints })
+    visit(done, Batch { origin, arrangement: @arrangement, next, footprints: @footprints })
     origin = next else origin
   }
 }

@@ -38,9 +38,9 @@ test "overlaps add little work" {
 
 test "a batch of many short axes takes those that are innermost in either array" {
   schedule = Schedule(Nest(views.dense(List.filled(12, 2)).reversed()), Pace { max_pieces: 16 })
-  expect schedule.layout.pieces.map(offsets => offsets.source % 1024).sorted()
+  expect schedule.arrangement.pieces.map(offsets => offsets.source % 1024).sorted()
     == [0, 1, 2, 3].flat_map(n => List.filled(4, n))
-  expect schedule.layout.pieces.map(offsets => offsets.target % 1024).sorted()
+  expect schedule.arrangement.pieces.map(offsets => offsets.target % 1024).sorted()
     == [0, 1, 2, 3].flat_map(n => List.filled(4, n))
 }
 
@@ -49,7 +49,7 @@ test "each batch prefetches just what the next one moves" {
   if each(false, true) { nest.turn_around(0) }
 
   var sources = Set<Int>(), targets = Set<Int>(), batches = 0
-  Schedule(nest, Pace { max_pieces: each(64, 900), prefetch_step: 1 }).each_batch((_, batch) => {
+  Schedule(nest, Pace { max_pieces: each(64, 900), prefetch_spacing: 1 }).each_batch((_, batch) => {
     var loaded = Set<Int>(), stored = Set<Int>(), ahead = batch.lookahead()
     prefetched = (replace(edit sources, Set()), replace(edit targets, Set()))
     batch.each_piece((_, from, to) => {

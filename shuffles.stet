@@ -8,8 +8,8 @@
 part proofs/shuffles
 
 import cpu/simd512
+import ./batches { Batch }
 import ./moves { Move, carries_out, is_copied, only_changes, shifted }
-import ./schedules { Batch }
 
 const max_held = 192
 

@@ -4,9 +4,9 @@
 
 part proofs/slabs
 
-import ./merging
 import ./methods { Route }
 import ./moves { is_copied }
+import ./positions
 import ./views { Axis }
 
 // This many elements are still in the cache when they're written back.
@@ -15,8 +15,12 @@ const scratch_size = 16_000
 // The view has to be merged, and to have as many elements as the array. Returns false, having
 // changed nothing, if its slabs move or the array is too small to gain from this.
 internal fn rearrange<T: Plain>(view: [Axis], edit array: [T], most: Int = scratch_size) -> Bool {
-  proved require merging.count(view) == array.size, most >= 0
-  claim if result { merging.is_result(view, old array, array) } else { identical(array, old array) }
+  proved require positions.count(view) == array.size, most >= 0
+  claim if result {
+    positions.is_result(view, old array, array)
+  } else {
+    identical(array, old array)
+  }
 
   slabs = view[0].length
   slab = array.size / slabs
@@ -24,8 +28,8 @@ internal fn rearrange<T: Plain>(view: [Axis], edit array: [T], most: Int = scrat
 
   at_once = max(most / slab, 1)
   whole = slabs / at_once * at_once * slab
-  proof merging.outer_axis_comes_first(view, 0)
-  proof division_is_unique(array.size, slabs, merging.count(view[1..]), 0)
+  proof positions.outer_axis_comes_first(view, 0)
+  proof division_is_unique(array.size, slabs, positions.count(view[1..]), 0)
   proof division_is_unique(whole, at_once * slab, slabs / at_once, 0)
   rearrange_groups(view, at_once, edit array[..whole])
   prove is_done_up_to(whole, view, old array, array)
@@ -41,7 +45,7 @@ internal fn rearrange<T: Plain>(view: [Axis], edit array: [T], most: Int = scrat
 
 fn rearrange_groups<T: Plain>(view: [Axis], at_once: Int, edit array: [T]) {
   proved require has_slabs(view), 1 <= at_once <= view[0].length
-  proved require array.size % (at_once * view[0].stride) == 0, array.size <= merging.count(view)
+  proved require array.size % (at_once * view[0].stride) == 0, array.size <= positions.count(view)
   claim is_done_up_to(array.size, view, old array, array)
 
   shortened = [Axis { ..view[0], length: at_once }] + view[1..]
@@ -55,7 +59,7 @@ fn rearrange_groups<T: Plain>(view: [Axis], at_once: Int, edit array: [T]) {
     edit group = array.chunk(k, scratch.size)
     scratch.copy_from(group)
     route.run(scratch, edit group)
-    proof merging.moves_give_the_result(shortened, scratch, scratch, group)
+    proof positions.moves_give_the_result(shortened, scratch, scratch, group)
     proof more_slabs(
       view,
       k * at_once,

@@ -1,4 +1,5 @@
 import random
+import ./merging
 import ./test/chains
 import ./test/model
 import ./views { Step }

@@ -23,20 +23,20 @@ pub type TargetPlan {
   claim views.shape_of(@from) == @shape + [1] and views.shape_of(@to) == @shape + [1]
   claim @count == shapes.product(@shape)
   claim if @route is some(route) {
-    route.wanted == merging.moves_between(@from, @to) and @count == merging.count(@from)
+    route.wanted == positions.moves_between(@from, @to) and @count == positions.count(@from)
   } else {
     @count == 0
   }
-  claim @source_layout is not none or merging.are_distinct(@from, @count)
+  claim @source_layout is not none or positions.are_distinct(@from, @count)
   // A target that's accepted has every element's position, and no two land in the same one.
-  claim every i in 0..@count { 0 <= merging.position(@to, i) < @target_size }
+  claim every i in 0..@count { 0 <= positions.position(@to, i) < @target_size }
   claim every i in 0..@count {
-    every j in 0..i { merging.position(@to, i) != merging.position(@to, j) }
+    every j in 0..i { positions.position(@to, i) != positions.position(@to, j) }
   }
 
 // These are `source_index` and `target_index`, for claims to use.
-pub spec fn TargetPlan.source_of(self, i: Int) -> Int { merging.position(@from, i) }
-pub spec fn TargetPlan.target_of(self, i: Int) -> Int { merging.position(@to, i) }
+pub spec fn TargetPlan.source_of(self, i: Int) -> Int { positions.position(@from, i) }
+pub spec fn TargetPlan.target_of(self, i: Int) -> Int { positions.position(@to, i) }
 
 pub spec fn TargetPlan.takes_source(self, size: Int) -> Bool {
   if @source_layout is none { size == @source_size } else { size >= @source_size }
@@ -81,8 +81,8 @@ pub fn Plan.with_target(self, layout: Layout) -> TargetPlan fails LayoutError {
   spec window = to
   to.push(views.starting_at(layout.start))
   proof if @count > 0 { targets_follow_layout(window, to, @shape, layout) }
-  moves_nothing = @count == @source_count and (@count == 0 or merging.coincide(@view, to))
-  proof merging.count_is_product(@view)  // This spares the prover a long search.
+  moves_nothing = @count == @source_count and (@count == 0 or positions.coincide(@view, to))
+  proof positions.count_is_product(@view)  // This spares the prover a long search.
   route = if @count == 0 { none } else { some(Route.between(@view, to)) }
   TargetPlan {
     source_shape: @source_shape,
@@ -126,7 +126,7 @@ pub fn TargetPlan.source_index(self, index: Int) -> Int {
   require 0 <= index < @count
   claim result == @source_of(index)
 
-  merging.find_position(@from, index)
+  positions.find_position(@from, index)
 }
 
 // Returns the position that it's written to.
@@ -134,7 +134,7 @@ pub fn TargetPlan.target_index(self, index: Int) -> Int {
   require 0 <= index < @count
   claim result == @target_of(index)
 
-  merging.find_position(@to, index)
+  positions.find_position(@to, index)
 }
 
 pub TargetPlan is Shown {

@@ -1,7 +1,7 @@
 // Transposes, for views in which one axis is contiguous in the source and another in the target.
 
+import ./batches { Batch }
 import ./moves { Move, carries_out, grid, spaced }
-import ./schedules { Batch }
 import ./shuffles { Rows, shuffle }
 
 // A square whose rows are contiguous, in the source and in the target. The strides are from one row

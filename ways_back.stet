@@ -37,17 +37,17 @@ pub type WayBack {
 }
   claim @source_shape == @shape and @source_count == @count
   claim if @route is some(route) {
-    route.wanted == merging.moves_between(@from, @to) and @count == merging.count(@from)
+    route.wanted == positions.moves_between(@from, @to) and @count == positions.count(@from)
   } else {
     @count == 0
   }
   // No two elements land in one position.
-  claim merging.are_distinct(@to, @count)
+  claim positions.are_distinct(@to, @count)
   claim @moves_nothing == every i in 0..@count { @target_of(i) == @source_of(i) }
 
 // These are `source_index` and `target_index`, for claims to use.
-pub spec fn WayBack.source_of(self, i: Int) -> Int { merging.position(@from, i) }
-pub spec fn WayBack.target_of(self, i: Int) -> Int { merging.position(@to, i) }
+pub spec fn WayBack.source_of(self, i: Int) -> Int { positions.position(@from, i) }
+pub spec fn WayBack.target_of(self, i: Int) -> Int { positions.position(@to, i) }
 
 pub spec fn WayBack.takes_source(self, size: Int) -> Bool {
   if @source_layout is none { size == @source_size } else { size >= @source_size }
@@ -137,16 +137,16 @@ data Side { view: List<Axis>, layout: Layout?, size: Int }
 
 fn WayBack.between(shape: [Int], count: Int, from: Side, to: Side) -> WayBack fails WayBackError {
   proved require views.shape_of(from.view) == shape + [1], views.shape_of(to.view) == shape + [1]
-  proved require count == shapes.product(shape), merging.are_distinct(from.view, count)
-  proved require to.layout is not none or merging.are_distinct(to.view, count)
-  claim if succeeds { merging.are_distinct(to.view, count) }
-  claim if fails :shared_position { not merging.are_distinct(to.view, count) }
+  proved require count == shapes.product(shape), positions.are_distinct(from.view, count)
+  proved require to.layout is not none or positions.are_distinct(to.view, count)
+  claim if succeeds { positions.are_distinct(to.view, count) }
+  claim if fails :shared_position { not positions.are_distinct(to.view, count) }
   claim if fails {
     to.layout is not none and views.layout_of(to.view).target_problem(shape) is not none
   }
 
   window = if to.layout is none { none } else { some(views.layout_of(to.view)) }
-  proof merging.count_is_product(from.view)
+  proof positions.count_is_product(from.view)
   if count > 0 and window is some(kept) {
     if suits_a_target(shape, kept) {
       proof spread_out_view_is_distinct(to.view, shape, kept)
@@ -166,7 +166,7 @@ fn WayBack.between(shape: [Int], count: Int, from: Side, to: Side) -> WayBack fa
     target_layout: window,
     source_size: from.size,
     target_size: to.size,
-    moves_nothing: count == 0 or merging.coincide(from.view, to.view),
+    moves_nothing: count == 0 or positions.coincide(from.view, to.view),
     from: from.view,
     to: to.view,
     route: if count == 0 { none } else { some(Route.between(from.view, to.view)) },
@@ -207,7 +207,7 @@ pub fn WayBack.source_index(self, index: Int) -> Int {
   require 0 <= index < @count
   claim result == @source_of(index)
 
-  merging.find_position(@from, index)
+  positions.find_position(@from, index)
 }
 
 // Returns the position that it's written to.
@@ -215,7 +215,7 @@ pub fn WayBack.target_index(self, index: Int) -> Int {
   require 0 <= index < @count
   claim result == @target_of(index)
 
-  merging.find_position(@to, index)
+  positions.find_position(@to, index)
 }
 
 pub WayBack is Shown {

@@ -13,9 +13,9 @@ proof fn packing_follows_view(loops: [Loop], view: [Axis], unit: Int) {
 
   spec all = nested(loops, :whole)
   spec first = view.sum(axis => axis.first)
-  claim all.size == merging.count(view)
+  claim all.size == positions.count(view)
   claim every n in 0..all.size {
-    all[n] == Move { source: merging.position(view, n) - first, target: n * unit }
+    all[n] == Move { source: positions.position(view, n) - first, target: n * unit }
   }
 
   last = view.size - 1
@@ -25,7 +25,7 @@ proof fn packing_follows_view(loops: [Loop], view: [Axis], unit: Int) {
     packing_follows_view(loops[..last], view[..last], unit * length)
     prove all == moves.grid(outer, spaced(length, view[last].stride, unit))
     prove every n in 0..all.size {
-      all[n] == Move { source: merging.position(view, n) - first, target: n * unit }
+      all[n] == Move { source: positions.position(view, n) - first, target: n * unit }
     } by {
       quotient_bound(n, length, outer.size)
     }
@@ -43,11 +43,11 @@ proof fn loops_follow_views(loops: [Loop], from: [Axis], to: [Axis]) {
   spec all = nested(loops, :whole)
   spec source = from.sum(axis => axis.first)
   spec target = to.sum(axis => axis.first)
-  claim all.size == merging.count(from)
+  claim all.size == positions.count(from)
   claim every n in 0..all.size {
     all[n] == Move {
-      source: merging.position(from, n) - source,
-      target: merging.position(to, n) - target,
+      source: positions.position(from, n) - source,
+      target: positions.position(to, n) - target,
     }
   }
 
@@ -59,8 +59,8 @@ proof fn loops_follow_views(loops: [Loop], from: [Axis], to: [Axis]) {
     prove all == moves.grid(outer, spaced(length, from[last].stride, to[last].stride))
     prove every n in 0..all.size {
       all[n] == Move {
-        source: merging.position(from, n) - source,
-        target: merging.position(to, n) - target,
+        source: positions.position(from, n) - source,
+        target: positions.position(to, n) - target,
       }
     } by {
       quotient_bound(n, length, outer.size)

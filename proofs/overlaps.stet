@@ -115,8 +115,8 @@ proof fn origin_adds_no_clash(origin: Move, all: [Move]) {
 
 // If each element is read from a position of its own, a clash is any two that land in one.
 pub proof fn clash_is_a_shared_position(from: [Axis], to: [Axis]) {
-  require merging.are_distinct(from, merging.count(from))
+  require positions.are_distinct(from, positions.count(from))
 
-  spec all = merging.moves_between(from, to)
-  claim has_clash(all, 0, 0) == not merging.are_distinct(to, merging.count(from))
+  spec all = positions.moves_between(from, to)
+  claim has_clash(all, 0, 0) == not positions.are_distinct(to, positions.count(from))
 }
