@@ -16,7 +16,7 @@ import ./overlaps
 import ./positions
 import ./shapes
 import ./slabs
-import ./views { Axis }
+import ./views { Axis, View }
 
 pub type Step = views.Step
 pub type StepProblem = views.StepProblem
@@ -79,14 +79,14 @@ pub type Plan {
   // True if the result has as many elements as the source's shape, and each is written to the
   // position that it's read from. Its shape may differ.
   pub readonly moves_nothing: Bool,
-  // The result's axes as the chain left them, and one more that adds the source's start.
-  view: List<Axis>,
+  // The result's axes as the chain left them.
+  view: View,
   // If the result is empty, there are no merged axes and no route.
-  merged: List<Axis>,
+  merged: View,
   route: Route?,
 }
   claim @target_size == @count and @count == shapes.product(@shape)
-  claim views.shape_of(@view) == @shape + [1]
+  claim @view.shape() == @shape
   claim every i in 0..@count {
     positions.position(@view, i) == positions.position(@merged, i)
   }
@@ -98,9 +98,9 @@ pub type Plan {
   }
   claim @source_layout is not none or positions.are_distinct(@view, @count)
   // The route, the count and `moves_nothing` all describe the merged axes.
-  claim merging.are_apart(@merged)
+  claim merging.are_apart(@merged.axes)
   claim if @route is some(route) {
-    route.wanted == positions.moves_for(@merged) and @count == positions.count(@merged)
+    route.wanted == positions.moves_for(@merged) and @count == positions.count(@merged.axes)
   } else {
     @count == 0
   }
@@ -206,11 +206,11 @@ fn fold(
   for position, step in steps {
     invariant all_fit(source_shape, steps[..position])
     invariant views.stands_for(view, source_shape, source_layout, steps[..position])
-    invariant shapes.product(views.shape_of(view)) <= source_count
+    invariant shapes.product(view.shape()) <= source_count
 
     spec before = view
-    views.apply(edit view, step) catch problem {
-      fail StepError { position, step, shape: view.map(axis => axis.length), problem }
+    view.apply(step) catch problem {
+      fail StepError { position, step, shape: view.axes.map(axis => axis.length), problem }
     }
 
     proof views.step_extends_chain(
@@ -221,19 +221,18 @@ fn fold(
       before,
       view,
     )
-    proof views.step_adds_no_elements(step, views.shape_of(before))
+    proof views.step_adds_no_elements(step, before.shape())
   }
 
-  shape = view.map(axis => axis.length)
+  shape = view.axes.map(axis => axis.length)
   count = shapes.element_count(shape)
-  proof positions.count_is_product(view)
+  proof positions.count_is_product(view.axes)
   proof if count > 0 {
     positions.positions_follow_chain(view, source_shape, source_layout, steps)
   }
 
-  view.push(views.starting_at(source_layout?.start else 0))
   proof if count > 0 and source_layout is none { dense_view_is_distinct(view, source_shape, steps) }
-  merged = if count == 0 { List<Axis>() } else { merging.merge(view) }
+  merged = if count == 0 { View { start: 0, axes: [] } } else { merging.merge(view) }
   moves_nothing = if count == 0 {
     source_count == 0
   } else {
@@ -332,7 +331,7 @@ pub Plan is Shown {
     if @moves_nothing or @count == 0 { return text }
 
     text.add("\n  start at element {@source_index(0)}")
-    for axis in @merged { text.add("\n  axis of {axis.length}, stride {axis.stride}") }
+    for axis in @merged.axes { text.add("\n  axis of {axis.length}, stride {axis.stride}") }
     text
   }
 }

@@ -2,8 +2,8 @@ import ./views { Step }
 
 fn merged(shape: [Int], steps: [Step]) -> List<(Int, Int)> {
   var view = views.dense(shape)
-  for step in steps { views.apply(edit view, step) }
-  merge(view).map(axis => (axis.length, axis.stride))
+  for step in steps { view.apply(step) }
+  merge(view).axes.map(axis => (axis.length, axis.stride))
 }
 
 test "axes that stay adjacent become one" {

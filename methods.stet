@@ -12,7 +12,7 @@ import ./positions
 import ./runs { Block }
 import ./schedules { Pace, Schedule }
 import ./tiles { Tile }
-import ./views { Axis }
+import ./views { View }
 
 // What one piece of a copy is.
 pub type Method =
@@ -140,15 +140,15 @@ pub type Route {
   claim @schedule.ends_within(@wanted)
 
 // Copies a view that isn't empty to a dense target. It's fastest if the view has been merged.
-internal fn Route.new(view: [Axis]) -> Route {
+internal fn Route.new(view: View) -> Route {
   claim result.wanted == positions.moves_for(view)
 
   Route.along(Nest(view), planes.max_channels, proof_only(positions.moves_for(view)))
 }
 
 // Copies it to the positions of another view, and writes nowhere else.
-internal fn Route.between(from: [Axis], to: [Axis]) -> Route {
-  proved require views.shape_of(from) == views.shape_of(to)
+internal fn Route.between(from: View, to: View) -> Route {
+  proved require from.shape() == to.shape()
   claim result.wanted == positions.moves_between(from, to)
   claim result.method is not :join_channels(from_planes)
     or from_planes.channels <= planes.max_joined_exactly

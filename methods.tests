@@ -181,10 +181,7 @@ test "every kernel has room for elements of 32 KB" {
 // Checks the route between two layouts against the model, in a target that has room to spare, and
 // returns the name of its method.
 fn method_between(shape: [Int], from: Layout, to: Layout) -> Text {
-  route = Route.between(
-    views.laid_out(shape, from) + [views.starting_at(from.start)],
-    views.laid_out(shape, to) + [views.starting_at(to.start)],
-  )
+  route = Route.between(views.laid_out(shape, from), views.laid_out(shape, to))
   var target = List.filled(model.size_needed(shape, to) + 20, -1)
   expected = model.written(target, model.positions(shape, from), model.positions(shape, to), i => i)
   route.run(List.filled_by(model.size_needed(shape, from), i => i), edit target)

@@ -5,7 +5,7 @@ part proofs/nests
 
 import ./moves { Move, are_same, repeated, spaced }
 import ./positions
-import ./views { Axis }
+import ./views { Axis, View }
 
 // A position in the source, and the one in the target that it's copied to.
 pub data Offsets { source: Int, target: Int }
@@ -69,13 +69,13 @@ pub spec fn Nest.moves(self, extent: Extent) -> [Move] {
 }
 
 // The loops that copy a view that isn't empty to a dense target, outermost first.
-pub fn Nest.new(view: [Axis]) -> Nest {
+pub fn Nest.new(view: View) -> Nest {
   claim result.moves(:whole) == positions.moves_for(view)
-  claim is_packing(result.loops, view, 1)
+  claim is_packing(result.loops, view.axes, 1)
 
   var loops = List<Loop>(), target_stride = 1
-  for k, axis in reverse view {
-    invariant loops.size == view.size - k
+  for k, axis in reverse view.axes {
+    invariant loops.size == view.axes.size - k
     invariant target_stride
       == if loops.last() is some(inner) { inner.target_stride * inner.length } else { 1 }
 
@@ -84,26 +84,28 @@ pub fn Nest.new(view: [Axis]) -> Nest {
   }
 
   loops.reverse()
-  origin = Offsets { source: view.sum(axis => axis.first), target: 0 }
-  proof packing_follows_view(loops, view, 1)
+  origin = Offsets { source: view.start, target: 0 }
+  proof packing_follows_axes(loops, view.axes, 1)
   proof moves.from_one_start(origin.move(), nested(loops, :whole))
   Nest { origin, loops }
 }
 
 // The loops that copy a view that isn't empty to the positions of another of the same shape.
-pub fn Nest.between(from: [Axis], to: [Axis]) -> Nest {
-  claim if views.shape_of(from) == views.shape_of(to) {
-    result.moves(:whole) == positions.moves_between(from, to)
-  }
+pub fn Nest.between(from: View, to: View) -> Nest {
+  claim if from.shape() == to.shape() { result.moves(:whole) == positions.moves_between(from, to) }
 
   claim are_narrow(result.loops)
 
-  loops = List.filled_by(from.size, k => {
-    Loop { length: from[k].length, source_stride: from[k].stride, target_stride: to[k].stride }
+  loops = List.filled_by(from.axes.size, k => {
+    Loop {
+      length: from.axes[k].length,
+      source_stride: from.axes[k].stride,
+      target_stride: to.axes[k].stride,
+    }
   })
 
-  origin = Offsets { source: from.sum(axis => axis.first), target: to.sum(axis => axis.first) }
-  proof if views.shape_of(from) == views.shape_of(to) { loops_follow_views(loops, from, to) }
+  origin = Offsets { source: from.start, target: to.start }
+  proof if from.shape() == to.shape() { loops_follow_axes(loops, from.axes, to.axes) }
   proof moves.from_one_start(origin.move(), nested(loops, :whole))
   Nest { origin, loops }
 }
@@ -112,10 +114,10 @@ pub spec fn are_narrow(loops: [Loop]) -> Bool {
   every axis in loops { axis.width == 1 }
 }
 
-// Whether there's a loop for each axis, and they put the view's elements `unit` apart.
-pub spec fn is_packing(loops: [Loop], view: [Axis], unit: Int) -> Bool {
-  loops.size == view.size and every k, axis in loops {
-    axis.is_along(view[k])
+// Whether there's a loop for each axis, and they put the elements `unit` apart.
+pub spec fn is_packing(loops: [Loop], axes: [Axis], unit: Int) -> Bool {
+  loops.size == axes.size and every k, axis in loops {
+    axis.is_along(axes[k])
       and axis.target_stride
         == if k + 1 < loops.size { loops[k + 1].target_stride * loops[k + 1].length } else { unit }
   }

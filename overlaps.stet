@@ -7,7 +7,7 @@ part proofs/overlaps
 import ./moves { Move }
 import ./nests { Loop, Nest, Offsets, nested }
 import ./positions
-import ./views { Axis }
+import ./views { View }
 
 // Whether two of the moves bring different elements to one position, if the first is shifted by
 // this much in each array.
@@ -29,9 +29,8 @@ pub data OutOfTries {}
 const no_gap = Offsets { source: 0, target: 0 }
 
 // Whether copying a view that isn't empty to the positions of another would do that.
-internal fn would_clash(from: [Axis], to: [Axis], tries: Size = max_tries) -> Bool
-    fails OutOfTries {
-  proved require views.shape_of(from) == views.shape_of(to)
+internal fn would_clash(from: View, to: View, tries: Size = max_tries) -> Bool fails OutOfTries {
+  proved require from.shape() == to.shape()
   claim if succeeds { result == has_clash(positions.moves_between(from, to), 0, 0) }
 
   var nest = Nest.between(from, to)

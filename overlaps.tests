@@ -6,11 +6,7 @@ import ./test/model
 
 // Whether a dense array would clash with itself, if it were copied to this layout.
 fn clashes(shape: [Int], to: Layout, tries: Size = max_tries) -> Bool {
-  would_clash(
-    views.dense(shape) + [views.starting_at(0)],
-    views.laid_out(shape, to) + [views.starting_at(to.start)],
-    tries,
-  )
+  would_clash(views.dense(shape), views.laid_out(shape, to), tries)
 }
 
 test "sliding windows and a stride of 0 clash" {

@@ -36,8 +36,15 @@ test "overlaps add little work" {
   expect times.sum() * 100 <= times.size * 113
 }
 
+// The loops that copy a dense array with its axes in the opposite order.
+fn transposing(shape: [Int]) -> Nest {
+  var view = views.dense(shape)
+  view.axes.reverse()
+  Nest(view)
+}
+
 test "a batch of many short axes takes those that are innermost in either array" {
-  schedule = Schedule(Nest(views.dense(List.filled(12, 2)).reversed()), Pace { max_pieces: 16 })
+  schedule = Schedule(transposing(List.filled(12, 2)), Pace { max_pieces: 16 })
   expect schedule.arrangement.pieces.map(offsets => offsets.source % 1024).sorted()
     == [0, 1, 2, 3].flat_map(n => List.filled(4, n))
   expect schedule.arrangement.pieces.map(offsets => offsets.target % 1024).sorted()
@@ -45,7 +52,7 @@ test "a batch of many short axes takes those that are innermost in either array"
 }
 
 test "each batch prefetches just what the next one moves" {
-  var nest = Nest(views.dense([24, 5, 35]).reversed())
+  var nest = transposing([24, 5, 35])
   if each(false, true) { nest.turn_around(0) }
 
   var sources = Set<Int>(), targets = Set<Int>(), batches = 0
@@ -67,7 +74,7 @@ test "each batch prefetches just what the next one moves" {
 }
 
 test "a batch needs the target to reach just past its last element" {
-  var nest = Nest(views.dense([24, 5, 35]).reversed())
+  var nest = transposing([24, 5, 35])
   if each(false, true) { nest.turn_around(each(0..3)) }
   schedule = Schedule(nest, Pace { max_pieces: each(7, 900) })
   schedule.each_batch((_, batch) => {

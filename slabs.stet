@@ -7,29 +7,29 @@ part proofs/slabs
 import ./methods { Route }
 import ./moves { is_copied }
 import ./positions
-import ./views { Axis }
+import ./views { Axis, View }
 
 // This many elements are still in the cache when they're written back.
 const scratch_size = 16_000
 
 // The view has to be merged, and to have as many elements as the array. Returns false, having
 // changed nothing, if its slabs move or the array is too small to gain from this.
-internal fn rearrange<T: Plain>(view: [Axis], edit array: [T], most: Int = scratch_size) -> Bool {
-  proved require positions.count(view) == array.size, most >= 0
+internal fn rearrange<T: Plain>(view: View, edit array: [T], most: Int = scratch_size) -> Bool {
+  proved require positions.count(view.axes) == array.size, most >= 0
   claim if result {
     positions.is_result(view, old array, array)
   } else {
     identical(array, old array)
   }
 
-  slabs = view[0].length
+  slabs = view.axes[0].length
   slab = array.size / slabs
-  if view[0].stride != slab or array.size <= 4 * most { return false }
+  if view.axes[0].stride != slab or array.size <= 4 * most { return false }
 
   at_once = max(most / slab, 1)
   whole = slabs / at_once * at_once * slab
-  proof positions.outer_axis_comes_first(view, 0)
-  proof division_is_unique(array.size, slabs, positions.count(view[1..]), 0)
+  proof positions.outer_axis_comes_first(view.axes, 0)
+  proof division_is_unique(array.size, slabs, positions.count(view.axes[1..]), 0)
   proof division_is_unique(whole, at_once * slab, slabs / at_once, 0)
   rearrange_groups(view, at_once, edit array[..whole])
   prove is_done_up_to(whole, view, old array, array)
@@ -43,15 +43,20 @@ internal fn rearrange<T: Plain>(view: [Axis], edit array: [T], most: Int = scrat
   true
 }
 
-fn rearrange_groups<T: Plain>(view: [Axis], at_once: Int, edit array: [T]) {
-  proved require has_slabs(view), 1 <= at_once <= view[0].length
-  proved require array.size % (at_once * view[0].stride) == 0, array.size <= positions.count(view)
+fn rearrange_groups<T: Plain>(view: View, at_once: Int, edit array: [T]) {
+  proved require has_slabs(view), 1 <= at_once <= view.axes[0].length
+  proved require array.size % (at_once * view.axes[0].stride) == 0,
+    array.size <= positions.count(view.axes)
   claim is_done_up_to(array.size, view, old array, array)
 
-  shortened = [Axis { ..view[0], length: at_once }] + view[1..]
+  shortened = View {
+    start: view.start,
+    axes: [Axis { ..view.axes[0], length: at_once }] + view.axes[1..],
+  }
+
   route = Route(shortened)
   proof shortening_keeps_positions(view, shortened)
-  var scratch = List.filled(at_once * view[0].stride, array[0])
+  var scratch = List.filled(at_once * view.axes[0].stride, array[0])
   for k in 0..array.size / scratch.size {
     invariant is_done_up_to(k * scratch.size, view, old array, array)
 

@@ -7,7 +7,7 @@ import ./views { Step }
 // Checks the array against the model, and returns whether it was rearranged in its own memory.
 fn is_rearranged(shape: [Int], steps: [Step], most: Int) -> Bool {
   var view = views.dense(shape)
-  for step in steps { views.apply(edit view, step) }
+  for step in steps { view.apply(step) }
   var array = List.filled_by(model.count(shape), i => i)
   is_done = rearrange(merging.merge(view), edit array, most)
   expect array == model.source_indexes(shape, if is_done { steps } else { steps[..0] })

@@ -15,15 +15,15 @@ pub type TargetPlan {
   pub readonly target_size: Int,
   pub readonly moves_nothing: Bool,
   // Where the result's elements are in each buffer.
-  from: List<Axis>,
-  to: List<Axis>,
+  from: View,
+  to: View,
   // If the result is empty, there's no route.
   route: Route?,
 }
-  claim views.shape_of(@from) == @shape + [1] and views.shape_of(@to) == @shape + [1]
+  claim @from.shape() == @shape and @to.shape() == @shape
   claim @count == shapes.product(@shape)
   claim if @route is some(route) {
-    route.wanted == positions.moves_between(@from, @to) and @count == positions.count(@from)
+    route.wanted == positions.moves_between(@from, @to) and @count == positions.count(@from.axes)
   } else {
     @count == 0
   }
@@ -77,12 +77,10 @@ pub fn Plan.with_target(self, layout: Layout) -> TargetPlan fails LayoutError {
     fail LayoutError { buffer: :target, problem: reason }
   }
 
-  var to = views.laid_out(@shape, layout)
-  spec window = to
-  to.push(views.starting_at(layout.start))
-  proof if @count > 0 { targets_follow_layout(window, to, @shape, layout) }
+  to = views.laid_out(@shape, layout)
+  proof if @count > 0 { targets_follow_layout(to, @shape, layout) }
   moves_nothing = @count == @source_count and (@count == 0 or positions.coincide(@view, to))
-  proof positions.count_is_product(@view)  // This spares the prover a long search.
+  proof positions.count_is_product(@view.axes)  // This spares the prover a long search.
   route = if @count == 0 { none } else { some(Route.between(@view, to)) }
   TargetPlan {
     source_shape: @source_shape,
@@ -148,7 +146,7 @@ pub TargetPlan is Shown {
 }
 
 // Lists the merged axes of a copy that isn't empty, in the order of the target's memory.
-fn add_loops(edit text: Text, from: [Axis], to: [Axis]) {
+fn add_loops(edit text: Text, from: View, to: View) {
   var nest = Nest.between(from, to)
   nest.follow_target()
   text.add("\n  start at element {nest.origin.source} -> {nest.origin.target}")

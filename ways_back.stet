@@ -30,14 +30,14 @@ pub type WayBack {
   pub readonly target_size: Int,
   pub readonly moves_nothing: Bool,
   // Where the elements are in each buffer.
-  from: List<Axis>,
-  to: List<Axis>,
+  from: View,
+  to: View,
   // If there are no elements, there's no route.
   route: Route?,
 }
   claim @source_shape == @shape and @source_count == @count
   claim if @route is some(route) {
-    route.wanted == positions.moves_between(@from, @to) and @count == positions.count(@from)
+    route.wanted == positions.moves_between(@from, @to) and @count == positions.count(@from.axes)
   } else {
     @count == 0
   }
@@ -58,8 +58,8 @@ pub spec fn WayBack.takes_target(self, size: Int) -> Bool {
 }
 
 // The window of the source that the chain keeps, as a layout for the result's shape.
-pub spec fn Plan.kept(self) -> Layout { views.layout_of(@view) }
-pub spec fn TargetPlan.kept(self) -> Layout { views.layout_of(@from) }
+pub spec fn Plan.kept(self) -> Layout { @view.layout() }
+pub spec fn TargetPlan.kept(self) -> Layout { @from.layout() }
 
 // Returns a plan that puts each element of the result back where this one reads it from. It fails
 // if two are read from one position, or if that would take too long to rule out. Only a source's
@@ -88,10 +88,8 @@ pub fn Plan.way_back(self) -> WayBack fails WayBackError {
       }
   }
 
-  var to = views.dense(@shape) catch _ { panic("a plan's result has been counted") }
-  spec packed = to
-  to.push(views.starting_at(0))
-  proof if @count > 0 { dense_positions_count_up(packed, to, @shape) }
+  to = views.dense(@shape) catch _ { panic("a plan's result has been counted") }
+  proof if @count > 0 { dense_positions_count_up(to, @shape) }
   WayBack.between(
     @shape,
     @count,
@@ -133,20 +131,20 @@ pub fn TargetPlan.way_back(self) -> WayBack fails WayBackError {
 }
 
 // One of the first plan's buffers, and where the result's elements are in it.
-data Side { view: List<Axis>, layout: Layout?, size: Int }
+data Side { view: View, layout: Layout?, size: Int }
 
 fn WayBack.between(shape: [Int], count: Int, from: Side, to: Side) -> WayBack fails WayBackError {
-  proved require views.shape_of(from.view) == shape + [1], views.shape_of(to.view) == shape + [1]
+  proved require from.view.shape() == shape, to.view.shape() == shape
   proved require count == shapes.product(shape), positions.are_distinct(from.view, count)
   proved require to.layout is not none or positions.are_distinct(to.view, count)
   claim if succeeds { positions.are_distinct(to.view, count) }
   claim if fails :shared_position { not positions.are_distinct(to.view, count) }
   claim if fails {
-    to.layout is not none and views.layout_of(to.view).target_problem(shape) is not none
+    to.layout is not none and to.view.layout().target_problem(shape) is not none
   }
 
-  window = if to.layout is none { none } else { some(views.layout_of(to.view)) }
-  proof positions.count_is_product(from.view)
+  window = if to.layout is none { none } else { some(to.view.layout()) }
+  proof positions.count_is_product(from.view.axes)
   if count > 0 and window is some(kept) {
     if suits_a_target(shape, kept) {
       proof spread_out_view_is_distinct(to.view, shape, kept)

@@ -1,10 +1,8 @@
 part of axes
 
-proof fn targets_follow_layout(window: [Axis], to: [Axis], shape: [Int], layout: Layout) {
-  require views.stands_for(window, shape, layout, []), layout.target_problem(shape) is none
+proof fn targets_follow_layout(to: View, shape: [Int], layout: Layout) {
+  require views.stands_for(to, shape, layout, []), layout.target_problem(shape) is none
   require every length in shape { length >= 1 }
-  require to.size == window.size + 1, to[..window.size] == window
-  require to[window.size].length == 1, to[window.size].first == layout.start
 
   spec count = shapes.product(shape)
   claim every i in 0..count {
@@ -16,12 +14,8 @@ proof fn targets_follow_layout(window: [Axis], to: [Axis], shape: [Int], layout:
     every j in 0..i { positions.position(to, i) != positions.position(to, j) }
   }
 
-  positions.count_is_product(window)
-  positions.positions_follow_chain(window, shape, layout, [])
-  prove every i in 0..count {
-    positions.position(to, i) == layout.start + positions.position(window, i)
-  }
-
+  positions.count_is_product(to.axes)
+  positions.positions_follow_chain(to, shape, layout, [])
   prove every i in 0..count {
     positions.position(to, i) == layout.position(arithmetic.nth_index(shape, i))
   }
@@ -40,21 +34,18 @@ proof fn targets_follow_layout(window: [Axis], to: [Axis], shape: [Int], layout:
   }
 }
 
-proof fn dense_positions_count_up(packed: [Axis], to: [Axis], shape: [Int]) {
-  require views.stands_for(packed, shape, none, []), every length in shape { length >= 1 }
-  require to.size == packed.size + 1, to[..packed.size] == packed
-  require to[packed.size].length == 1, to[packed.size].first == 0
+proof fn dense_positions_count_up(to: View, shape: [Int]) {
+  require views.stands_for(to, shape, none, []), every length in shape { length >= 1 }
   claim every i in 0..shapes.product(shape) { positions.position(to, i) == i }
 
-  positions.count_is_product(packed)
-  positions.positions_follow_chain(packed, shape, none, [])
+  positions.count_is_product(to.axes)
+  positions.positions_follow_chain(to, shape, none, [])
   prove every i in 0..shapes.product(shape) { positions.position(to, i) == i } by {
     arithmetic.flat_undoes_nth_index(shape, i)
-    prove positions.position(to, i) == positions.position(packed, i)
   }
 }
 
-proof fn dense_view_is_distinct(view: [Axis], shape: [Int], steps: [Step]) {
+proof fn dense_view_is_distinct(view: View, shape: [Int], steps: [Step]) {
   spec count = shapes.product(result_shape(shape, steps))
 
   require all_fit(shape, steps), every length in result_shape(shape, steps) { length >= 1 }
@@ -71,20 +62,13 @@ proof fn dense_view_is_distinct(view: [Axis], shape: [Int], steps: [Step]) {
   }
 }
 
-// The view's positions are those of a target with its strides, all moved by the same amount.
-proof fn spread_out_view_is_distinct(view: [Axis], shape: [Int], layout: Layout) {
-  require views.shape_of(view) == shape + [1], every length in shape { length >= 1 }
+proof fn spread_out_view_is_distinct(view: View, shape: [Int], layout: Layout) {
+  require view.shape() == shape, every length in shape { length >= 1 }
   require layout.target_problem(shape) is none
-  require every k, stride in layout.strides { stride == view[k].stride }
+  require layout.start == view.start,
+    every k, stride in layout.strides { stride == view.axes[k].stride }
   claim positions.are_distinct(view, shapes.product(shape))
 
-  window = range_list(0, shape.size).map(k => {
-    Axis { length: shape[k], stride: if shape[k] == 1 { 0 } else { layout.strides[k] } }
-  })
-
-  to = window + [views.starting_at(layout.start)]
-  views.layout_stands_for_no_steps(window, shape, layout)
-  targets_follow_layout(window, to, shape, layout)
-  positions.count_is_product(view)
-  positions.equal_strides_keep_the_gap(view, to)
+  views.layout_stands_for_no_steps(view, shape, layout)
+  targets_follow_layout(view, shape, layout)
 }

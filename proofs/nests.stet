@@ -7,32 +7,31 @@ pub proof fn no_index_is_missed(axis: Loop, index: Int) {
   claim pass < axis.passes() and axis.start(pass) <= index < axis.start(pass) + axis.width
 }
 
-proof fn packing_follows_view(loops: [Loop], view: [Axis], unit: Int) {
-  require is_packing(loops, view, unit)
-  decreases view.size
+proof fn packing_follows_axes(loops: [Loop], axes: [Axis], unit: Int) {
+  require is_packing(loops, axes, unit)
+  decreases axes.size
 
   spec all = nested(loops, :whole)
-  spec first = view.sum(axis => axis.first)
-  claim all.size == positions.count(view)
+  claim all.size == positions.count(axes)
   claim every n in 0..all.size {
-    all[n] == Move { source: positions.position(view, n) - first, target: n * unit }
+    all[n] == Move { source: positions.offset(axes, n), target: n * unit }
   }
 
-  last = view.size - 1
+  last = axes.size - 1
   if last >= 0 {
-    length = view[last].length
+    length = axes[last].length
     outer = nested(loops[..last], :whole)
-    packing_follows_view(loops[..last], view[..last], unit * length)
-    prove all == moves.grid(outer, spaced(length, view[last].stride, unit))
+    packing_follows_axes(loops[..last], axes[..last], unit * length)
+    prove all == moves.grid(outer, spaced(length, axes[last].stride, unit))
     prove every n in 0..all.size {
-      all[n] == Move { source: positions.position(view, n) - first, target: n * unit }
+      all[n] == Move { source: positions.offset(axes, n), target: n * unit }
     } by {
       quotient_bound(n, length, outer.size)
     }
   }
 }
 
-proof fn loops_follow_views(loops: [Loop], from: [Axis], to: [Axis]) {
+proof fn loops_follow_axes(loops: [Loop], from: [Axis], to: [Axis]) {
   require loops.size == from.size, loops.size == to.size
   require every k, axis in loops {
     axis.is_along(from[k]) and axis.length == to[k].length and axis.target_stride == to[k].stride
@@ -41,27 +40,19 @@ proof fn loops_follow_views(loops: [Loop], from: [Axis], to: [Axis]) {
   decreases loops.size
 
   spec all = nested(loops, :whole)
-  spec source = from.sum(axis => axis.first)
-  spec target = to.sum(axis => axis.first)
   claim all.size == positions.count(from)
   claim every n in 0..all.size {
-    all[n] == Move {
-      source: positions.position(from, n) - source,
-      target: positions.position(to, n) - target,
-    }
+    all[n] == Move { source: positions.offset(from, n), target: positions.offset(to, n) }
   }
 
   last = loops.size - 1
   if last >= 0 {
     length = from[last].length
     outer = nested(loops[..last], :whole)
-    loops_follow_views(loops[..last], from[..last], to[..last])
+    loops_follow_axes(loops[..last], from[..last], to[..last])
     prove all == moves.grid(outer, spaced(length, from[last].stride, to[last].stride))
     prove every n in 0..all.size {
-      all[n] == Move {
-        source: positions.position(from, n) - source,
-        target: positions.position(to, n) - target,
-      }
+      all[n] == Move { source: positions.offset(from, n), target: positions.offset(to, n) }
     } by {
       quotient_bound(n, length, outer.size)
     }

@@ -114,9 +114,9 @@ proof fn origin_adds_no_clash(origin: Move, all: [Move]) {
 }
 
 // If each element is read from a position of its own, a clash is any two that land in one.
-pub proof fn clash_is_a_shared_position(from: [Axis], to: [Axis]) {
-  require positions.are_distinct(from, positions.count(from))
+pub proof fn clash_is_a_shared_position(from: View, to: View) {
+  require positions.are_distinct(from, positions.count(from.axes))
 
   spec all = positions.moves_between(from, to)
-  claim has_clash(all, 0, 0) == not positions.are_distinct(to, positions.count(from))
+  claim has_clash(all, 0, 0) == not positions.are_distinct(to, positions.count(from.axes))
 }

@@ -1,73 +1,72 @@
 part of views
 
 // Each axis steps over the whole of the next, and the last one's stride is `unit`.
-spec fn is_dense(view: [Axis], unit: Int) -> Bool {
-  every k, axis in view {
-    axis.first == 0
-      and axis.stride
-        == if k + 1 < view.size { view[k + 1].stride * view[k + 1].length } else { unit }
+spec fn is_dense(axes: [Axis], unit: Int) -> Bool {
+  every k, axis in axes {
+    axis.stride == if k + 1 < axes.size { axes[k + 1].stride * axes[k + 1].length } else { unit }
   }
 }
 
-proof fn dense_stands_for_no_steps(view: [Axis], shape: [Int], unit: Int) {
-  require is_dense(view, unit), shape_of(view) == shape, unit == 1 or shape.has(0)
+proof fn dense_stands_for_no_steps(view: View, shape: [Int], unit: Int) {
+  require view.start == 0, is_dense(view.axes, unit)
+  require view.shape() == shape, unit == 1 or shape.has(0)
   claim stands_for(view, shape, none, [])
 
   prove every index: Index {
     if is_inside(shape, index.along) {
-      locate(view, index.along) == arithmetic.flat(shape, index.along)
+      locate(view.axes, index.along) == arithmetic.flat(shape, index.along)
     }
   } by {
-    dense_is_row_major(view, unit, index.along)
+    dense_is_row_major(view.axes, unit, index.along)
   }
 }
 
-pub proof fn layout_stands_for_no_steps(view: [Axis], shape: [Int], layout: Layout) {
-  require shape_of(view) == shape
-  require every k, axis in view {
-    axis.first == 0 and (axis.stride == layout.stride(k) or shape[k] == 1 or shape.has(0))
+pub proof fn layout_stands_for_no_steps(view: View, shape: [Int], layout: Layout) {
+  require view.shape() == shape, view.start == layout.start
+  require every k, axis in view.axes {
+    axis.stride == layout.stride(k) or shape[k] == 1 or shape.has(0)
   }
 
   claim stands_for(view, shape, layout, [])
 
   prove every index: Index {
     if is_inside(shape, index.along) {
-      layout.start + locate(view, index.along) == layout.position(index.along)
+      layout.start + locate(view.axes, index.along) == layout.position(index.along)
         and layout.covers(shape, layout.position(index.along))
     }
   } by {
     sum_same(
-      range_list(0, view.size),
-      k => share(view, index.along, k),
+      range_list(0, view.axes.size),
+      k => share(view.axes, index.along, k),
       k => layout.share(index.along, k),
     )
     layouts.positions_are_covered(shape, layout, index.along)
   }
 }
 
-proof fn dense_is_row_major(view: [Axis], unit: Int, index: [Int]) {
-  require is_dense(view, unit), index.size == view.size
-  decreases view.size
-  claim locate(view, index) == unit * arithmetic.flat(shape_of(view), index)
+proof fn dense_is_row_major(axes: [Axis], unit: Int, index: [Int]) {
+  require is_dense(axes, unit), index.size == axes.size
+  decreases axes.size
+  claim locate(axes, index) == unit * arithmetic.flat(shape_of(axes), index)
 
-  last = view.size - 1
+  last = axes.size - 1
   if last >= 0 {
-    last_axis_adds_its_share(view, index)
-    prove shape_of(view)[..last] == shape_of(view[..last])
-    dense_is_row_major(view[..last], unit * view[last].length, index[..last])
+    last_axis_adds_its_share(axes, index)
+    prove shape_of(axes)[..last] == shape_of(axes[..last])
+    dense_is_row_major(axes[..last], unit * axes[last].length, index[..last])
   }
 }
 
-pub proof fn last_axis_adds_its_share(view: [Axis], index: [Int]) {
-  require index.size == view.size, view.size >= 1
+pub proof fn last_axis_adds_its_share(axes: [Axis], index: [Int]) {
+  require index.size == axes.size, axes.size >= 1
 
-  spec last = view.size - 1
-  claim locate(view, index) == locate(view[..last], index[..last]) + view[last].at(index[last])
+  spec last = axes.size - 1
+  claim locate(axes, index) == locate(axes[..last], index[..last]) + axes[last].at(index[last])
 
   sum_same(
     range_list(0, last),
-    k => share(view, index, k),
-    k => share(view[..last], index[..last], k),
+    k => share(axes, index, k),
+    k => share(axes[..last], index[..last], k),
   )
 }
 
@@ -76,15 +75,15 @@ pub proof fn step_extends_chain(
   layout: Layout?,
   steps: [Step],
   step: Step,
-  before: [Axis],
-  after: [Axis],
+  before: View,
+  after: View,
 ) {
   require stands_for(before, shape, layout, steps), follows(step, before, after)
   claim stands_for(after, shape, layout, steps + [step])
 
   prove every index: Index {
-    if is_inside(shape_of(after), index.along) {
-      position = (layout?.start else 0) + locate(after, index.along)
+    if is_inside(after.shape(), index.along) {
+      position = after.start + locate(after.axes, index.along)
       position == arithmetic.followed_back(shape, layout, steps + [step], index.along)
         and (layout is not some(given) or given.covers(shape, position))
     }
@@ -93,18 +92,18 @@ pub proof fn step_extends_chain(
   }
 }
 
-proof fn step_keeps_location(step: Step, before: [Axis], after: [Axis], index: [Int]) {
-  require follows(step, before, after), is_inside(shape_of(after), index)
+proof fn step_keeps_location(step: Step, before: View, after: View, index: [Int]) {
+  require follows(step, before, after), is_inside(after.shape(), index)
 
-  spec earlier = index_before(step, shape_of(before), index)
-  claim is_inside(shape_of(before), earlier)
-  claim locate(after, index) == locate(before, earlier)
+  spec earlier = index_before(step, before.shape(), index)
+  claim is_inside(before.shape(), earlier)
+  claim after.start + locate(after.axes, index) == before.start + locate(before.axes, earlier)
 
-  unfold index_before(step, shape_of(before), index)
+  unfold index_before(step, before.shape(), index)
   axes = range_list(0, index.size)
-  was = axes.map(k => share(before, earlier, k))
-  now = axes.map(k => share(after, index, k))
-  prove locate(before, earlier) == was.sum() and locate(after, index) == now.sum()
+  was = axes.map(k => share(before.axes, earlier, k))
+  now = axes.map(k => share(after.axes, index, k))
+  prove locate(before.axes, earlier) == was.sum() and locate(after.axes, index) == now.sum()
   if step is :permute(order) {
     pigeonhole_in_range(order, axis => axis, 0, order.size)
     prove every k, axis in order { earlier[axis] == index[k] }
@@ -112,6 +111,8 @@ proof fn step_keeps_location(step: Step, before: [Axis], after: [Axis], index: [
   } else {
     if step is :swap(a, b) {
       prove now == was.with_item_at(a, was[b]).with_item_at(b, was[a])
+    } else if step is :reverse(axis) | :slice(axis, _, _) {
+      prove now == was.with_item_at(axis, was[axis] + before.start - after.start)
     } else {
       prove now == was
     }
