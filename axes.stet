@@ -4,7 +4,7 @@
 
 pub module
 
-part target_plans, ways_back, proofs/axes
+part transfers, target_plans, ways_back, proofs/axes
 
 import ./arithmetic { all_fit, fits, result_shape }
 import ./layouts
@@ -16,7 +16,7 @@ import ./overlaps
 import ./positions
 import ./shapes
 import ./slabs
-import ./views { Axis, View }
+import ./views { View }
 
 pub type Step = views.Step
 pub type StepProblem = views.StepProblem
@@ -79,36 +79,26 @@ pub type Plan {
   // True if the result has as many elements as the source's shape, and each is written to the
   // position that it's read from. Its shape may differ.
   pub readonly moves_nothing: Bool,
-  // The result's axes as the chain left them.
-  view: View,
-  // If the result is empty, there are no merged axes and no route.
+  transfer: Transfer,
+  // The source's view with its axes merged, which has none if the result is empty.
   merged: View,
-  route: Route?,
 }
-  claim @target_size == @count and @count == shapes.product(@shape)
-  claim @view.shape() == @shape
-  claim every i in 0..@count {
-    positions.position(@view, i) == positions.position(@merged, i)
-  }
+  claim @transfer.shape() == @shape and @transfer.count == @count
+  claim @transfer.source.is_for(@source_layout, @source_size)
+  claim @transfer.target.is_for(none, @target_size) and @target_size == @count
+  claim every i in 0..@count { @transfer.target_of(i) == i }
   // A source that's accepted has every position that's read.
   claim if @source_layout is none {
     @source_size == @source_count
   } else {
-    every i in 0..@count { 0 <= positions.position(@merged, i) < @source_size }
+    every i in 0..@count { 0 <= @source_of(i) < @source_size }
   }
-  claim @source_layout is not none or positions.are_distinct(@view, @count)
-  // The route, the count and `moves_nothing` all describe the merged axes.
-  claim merging.are_apart(@merged.axes)
-  claim if @route is some(route) {
-    route.wanted == positions.moves_for(@merged) and @count == positions.count(@merged.axes)
-  } else {
-    @count == 0
-  }
-  claim @moves_nothing
-    == (@count == @source_count and every i in 0..@count { positions.position(@merged, i) == i })
+  claim every i in 0..@count { positions.position(@merged, i) == @source_of(i) }
+  claim merging.are_apart(@merged.axes) and (@count == 0 or @count == positions.count(@merged.axes))
+  claim @moves_nothing == (@count == @source_count and every i in 0..@count { @source_of(i) == i })
 
 // Where element i of the result comes from. This is `source_index`, for claims to use.
-pub spec fn Plan.source_of(self, i: Int) -> Int { positions.position(@merged, i) }
+pub spec fn Plan.source_of(self, i: Int) -> Int { @transfer.source_of(i) }
 
 // Whether the target has `count` elements, and each is the one that `source_index` names.
 pub spec fn Plan.is_result<T: Exact>(self, source: [T], target: [T]) -> Bool {
@@ -117,9 +107,7 @@ pub spec fn Plan.is_result<T: Exact>(self, source: [T], target: [T]) -> Bool {
   }
 }
 
-pub spec fn Plan.takes_source(self, size: Int) -> Bool {
-  if @source_layout is none { size == @source_size } else { size >= @source_size }
-}
+pub spec fn Plan.takes_source(self, size: Int) -> Bool { @transfer.source.takes(size) }
 
 // Whether it's the plan that this request calls for.
 pub spec fn Plan.is_for(self, source_shape: [Int], layout: Layout?, steps: [Step]) -> Bool {
@@ -232,14 +220,18 @@ fn fold(
   }
 
   proof if count > 0 and source_layout is none { dense_view_is_distinct(view, source_shape, steps) }
+  packed = views.dense(shape)
+  proof if count > 0 { dense_positions_count_up(packed, shape) }
+
+  // The whole of a dense target is written, so its route may use kernels that the others can't.
   merged = if count == 0 { View { start: 0, axes: [] } } else { merging.merge(view) }
-  moves_nothing = if count == 0 {
-    source_count == 0
-  } else {
-    merging.is_identity(merged, source_count)
+  transfer = Transfer {
+    source: Side { view, size: source_size, has_layout: source_layout is not none },
+    target: Side { view: packed, size: count, has_layout: false },
+    count,
+    route: if count == 0 { none } else { some(Route(merged)) },
   }
 
-  route = if count == 0 { none } else { some(Route(merged)) }
   Plan {
     source_shape,
     source_count,
@@ -248,10 +240,9 @@ fn fold(
     count,
     source_size,
     target_size: count,
-    moves_nothing,
-    view,
+    moves_nothing: count == source_count and transfer.keeps_positions(),
+    transfer,
     merged,
-    route,
   }
 }
 
@@ -265,7 +256,7 @@ pub fn Plan.apply<T: Plain>(self, edit array: List<T>) fails SizeError {
   // Copying every element to where it already is would meet those too.
   claim if @moves_nothing { Route.run never called and Route.collect never called }
 
-  @check_source(array.size)
+  @transfer.source.check(:source, array.size)
   if @moves_nothing {
     array.truncate(@count)
     return
@@ -280,8 +271,8 @@ pub fn Plan.apply_to_copy<T: Plain>(self, source: [T]) -> List<T> fails SizeErro
   claim fails == not @takes_source(source.size)
   claim if succeeds { @is_result(source, result) }
 
-  @check_source(source.size)
-  route = @route else return []
+  @transfer.source.check(:source, source.size)
+  route = @transfer.route else return []
   route.collect(source, @count)
 }
 
@@ -292,21 +283,7 @@ pub fn Plan.apply_into<T: Plain>(self, source: [T], edit target: [T]) fails Size
   claim if succeeds { @is_result(source, target) }
   claim never allocates
 
-  @check_source(source.size)
-  check_size(:target, target.size, @target_size, has_layout: false)
-  route = @route else return
-  route.run(source, edit target)
-  proof positions.moves_give_the_result(@merged, source, old target, target)
-}
-
-fn Plan.check_source(self, size: Int) fails SizeError {
-  check_size(:source, size, @source_size, has_layout: @source_layout is not none)
-}
-
-fn check_size(buffer: Buffer, size: Int, expected: Int, has_layout: Bool) fails SizeError {
-  if size < expected or (size > expected and not has_layout) {
-    fail SizeError { buffer, size, expected }
-  }
+  @transfer.run(source, edit target)
 }
 
 // Returns the position that this element of the result, counted row by row, is read from.
@@ -326,17 +303,11 @@ pub fn Plan.target_index(self, index: Int) -> Int {
 
 pub Plan is Shown {
   fn text(self) -> Text {
-    var text = "{@source_shape} -> {@shape}: {summary(@moves_nothing, @route)}"
-    if @source_layout is some(layout) { text.add("\n  source layout: {layout}") }
+    var text = @transfer.heading(@source_shape, @shape, @source_layout, @moves_nothing)
     if @moves_nothing or @count == 0 { return text }
 
     text.add("\n  start at element {@source_index(0)}")
     for axis in @merged.axes { text.add("\n  axis of {axis.length}, stride {axis.stride}") }
     text
   }
-}
-
-fn summary(moves_nothing: Bool, route: Route?) -> Text {
-  if moves_nothing { return "nothing to move" }
-  if route is some(taken) { "{taken.method}" } else { "nothing is kept" }
 }

@@ -47,21 +47,6 @@ fn join(outer: Axis, inner: Axis) -> Axis? {
   none
 }
 
-// Whether the view is the whole of a source with this many elements, in the source's own order.
-internal fn is_identity(view: View, source_count: Int) -> Bool {
-  require source_count >= 1
-  proved require is_merged(view.axes)
-  claim result
-    == (count(view.axes) == source_count and every n in 0..source_count { position(view, n) == n })
-
-  proof if every n in 0..count(view.axes) { position(view, n) == n } {
-    prove position(view, 0) == 0
-    identity_is_one_axis(view.axes)
-  }
-
-  view.start == 0 and view.axes == [Axis { length: source_count, stride: 1 }]
-}
-
 pub spec fn is_merged(axes: [Axis]) -> Bool {
   axes.size >= 1
     and (every axis in axes {

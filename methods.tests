@@ -1,5 +1,6 @@
 import ./axes
 import ./layouts { Layout }
+import ./merging
 import ./test/helpers { at }
 import ./test/model
 import ./test/requests
@@ -161,9 +162,14 @@ fn number_of(method: Method) -> Int {
 
 const method_count = 12
 
+fn method_for(request: requests.Request) -> Method {
+  var view = views.dense(request.shape)
+  for step in request.steps { view.apply(step) }
+  Route(merging.merge(view)).method
+}
+
 test "the table of requests has one for every method" {
-  routes = requests.all.filter_map(request => axes.plan(request.shape, request.steps).route)
-  expect Set.of(routes.map(route => number_of(route.method))).size == method_count
+  expect Set.of(requests.all.map(request => number_of(method_for(request)))).size == method_count
 }
 
 // A kernel holds its rows on the stack. That takes the most room in an unoptimized build like this.

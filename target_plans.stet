@@ -14,33 +14,19 @@ pub type TargetPlan {
   pub readonly source_size: Int,
   pub readonly target_size: Int,
   pub readonly moves_nothing: Bool,
-  // Where the result's elements are in each buffer.
-  from: View,
-  to: View,
-  // If the result is empty, there's no route.
-  route: Route?,
+  transfer: Transfer,
 }
-  claim @from.shape() == @shape and @to.shape() == @shape
-  claim @count == shapes.product(@shape)
-  claim if @route is some(route) {
-    route.wanted == positions.moves_between(@from, @to) and @count == positions.count(@from.axes)
-  } else {
-    @count == 0
-  }
-  claim @source_layout is not none or positions.are_distinct(@from, @count)
-  // A target that's accepted has every element's position, and no two land in the same one.
-  claim every i in 0..@count { 0 <= positions.position(@to, i) < @target_size }
-  claim every i in 0..@count {
-    every j in 0..i { positions.position(@to, i) != positions.position(@to, j) }
-  }
+  claim @transfer.shape() == @shape and @transfer.count == @count
+  claim @transfer.source.is_for(@source_layout, @source_size)
+  claim @transfer.target.is_for(@target_layout, @target_size)
+  // A target that's accepted has every element's position.
+  claim every i in 0..@count { 0 <= @target_of(i) < @target_size }
 
 // These are `source_index` and `target_index`, for claims to use.
-pub spec fn TargetPlan.source_of(self, i: Int) -> Int { positions.position(@from, i) }
-pub spec fn TargetPlan.target_of(self, i: Int) -> Int { positions.position(@to, i) }
+pub spec fn TargetPlan.source_of(self, i: Int) -> Int { @transfer.source_of(i) }
+pub spec fn TargetPlan.target_of(self, i: Int) -> Int { @transfer.target_of(i) }
 
-pub spec fn TargetPlan.takes_source(self, size: Int) -> Bool {
-  if @source_layout is none { size == @source_size } else { size >= @source_size }
-}
+pub spec fn TargetPlan.takes_source(self, size: Int) -> Bool { @transfer.source.takes(size) }
 
 // Returns a plan that writes the same result to the positions that this layout gives it.
 pub fn Plan.with_target(self, layout: Layout) -> TargetPlan fails LayoutError {
@@ -77,11 +63,9 @@ pub fn Plan.with_target(self, layout: Layout) -> TargetPlan fails LayoutError {
     fail LayoutError { buffer: :target, problem: reason }
   }
 
-  to = views.laid_out(@shape, layout)
-  proof if @count > 0 { targets_follow_layout(to, @shape, layout) }
-  moves_nothing = @count == @source_count and (@count == 0 or positions.coincide(@view, to))
-  proof positions.count_is_product(@view.axes)  // This spares the prover a long search.
-  route = if @count == 0 { none } else { some(Route.between(@view, to)) }
+  target = Side { view: views.laid_out(@shape, layout), size: target_size, has_layout: true }
+  proof if @count > 0 { targets_follow_layout(target.view, @shape, layout) }
+  transfer = Transfer.between(@transfer.source, target, @count)
   TargetPlan {
     source_shape: @source_shape,
     source_count: @source_count,
@@ -91,10 +75,8 @@ pub fn Plan.with_target(self, layout: Layout) -> TargetPlan fails LayoutError {
     target_layout: layout,
     source_size: @source_size,
     target_size,
-    moves_nothing,
-    from: @view,
-    to,
-    route,
+    moves_nothing: @count == @source_count and transfer.keeps_positions(),
+    transfer,
   }
 }
 
@@ -102,21 +84,10 @@ pub fn Plan.with_target(self, layout: Layout) -> TargetPlan fails LayoutError {
 pub fn TargetPlan.apply_into<T: Plain>(self, source: [T], edit target: [T]) fails SizeError {
   claim fails == (not @takes_source(source.size) or target.size < @target_size)
   claim if fails { identical(target, old target) }
-  claim if succeeds {
-    every i in 0..@count { is_copied(source, @source_of(i), target, @target_of(i)) }
-  }
-
-  claim every at in 0..target.size {
-    identical(target[at], (old target)[at]) or any i in 0..@count { @target_of(i) == at }
-  }
-
+  claim if succeeds { @transfer.is_done(source, old target, target) }
   claim never allocates
 
-  check_size(:source, source.size, @source_size, has_layout: @source_layout is not none)
-  check_size(:target, target.size, @target_size, has_layout: true)
-  route = @route else return
-  route.run(source, edit target)
-  proof moves.distinct_moves_all_arrive(route.wanted, source, old target, target)
+  @transfer.run(source, edit target)
 }
 
 // Returns the position that this element of the result, counted row by row, is read from.
@@ -124,7 +95,7 @@ pub fn TargetPlan.source_index(self, index: Int) -> Int {
   require 0 <= index < @count
   claim result == @source_of(index)
 
-  positions.find_position(@from, index)
+  positions.find_position(@transfer.source.view, index)
 }
 
 // Returns the position that it's written to.
@@ -132,25 +103,14 @@ pub fn TargetPlan.target_index(self, index: Int) -> Int {
   require 0 <= index < @count
   claim result == @target_of(index)
 
-  positions.find_position(@to, index)
+  positions.find_position(@transfer.target.view, index)
 }
 
 pub TargetPlan is Shown {
   fn text(self) -> Text {
-    var text = "{@source_shape} -> {@shape}: {summary(@moves_nothing, @route)}"
-    if @source_layout is some(layout) { text.add("\n  source layout: {layout}") }
+    var text = @transfer.heading(@source_shape, @shape, @source_layout, @moves_nothing)
     text.add("\n  target layout: {@target_layout}")
-    if not @moves_nothing and @count > 0 { add_loops(edit text, @from, @to) }
+    if not @moves_nothing { @transfer.add_loops(edit text) }
     text
-  }
-}
-
-// Lists the merged axes of a copy that isn't empty, in the order of the target's memory.
-fn add_loops(edit text: Text, from: View, to: View) {
-  var nest = Nest.between(from, to)
-  nest.follow_target()
-  text.add("\n  start at element {nest.origin.source} -> {nest.origin.target}")
-  for axis in nest.loops {
-    text.add("\n  axis of {axis.length}, stride {axis.source_stride} -> {axis.target_stride}")
   }
 }

@@ -29,145 +29,96 @@ pub type WayBack {
   pub readonly source_size: Int,
   pub readonly target_size: Int,
   pub readonly moves_nothing: Bool,
-  // Where the elements are in each buffer.
-  from: View,
-  to: View,
-  // If there are no elements, there's no route.
-  route: Route?,
+  transfer: Transfer,
 }
   claim @source_shape == @shape and @source_count == @count
-  claim if @route is some(route) {
-    route.wanted == positions.moves_between(@from, @to) and @count == positions.count(@from.axes)
-  } else {
-    @count == 0
-  }
-  // No two elements land in one position.
-  claim positions.are_distinct(@to, @count)
+  claim @transfer.shape() == @shape and @transfer.count == @count
+  claim @transfer.source.is_for(@source_layout, @source_size)
+  claim @transfer.target.is_for(@target_layout, @target_size)
   claim @moves_nothing == every i in 0..@count { @target_of(i) == @source_of(i) }
 
 // These are `source_index` and `target_index`, for claims to use.
-pub spec fn WayBack.source_of(self, i: Int) -> Int { positions.position(@from, i) }
-pub spec fn WayBack.target_of(self, i: Int) -> Int { positions.position(@to, i) }
+pub spec fn WayBack.source_of(self, i: Int) -> Int { @transfer.source_of(i) }
+pub spec fn WayBack.target_of(self, i: Int) -> Int { @transfer.target_of(i) }
 
-pub spec fn WayBack.takes_source(self, size: Int) -> Bool {
-  if @source_layout is none { size == @source_size } else { size >= @source_size }
-}
-
-pub spec fn WayBack.takes_target(self, size: Int) -> Bool {
-  if @target_layout is none { size == @target_size } else { size >= @target_size }
-}
+pub spec fn WayBack.takes_source(self, size: Int) -> Bool { @transfer.source.takes(size) }
+pub spec fn WayBack.takes_target(self, size: Int) -> Bool { @transfer.target.takes(size) }
 
 // The window of the source that the chain keeps, as a layout for the result's shape.
-pub spec fn Plan.kept(self) -> Layout { @view.layout() }
-pub spec fn TargetPlan.kept(self) -> Layout { @from.layout() }
+pub spec fn Plan.kept(self) -> Layout { @transfer.source.view.layout() }
+pub spec fn TargetPlan.kept(self) -> Layout { @transfer.source.view.layout() }
+
+// Whether it's the way back of a plan that has this transfer, and this layout for its target. The
+// buffers change places, and so do each element's positions.
+spec fn WayBack.undoes(self, first: Transfer, target_layout: Layout?) -> Bool {
+  positions.are_distinct(first.source.view, first.count)
+    and @shape == first.shape()
+    and @count == first.count
+    and @source_layout == target_layout
+    and @source_size == first.target.size
+    and (@target_layout is not none) == first.source.has_layout
+    and @target_size == first.source.size
+    and every i in 0..@count {
+      @source_of(i) == first.target_of(i) and @target_of(i) == first.source_of(i)
+    }
+}
+
+// Whether a plan that has this transfer may be refused a way back for this reason.
+spec fn WayBackError.is_for(self, first: Transfer) -> Bool {
+  first.source.has_layout
+    and first.source.view.layout().target_problem(first.shape()) is not none
+    and (self != :shared_position or not positions.are_distinct(first.source.view, first.count))
+}
 
 // Returns a plan that puts each element of the result back where this one reads it from. It fails
 // if two are read from one position, or if that would take too long to rule out. Only a source's
 // layout can bring either about, and only if the window that's kept wouldn't do for a target.
 pub fn Plan.way_back(self) -> WayBack fails WayBackError {
-  spec is_apart = every i in 0..@count {
-    every j in 0..i { @source_of(i) != @source_of(j) }
-  }
+  claim if succeeds { result.undoes(@transfer, none) }
+  claim if fails error { error.is_for(@transfer) }
 
-  claim if succeeds { is_apart }
-  claim if fails :shared_position { not is_apart }
-  claim if fails {
-    @source_layout is not none and @kept().target_problem(@shape) is not none
-  }
-
-  // The buffers change places, and so do each element's positions.
-  claim if succeeds {
-    result.shape == @shape
-      and result.count == @count
-      and result.source_layout is none
-      and result.source_size == @target_size
-      and (result.target_layout is none) == (@source_layout is none)
-      and result.target_size == @source_size
-      and every i in 0..@count {
-        result.source_of(i) == i and result.target_of(i) == @source_of(i)
-      }
-  }
-
-  to = views.dense(@shape) catch _ { panic("a plan's result has been counted") }
-  proof if @count > 0 { dense_positions_count_up(to, @shape) }
-  WayBack.between(
-    @shape,
-    @count,
-    Side { view: to, layout: none, size: @target_size },
-    Side { view: @view, layout: @source_layout, size: @source_size },
-  )
+  WayBack.undoing(@transfer, @shape, none)
 }
 
 // The same, for a result that's read from its place in the target's layout.
 pub fn TargetPlan.way_back(self) -> WayBack fails WayBackError {
-  spec is_apart = every i in 0..@count {
-    every j in 0..i { @source_of(i) != @source_of(j) }
-  }
+  claim if succeeds { result.undoes(@transfer, @target_layout) }
+  claim if fails error { error.is_for(@transfer) }
 
-  claim if succeeds { is_apart }
-  claim if fails :shared_position { not is_apart }
-  claim if fails {
-    @source_layout is not none and @kept().target_problem(@shape) is not none
-  }
-
-  claim if succeeds {
-    result.shape == @shape
-      and result.count == @count
-      and result.source_layout == @target_layout
-      and result.source_size == @target_size
-      and (result.target_layout is none) == (@source_layout is none)
-      and result.target_size == @source_size
-      and every i in 0..@count {
-        result.source_of(i) == @target_of(i) and result.target_of(i) == @source_of(i)
-      }
-  }
-
-  WayBack.between(
-    @shape,
-    @count,
-    Side { view: @to, layout: @target_layout, size: @target_size },
-    Side { view: @from, layout: @source_layout, size: @source_size },
-  )
+  WayBack.undoing(@transfer, @shape, @target_layout)
 }
 
-// One of the first plan's buffers, and where the result's elements are in it.
-data Side { view: View, layout: Layout?, size: Int }
+fn WayBack.undoing(first: Transfer, shape: [Int], take target_layout: Layout?) -> WayBack
+    fails WayBackError {
+  proved require first.shape() == shape, first.target.has_layout == (target_layout is not none)
+  claim if succeeds { result.undoes(first, target_layout) }
+  claim if fails error { error.is_for(first) }
 
-fn WayBack.between(shape: [Int], count: Int, from: Side, to: Side) -> WayBack fails WayBackError {
-  proved require from.view.shape() == shape, to.view.shape() == shape
-  proved require count == shapes.product(shape), positions.are_distinct(from.view, count)
-  proved require to.layout is not none or positions.are_distinct(to.view, count)
-  claim if succeeds { positions.are_distinct(to.view, count) }
-  claim if fails :shared_position { not positions.are_distinct(to.view, count) }
-  claim if fails {
-    to.layout is not none and to.view.layout().target_problem(shape) is not none
-  }
-
-  window = if to.layout is none { none } else { some(to.view.layout()) }
-  proof positions.count_is_product(from.view.axes)
+  (source, target, count) = (first.target, first.source, first.count)
+  window = if target.has_layout { some(target.view.layout()) } else { none }
   if count > 0 and window is some(kept) {
     if suits_a_target(shape, kept) {
-      proof spread_out_view_is_distinct(to.view, shape, kept)
+      proof spread_out_view_is_distinct(target.view, shape, kept)
     } else {
-      proof overlaps.clash_is_a_shared_position(from.view, to.view)
-      is_shared = overlaps.would_clash(from.view, to.view) catch _ { fail :too_long_to_check }
+      proof positions.count_is_product(source.view.axes)
+      proof overlaps.clash_is_a_shared_position(source.view, target.view)
+      is_shared = overlaps.would_clash(source.view, target.view) catch _ { fail :too_long_to_check }
       if is_shared { fail :shared_position }
     }
   }
 
+  transfer = Transfer.between(source, target, count)
   WayBack {
     source_shape: shape,
     source_count: count,
-    source_layout: from.layout,
+    source_layout: target_layout,
     shape,
     count,
     target_layout: window,
-    source_size: from.size,
-    target_size: to.size,
-    moves_nothing: count == 0 or positions.coincide(from.view, to.view),
-    from: from.view,
-    to: to.view,
-    route: if count == 0 { none } else { some(Route.between(from.view, to.view)) },
+    source_size: source.size,
+    target_size: target.size,
+    moves_nothing: transfer.keeps_positions(),
+    transfer,
   }
 }
 
@@ -183,21 +134,10 @@ fn suits_a_target(shape: [Int], layout: Layout) -> Bool {
 pub fn WayBack.apply_into<T: Plain>(self, source: [T], edit target: [T]) fails SizeError {
   claim fails == (not @takes_source(source.size) or not @takes_target(target.size))
   claim if fails { identical(target, old target) }
-  claim if succeeds {
-    every i in 0..@count { is_copied(source, @source_of(i), target, @target_of(i)) }
-  }
-
-  claim every at in 0..target.size {
-    identical(target[at], (old target)[at]) or any i in 0..@count { @target_of(i) == at }
-  }
-
+  claim if succeeds { @transfer.is_done(source, old target, target) }
   claim never allocates
 
-  check_size(:source, source.size, @source_size, has_layout: @source_layout is not none)
-  check_size(:target, target.size, @target_size, has_layout: @target_layout is not none)
-  route = @route else return
-  route.run(source, edit target)
-  proof moves.distinct_moves_all_arrive(route.wanted, source, old target, target)
+  @transfer.run(source, edit target)
 }
 
 // Returns the position that this element, counted row by row, is read from.
@@ -205,7 +145,7 @@ pub fn WayBack.source_index(self, index: Int) -> Int {
   require 0 <= index < @count
   claim result == @source_of(index)
 
-  positions.find_position(@from, index)
+  positions.find_position(@transfer.source.view, index)
 }
 
 // Returns the position that it's written to.
@@ -213,15 +153,14 @@ pub fn WayBack.target_index(self, index: Int) -> Int {
   require 0 <= index < @count
   claim result == @target_of(index)
 
-  positions.find_position(@to, index)
+  positions.find_position(@transfer.target.view, index)
 }
 
 pub WayBack is Shown {
   fn text(self) -> Text {
-    var text = "{@source_shape} -> {@shape}: {summary(@moves_nothing, @route)}"
-    if @source_layout is some(layout) { text.add("\n  source layout: {layout}") }
+    var text = @transfer.heading(@source_shape, @shape, @source_layout, @moves_nothing)
     if @target_layout is some(layout) { text.add("\n  target layout: {layout}") }
-    if not @moves_nothing { add_loops(edit text, @from, @to) }
+    if not @moves_nothing { @transfer.add_loops(edit text) }
     text
   }
 }

@@ -26,25 +26,3 @@ proof fn joining_keeps_offsets(rest: [Axis], outer: Axis, inner: Axis, joined: A
     prove joined.at(i * inner.length + j) == outer.at(i) + inner.at(j)
   }
 }
-
-// A merged view that leaves every element in its place has only one form.
-proof fn identity_is_one_axis(axes: [Axis]) {
-  require is_merged(axes), every n in 0..count(axes) { offset(axes, n) == n }
-  claim axes.size == 1 and axes[0].stride == 1
-
-  rest = axes[..axes.size - 1]
-  inner = axes[axes.size - 1]
-  if inner.length >= 2 { stride_is_first_gap(axes) }
-  if rest.size >= 1 {
-    // The axis before would have a stride of inner.length, and so would have been merged.
-    stride_is_first_gap(rest)
-    prove inner.length < count(axes)
-    prove offset(axes, inner.length) == offset(rest, 1)
-  }
-}
-
-proof fn stride_is_first_gap(axes: [Axis]) {
-  require axes.size >= 1, every axis in axes { axis.length >= 2 }
-  claim count(axes) >= 2
-  claim offset(axes, 1) == axes[axes.size - 1].stride
-}
