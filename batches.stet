@@ -86,5 +86,8 @@ pub inline fn Batch.each_piece(self, visit: fn(Int, Int, Int)) {
 }
 
 pub inline fn Batch.lookahead(self) -> Lookahead {
-  @footprints.lookahead(@next, @arrangement.pieces.size)
+  Lookahead {
+    source: @footprints.source.cursor(@next?.source, @arrangement.pieces.size),
+    target: @footprints.target.cursor(@next?.target, @arrangement.pieces.size),
+  }
 }

@@ -79,7 +79,7 @@ pub type Cursor {
 }
 
 // With no origin, there's nothing to prefetch.
-inline fn Footprint.cursor(self, origin: Int?, calls: Size) -> Cursor {
+pub inline fn Footprint.cursor(self, origin: Int?, calls: Size) -> Cursor {
   rest = if origin is none { @strips[..0] } else { @strips[..] }
   Cursor { rest, origin: origin else 0, spacing: @spacing, strips: rest.size, calls }
 }
@@ -99,13 +99,6 @@ pub data Footprints { source: Footprint, target: Footprint }
 
 // Prefetches the next batch, if `advance` is called beside each of this one's pieces.
 pub data Lookahead { source: Cursor, target: Cursor }
-
-pub inline fn Footprints.lookahead(self, next: Offsets?, pieces: Size) -> Lookahead {
-  Lookahead {
-    source: @source.cursor(next?.source, pieces),
-    target: @target.cursor(next?.target, pieces),
-  }
-}
 
 pub inline fn Lookahead.advance<T: Plain>(edit self, source: [T], target: [T]) {
   @source.advance(position => source.prefetch(position))
