@@ -6,7 +6,7 @@ import ./batches { Batch }
 import ./gathers { Spaced }
 import ./moves { Move, are_same, carries_out, is_copied, repeated, spaced }
 import ./nests { Loop, Nest, nested }
-import ./pixels { Line }
+import ./pixels { Line, Square }
 import ./planes { Planes }
 import ./positions
 import ./runs { Block }
@@ -24,8 +24,8 @@ pub type Method =
   | split_channels(Planes)
   | split_mirrored(Planes)
   | reverse_pixels(Line)
-  | halve_pixels(Int)            // Of this many channels.
-  | transpose_pixels(Tile, Int)  // The same.
+  | halve_pixels(Int)  // Of this many channels.
+  | transpose_pixels(Square)
   | gather(Spaced)
   | move_element
 
@@ -41,8 +41,7 @@ spec fn Method.moves(self) -> [Move] {
     :split_mirrored(to) => planes.split_moves(planes.group, to.channels, to.stride, -1)
     :reverse_pixels(line) => line.moves()
     :halve_pixels(channels) => pixels.line_moves(pixels.group, channels, 2 * channels)
-    :transpose_pixels(tile, channels) =>
-      pixels.tile_moves(channels, tile.source_stride, tile.target_stride)
+    :transpose_pixels(square) => square.moves()
     :gather(run) => spaced(run.length, run.stride, 1)
     :move_element => spaced(1, 0, 0)
   }
@@ -61,7 +60,7 @@ pub Method is Shown {
       :reverse_pixels(line) if line.is_mirrored => "mirror pixels of {line.channels} channels"
       :reverse_pixels(line) => "reverse the {line.channels} channels of each pixel"
       :halve_pixels(channels) => "keep every second pixel of {channels} channels"
-      :transpose_pixels(_, channels) => "transpose pixels of {channels} channels"
+      :transpose_pixels(square) => "transpose pixels of {square.channels} channels"
       :gather(run) => "gather runs of {run.length}"
       :move_element => "move single elements"
     }
@@ -117,7 +116,7 @@ fn Method.is_streamed(self) -> Bool {
   match self {
     :copy_block(block) | :reverse_block(block) => block.length > runs.row_length
     :gather(run) => gathers.is_close(run.stride)
-    :transpose(_) | :transpose_pixels(_, _) | :move_element => false
+    :transpose(_) | :transpose_pixels(_) | :move_element => false
     :join_channels(_) | :split_channels(_) | :split_mirrored(_) => true
     :reverse_pixels(_) | :halve_pixels(_) | :transpose_matrices(_) => true
   }
@@ -285,10 +284,7 @@ fn as_pixel_tiles(edit nest: Nest) -> Method? {
   nest.loops[last - 1].width = pixels.side
   nest.loops[last].width = channels
   target_stride = nest.loops[k].target_stride
-  :transpose_pixels(
-    Tile { side: pixels.side, source_stride: line.source_stride, target_stride },
-    channels,
-  )
+  :transpose_pixels(Square { channels, source_stride: line.source_stride, target_stride })
 }
 
 // `channels` is contiguous in the source, and `line` in the target.
@@ -424,8 +420,7 @@ fn Method.run<T: Plain>(self, batch: Batch, source: [T], edit target: [T]) {
     :split_mirrored(to) => planes.split_mirrored(batch, to, source, edit target)
     :reverse_pixels(line) => pixels.reverse(batch, line, source, edit target)
     :halve_pixels(channels) => pixels.halve(batch, channels, source, edit target)
-    :transpose_pixels(tile, channels) =>
-      pixels.transpose(batch, tile, channels, source, edit target)
+    :transpose_pixels(square) => pixels.transpose(batch, square, source, edit target)
     :gather(run) => gathers.gather_runs(batch, run, source, edit target)
     :move_element => gathers.move_elements(batch, source, edit target)
   }

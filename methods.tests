@@ -154,7 +154,7 @@ fn number_of(method: Method) -> Int {
     :split_mirrored(_) => 6
     :reverse_pixels(_) => 7
     :halve_pixels(_) => 8
-    :transpose_pixels(_, _) => 9
+    :transpose_pixels(_) => 9
     :gather(_) => 10
     :move_element => method_count - 1
   }

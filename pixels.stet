@@ -3,8 +3,7 @@
 
 import ./batches { Batch }
 import ./moves { Move, carries_out, grid, is_copied, only_changes, spaced }
-import ./shuffles { Rows, Stride, shuffle }
-import ./tiles { Tile }
+import ./shuffles { Rows, Stride, max_held, shuffle }
 
 // With more channels, blocks do the same jobs.
 pub const max_channels = 4
@@ -121,7 +120,12 @@ simd fn halve_groups<T: Plain, channels>(batch: Batch, source: [T], edit target:
 
     // The last pixel that's skipped may not exist, so the last row isn't whole, and can't be held.
     stretch = source[from..][..(2 * group - 1) * channels]
-    held = shuffles.load<T, group, min(2 * channels - 1, 6)>(stretch, 0, group, target[to])
+    held = shuffles.load<T, group, min(2 * channels - 1, max_held / group)>(
+      stretch,
+      0,
+      group,
+      target[to],
+    )
     edit kept = target[to..][..group * channels]
     for i in 0..channels {
       invariant every j in 0..i * group { is_copied(stretch, j + j / channels * channels, kept, j) }
@@ -160,20 +164,20 @@ simd fn halve_groups<T: Plain, channels>(batch: Batch, source: [T], edit target:
 // The side of a square of pixels that's transposed at once.
 pub const side = 8
 
-pub spec fn tile_moves(channels: Int, source_stride: Int, target_stride: Int) -> [Move] {
+// Such a square. The strides are from one of its rows to the next.
+pub data Square { channels: Int, source_stride: Int, target_stride: Int }
+
+pub spec fn Square.moves(self) -> [Move] { tile_moves(@channels, @source_stride, @target_stride) }
+
+spec fn tile_moves(channels: Int, source_stride: Int, target_stride: Int) -> [Move] {
   grid(spaced(side, channels, target_stride), line_moves(side, channels, source_stride))
 }
 
-pub fn transpose<T: Plain>(batch: Batch, tile: Tile, channels: Int, source: [T], edit target: [T]) {
-  claim carries_out(
-    batch.moves(tile_moves(channels, tile.source_stride, tile.target_stride)),
-    source,
-    old target,
-    target,
-  )
+pub fn transpose<T: Plain>(batch: Batch, square: Square, source: [T], edit target: [T]) {
+  claim carries_out(batch.moves(square.moves()), source, old target, target)
 
-  rows = Rows { source_stride: tile.source_stride, target_stride: tile.target_stride }
-  match channels {
+  rows = Rows { source_stride: square.source_stride, target_stride: square.target_stride }
+  match square.channels {
     2 => transpose_tiles<T, 2>(batch, rows, source, edit target)
     3 => transpose_triples(batch, rows, source, edit target)
     4 => transpose_tiles<T, 4>(batch, rows, source, edit target)

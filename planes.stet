@@ -7,7 +7,7 @@ import ./batches { Batch }
 import ./moves {
   Move, are_same, carries_out, grid, is_copied, only_changes, repeated, shifted, spaced,
 }
-import ./shuffles { Rows, Stride, shuffle }
+import ./shuffles { Rows, Stride, max_held, shuffle }
 
 // With more channels, tiles do the same job.
 pub const max_channels = 15
@@ -303,6 +303,12 @@ inline fn split_tile<T: Plain>(
   split_rows(channels, stride, source, from, edit target, to)
 }
 
+// The rows of a tile that may not be wanted. `split_rows` keeps them, so they count as held.
+const spare_rows = side - min_tiled
+
+// There's room to hold a fifth row of the source too, but F64 is then up to 20% slower.
+const held_rows = min(max_held / side - spare_rows, 4)
+
 // The compiler only sees a transpose if all of its rows are made with no branch between them. So
 // those that may not be wanted are made anyway, and are stored afterward.
 inline fn split_rows<T: Plain>(
@@ -321,8 +327,8 @@ inline fn split_rows<T: Plain>(
   spec starts = shifted(from, to, spaced(channels, 1, stride))
   claim carries_out(repeated(starts, line), source, old target, target)
 
-  held = shuffles.load<T, side, 4>(source, from, channels, target[to])
-  var rest = [[target[to]; side]; side - min_tiled]
+  held = shuffles.load<T, side, held_rows>(source, from, channels, target[to])
+  var rest = [[target[to]; side]; spare_rows]
   for c in 0..side {
     invariant carries_out(repeated(starts[..min(c, min_tiled)], line), source, old target, target)
     invariant every i in 0..c - min_tiled {

@@ -11,7 +11,7 @@ import cpu/simd512
 import ./batches { Batch }
 import ./moves { Move, carries_out, is_copied, only_changes, shifted }
 
-const max_held = 192
+pub const max_held = 192
 
 // No list is longer than this, which lets rows be found with no overflow checks.
 pub type Stride = Int where -(1 << 56) <= it <= 1 << 56
@@ -132,7 +132,7 @@ pub inline fn load<T: Plain, n, count>(
   stride: Stride,
   filler: T,
 ) -> [[T; n]; count] {
-  require has_rows(source.size, first, stride, count, n)
+  require count * n <= max_held, has_rows(source.size, first, stride, count, n)
   claim every i in 0..count {
     every k in 0..n { is_copied(source, first + i * stride + k, result[i], k) }
   }
