@@ -50,6 +50,15 @@ internal inline fn shuffle<T: Plain, n, loaded, stored>(
 
   claim carries_out(batch.moves(piece), source, old target, target)
 
+  // When 5, 6 or 7 channels are split or joined, AVX2 puts each row together a few elements at a
+  // time. Reading such a row back to store it whole would stall, and take up to twice as long, so
+  // its elements are stored as they're picked. Doing that for other sizes slows F64 by up to 70%.
+  is_patchwork = 5 <= stored <= 7
+
+  // Those sizes also gain from AVX-512, and only get it by asking. If the test above were a call,
+  // every kernel would get a copy for it.
+  if is_patchwork { simd512.enable() }
+
   var ahead = batch.lookahead()
   batch.each_piece((done, from, to) => {
     // The pieces before this one have been moved, and nothing else has changed.
@@ -64,42 +73,29 @@ internal inline fn shuffle<T: Plain, n, loaded, stored>(
 
       spec between = target
       first = to + i * rows.target_stride
-
-      // Rows that aren't held are read from the source. Choosing in a helper, or by an `if` that
-      // has a value, is several times slower for small records.
-      if 4 < stored < 8 {
-        // AVX2 puts these rows together in pieces, and would stall if it read them back.
-        simd512.enable()
-        for k in 0..n {
-          invariant every at in first..first + k {
+      var row = [target[to]; n]
+      for k in 0..n {
+        invariant only_changes(first, first + n, between, target)
+        invariant if is_patchwork {
+          every at in first..first + k {
             is_copied(source, from + piece[i * n + at - first].source, target, at)
           }
-
-          invariant only_changes(first, first + n, between, target)
-
-          at = pick(i * n + k)
-          if at / n < held.size {
-            target[first + k] = held[at / n][at % n]
-          } else {
-            target[first + k] = source[start + below(loaded, at / n) * stride + below(n, at % n)]
-          }
-        }
-      } else {
-        var row = [target[to]; n]
-        for k in 0..n {
-          invariant every j in 0..k { is_copied(source, from + piece[i * n + j].source, row, j) }
-
-          at = pick(i * n + k)
-          if at / n < held.size {
-            row[k] = held[at / n][at % n]
-          } else {
-            row[k] = source[start + below(loaded, at / n) * stride + below(n, at % n)]
-          }
+        } else {
+          every j in 0..k { is_copied(source, from + piece[i * n + j].source, row, j) }
         }
 
-        store(row, edit target, first)
+        // Rows that aren't held are read from the source. Choosing in a helper, or by an `if` that
+        // has a value, is two or three times slower for small records.
+        at = pick(i * n + k)
+        edit element = if is_patchwork { target[first + k] } else { row[k] }
+        if at / n < held.size {
+          element = held[at / n][at % n]
+        } else {
+          element = source[start + below(loaded, at / n) * stride + below(n, at % n)]
+        }
       }
 
+      if not is_patchwork { store(row, edit target, first) }
       proof one_more_row(piece, n, i, from, to, first, source, so_far, between, target)
     }
 
