@@ -80,7 +80,7 @@ pub type Plan {
   // position that it's read from. Its shape may differ.
   pub readonly moves_nothing: Bool,
   transfer: Transfer,
-  // The source's view with its axes merged, which has none if the result is empty.
+  // The source's view, with its axes merged. If the result is empty, it has no axes.
   merged: View,
 }
   claim @transfer.shape() == @shape and @transfer.count == @count
@@ -222,9 +222,9 @@ fn fold(
   proof if count > 0 and source_layout is none { dense_view_is_distinct(view, source_shape, steps) }
   packed = views.dense(shape)
   proof if count > 0 { dense_positions_count_up(packed, shape) }
+  merged = if count == 0 { View { start: 0, axes: [] } } else { merging.merge(view) }
 
   // The whole of a dense target is written, so its route may use kernels that the others can't.
-  merged = if count == 0 { View { start: 0, axes: [] } } else { merging.merge(view) }
   transfer = Transfer {
     source: Side { view, size: source_size, has_layout: source_layout is not none },
     target: Side { view: packed, size: count, has_layout: false },
