@@ -1,7 +1,10 @@
 # axes
-A Stet package that rearranges the axes of many-dimensional arrays. You describe a shape and a chain of swaps, slices and reversals. It folds the chain into one plan, merges the axes that stay adjacent, and moves the elements in a single pass of block copies, reversals or SIMD tile transposes. Either array may be padded, bottom-up, column-major or a window of something larger, and a plan can put its result back where it came from.
+Numerical code often receives an array with its axes in the wrong order. An image arrives as height, width and color, say, and a model needs color first. Nested loops can rearrange it, but their indexes are easy to get wrong, and on a large array they're often several times slower than they need to be.
 
-Add it to your program with `stet add PATH_TO_THIS_FOLDER local/axes`.
+This Stet package does that job. It transposes, rotates, mirrors, crops and thins arrays with any number of axes, in a single pass, and it's proved to put every element where plain index arithmetic would. It can also read or write an array that's padded or is part of a larger one, and put a result back where it came from.
+
+## Rearranging an array
+Add the package to your program with `stet add PATH_TO_THIS_FOLDER local/axes`. Give `axes.plan` your array's shape and a chain of steps, and apply the plan that it returns to as many arrays of that shape as you like.
 
 ```stet
 import local/axes
@@ -24,7 +27,7 @@ fn main() {
   axis of 640, stride -3
 1917 1914
 ```
-demo/main.stet shows more: `stet build demo/main.stet -o tmp/demo && tmp/demo`.
+The first five lines are the plan, which shows how it will copy. The last line shows that the result begins with the first color of the top row's last two pixels. For a longer example, run `stet run demo/main.stet`.
 
 ## Steps
 Unless it has a layout, an array is a flat list in row-major order, so its last axis varies fastest. Its elements can be of any `Plain` type, such as `u8`, `F32` or a record of numbers, up to 32 KB each (see Memory). Axes are numbered from 0, in the array that the earlier steps have made.
@@ -37,8 +40,28 @@ Unless it has a layout, an array is a flat list in row-major order, so its last 
 | `:slice(axis, start, end)` | Keeps the indexes from `start` up to, but not including, `end`. |
 | `:every_nth(axis, n)` | Keeps the indexes 0, n, 2n and so on. |
 
+## Calls
+| Call | What it does |
+|-|-|
+| `axes.plan(shape, steps)` | Makes a `Plan`, which usually takes a few microseconds or less. It fails with `ShapeError` if a length is negative or the element count doesn't fit in an Int, and with `StepError` if a step doesn't fit. |
+| `plan.apply(edit list)` | Replaces the list with the result, and nothing more. That usually takes a second list (see Memory). If the plan moves nothing, the list only loses any elements that come after the result's. |
+| `plan.apply_to_copy(source)` | Returns the result as a new list. |
+| `plan.apply_into(source, edit target)` | Writes the result over your buffer, and doesn't allocate. This is the fastest way to reuse a plan. |
+| `plan.shape`, `plan.count` | Give the result's shape and element count. The source's are `source_shape` and `source_count`. |
+| `plan.source_size`, `plan.target_size` | Say how many elements each buffer needs. |
+| `plan.moves_nothing` | Says whether the result has as many elements as the source's shape, and each is written to the position that it's read from. With no layouts, a chain that cancels itself out is such a plan. |
+| `plan.source_index(i)`, `plan.target_index(i)` | Return the positions that element `i` of the result, counted row by row, is read from and written to. `i` has to be below `plan.count`. |
+| `"{plan}"` | Prints the shapes, the copying method, any layouts and the axes, with their strides in the source. Axes that stay adjacent are merged into one. |
+| `axes.plan_with_source(shape, layout, steps)` | Makes a `Plan` for a source that has a layout (see Layouts). It fails as `axes.plan` does, or with `LayoutError`. |
+| `plan.with_target(layout)` | Makes a `TargetPlan`, which writes the result where the layout says, or fails with `LayoutError`. |
+| `plan.way_back()` | Makes a `WayBack` (see The way back), or fails with `WayBackError`. |
+
+Applying a plan fails with `SizeError` if a buffer has fewer elements than it needs, or has more and no layout.
+
+A `TargetPlan` and a `WayBack` write into a buffer that you already have, so they don't offer `apply`, `apply_to_copy` or `with_target`, and a `WayBack` has no `way_back` of its own. They have everything else that a `Plan` has. They print their axes in the order of the target's memory, with their strides in both buffers.
+
 ## Layouts
-A `Layout` is a start and one stride for each axis, counted in elements. An element's position is the start, plus each of its indexes times that axis's stride. A source's layout describes the source's shape, and a target's describes the result's.
+Give an array a layout if it's padded, bottom-up, column-major or a window of something larger. A `Layout` is a start and one stride for each axis, counted in elements. An element's position is the start, plus each of its indexes times that axis's stride. A source's layout describes the source's shape, and a target's describes the result's.
 
 ```stet
 import local/axes { Layout }
@@ -112,30 +135,12 @@ Its `source_shape` and `shape` are both the first result's shape, and its elemen
 
 There's no way back if two elements of the result were read from one position, since both would land there. `way_back` then fails with the `WayBackError` `:shared_position`. Only a source's layout can cause that, with sliding windows or a stride of 0, say. It goes by the positions that the chain keeps, and not by the rule for a target's layout, so one of the windows can be put back, and so can axes that interleave and never meet.
 
-Telling whether interleaved axes meet takes a search, which tries the distances that two elements could be apart along each axis. **It gives up after 80 million tries,** which is about a second in an optimized native build, and takes next to no memory. `way_back` then fails with `:too_long_to_check`, whether or not two elements meet. The limit is on work and not on time, so a request gets the same answer on every machine. There's no search if the plan has no source layout, or if the axes that it keeps would pass the rule for a target's layout.
+Telling whether interleaved axes meet takes a search, which tries the distances that two elements could be apart along each axis. **It gives up after 80 million tries,** which takes up to about a second in an optimized native build, and takes next to no memory. `way_back` then fails with `:too_long_to_check`, whether or not two elements meet. The limit is on work and not on time, so a request gets the same answer on every machine. There's no search if the plan has no source layout, or if the axes that it keeps would pass the rule for a target's layout.
 
 | `WayBackError` | It prints as |
 |-|-|
 | `:shared_position` | there's no way back: two elements of the result are read from one position |
 | `:too_long_to_check` | there's no way back: it would take too long to check that no two elements share a position |
-
-## Calls
-| Call | What it does |
-|-|-|
-| `axes.plan(shape, steps)` | Makes a plan, in some microseconds. It fails with `ShapeError` if a length is negative or the element count doesn't fit in an Int, and with `StepError` if a step doesn't fit. |
-| `axes.plan_with_source(shape, layout, steps)` | The same, for a source that has a layout. It can also fail with `LayoutError`. |
-| `plan.with_target(layout)` | Makes a `TargetPlan`, which writes the result where the layout says, or fails with `LayoutError`. That has all that's below, except `apply` and `apply_to_copy`. |
-| `plan.way_back()` | Makes a `WayBack`, or fails with `WayBackError`. That too has all that's below, except `apply` and `apply_to_copy`. |
-| `plan.apply(edit list)` | Replaces the list with the result, and nothing more. That usually takes a second list (see Memory). If the plan moves nothing, the list only loses any elements that come after the result's. |
-| `plan.apply_to_copy(source)` | Returns the result as a new list. |
-| `plan.apply_into(source, edit target)` | Writes the result over your buffer, and doesn't allocate. This is the fastest way to reuse a plan. |
-| `plan.shape`, `plan.count` | The result's shape and element count. The source's are `source_shape` and `source_count`. |
-| `plan.source_size`, `plan.target_size` | How many elements each buffer needs. |
-| `plan.moves_nothing` | Whether the result has as many elements as the source's shape, and each is written to the position that it's read from. With no layouts, a chain that cancels itself out is such a plan. |
-| `plan.source_index(i)`, `plan.target_index(i)` | The positions that element `i` of the result, counted row by row, is read from and written to. `i` has to be below `plan.count`. |
-| `"{plan}"` | The shapes, the copying method, any layouts and the merged axes, with their strides in the source. A `TargetPlan` or a `WayBack` lists the axes in the order of the target's memory, with their strides in both. |
-
-Applying a plan fails with `SizeError` if a buffer has fewer elements than it needs, or has more and no layout.
 
 ## Memory
 `apply` needs no second list if the list is large, and the plan keeps every element and leaves alone the outermost axis that's longer than 1. It then rearranges the list a part at a time, and a part is at least one index of that axis. So putting color first in a batch of 64 photos takes room for one more photo, and so does a batch of one. With a source layout, the list also has to be just as long as the result, with that axis's stride as it is in the result.
@@ -171,31 +176,32 @@ fn main() {
 ```
 
 ## Speed
-pipeline/main.stet times a numerical pipeline's mix of arrays: `stet build pipeline/main.stet -o tmp/pipeline && tmp/pipeline`. These are its totals in seconds, before and after the package was tuned on it. They're from one core of a busy, shared Xeon with AVX-512, where a time can double from one minute to the next, so the two builds took turns and each job's best of three was kept.
+A plan copies with blocks, reversals or SIMD tile transposes, whichever suits its axes. The times here are from optimized builds, on one core of a shared Xeon with AVX-512, and they vary from run to run. To measure your own machine, run `stet build bench/main.stet -o tmp/bench && tmp/bench`. pipeline/main.stet times a numerical pipeline's mix of arrays in the same way.
 
-| Jobs | Before | After |
-|-|-:|-:|
-| Volumes, in each order of their axes | 13.7 | 8.2 |
-| Frames: color first and last, rotated, halved and cropped | 9.8 | 5.3 |
-| Large transposes | 3.5 | 3.0 |
-| Recordings, split into channels and joined | 0.73 | 0.43 |
-| Batches, and swaps of their middle axes | 0.51 | 0.27 |
-| 10,000 crops, each with a new plan | 0.49 | 0.34 |
-| Small matrices, each transposed | 0.23 | 0.12 |
-| All | 29.0 | 17.6 |
+A straight `copy_from` of as many elements is about the best that a plan could do. This table says how many times as long `apply_into` takes.
 
-Large arrays are limited by memory, so a plan prefetches both of them. On that machine, splitting, joining or mirroring a photo takes no longer than a straight `copy_from`, and a large transpose or rotation takes up to about 3 times as long. Making a new list about doubles the time, since its memory has to be cleared first.
+| Job | `u8` | `F32` | `F64` |
+|-|-:|-:|-:|
+| Splitting a 4K photo into colors, joining it or mirroring it | 1.3 to 2.2 | 0.8 to 1.1 | 0.8 to 1.1 |
+| Rotating that photo | 2.8 to 4.1 | 0.8 to 1.1 | 0.9 to 1.0 |
+| Transposing 4001 by 3999 | 2.1 to 2.3 | 1.1 to 1.7 | 1.0 to 1.1 |
+| Transposing 4096 by 4096 | 3.8 to 4.4 | 1.6 to 2.3 | 1.4 to 1.6 |
 
-bench/main.stet compares plans with hand-written loops and with a straight copy. Some gain little over the loops: strides of 8 or more with no contiguous axis, and transposes of bytes in tiles smaller than 16 × 16.
+Making a new list about doubles the time, since its memory has to be cleared first.
 
-A plan follows its layouts in the same single pass, with the same methods. bench/layouts.stet compares that with a dense result that's then copied into place. Rotating a padded 1080p frame into a 4K canvas takes as long as the rotation alone: 1.4 ms for `u8` against 2.1 for the two passes, and 3.4 ms for `F32` against 6.3. Three kinds of target are slower than a dense one:
+The jobs in the table take from 1.4 to 17 times as long with nested loops as with a plan. **But plain loops beat some plans:**
+- Keeping a short run of each row is slower than loops that are compiled for its length. The first 9 of every 20 bytes, or 12 of every 40, take 1.3 to 2.7 times as long (bench/short_runs.stet).
+- Keeping every 7th `F32` or `F64` takes 1.3 to 2.1 times as long, and keeping one color of an `F64` photo up to 1.3 times. With a stride of 8 or more and no contiguous axis, a plan gains little or nothing.
+- Transposing many small matrices of bytes, with sides of 6 or 12, takes 1.4 to 2.2 times as long.
+
+A plan follows its layouts in the same single pass, with the same methods. bench/layouts.stet compares that with a dense result that's then copied into place. Rotating a padded 1080p frame into a 4K canvas takes as long as the rotation alone: 1.1 ms for `u8` against 1.8 for the two passes, and 3.3 ms for `F32` against 6.5. Three kinds of target are slower than a dense one:
 - One with no adjacent elements, such as one color of an image, is written an element at a time.
 - Pixels with gaps between them, such as RGB in RGBX, are written a pixel at a time at best.
 - Joining 9 to 15 channels uses tiles of 8 × 8, since the faster kernel writes past its pixels. For bytes, that takes about twice as long as two passes.
 
-A way back uses the method of a plan that's given the same positions by layouts, and takes as long (bench/ways_back.stet). So those three are slower for it too, even if the first plan had no layouts. Making one takes some microseconds, unless the axes that are kept interleave. Then it has to search for two elements that meet, and that can be slow if none do: under 1 ms for two axes of 30,000, and 0.6 s for the layout of a prime-factor transform of 61 million elements. 19 contrived axes of 2 reach the limit.
+A way back uses the method of a plan that's given the same positions by layouts, and takes as long (bench/ways_back.stet). So those three are slower for it too, even if the first plan had no layouts. Making one takes some microseconds, unless the axes that are kept interleave. Then it has to search for two elements that meet, and that can be slow if none do: under 1 ms for two axes of 30,000, and 0.3 to 0.6 s for the layout of a prime-factor transform of 61 million elements. 19 contrived axes of 2 reach the limit.
 
-The kernels are compiled for each type of element that a program uses. Each type adds some 300 KB to the program, and 15 seconds to its first build.
+The kernels are compiled for each type of element that a program uses. Each type adds some 500 KB to the program, and 15 seconds to its first build.
 
 ## What's proved
 These hold for every call that returns. That a valid call does return, and doesn't panic, is only tested.
@@ -213,9 +219,7 @@ The rules about applying a plan are proved for elements of `u8`, `u16`, `[u8; 3]
 
 The compiler also checks that `apply_into` doesn't allocate in this folder's programs. It doesn't check that again in yours, or for JavaScript.
 
-The claims are in axes.stet, target_plans.stet, ways_back.stet, overlaps.stet and proved.stet. "Index arithmetic" is what arithmetic.stet defines, and the rules for layouts are the spec functions in layouts.stet.
-
-moves.stet has the terms in which the kernels and schedules are proved, and most of the lemmas are in proofs/. A new kernel claims to carry out its piece's moves, and adds them to `Method.moves`. `stet prove proved.stet` proves it for Int in seconds, and `stet prove` for every type in a few minutes. A function with a `proved require` is `internal` and not `pub`, or every program that imports the package would have to prove it all again. test/importer.sh checks that, and runs the examples above in a new program.
+The claims are in axes.stet, transfers.stet, target_plans.stet, ways_back.stet, overlaps.stet and proved.stet. "Index arithmetic" is what arithmetic.stet defines, and the rules for layouts are the spec functions in layouts.stet.
 
 ## What's only tested
 - **That a valid call returns, and doesn't panic.** Positions and sums that the compiler can't prove safe are checked at run time, so a bug there would panic, and not reach outside a buffer. The tests apply plans for generated shapes and chains, and for the sizes on both sides of each tile and block size. They also plan every method for an array whose count only just fits, run each on elements of 32 KB, and plan layouts whose positions only just fit.
@@ -223,6 +227,7 @@ moves.stet has the terms in which the kernels and schedules are proved, and most
 - **How much stack a call needs.** test/large_elements.sh moves nested arrays, records, tuples and optionals of 32 KB by every method, from Python, C and Wasm, and compares the compiler's own count of the stack with the figure above. slow/large_elements.sh, which is run by hand, does that for optimized builds.
 - **That arithmetic.stet and layouts.stet say what's meant.** The tests compare results with test/model.stet, which shares none of their code. It looks at every position, and sorts the axes to judge overlap, where the proved rule compares each axis with the others. proved.stet also proves arithmetic.stet against formulas for two requests: putting color first, and a slice that's reversed and thinned.
 - **That padding isn't written even for a moment.** The proofs are about what a call leaves behind. The kernel that joins 9 to 15 channels writes past its pixels, and then puts back what was there. Tests check that a target's layout or a way back never gets that kernel. That no other kernel does the same comes from reading them.
+- **The examples on this page.** test/importer.sh runs them in a new program, and compares what they print.
 - **When `apply` needs no second list.** The tests run it under a memory limit.
 - **What only affects speed:** which method is chosen, how much batches overlap, and what's prefetched.
 - **The text of a plan, and the details of an error,** such as a `StepError`'s `problem`, the buffer that a `SizeError` names, or the window that a way back prints and gives as its `target_layout`.
