@@ -74,8 +74,7 @@ pub fn Nest.new(view: View) -> Nest {
   claim is_packing(result.loops, view.axes, 1)
 
   var loops = List<Loop>(), target_stride = 1
-  for k, axis in reverse view.axes {
-    invariant loops.size == view.axes.size - k
+  for axis in reverse view.axes {
     invariant target_stride
       == if loops.last() is some(inner) { inner.target_stride * inner.length } else { 1 }
 

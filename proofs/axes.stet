@@ -24,7 +24,7 @@ proof fn targets_follow_layout(to: View, shape: [Int], layout: Layout) {
     every j in 0..i { positions.position(to, i) != positions.position(to, j) }
   } by {
     arithmetic.flat_undoes_nth_index(shape, i)
-    arithmetic.flat_undoes_nth_index(shape, j)
+    arithmetic.flat_undoes_nth_index(shape, j)  // So the two elements' indexes differ.
     layouts.spread_out_positions_differ(
       shape,
       layout,

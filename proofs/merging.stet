@@ -21,8 +21,6 @@ proof fn joining_keeps_offsets(rest: [Axis], outer: Axis, inner: Axis, joined: A
   prove every n in 0..count(two) { offset(one, n) == offset(two, n) } by {
     spec i = n / inner.length % outer.length
     spec j = n % inner.length
-    spec above = n / inner.length / outer.length
-    division_is_unique(n, joined.length, above, i * inner.length + j)
     prove joined.at(i * inner.length + j) == outer.at(i) + inner.at(j)
   }
 }

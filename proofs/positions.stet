@@ -77,7 +77,6 @@ pub proof fn equal_strides_give_equal_offsets(a: [Axis], b: [Axis]) {
   last = a.size - 1
   if last >= 0 and have_equal_strides(a, b) {
     equal_strides_give_equal_offsets(a[..last], b[..last])
-    prove a[last].length == b[last].length
   }
 }
 
@@ -103,6 +102,6 @@ pub proof fn moves_give_the_result<T: Exact>(view: View, source: [T], before: [T
   require moves.carries_out(moves_for(view), source, before, after), after.size == count(view.axes)
   claim is_result(view, source, after)
 
-  all = moves_for(view)
-  moves.distinct_moves_all_arrive(all, source, before, after)
+  // No two of the moves lead to one position, so none is overwritten.
+  moves.distinct_moves_all_arrive(moves_for(view), source, before, after)
 }
